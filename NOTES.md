@@ -1,0 +1,25 @@
+# Notes
+
+## Open questions about the spec
+- **How many attempts are there?** The spec doesn't say. The officer chooses, and the default is 3.
+  A lot that's unsold after the last one is counted as worth nothing.
+- **Must an unsold lot be offered again?** The spec says that it *can* be, so the plan waits only if
+  the next attempt is worth more than the waiting costs, and giving up is free. If the cost is paid
+  either way, a plan that gives up should have had lower minimums.
+- **Do mills remember, or hold back?** Here each mill's attendance and valuation are drawn afresh
+  each season, independently of the others, and it bids its valuation. A mill that keeps its
+  valuation, or waits for the minimum to fall, would make trying again worth less than is shown.
+
+## Rules that must always hold
+1. A lot never sells below its minimum, or above the winner's valuation.
+2. The highest valuation wins, and pays the second highest or the minimum, whichever is greater.
+3. Tied mills share the win equally.
+4. All winning chances plus no sale total exactly one.
+5. No other minimum would do better than the recommended one, counting the value of trying again.
+6. Nothing is rounded until it's printed.
+
+## Other rules
+- A valuation that equals the minimum buys the lot.
+- The recommended minimum is a valuation that some mill can really bring. If several do equally
+  well, it's the lowest of them. If no mill can ever turn up, it's 0.
+- If trying again would exactly break even, the plan gives up.
