@@ -1,0 +1,145 @@
+// The exact odds and proceeds of one auction.
+//
+// A *draw* is one bid from each mill, and its weight is the product of those bids' weights. There
+// are too many draws to list, so `weigh` adds them up a mill at a time, and the minimums are worked
+// through from the highest down, each building on the one above.
+import big { Nat }
+import ./fraction { nat }
+import ./mill { Mill, no_bid }
+import ./money { Cents }
+
+// What comes of offering the lot at a minimum. Each Nat is a numerator over `whole`.
+pub data Offer {
+  minimum: Cents,
+  whole: Nat,
+  wins: List<Nat>,  // each mill's chance of winning
+  unsold: Nat,      // the chance of no sale
+  contested: Nat,   // the chance that two or more mills reach the minimum
+  premium: Nat,     // the expected amount that's paid above the minimum, in cents
+  proceeds: Nat,    // the expected price, in cents, where no sale counts as 0
+}
+
+// Returns the offer at each minimum that may be the best, from the highest down. Those are the
+// valuations, since a minimum between two of them can be raised to the higher without losing a
+// sale.
+pub fn offers(mills: [Mill]) -> List<Offer> {
+  prices = valuations_above(mills, no_bid)
+  sweep(mills, if prices.is_empty() { [0] } else { prices })
+}
+
+pub fn offer_at(mills: [Mill], minimum: Cents) -> Offer {
+  found = sweep(mills, valuations_above(mills, minimum) + [minimum])
+  found[found.size - 1]
+}
+
+// Returns them from the highest down, once each.
+fn valuations_above(mills: [Mill], floor: mill.Bid) -> List<Cents> {
+  var prices = List<Cents>()
+  for bidder in mills {
+    for outcome in bidder.outcomes {
+      if outcome.bid > floor { prices.push(outcome.bid) }
+    }
+  }
+
+  prices.sort()
+  prices.dedup()
+  prices.reversed()
+}
+
+// The minimums have to fall, and to include every valuation that's above the last of them.
+fn sweep(mills: [Mill], minimums: [Cents]) -> List<Offer> {
+  shares = Shares.among(mills.size)
+  var found = List<Offer>()
+  for minimum in minimums {
+    offer = offer_below(mills, shares, found.last(), minimum)
+    found.push(offer)
+  }
+
+  found
+}
+
+// No valuation may lie between `minimum` and the higher offer's, or above `minimum` if there's
+// none.
+fn offer_below(mills: [Mill], shares: Shares, higher: read Offer?, minimum: Cents) -> Offer {
+  // Whoever wins at the higher minimum still does, so only the draws that top out here are new.
+  wins = List.filled_by(mills.size, index => {
+    new_wins = wins_with(mills, shares, index, minimum)
+    if higher is some(above) { above.wins[index].add(new_wins) } else { new_wins }
+  })
+
+  // A contested sale's price doesn't fall with the minimum, so the gap is added to its premium.
+  premium = if higher is some(above) {
+    above.premium.add(above.contested.mul(nat(above.minimum - minimum)))
+  } else {
+    nat(0)
+  }
+
+  splits = mills.map(bidder => Split {
+    short: bidder.weight_between(no_bid, minimum - 1),
+    reaching: bidder.weight_between(minimum, Int.max_value()),
+  })
+
+  sold = weigh_counts(splits, shares.parts, 1, mills.size)
+  Offer {
+    minimum,
+    whole: weigh_counts(splits, shares.parts, 0, mills.size),
+    wins,
+    unsold: weigh_counts(splits, shares.parts, 0, 0),
+    contested: weigh_counts(splits, shares.parts, 2, mills.size),
+    premium,
+    proceeds: sold.mul(nat(minimum)).add(premium),
+  }
+}
+
+// Weighs the draws in which this mill bids `price` and none bids more, each by the mill's share.
+fn wins_with(mills: [Mill], shares: Shares, winner: Size, price: Cents) -> Nat {
+  if not mills[winner].can_bid(price) { return nat(0) }
+  splits = List.filled_by(mills.size, index => Split {
+    short: if index == winner { nat(0) } else { mills[index].weight_between(no_bid, price - 1) },
+    reaching: mills[index].weight_between(price, price),
+  })
+
+  weigh(splits, shares.by_ties)
+}
+
+// A win is cut into so many parts that any number of tied mills can share them equally.
+// `by_ties[k]` is what each of k tied mills gets.
+data Shares { parts: Nat, by_ties: List<Nat> }
+
+fn Shares.among(mill_count: Size) -> Shares {
+  var parts = nat(1), by_ties: List<Nat> = [nat(0)]
+  for ties in 1..mill_count + 1 {
+    by_ties = by_ties.map(share => share.mul(nat(ties))) + [parts]
+    parts = parts.mul(nat(ties))
+  }
+
+  Shares { parts, by_ties }
+}
+
+// The weight of a mill's bids that fall short of some price, and of those that reach it. A bid
+// that's in neither rules its draws out.
+data Split { short: Nat, reaching: Nat }
+
+// Weighs the draws in which from `fewest` to `most` mills reach the price.
+fn weigh_counts(splits: [Split], parts: Nat, fewest: Size, most: Size) -> Nat {
+  payoffs = List.filled_by(splits.size + 1, count => {
+    if fewest <= count <= most { parts } else { nat(0) }
+  })
+
+  weigh(splits, payoffs)
+}
+
+// Adds up each draw's weight times `payoffs[k]`, where k of its mills reach the price.
+fn weigh(splits: [Split], payoffs: [Nat]) -> Nat {
+  require payoffs.size == splits.size + 1
+
+  // `totals[k]` is the sum for the mills so far, supposing that k of the others reach the price.
+  var totals = copy payoffs
+  for split in splits {
+    totals = List.filled_by(totals.size - 1, others => {
+      split.short.mul(totals[others]).add(split.reaching.mul(totals[others + 1]))
+    })
+  }
+
+  totals[0]
+}
