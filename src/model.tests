@@ -64,3 +64,35 @@ fn combinations(bidders: [Bidder]) -> List<List<Chance>> {
 
   found
 }
+
+// Few enough to try every list of minimums, and for the sums to fit an i128.
+pub type Seasons = Int where 1 <= it <= 3
+pub type Cost = Int where 0 <= it <= 10
+
+// What the forest expects to clear if it holds these auctions in turn until the lot sells. It's out
+// of `whole` to the power `seasons`.
+pub fn net_value(auctions: [Tally], cost: Int, seasons: Int) -> i128 {
+  var net: i128 = 0, reaching: i128 = 1
+  for season in 0..seasons {
+    whole = auctions[0].whole
+    net *= whole
+    if season < auctions.size {
+      net += reaching * (auctions[season].proceeds - if season > 0 { cost * whole } else { 0 })
+      reaching *= auctions[season].unsold
+    }
+  }
+
+  net
+}
+
+// The most that any list of minimums clears. A shorter list gives up early.
+pub fn Market.best_net_value(self, cost: Int, seasons: Int) -> i128 {
+  choices = List.filled_by(top_cents + 2, minimum => @tally(minimum))
+  var schedules: List<List<Tally>> = [[]], most: i128 = 0
+  for _ in 0..seasons {
+    schedules = schedules.flat_map(earlier => choices.map(choice => earlier + [choice]))
+    for schedule in schedules { most = max(most, net_value(schedule, cost, seasons)) }
+  }
+
+  most
+}

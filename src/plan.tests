@@ -1,0 +1,54 @@
+import big { Integer }
+import ./mill { Outcome }
+import ./model { Cost, Market, Seasons }
+
+// One mill, whose valuation is 60 or 100 with equal chances.
+fn lone_mill() -> List<Mill> {
+  [Mill { name: "mill", outcomes: [60, 100].map(bid => Outcome { bid, weight: nat(1) }) }]
+}
+
+fn summary(attempts: [Attempt]) -> List<Text> {
+  attempts.map(each => {
+    "ask {each.offer.minimum}, else {each.if_unsold.exact_text()}, worth {each.worth.exact_text()}"
+  })
+}
+
+test "a lot that can be offered again has a higher minimum" {
+  expect summary(best(lone_mill(), Terms { attempts: 3, waiting_cost: 5 })) == [
+    "ask 100, else 145/2, worth 345/4",
+    "ask 100, else 55, worth 155/2",
+    "ask 60, else 0, worth 60",
+  ]
+}
+
+test "of two minimums that do equally well, the lower is chosen" {
+  expect best(lone_mill(), Terms { attempts: 2, waiting_cost: 40 })[0].offer.minimum == 60
+  expect best(lone_mill(), Terms { attempts: 2, waiting_cost: 39 })[0].offer.minimum == 100
+}
+
+test "the plan gives up unless waiting more than pays for itself" {
+  expect best(lone_mill(), Terms { attempts: 2, waiting_cost: 59 })[0].tries_again()
+  waiting_cost = each(60, 61, Int.max_value())
+  expect not best(lone_mill(), Terms { attempts: 2, waiting_cost })[0].tries_again()
+}
+
+test "no list of minimums clears more than the plan's, which clears what it says" (
+  market: Market,
+  waiting_cost: Cost,
+  seasons: Seasons,
+) {
+  attempts = best(market.mills(), Terms { attempts: seasons, waiting_cost })
+  expect attempts.size == seasons
+
+  last = attempts.find_where(each => not each.tries_again()) else panic("the plan has to end")
+  auctions = attempts[..last + 1].map(each => market.tally(each.offer.minimum))
+  net = model.net_value(auctions, waiting_cost, seasons)
+  expect net == market.best_net_value(waiting_cost, seasons)
+
+  expected = Fraction {
+    numerator: Integer.from_i128(net).magnitude,
+    denominator: nat(auctions[0].whole).pow(seasons),
+  }
+
+  expect attempts[0].worth.compare(expected) == 0
+}
