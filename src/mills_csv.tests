@@ -1,0 +1,52 @@
+const header = "mill,attendance,valuation,chance\n"
+
+fn summary(text: Str) -> Text {
+  mills = parse(text) catch e { return e.message }
+  lines = mills.map(each => {
+    "{each.name}: {each.outcomes.map(outcome => "{outcome.bid} x{outcome.weight}").join(", ")}"
+  })
+
+  lines.join("; ")
+}
+
+test "a mill's rows are gathered, however its name is capitalized" {
+  expect summary(header + "Alder,1/2,10,25%\nBirch,1,7.50,1\n alder ,50%,20,75%\n")
+    == "Alder: -1 x4, 1000 x1, 2000 x3; Birch: 750 x1"
+}
+
+test "only a mill's first row needs its attendance" {
+  expect summary(header + "Alder,1,10,1/2\nAlder,,20,1/2\n") == "Alder: 1000 x1, 2000 x1"
+  expect summary(header + "Alder,,10,1/2\nAlder,1,20,1/2\n")
+    == `line 2: the attendance has to be from 0 to 1, written like 0.75, 75% or 3/4, but it's ""`
+  expect summary(header + "Alder,0.5,10,1/2\nAlder,0.6,20,1/2\n")
+    == "line 3: the attendance for Alder isn't the same as on line 2"
+}
+
+test "a spreadsheet's file is read, with its columns in any order and others beside them" {
+  text = "\u{feff}Chance, Mill,Note,Valuation,Attendance\r\n,,,,\r\n1,\"Fir, Inc.\",new,5,1\r\n"
+  expect summary(text) == "Fir, Inc.: 500 x1"
+}
+
+test "a mistake is reported with its line" {
+  expect summary(header + "Alder,1,10,1\n\n,1,10,1\n") == "line 4: the mill has no name"
+  expect summary(header + "Alder,1,-10,1\n")
+    == `line 2: the valuation has to be an amount such as 52000 or 52000.50, but it's "-10"`
+  expect summary(header + "Alder,1,10,100\n")
+    == `line 2: the chance has to be from 0 to 1, written like 0.75, 75% or 3/4, but it's "100"`
+  expect summary(header + "Alder,1,10,1\nBirch,1,10,0.5\nBirch,1,20,0.4\n")
+    == "line 3: the chances for Birch total 9/10, and not 1"
+  expect summary(header + "Alder,1,52,000,1\n").starts_with("line 2: ")
+}
+
+test "a table needs its header and a mill" {
+  expect summary(each("", "Alder,0.5,10,1\n", "mill,valuation,chance\n"))
+    == "the first row has to name the columns mill,attendance,valuation,chance"
+  expect summary(header) == "no mills are listed"
+}
+
+test "a damaged table is read or refused, and never crashes" (position: u8, new_byte: u8?) {
+  var input = (header + "Alder,1/2,10.5,25%\n\"Birch\",1,7,1\nAlder,,20,0.75\n").into_bytes()
+  index = Int(position) % input.size
+  if new_byte is some(byte) { input[index] = byte } else { input.truncate(index) }
+  expect summary(input.utf8_lossy()) != ""
+}

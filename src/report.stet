@@ -1,0 +1,109 @@
+// Writes a plan for the sales officer to read. This is the only place where anything is rounded.
+import big { Nat }
+import unicode
+import ./fraction { Fraction, nat }
+import ./mill { Mill }
+import ./money { Cents }
+import ./outlook { Outlook }
+import ./plan { Attempt }
+
+// A row of a section: a label, and a number both rounded and exact.
+data Figure { label: Text, rounded: Text, exact: Fraction }
+
+pub fn write(mills: [Mill], attempts: [Attempt], waiting_cost: Cents) -> Text {
+  overall = Outlook.of(attempts, mills.size, waiting_cost)
+  var sections: List<Text> = [
+    schedule(attempts),
+    section("The whole plan", overall_figures(mills, overall, attempts[0].worth)),
+  ]
+
+  for at, attempt in attempts {
+    is_given_up = at > 0 and not attempts[at - 1].tries_again()
+    aside = if is_given_up { ", if the lot is offered again anyway" } else { "" }
+    title = "Attempt {at + 1}, at a minimum of {minimum_text(attempt)}{aside}"
+    sections.push(section(title, attempt_figures(mills, attempt)))
+  }
+
+  sections.join("\n")
+}
+
+fn schedule(attempts: [Attempt]) -> Text {
+  var rows: List<List<Text>> = [["Attempt", "Minimum", "If unsold"]]
+  for at, attempt in attempts {
+    next_step = if attempt.tries_again() {
+      "offer it again next season"
+    } else if at + 1 < attempts.size {
+      "give up, since waiting doesn't pay"
+    } else {
+      "no attempts are left"
+    }
+
+    rows.push(["{at + 1}", minimum_text(attempt), next_step])
+  }
+
+  unicode.format_table(rows, [:right, :right, :left])
+}
+
+fn overall_figures(mills: [Mill], overall: Outlook, worth: Fraction) -> List<Figure> {
+  odds(mills, overall.wins, overall.unsold, overall.whole) + [
+    amount("Expected proceeds", over(overall.proceeds, overall.whole)),
+    amount("Expected cost of waiting", over(overall.waiting, overall.whole)),
+    amount("Expected net value", worth),
+  ]
+}
+
+fn attempt_figures(mills: [Mill], attempt: Attempt) -> List<Figure> {
+  offer = attempt.offer
+  odds(mills, offer.wins, offer.unsold, offer.whole) + [
+    amount("Expected proceeds", over(offer.proceeds, offer.whole)),
+    amount("Value of trying again", attempt.if_unsold),
+    amount("Expected net value", attempt.worth),
+  ]
+}
+
+fn odds(mills: [Mill], wins: [Nat], unsold: Nat, whole: Nat) -> List<Figure> {
+  sold = whole.checked_sub(unsold) else panic("a chance is at most one")
+  var figures: List<Figure> = [chance("Sale", over(sold, whole))]
+  for at, bidder in mills {
+    figures.push(chance("  to {bidder.name}", over(wins[at], whole)))
+  }
+
+  figures + [chance("No sale", over(unsold, whole))]
+}
+
+fn section(title: Str, figures: [Figure]) -> Text {
+  var rows = List<List<Text>>()
+  for figure in figures {
+    rows.push(["  {figure.label}", figure.rounded, "exactly {figure.exact.exact_text()}"])
+  }
+
+  "{title}\n{unicode.format_table(rows, [:left, :right, :left])}"
+}
+
+fn chance(label: Str, exact: Fraction) -> Figure {
+  Figure { label, rounded: percent_text(exact), exact }
+}
+
+fn amount(label: Str, cents: Fraction) -> Figure {
+  exact = over(cents.numerator, cents.denominator.mul(nat(100)))
+  Figure { label, rounded: hundredths_text(cents.rounded()), exact }
+}
+
+// Only what's impossible is shown as 0.00%, and only what's certain as 100.00%.
+fn percent_text(exact: Fraction) -> Text {
+  hundredths = over(exact.numerator.mul(nat(10_000)), exact.denominator).rounded()
+  if hundredths.is_zero() and not exact.is_zero() { return "<0.01%" }
+  if hundredths == nat(10_000) and exact.numerator != exact.denominator { return ">99.99%" }
+  "{hundredths_text(hundredths)}%"
+}
+
+fn minimum_text(attempt: Attempt) -> Text { hundredths_text(nat(attempt.offer.minimum)) }
+
+// Writes 123456 as 1,234.56.
+fn hundredths_text(hundredths: Nat) -> Text {
+  digits = hundredths.decimal().pad_start(3, '0')
+  point = digits.size - 2
+  "{digits[..point]}.{digits[point..]}".with_commas()
+}
+
+fn over(numerator: Nat, denominator: Nat) -> Fraction { Fraction { numerator, denominator } }
