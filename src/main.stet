@@ -1,4 +1,4 @@
-// timber [FILE] --waiting-cost AMOUNT [--attempts N]
+// timber [FILE] --waiting-cost AMOUNT [--attempts N] [--minimum AMOUNT]
 //
 // Reads a table of mills, and prints the best minimum price for each attempt to sell a lot.
 import cli
@@ -19,12 +19,14 @@ data Options {
   file: cli.FileOrDash?,
   waiting_cost: Price,         // what it costs to wait another season
   attempts: AttemptCount = 3,  // the most times that the lot can be offered
+  minimum: Price?,             // use this minimum at every attempt, in place of the best
 }
 
 Options is cli.Cli {
   file as "FILE"
   waiting_cost as "-w --waiting-cost AMOUNT"
   attempts as "-n --attempts N"
+  minimum as "-m --minimum AMOUNT"
 }
 
 fn read_mills(file: cli.FileOrDash?) -> List<Mill> {
@@ -42,7 +44,13 @@ fn main() -> u8 {
   }
 
   terms = Terms { attempts: options.attempts, waiting_cost: options.waiting_cost.units }
-  text = report.write(mills, plan.best(mills, terms), terms.waiting_cost)
+  attempts = if options.minimum is some(minimum) {
+    plan.with_minimum(mills, terms, minimum.units)
+  } else {
+    plan.best(mills, terms)
+  }
+
+  text = report.write(mills, attempts, terms.waiting_cost)
   io.with_stdout(add => add(text)) catch e { return io.report(3, "timber: output was lost: {e}") }
 
   0

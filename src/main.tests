@@ -50,6 +50,14 @@ test "there are three attempts by default, and the waiting cost counts to the ce
   })
 }
 
+test "--minimum shows what comes of the officer's own price" with scenarios {
+  with_tool(() => {
+    text = run_command("mills.csv -w 5 -n 1 --minimum 50.50").stdout
+    expect text.contains("Attempt 1, at a minimum of 50.50\n")
+    expect text.contains("Expected proceeds        65.25  exactly 261/4\n")
+  })
+}
+
 test "a mistake in the table exits with 1" with scenarios {
   with_tool(() => {
     expect run_command("-w 5", input: "{header}Alder,1,60,50%\n") == CommandResult {
@@ -68,7 +76,7 @@ test "a missing file or a wrong option exits with 2" with scenarios {
     expect run_command("x -w 5")
       == CommandResult { exit_code: 2, stderr: "timber: \"x\": no such file or folder\n" }
 
-    for options in ["", "-w -1", "-w 0.001", "-w much", "-w 5 -n 0"] {
+    for options in ["", "-w -1", "-w 0.001", "-w much", "-w 5 -n 0", "-w 5 -m -1"] {
       refused = run_command("mills.csv {options}")
       expect refused.exit_code == 2 and refused.stdout == ""
     }

@@ -21,6 +21,11 @@ pub fn Attempt.tries_again(self) -> Bool { not @if_unsold.is_zero() }
 // Returns every attempt that the terms allow, in order, each with its best minimum.
 pub fn best(mills: [Mill], terms: Terms) -> List<Attempt> { choose(auction.offers(mills), terms) }
 
+// The same, but with this minimum at every attempt. The plan still chooses whether to try again.
+pub fn with_minimum(mills: [Mill], terms: Terms, minimum: Cents) -> List<Attempt> {
+  choose([auction.offer_at(mills, minimum)], terms)
+}
+
 fn choose(offers: [Offer], terms: Terms) -> List<Attempt> {
   var last_first = List<Attempt>(), if_unsold = Fraction.whole(0)
   for _ in 0..terms.attempts {

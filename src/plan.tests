@@ -32,6 +32,14 @@ test "the plan gives up unless waiting more than pays for itself" {
   expect not best(lone_mill(), Terms { attempts: 2, waiting_cost })[0].tries_again()
 }
 
+test "a chosen minimum is used at every attempt, even if no mill can reach it" {
+  terms = Terms { attempts: 2, waiting_cost: 5 }
+  expect summary(with_minimum(lone_mill(), terms, 80))
+    == ["ask 80, else 35, worth 115/2", "ask 80, else 0, worth 40"]
+  expect summary(with_minimum(lone_mill(), terms, 101))
+    == ["ask 101, else 0, worth 0", "ask 101, else 0, worth 0"]
+}
+
 test "no list of minimums clears more than the plan's, which clears what it says" (
   market: Market,
   waiting_cost: Cost,
