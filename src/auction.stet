@@ -4,9 +4,13 @@
 // are too many draws to list, so `weigh` adds them up a mill at a time, and the minimums are worked
 // through from the highest down, each building on the one above.
 import big { Nat }
+import ./draws
 import ./fraction { nat }
 import ./mill { Mill, no_bid }
 import ./money { Cents }
+import ./rules
+
+part proofs/weighing
 
 // What comes of offering the lot at a minimum. Each Nat is a numerator over `whole`.
 pub data Offer {
@@ -61,6 +65,8 @@ fn sweep(mills: [Mill], minimums: [Cents]) -> List<Offer> {
 // No valuation may lie between `minimum` and the higher offer's, or above `minimum` if there's
 // none.
 fn offer_below(mills: [Mill], shares: Shares, higher: read Offer?, minimum: Cents) -> Offer {
+  proved require are_shares(shares, mills.size)
+
   // Whoever wins at the higher minimum still does, so only the draws that top out here are new.
   wins = List.filled_by(mills.size, index => {
     new_wins = wins_with(mills, shares, index, minimum)
@@ -74,31 +80,52 @@ fn offer_below(mills: [Mill], shares: Shares, higher: read Offer?, minimum: Cent
     nat(0)
   }
 
-  splits = mills.map(bidder => Split {
-    short: bidder.weight_between(no_bid, minimum - 1),
-    reaching: bidder.weight_between(minimum, Int.max_value()),
-  })
-
-  sold = weigh_counts(splits, shares.parts, 1, mills.size)
+  sold = weigh_counts(mills, shares, minimum, 1, mills.size)
   Offer {
     minimum,
-    whole: weigh_counts(splits, shares.parts, 0, mills.size),
+    whole: weigh_counts(mills, shares, minimum, 0, mills.size),
     wins,
-    unsold: weigh_counts(splits, shares.parts, 0, 0),
-    contested: weigh_counts(splits, shares.parts, 2, mills.size),
+    unsold: weigh_counts(mills, shares, minimum, 0, 0),
+    contested: weigh_counts(mills, shares, minimum, 2, mills.size),
     premium,
     proceeds: sold.mul(nat(minimum)).add(premium),
   }
 }
 
+// Weighs the draws in which from `fewest` to `most` mills reach the minimum.
+fn weigh_counts(mills: [Mill], shares: Shares, minimum: Cents, fewest: Size, most: Size) -> Nat {
+  proved require are_shares(shares, mills.size)
+  claim result.value() == weight_of_counts(mills, minimum, fewest, most)
+
+  splits = mills.map(bidder => Split {
+    short: bidder.weight_between(no_bid, minimum - 1),
+    reaching: bidder.weight_between(minimum, Int.max_value()),
+  })
+
+  payoffs = List.filled_by(mills.size + 1, count => {
+    if fewest <= count <= most { shares.parts } else { nat(0) }
+  })
+
+  proof mixing_counts(mills, splits, payoffs, minimum, fewest, most)
+  weigh(splits, payoffs)
+}
+
 // Weighs the draws in which this mill bids `price` and none bids more, each by the mill's share.
 fn wins_with(mills: [Mill], shares: Shares, winner: Size, price: Cents) -> Nat {
-  if not mills[winner].can_bid(price) { return nat(0) }
+  proved require winner < mills.size, are_shares(shares, mills.size)
+  claim result.value() == weight_won_with(mills, winner, price)
+
+  if not mills[winner].can_bid(price) {
+    proof never_wins_with(mills, winner, price)
+    return nat(0)
+  }
+
   splits = List.filled_by(mills.size, index => Split {
     short: if index == winner { nat(0) } else { mills[index].weight_between(no_bid, price - 1) },
     reaching: mills[index].weight_between(price, price),
   })
 
+  proof mixing_shares(mills, splits, shares, winner, price)
   weigh(splits, shares.by_ties)
 }
 
@@ -107,8 +134,12 @@ fn wins_with(mills: [Mill], shares: Shares, winner: Size, price: Cents) -> Nat {
 data Shares { parts: Nat, by_ties: List<Nat> }
 
 fn Shares.among(mill_count: Size) -> Shares {
+  claim are_shares(result, mill_count)
+
   var parts = nat(1), by_ties: List<Nat> = [nat(0)]
   for ties in 1..mill_count + 1 {
+    invariant are_shares(Shares { parts, by_ties }, ties - 1)
+
     by_ties = by_ties.map(share => share.mul(nat(ties))) + [parts]
     parts = parts.mul(nat(ties))
   }
@@ -120,22 +151,19 @@ fn Shares.among(mill_count: Size) -> Shares {
 // that's in neither rules its draws out.
 data Split { short: Nat, reaching: Nat }
 
-// Weighs the draws in which from `fewest` to `most` mills reach the price.
-fn weigh_counts(splits: [Split], parts: Nat, fewest: Size, most: Size) -> Nat {
-  payoffs = List.filled_by(splits.size + 1, count => {
-    if fewest <= count <= most { parts } else { nat(0) }
-  })
-
-  weigh(splits, payoffs)
-}
-
 // Adds up each draw's weight times `payoffs[k]`, where k of its mills reach the price.
 fn weigh(splits: [Split], payoffs: [Nat]) -> Nat {
   require payoffs.size == splits.size + 1
+  claim result.value() == mixed(splits, payoffs, 0)
 
   // `totals[k]` is the sum for the mills so far, supposing that k of the others reach the price.
   var totals = copy payoffs
-  for split in splits {
+  for at, split in splits {
+    invariant totals.size == payoffs.size - at
+    invariant every others in 0..totals.size {
+      totals[others].value() == mixed(splits[..at], payoffs, others)
+    }
+
     totals = List.filled_by(totals.size - 1, others => {
       split.short.mul(totals[others]).add(split.reaching.mul(totals[others + 1]))
     })

@@ -7,6 +7,7 @@ pub data Fraction { numerator: Nat, denominator: Nat } where not denominator.is_
 
 pub fn nat(number: Int) -> Nat {
   require number >= 0
+  claim result.value() == number
 
   Nat.from_u64(u64(number))
 }

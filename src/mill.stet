@@ -50,12 +50,20 @@ fn add_if_possible(edit outcomes: List<Outcome>, bid: Bid, take weight: Nat) {
 
 // Returns the total weight of the bids from `low` to `high`, including both.
 pub fn Mill.weight_between(self, low: Int, high: Int) -> Nat {
+  claim result.value() == weight_in(@outcomes, low, high)
+
   var total = nat(0)
-  for outcome in @outcomes {
+  for at, outcome in @outcomes {
+    invariant total.value() == weight_in(@outcomes[..at], low, high)
+
     if low <= outcome.bid <= high { total = total.add(outcome.weight) }
   }
 
   total
+}
+
+pub spec fn weight_in(outcomes: [Outcome], low: Int, high: Int) -> Int {
+  outcomes.sum(outcome => if low <= outcome.bid <= high { outcome.weight.value() } else { 0 })
 }
 
 pub fn Mill.can_bid(self, price: Cents) -> Bool { @outcomes.any(outcome => outcome.bid == price) }
