@@ -5,12 +5,13 @@
 // through from the highest down, each building on the one above.
 import big { Nat }
 import ./draws
+import ./expected
 import ./fraction { nat }
 import ./mill { Mill, no_bid }
 import ./money { Cents }
 import ./rules
 
-part proofs/weighing
+part proofs/sweep, proofs/weighing
 
 // What comes of offering the lot at a minimum. Each Nat is a numerator over `whole`.
 pub data Offer {
@@ -23,21 +24,44 @@ pub data Offer {
   proceeds: Nat,    // the expected price, in cents, where no sale counts as 0
 }
 
+// The offer's numbers are what the rules give, over every draw.
+pub spec fn Offer.is_exact(self, mills: [Mill]) -> Bool {
+  @whole.value() == expected.whole(mills)
+    and @unsold.value() == expected.unsold(mills, @minimum)
+    and @proceeds.value() == expected.proceeds(mills, @minimum)
+    and @wins.size == mills.size
+    and every index in 0..mills.size {
+      @wins[index].value() == expected.wins(mills, @minimum, index)
+    }
+}
+
 // Returns the offer at each minimum that may be the best, from the highest down. Those are the
 // valuations, since a minimum between two of them can be raised to the higher without losing a
 // sale.
 pub fn offers(mills: [Mill]) -> List<Offer> {
+  claim result.size > 0 and every offer in result { offer.is_exact(mills) }
+  claim every bidder in mills {
+    every outcome in bidder.outcomes {
+      outcome.bid == no_bid or any offer in result { offer.minimum == outcome.bid }
+    }
+  }
+
   prices = valuations_above(mills, no_bid)
   sweep(mills, if prices.is_empty() { [0] } else { prices })
 }
 
 pub fn offer_at(mills: [Mill], minimum: Cents) -> Offer {
+  claim result.minimum == minimum and result.is_exact(mills)
+
   found = sweep(mills, valuations_above(mills, minimum) + [minimum])
   found[found.size - 1]
 }
 
 // Returns them from the highest down, once each.
 fn valuations_above(mills: [Mill], floor: mill.Bid) -> List<Cents> {
+  claim is_falling(result) and every price in result { price > floor }
+  claim has_bids_above(result, mills, floor)
+
   var prices = List<Cents>()
   for bidder in mills {
     for outcome in bidder.outcomes {
@@ -50,11 +74,23 @@ fn valuations_above(mills: [Mill], floor: mill.Bid) -> List<Cents> {
   prices.reversed()
 }
 
-// The minimums have to fall, and to include every valuation that's above the last of them.
 fn sweep(mills: [Mill], minimums: [Cents]) -> List<Offer> {
+  proved require minimums.size > 0, is_falling(minimums)
+  proved require has_bids_above(minimums, mills, minimums[minimums.size - 1])
+  claim result.size == minimums.size
+  claim every at in 0..result.size {
+    result[at].minimum == minimums[at] and result[at].is_exact(mills)
+  }
+
   shares = Shares.among(mills.size)
   var found = List<Offer>()
-  for minimum in minimums {
+  for at, minimum in minimums {
+    invariant found.size == at
+    invariant every done in 0..at {
+      found[done].minimum == minimums[done] and found[done].can_be_lowered(mills)
+    }
+
+    proof no_bids_in_gap(mills, minimums, at)
     offer = offer_below(mills, shares, found.last(), minimum)
     found.push(offer)
   }
@@ -62,10 +98,19 @@ fn sweep(mills: [Mill], minimums: [Cents]) -> List<Offer> {
   found
 }
 
-// No valuation may lie between `minimum` and the higher offer's, or above `minimum` if there's
-// none.
+// Works out the offer at a minimum from the one at the next valuation up, if there is one.
 fn offer_below(mills: [Mill], shares: Shares, higher: read Offer?, minimum: Cents) -> Offer {
   proved require are_shares(shares, mills.size)
+  proved require if higher is some(above) {
+    above.minimum > minimum and above.can_be_lowered(mills)
+  }
+
+  proved require expected.has_gap(mills, minimum, minimum_of(higher))
+  claim result.minimum == minimum and result.can_be_lowered(mills)
+
+  proof lowering(mills, minimum, minimum_of(higher))
+  proof if higher is none { out_of_reach(mills, minimum_of(higher)) }
+  proof counting(mills, minimum)
 
   // Whoever wins at the higher minimum still does, so only the draws that top out here are new.
   wins = List.filled_by(mills.size, index => {

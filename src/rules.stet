@@ -15,6 +15,7 @@ pub spec fn highest(bids: [Int]) -> Int {
 // If two mills tie for the highest, this equals it.
 pub spec fn second_highest(bids: [Int]) -> Int {
   claim no_bid <= result <= highest(bids)
+  claim result == no_bid or bids.has(result)
 
   last = bids.last() else return no_bid
   earlier = bids[..bids.size - 1]

@@ -43,3 +43,19 @@ proof fn first_wins(mills: [Mill], minimum: Int, count: Int) {
     )
   }
 }
+
+// No mill can bid more than `low` and less than `high`.
+pub spec fn has_gap(mills: [Mill], low: Int, high: Int) -> Bool {
+  every bidder in mills {
+    every outcome in bidder.outcomes { outcome.bid <= low or outcome.bid >= high }
+  }
+}
+
+pub proof fn draws_keep_gap(mills: [Mill], low: Int, high: Int) {
+  require has_gap(mills, low, high)
+  claim every draw in draws.all(mills) {
+    draw.bids.size == mills.size and every bid in draw.bids { bid <= low or bid >= high }
+  }
+
+  draws.all_are_possible(mills)
+}

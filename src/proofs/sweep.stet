@@ -1,0 +1,153 @@
+// Why each offer can be worked out from the one at the next valuation up.
+part of auction
+
+spec fn is_falling(prices: [Int]) -> Bool {
+  every later in 0..prices.size {
+    every earlier in 0..later { prices[earlier] > prices[later] }
+  }
+}
+
+spec fn has_bids_above(prices: [Int], mills: [Mill], floor: Int) -> Bool {
+  every bidder in mills {
+    every outcome in bidder.outcomes { outcome.bid <= floor or prices.has(outcome.bid) }
+  }
+}
+
+// Having no higher offer is like having one that no bid can reach.
+spec fn minimum_of(higher: read Offer?) -> Int {
+  if higher is some(above) { above.minimum } else { Int.max_value() + 1 }
+}
+
+spec fn premium_in(bids: [Int], minimum: Int) -> Int {
+  rules.parts(bids.size) * max(rules.second_highest(bids) - minimum, 0)
+}
+
+spec fn expected_premium(mills: [Mill], minimum: Int) -> Int {
+  draws.total(mills, bids => premium_in(bids, minimum))
+}
+
+spec fn Offer.can_be_lowered(self, mills: [Mill]) -> Bool {
+  @is_exact(mills)
+    and @premium.value() == expected_premium(mills, @minimum)
+    and @contested.value() == weight_of_counts(mills, @minimum, 2, mills.size)
+}
+
+proof fn no_bids_in_gap(mills: [Mill], minimums: [Cents], at: Int) {
+  require 0 <= at < minimums.size, is_falling(minimums)
+  require has_bids_above(minimums, mills, minimums[minimums.size - 1])
+  claim expected.has_gap(
+    mills,
+    minimums[at],
+    if at > 0 { minimums[at - 1] } else { Int.max_value() + 1 },
+  )
+}
+
+proof fn counting(mills: [Mill], minimum: Cents) {
+  claim expected.whole(mills) == weight_of_counts(mills, minimum, 0, mills.size)
+  claim expected.unsold(mills, minimum) == weight_of_counts(mills, minimum, 0, 0)
+  claim expected.proceeds(mills, minimum)
+    == expected_premium(mills, minimum) + minimum * weight_of_counts(mills, minimum, 1, mills.size)
+
+  draws.all_are_possible(mills)
+  prove every draw in draws.all(mills) {
+    rules.is_sold(draw.bids, minimum) == (rules.count_reaching(draw.bids, minimum) >= 1)
+  } by {
+    rules.top_two_by_count(draw.bids, minimum)
+  }
+
+  draws.same(mills, _ => rules.parts(mills.size), bids => counted(bids, minimum, 0, mills.size))
+  draws.same(
+    mills,
+    bids => if rules.is_sold(bids, minimum) { 0 } else { rules.parts(mills.size) },
+    bids => counted(bids, minimum, 0, 0),
+  )
+  prove every draw in draws.all(mills) {
+    rules.parts(mills.size) * rules.price(draw.bids, minimum)
+      == premium_in(draw.bids, minimum) + minimum * counted(draw.bids, minimum, 1, mills.size)
+  } by {
+    price_is_minimum_and_premium(draw.bids, minimum)
+  }
+
+  draws.linear(
+    mills,
+    bids => rules.parts(mills.size) * rules.price(bids, minimum),
+    bids => premium_in(bids, minimum),
+    minimum,
+    bids => counted(bids, minimum, 1, mills.size),
+  )
+}
+
+proof fn price_is_minimum_and_premium(bids: [Int], minimum: Cents) {
+  claim rules.parts(bids.size) * rules.price(bids, minimum)
+    == premium_in(bids, minimum) + minimum * counted(bids, minimum, 1, bids.size)
+
+  rules.top_two_by_count(bids, minimum)
+}
+
+proof fn lowering(mills: [Mill], minimum: Cents, higher: Int) {
+  require minimum < higher, expected.has_gap(mills, minimum, higher)
+  claim expected_premium(mills, minimum)
+    == expected_premium(mills, higher)
+      + (higher - minimum) * weight_of_counts(mills, higher, 2, mills.size)
+  claim every index in 0..mills.size {
+    expected.wins(mills, minimum, index)
+      == expected.wins(mills, higher, index) + weight_won_with(mills, index, minimum)
+  } by {
+    lowering_wins(mills, minimum, higher, index)
+  }
+
+  expected.draws_keep_gap(mills, minimum, higher)
+  prove every draw in draws.all(mills) {
+    premium_in(draw.bids, minimum)
+      == premium_in(draw.bids, higher)
+        + (higher - minimum) * counted(draw.bids, higher, 2, mills.size)
+  } by {
+    lowering_one_premium(draw.bids, minimum, higher)
+  }
+
+  draws.linear(
+    mills,
+    bids => premium_in(bids, minimum),
+    bids => premium_in(bids, higher),
+    higher - minimum,
+    bids => counted(bids, higher, 2, mills.size),
+  )
+}
+
+proof fn lowering_one_premium(bids: [Int], minimum: Cents, higher: Int) {
+  require minimum < higher, every bid in bids { bid <= minimum or bid >= higher }
+  claim premium_in(bids, minimum)
+    == premium_in(bids, higher) + (higher - minimum) * counted(bids, higher, 2, bids.size)
+
+  rules.top_two_by_count(bids, higher)
+}
+
+proof fn lowering_wins(mills: [Mill], minimum: Cents, higher: Int, index: Int) {
+  require minimum < higher, expected.has_gap(mills, minimum, higher)
+  claim expected.wins(mills, minimum, index)
+    == expected.wins(mills, higher, index) + weight_won_with(mills, index, minimum)
+
+  expected.draws_keep_gap(mills, minimum, higher)
+  draws.linear(
+    mills,
+    bids => rules.share(bids, minimum, bids.get(index) else no_bid),
+    bids => rules.share(bids, higher, bids.get(index) else no_bid),
+    1,
+    bids => share_won_with(bids, index, minimum),
+  )
+}
+
+proof fn out_of_reach(mills: [Mill], minimum: Int) {
+  require minimum > Int.max_value()
+  claim expected_premium(mills, minimum) == 0
+    and weight_of_counts(mills, minimum, 2, mills.size) == 0
+  claim every index in 0..mills.size { expected.wins(mills, minimum, index) == 0 } by {
+    draws.zero(mills, bids => rules.share(bids, minimum, bids.get(index) else no_bid))
+  }
+
+  draws.all_are_possible(mills)
+  prove every draw in draws.all(mills) { rules.highest(draw.bids) < minimum }
+  prove every draw in draws.all(mills) { rules.count_reaching(draw.bids, minimum) == 0 }
+  draws.zero(mills, bids => premium_in(bids, minimum))
+  draws.zero(mills, bids => counted(bids, minimum, 2, mills.size))
+}
