@@ -40,6 +40,7 @@ pub spec fn Offer.is_exact(self, mills: [Mill]) -> Bool {
 // sale.
 pub fn offers(mills: [Mill]) -> List<Offer> {
   claim result.size > 0 and every offer in result { offer.is_exact(mills) }
+  claim every offer in result { offer.minimum <= result[0].minimum }
   claim every bidder in mills {
     every outcome in bidder.outcomes {
       outcome.bid == no_bid or any offer in result { offer.minimum == outcome.bid }

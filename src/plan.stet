@@ -1,8 +1,11 @@
 // Chooses the minimum for each attempt, working back from the last.
 import ./auction { Offer }
+import ./expected
 import ./fraction { Fraction, nat }
 import ./mill { Mill }
 import ./money { Cents }
+
+part proofs/plan
 
 pub type AttemptCount = Int where it >= 1
 
@@ -18,17 +21,80 @@ pub data Attempt {
 
 pub fn Attempt.tries_again(self) -> Bool { not @if_unsold.is_zero() }
 
+// What an attempt at this minimum would be worth, over `expected.whole` times the denominator of
+// `if_unsold`.
+pub spec fn worth_at(mills: [Mill], minimum: Int, if_unsold: Fraction) -> Int {
+  expected.proceeds(mills, minimum) * if_unsold.denominator.value()
+    + expected.unsold(mills, minimum) * if_unsold.numerator.value()
+}
+
+pub spec fn Attempt.is_exact(self, mills: [Mill]) -> Bool {
+  @offer.is_exact(mills)
+    and @worth.numerator.value() == worth_at(mills, @offer.minimum, @if_unsold)
+    and @worth.denominator.value() == expected.whole(mills) * @if_unsold.denominator.value()
+}
+
+// Trying again is worth what the next attempt is, less the cost of waiting, if that's above zero.
+pub spec fn counts_trying_again(attempts: [Attempt], cost: Int) -> Bool {
+  attempts.size > 0
+    and attempts[attempts.size - 1].if_unsold.numerator.value() == 0
+    and every at in 1..attempts.size {
+      is_left_after(attempts[at - 1].if_unsold, attempts[at].worth, cost)
+    }
+}
+
+pub spec fn is_left_after(left: Fraction, worth: Fraction, cost: Int) -> Bool {
+  left.numerator.value() * worth.denominator.value()
+    == max(worth.numerator.value() - cost * worth.denominator.value(), 0) * left.denominator.value()
+}
+
 // Returns every attempt that the terms allow, in order, each with its best minimum.
-pub fn best(mills: [Mill], terms: Terms) -> List<Attempt> { choose(auction.offers(mills), terms) }
+pub fn best(mills: [Mill], terms: Terms) -> List<Attempt> {
+  claim result.size == terms.attempts and counts_trying_again(result, terms.waiting_cost)
+  claim every attempt in result { attempt.is_exact(mills) }
+
+  // No other minimum would do better, whether or not it's a valuation.
+  claim every attempt in result {
+    every other: Cents {
+      worth_at(mills, other, attempt.if_unsold) <= attempt.worth.numerator.value()
+    }
+  }
+
+  offers = auction.offers(mills)
+  attempts = choose(offers, terms)
+  proof all_are_exact(mills, offers, attempts)
+  proof valuations_are_enough(mills, offers, attempts, terms.waiting_cost)
+  attempts
+}
 
 // The same, but with this minimum at every attempt. The plan still chooses whether to try again.
 pub fn with_minimum(mills: [Mill], terms: Terms, minimum: Cents) -> List<Attempt> {
-  choose([auction.offer_at(mills, minimum)], terms)
+  claim result.size == terms.attempts and counts_trying_again(result, terms.waiting_cost)
+  claim every attempt in result { attempt.is_exact(mills) and attempt.offer.minimum == minimum }
+
+  offers = [auction.offer_at(mills, minimum)]
+  attempts = choose(offers, terms)
+  proof all_are_exact(mills, offers, attempts)
+  attempts
 }
 
 fn choose(offers: [Offer], terms: Terms) -> List<Attempt> {
+  require offers.size > 0
+  claim result.size == terms.attempts and counts_trying_again(result, terms.waiting_cost)
+  claim every attempt in result { attempt.is_best_of(offers) }
+
   var last_first = List<Attempt>(), if_unsold = Fraction.whole(0)
-  for _ in 0..terms.attempts {
+  for done in 0..terms.attempts {
+    invariant last_first.size == done and every each in last_first { each.is_best_of(offers) }
+    invariant (if done == 0 { if_unsold } else { last_first[0].if_unsold }).numerator.value() == 0
+    invariant if done > 0 {
+      is_left_after(if_unsold, last_first[done - 1].worth, terms.waiting_cost)
+    }
+
+    invariant every at in 1..done {
+      is_left_after(last_first[at].if_unsold, last_first[at - 1].worth, terms.waiting_cost)
+    }
+
     attempt = best_attempt(offers, if_unsold)
     if_unsold = after_waiting(attempt.worth, terms.waiting_cost)
     last_first.push(attempt)
@@ -41,9 +107,14 @@ fn choose(offers: [Offer], terms: Terms) -> List<Attempt> {
 // equally well this takes the last, which has the lowest minimum.
 fn best_attempt(offers: [Offer], if_unsold: Fraction) -> Attempt {
   require offers.size > 0
+  claim result.if_unsold == if_unsold and result.is_best_of(offers)
 
   var chosen = 0, most = nat(0)
   for at, offer in offers {
+    invariant 0 <= chosen < offers.size
+    invariant most.value() == if at == 0 { 0 } else { worth_of(offers[chosen], if_unsold) }
+    invariant every earlier in offers[..at] { worth_of(earlier, if_unsold) <= most.value() }
+
     numerator = offer.proceeds.mul(if_unsold.denominator).add(offer.unsold.mul(if_unsold.numerator))
     if numerator.compare(most) >= 0 {
       chosen = at
@@ -58,6 +129,8 @@ fn best_attempt(offers: [Offer], if_unsold: Fraction) -> Attempt {
 
 // What next season's attempt is worth now. Nobody has to wait, so that's never less than zero.
 fn after_waiting(worth: Fraction, cost: Cents) -> Fraction {
+  claim is_left_after(result, worth, cost)
+
   left = worth.numerator.checked_sub(nat(cost).mul(worth.denominator)) else return Fraction.whole(0)
   Fraction { numerator: left, denominator: worth.denominator }
 }

@@ -59,3 +59,90 @@ pub proof fn draws_keep_gap(mills: [Mill], low: Int, high: Int) {
 
   draws.all_are_possible(mills)
 }
+
+pub spec fn has_no_bid_above(mills: [Mill], top: Int) -> Bool {
+  every bidder in mills {
+    every outcome in bidder.outcomes { outcome.bid <= top }
+  }
+}
+
+// The average price of a sale is from the minimum to the top valuation.
+pub proof fn proceeds_are_in_range(mills: [Mill], minimum: Int, top: Int) {
+  require minimum >= 0, has_no_bid_above(mills, top)
+  claim 0 <= unsold(mills, minimum) <= whole(mills)
+  claim minimum * (whole(mills) - unsold(mills, minimum)) <= proceeds(mills, minimum)
+  claim proceeds(mills, minimum) <= top * (whole(mills) - unsold(mills, minimum))
+
+  sold_at_price(mills, minimum, 1)
+  sold_at_price(mills, minimum, minimum)
+  sold_at_price(mills, minimum, top)
+  draws.zero(mills, _ => 0)
+  draws.at_most(mills, _ => 0, bids => flat_price(bids, minimum, 1, rules.parts(mills.size)))
+  draws.at_most(
+    mills,
+    _ => 0,
+    bids => if rules.is_sold(bids, minimum) { 0 } else { rules.parts(mills.size) },
+  )
+  draws.at_most(
+    mills,
+    bids => flat_price(bids, minimum, minimum, rules.parts(mills.size)),
+    bids => rules.parts(mills.size) * rules.price(bids, minimum),
+  )
+  draws.all_are_possible(mills)
+  prove every draw in draws.all(mills) {
+    if rules.is_sold(draw.bids, minimum) { rules.price(draw.bids, minimum) <= top }
+  }
+
+  draws.at_most(
+    mills,
+    bids => rules.parts(mills.size) * rules.price(bids, minimum),
+    bids => flat_price(bids, minimum, top, rules.parts(mills.size)),
+  )
+}
+
+spec fn flat_price(bids: [Int], minimum: Int, price: Int, parts: Int) -> Int {
+  if rules.is_sold(bids, minimum) { parts * price } else { 0 }
+}
+
+proof fn sold_at_price(mills: [Mill], minimum: Int, price: Int) {
+  claim draws.total(mills, bids => flat_price(bids, minimum, price, rules.parts(mills.size)))
+    == price * (whole(mills) - unsold(mills, minimum))
+
+  parts = rules.parts(mills.size)
+  draws.zero(mills, _ => 0)
+  draws.linear(
+    mills,
+    bids => flat_price(bids, minimum, price, parts),
+    _ => 0,
+    price,
+    bids => flat_price(bids, minimum, 1, parts),
+  )
+  draws.linear(
+    mills,
+    _ => parts,
+    bids => flat_price(bids, minimum, 1, parts),
+    1,
+    bids => if rules.is_sold(bids, minimum) { 0 } else { parts },
+  )
+}
+
+// A minimum that no mill can bid may be raised by a cent without losing a sale.
+pub proof fn raising_loses_nothing(mills: [Mill], minimum: Int) {
+  require minimum >= 0, has_gap(mills, minimum - 1, minimum + 1)
+  claim unsold(mills, minimum) == unsold(mills, minimum + 1)
+  claim proceeds(mills, minimum) <= proceeds(mills, minimum + 1)
+
+  parts = rules.parts(mills.size)
+  draws_keep_gap(mills, minimum - 1, minimum + 1)
+  prove every draw in draws.all(mills) { rules.highest(draw.bids) != minimum }
+  draws.same(
+    mills,
+    bids => if rules.is_sold(bids, minimum) { 0 } else { parts },
+    bids => if rules.is_sold(bids, minimum + 1) { 0 } else { parts },
+  )
+  draws.at_most(
+    mills,
+    bids => parts * rules.price(bids, minimum),
+    bids => parts * rules.price(bids, minimum + 1),
+  )
+}

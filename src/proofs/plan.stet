@@ -1,0 +1,117 @@
+// Why the best of the valuations is the best of all minimums.
+part of plan
+
+spec fn worth_of(offer: Offer, if_unsold: Fraction) -> Int {
+  offer.proceeds.value() * if_unsold.denominator.value()
+    + offer.unsold.value() * if_unsold.numerator.value()
+}
+
+spec fn Attempt.is_best_of(self, offers: [Offer]) -> Bool {
+  offers.has(@offer)
+    and @worth.numerator.value() == worth_of(@offer, @if_unsold)
+    and @worth.denominator.value() == @offer.whole.value() * @if_unsold.denominator.value()
+    and every other in offers { worth_of(other, @if_unsold) <= @worth.numerator.value() }
+}
+
+proof fn all_are_exact(mills: [Mill], offers: [Offer], attempts: [Attempt]) {
+  require every offer in offers { offer.is_exact(mills) }
+  require every attempt in attempts { attempt.is_best_of(offers) }
+  claim every attempt in attempts { attempt.is_exact(mills) }
+}
+
+spec fn cover_valuations(offers: [Offer], mills: [Mill]) -> Bool {
+  offers.size > 0
+    and (every offer in offers { offer.is_exact(mills) and offer.minimum <= offers[0].minimum })
+    and every bidder in mills {
+      every outcome in bidder.outcomes {
+        outcome.bid < 0 or any offer in offers { offer.minimum == outcome.bid }
+      }
+    }
+}
+
+spec fn is_at_most(amount: Fraction, limit: Int) -> Bool {
+  amount.numerator.value() <= limit * amount.denominator.value()
+}
+
+proof fn valuations_are_enough(mills: [Mill], offers: [Offer], attempts: [Attempt], cost: Cents) {
+  require cover_valuations(offers, mills), counts_trying_again(attempts, cost)
+  require every attempt in attempts { attempt.is_best_of(offers) and attempt.is_exact(mills) }
+  claim every at in 0..attempts.size {
+    every other: Cents {
+      worth_at(mills, other, attempts[at].if_unsold) <= attempts[at].worth.numerator.value()
+    }
+  } by {
+    waiting_is_below_top(mills, attempts, cost, offers[0].minimum, at)
+    no_better_minimum(mills, offers, attempts[at], other)
+  }
+}
+
+proof fn no_better_minimum(mills: [Mill], offers: [Offer], attempt: Attempt, other: Cents) {
+  require cover_valuations(offers, mills), attempt.is_best_of(offers)
+  require is_at_most(attempt.if_unsold, offers[0].minimum)
+  decreases max(offers[0].minimum - other, 0)
+  claim worth_at(mills, other, attempt.if_unsold) <= attempt.worth.numerator.value()
+
+  if other > offers[0].minimum {
+    holding_back_is_no_better(mills, offers[0].minimum, other, attempt.if_unsold)
+  } else if not any offer in offers { offer.minimum == other } {
+    no_better_minimum(mills, offers, attempt, other + 1)
+    expected.raising_loses_nothing(mills, other)
+    prove worth_at(mills, other, attempt.if_unsold) <= worth_at(mills, other + 1, attempt.if_unsold)
+  }
+}
+
+proof fn holding_back_is_no_better(mills: [Mill], top: Cents, other: Int, if_unsold: Fraction) {
+  require expected.has_no_bid_above(mills, top), other > top, is_at_most(if_unsold, top)
+  claim worth_at(mills, other, if_unsold) <= worth_at(mills, top, if_unsold)
+
+  expected.proceeds_are_in_range(mills, top, top)
+  expected.proceeds_are_in_range(mills, other, top)
+  prove expected.unsold(mills, other) == expected.whole(mills)
+  prove expected.proceeds(mills, other) == 0
+  sold = expected.whole(mills) - expected.unsold(mills, top)
+  prove expected.proceeds(mills, top) == top * sold
+  prove sold * if_unsold.numerator.value() <= sold * (top * if_unsold.denominator.value())
+}
+
+// Trying again is never worth more than the top valuation.
+proof fn waiting_is_below_top(
+  mills: [Mill],
+  attempts: [Attempt],
+  cost: Cents,
+  top: Cents,
+  at: Int,
+) {
+  require 0 <= at < attempts.size, expected.has_no_bid_above(mills, top)
+  require counts_trying_again(attempts, cost), every attempt in attempts { attempt.is_exact(mills) }
+  decreases attempts.size - at
+  claim is_at_most(attempts[at].if_unsold, top)
+
+  if at + 1 < attempts.size {
+    waiting_is_below_top(mills, attempts, cost, top, at + 1)
+    worth_is_below_top(mills, attempts[at + 1], top)
+    waiting_adds_nothing(attempts[at].if_unsold, attempts[at + 1].worth, cost, top)
+  }
+}
+
+proof fn worth_is_below_top(mills: [Mill], attempt: Attempt, top: Cents) {
+  require expected.has_no_bid_above(mills, top), attempt.is_exact(mills)
+  require is_at_most(attempt.if_unsold, top)
+  claim is_at_most(attempt.worth, top)
+
+  expected.proceeds_are_in_range(mills, attempt.offer.minimum, top)
+  unsold = attempt.offer.unsold.value()
+  denominator = attempt.if_unsold.denominator.value()
+  prove unsold * attempt.if_unsold.numerator.value() <= unsold * (top * denominator)
+  prove attempt.offer.proceeds.value() * denominator
+    <= top * (expected.whole(mills) - unsold) * denominator
+}
+
+proof fn waiting_adds_nothing(left: Fraction, worth: Fraction, cost: Cents, top: Cents) {
+  require is_left_after(left, worth, cost), is_at_most(worth, top)
+  claim is_at_most(left, top)
+
+  prove worth.denominator.value() > 0
+  prove left.numerator.value() * worth.denominator.value()
+    <= top * worth.denominator.value() * left.denominator.value()
+}
