@@ -35,6 +35,19 @@ pub spec fn Offer.is_exact(self, mills: [Mill]) -> Bool {
     }
 }
 
+pub spec fn totals_one(wins: [Nat], unsold: Nat, whole: Nat) -> Bool {
+  wins.sum(win => win.value()) + unsold.value() == whole.value()
+}
+
+pub proof fn exact_odds_total_one(mills: [Mill], offer: Offer) {
+  require offer.is_exact(mills)
+  claim totals_one(offer.wins, offer.unsold, offer.whole)
+
+  expected.chances_total_one(mills, offer.minimum)
+  prove offer.wins.map(win => win.value())
+    == range_list(0, mills.size).map(index => expected.wins(mills, offer.minimum, index))
+}
+
 // Returns the offer at each minimum that may be the best, from the highest down. Those are the
 // valuations, since a minimum between two of them can be raised to the higher without losing a
 // sale.

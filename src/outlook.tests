@@ -11,7 +11,7 @@ fn summary(terms: Terms) -> List<Text> {
     outcomes: [mill.no_bid, price].map(bid => Outcome { bid, weight: nat(1) }),
   })
 
-  outlook = Outlook.of(plan.best(mills, terms), 2, terms.waiting_cost)
+  outlook = Outlook.of(mills, plan.best(mills, terms), terms.waiting_cost)
   numerators = outlook.wins + [outlook.unsold, outlook.proceeds, outlook.waiting]
   numerators.map(numerator => Fraction { numerator, denominator: outlook.whole }.exact_text())
 }
@@ -31,7 +31,7 @@ test "the chances total one, and the proceeds less the waiting are what the plan
   seasons: Seasons,
 ) {
   attempts = plan.best(market.mills(), Terms { attempts: seasons, waiting_cost })
-  outlook = Outlook.of(attempts, market.bidders.size, waiting_cost)
+  outlook = Outlook.of(market.mills(), attempts, waiting_cost)
   var total = outlook.unsold
   for win in outlook.wins { total = total.add(win) }
   expect total == outlook.whole

@@ -11,7 +11,9 @@ import ./plan { Attempt }
 data Figure { label: Text, rounded: Text, exact: Fraction }
 
 pub fn write(mills: [Mill], attempts: [Attempt], waiting_cost: Cents) -> Text {
-  overall = Outlook.of(attempts, mills.size, waiting_cost)
+  proved require attempts.size > 0, every attempt in attempts { attempt.is_exact(mills) }
+
+  overall = Outlook.of(mills, attempts, waiting_cost)
   var sections: List<Text> = [
     schedule(attempts),
     section("The whole plan", overall_figures(mills, overall, attempts[0].worth)),
