@@ -27,3 +27,27 @@ test "a range of bids includes both its ends" {
   expect mill.weight_between(no_bid, 99) == nat(4)
   expect mill.weight_between(401, 400) == nat(0)
 }
+
+type Count = Int where 0 <= it <= 20
+
+test "each weight's part of the total is the attendance times the valuation's chance" (
+  attends: Count,
+  stays_away: Count,
+  last: Count,
+  others: List<Count>,
+) {
+  // The chances are written over unlike denominators, and one is added so that no total is zero.
+  counts = others.map(count => Int(count)) + [last + 1]
+  total = counts.sum()
+  seasons = attends + stays_away + 1
+  valuations = List.filled_by(counts.size, at => {
+    Valuation { price: at, chance: chance("{counts[at] * (at + 1)}/{total * (at + 1)}") }
+  })
+
+  mill = Mill("Alder", chance("{attends}/{seasons}"), valuations)
+  whole = mill.weight_between(no_bid, Int.max_value())
+  expect mill.weight_between(no_bid, no_bid).mul(nat(seasons)) == whole.mul(nat(stays_away + 1))
+  for at, count in counts {
+    expect mill.weight_between(at, at).mul(nat(seasons * total)) == whole.mul(nat(attends * count))
+  }
+}
