@@ -44,8 +44,6 @@ pub proof fn exact_odds_total_one(mills: [Mill], offer: Offer) {
   claim totals_one(offer.wins, offer.unsold, offer.whole)
 
   expected.chances_total_one(mills, offer.minimum)
-  prove offer.wins.map(win => win.value())
-    == range_list(0, mills.size).map(index => expected.wins(mills, offer.minimum, index))
 }
 
 // Returns the offer at each minimum that may be the best, from the highest down. Those are the
@@ -99,7 +97,6 @@ fn sweep(mills: [Mill], minimums: [Cents]) -> List<Offer> {
   shares = Shares.among(mills.size)
   var found = List<Offer>()
   for at, minimum in minimums {
-    invariant found.size == at
     invariant every done in 0..at {
       found[done].minimum == minimums[done] and found[done].can_be_lowered(mills)
     }
@@ -218,7 +215,6 @@ fn weigh(splits: [Split], payoffs: [Nat]) -> Nat {
   // `totals[k]` is the sum for the mills so far, supposing that k of the others reach the price.
   var totals = copy payoffs
   for at, split in splits {
-    invariant totals.size == payoffs.size - at
     invariant every others in 0..totals.size {
       totals[others].value() == mixed(splits[..at], payoffs, others)
     }

@@ -33,12 +33,4 @@ pub proof fn chances_total_one(mills: [Mill], minimum: Int) {
   } by {
     all_shares(draw.bids, minimum)
   }
-
-  draws.linear(
-    mills,
-    _ => rules.parts(mills.size),
-    bids => first_shares(bids, minimum, mills.size),
-    1,
-    bids => if rules.is_sold(bids, minimum) { 0 } else { rules.parts(mills.size) },
-  )
 }

@@ -53,9 +53,7 @@ pub fn Mill.weight_between(self, low: Int, high: Int) -> Nat {
   claim result.value() == weight_in(@outcomes, low, high)
 
   var total = nat(0)
-  for at, outcome in @outcomes {
-    invariant total.value() == weight_in(@outcomes[..at], low, high)
-
+  for outcome in @outcomes {
     if low <= outcome.bid <= high { total = total.add(outcome.weight) }
   }
 

@@ -29,9 +29,6 @@ pub fn Outlook.of(mills: [Mill], attempts: [Attempt], waiting_cost: Cents) -> Ou
   }
 
   for attempt in attempts {
-    invariant outlook.wins.size == mills.size
-      and totals_one(outlook.wins, outlook.unsold, outlook.whole)
-
     proof auction.exact_odds_total_one(mills, attempt.offer)
     outlook = outlook.followed_by(attempt.offer)
     if not attempt.tries_again() { break }

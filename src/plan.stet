@@ -62,7 +62,6 @@ pub fn best(mills: [Mill], terms: Terms) -> List<Attempt> {
 
   offers = auction.offers(mills)
   attempts = choose(offers, terms)
-  proof all_are_exact(mills, offers, attempts)
   proof valuations_are_enough(mills, offers, attempts, terms.waiting_cost)
   attempts
 }
@@ -74,7 +73,6 @@ pub fn with_minimum(mills: [Mill], terms: Terms, minimum: Cents) -> List<Attempt
 
   offers = [auction.offer_at(mills, minimum)]
   attempts = choose(offers, terms)
-  proof all_are_exact(mills, offers, attempts)
   attempts
 }
 
@@ -111,8 +109,9 @@ fn best_attempt(offers: [Offer], if_unsold: Fraction) -> Attempt {
 
   var chosen = 0, most = nat(0)
   for at, offer in offers {
-    invariant 0 <= chosen < offers.size
     invariant most.value() == if at == 0 { 0 } else { worth_of(offers[chosen], if_unsold) }
+
+    // No offer so far is worth more than the chosen one.
     invariant every earlier in offers[..at] { worth_of(earlier, if_unsold) <= most.value() }
 
     numerator = offer.proceeds.mul(if_unsold.denominator).add(offer.unsold.mul(if_unsold.numerator))

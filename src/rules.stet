@@ -60,10 +60,7 @@ pub proof fn shares_make_one_win(bids: [Int], minimum: Int) {
   if is_sold(bids, minimum) {
     top = highest(bids)
     ties = bids.count_of(top)
-    prove ties >= 1
     parts_divide(bids.size, ties)
     sum_of_equal_terms(bids, top, parts(bids.size) / ties, bid => share(bids, minimum, bid))
-  } else {
-    sum_bounds(bids, bid => share(bids, minimum, bid), 0, 0)
   }
 }

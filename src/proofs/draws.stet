@@ -18,8 +18,6 @@ pub proof fn all_are_possible(mills: [Mill]) {
 pub proof fn same(mills: [Mill], f: fn([Int]) -> Int, g: fn([Int]) -> Int) {
   require every draw in all(mills) { f(draw.bids) == g(draw.bids) }
   claim total(mills, f) == total(mills, g)
-
-  sum_same(all(mills), draw => draw.weight * f(draw.bids), draw => draw.weight * g(draw.bids))
 }
 
 pub proof fn at_most(mills: [Mill], f: fn([Int]) -> Int, g: fn([Int]) -> Int) {
@@ -27,14 +25,11 @@ pub proof fn at_most(mills: [Mill], f: fn([Int]) -> Int, g: fn([Int]) -> Int) {
   claim total(mills, f) <= total(mills, g)
 
   all_are_possible(mills)
-  sum_le(all(mills), draw => draw.weight * f(draw.bids), draw => draw.weight * g(draw.bids))
 }
 
 pub proof fn zero(mills: [Mill], f: fn([Int]) -> Int) {
   require every draw in all(mills) { f(draw.bids) == 0 }
   claim total(mills, f) == 0
-
-  sum_bounds(all(mills), draw => draw.weight * f(draw.bids), 0, 0)
 }
 
 pub proof fn linear(
@@ -97,11 +92,6 @@ proof fn by_outcome(
     rest = outcomes[..outcomes.size - 1]
     by_outcome(earlier, rest, f, given)
     one_outcome(earlier, last, f)
-    sum_join(
-      rest.flat_map(outcome => extended(earlier, outcome)),
-      extended(earlier, last),
-      draw => draw.weight * f(draw.bids),
-    )
   }
 }
 

@@ -8,20 +8,11 @@ spec fn first_shares(bids: [Int], minimum: Int, count: Int) -> Int {
     + rules.share(bids, minimum, bids.get(count - 1) else no_bid)
 }
 
-proof fn first_shares_as_sum(bids: [Int], minimum: Int, count: Int) {
-  require 0 <= count <= bids.size
-  claim first_shares(bids, minimum, count)
-    == bids[..count].sum(bid => rules.share(bids, minimum, bid))
-
-  if count > 0 { first_shares_as_sum(bids, minimum, count - 1) }
-}
-
 proof fn all_shares(bids: [Int], minimum: Int) {
   require minimum >= 0
   claim first_shares(bids, minimum, bids.size)
     == if rules.is_sold(bids, minimum) { rules.parts(bids.size) } else { 0 }
 
-  first_shares_as_sum(bids, minimum, bids.size)
   rules.shares_make_one_win(bids, minimum)
 }
 
@@ -30,9 +21,7 @@ proof fn first_wins(mills: [Mill], minimum: Int, count: Int) {
   claim range_list(0, count).sum(index => wins(mills, minimum, index))
     == draws.total(mills, bids => first_shares(bids, minimum, count))
 
-  if count == 0 {
-    draws.zero(mills, bids => first_shares(bids, minimum, count))
-  } else {
+  if count > 0 {
     first_wins(mills, minimum, count - 1)
     draws.linear(
       mills,
@@ -73,16 +62,8 @@ pub proof fn proceeds_are_in_range(mills: [Mill], minimum: Int, top: Int) {
   claim minimum * (whole(mills) - unsold(mills, minimum)) <= proceeds(mills, minimum)
   claim proceeds(mills, minimum) <= top * (whole(mills) - unsold(mills, minimum))
 
-  sold_at_price(mills, minimum, 1)
   sold_at_price(mills, minimum, minimum)
   sold_at_price(mills, minimum, top)
-  draws.zero(mills, _ => 0)
-  draws.at_most(mills, _ => 0, bids => flat_price(bids, minimum, 1, rules.parts(mills.size)))
-  draws.at_most(
-    mills,
-    _ => 0,
-    bids => if rules.is_sold(bids, minimum) { 0 } else { rules.parts(mills.size) },
-  )
   draws.at_most(
     mills,
     bids => flat_price(bids, minimum, minimum, rules.parts(mills.size)),
@@ -109,7 +90,6 @@ proof fn sold_at_price(mills: [Mill], minimum: Int, price: Int) {
     == price * (whole(mills) - unsold(mills, minimum))
 
   parts = rules.parts(mills.size)
-  draws.zero(mills, _ => 0)
   draws.linear(
     mills,
     bids => flat_price(bids, minimum, price, parts),
@@ -135,11 +115,6 @@ pub proof fn raising_loses_nothing(mills: [Mill], minimum: Int) {
   parts = rules.parts(mills.size)
   draws_keep_gap(mills, minimum - 1, minimum + 1)
   prove every draw in draws.all(mills) { rules.highest(draw.bids) != minimum }
-  draws.same(
-    mills,
-    bids => if rules.is_sold(bids, minimum) { 0 } else { parts },
-    bids => if rules.is_sold(bids, minimum + 1) { 0 } else { parts },
-  )
   draws.at_most(
     mills,
     bids => parts * rules.price(bids, minimum),

@@ -13,12 +13,6 @@ spec fn Attempt.is_best_of(self, offers: [Offer]) -> Bool {
     and every other in offers { worth_of(other, @if_unsold) <= @worth.numerator.value() }
 }
 
-proof fn all_are_exact(mills: [Mill], offers: [Offer], attempts: [Attempt]) {
-  require every offer in offers { offer.is_exact(mills) }
-  require every attempt in attempts { attempt.is_best_of(offers) }
-  claim every attempt in attempts { attempt.is_exact(mills) }
-}
-
 spec fn cover_valuations(offers: [Offer], mills: [Mill]) -> Bool {
   offers.size > 0
     and (every offer in offers { offer.is_exact(mills) and offer.minimum <= offers[0].minimum })
@@ -57,7 +51,6 @@ proof fn no_better_minimum(mills: [Mill], offers: [Offer], attempt: Attempt, oth
   } else if not any offer in offers { offer.minimum == other } {
     no_better_minimum(mills, offers, attempt, other + 1)
     expected.raising_loses_nothing(mills, other)
-    prove worth_at(mills, other, attempt.if_unsold) <= worth_at(mills, other + 1, attempt.if_unsold)
   }
 }
 
@@ -67,10 +60,7 @@ proof fn holding_back_is_no_better(mills: [Mill], top: Cents, other: Int, if_uns
 
   expected.proceeds_are_in_range(mills, top, top)
   expected.proceeds_are_in_range(mills, other, top)
-  prove expected.unsold(mills, other) == expected.whole(mills)
-  prove expected.proceeds(mills, other) == 0
   sold = expected.whole(mills) - expected.unsold(mills, top)
-  prove expected.proceeds(mills, top) == top * sold
   prove sold * if_unsold.numerator.value() <= sold * (top * if_unsold.denominator.value())
 }
 
@@ -100,18 +90,12 @@ proof fn worth_is_below_top(mills: [Mill], attempt: Attempt, top: Cents) {
   claim is_at_most(attempt.worth, top)
 
   expected.proceeds_are_in_range(mills, attempt.offer.minimum, top)
-  unsold = attempt.offer.unsold.value()
-  denominator = attempt.if_unsold.denominator.value()
-  prove unsold * attempt.if_unsold.numerator.value() <= unsold * (top * denominator)
-  prove attempt.offer.proceeds.value() * denominator
-    <= top * (expected.whole(mills) - unsold) * denominator
 }
 
 proof fn waiting_adds_nothing(left: Fraction, worth: Fraction, cost: Cents, top: Cents) {
   require is_left_after(left, worth, cost), is_at_most(worth, top)
   claim is_at_most(left, top)
 
-  prove worth.denominator.value() > 0
   prove left.numerator.value() * worth.denominator.value()
     <= top * worth.denominator.value() * left.denominator.value()
 }

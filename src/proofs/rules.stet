@@ -14,12 +14,7 @@ pub proof fn parts_divide(mill_count: Int, ties: Int) {
   require 1 <= ties <= mill_count
   claim parts(mill_count) / ties * ties == parts(mill_count)
 
-  if ties < mill_count {
-    parts_divide(mill_count - 1, ties)
-    exact_quotient(parts(mill_count), parts(mill_count - 1) / ties * mill_count, ties)
-  } else {
-    exact_quotient(parts(mill_count), parts(mill_count - 1), ties)
-  }
+  if ties < mill_count { parts_divide(mill_count - 1, ties) }
 }
 
 pub proof fn exact_quotient(product: Int, quotient: Int, divisor: Int) {

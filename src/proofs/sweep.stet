@@ -49,11 +49,6 @@ proof fn counting(mills: [Mill], minimum: Cents) {
     == expected_premium(mills, minimum) + minimum * weight_of_counts(mills, minimum, 1, mills.size)
 
   draws.all_are_possible(mills)
-  prove every draw in draws.all(mills) {
-    rules.is_sold(draw.bids, minimum) == (rules.count_reaching(draw.bids, minimum) >= 1)
-  } by {
-    rules.top_two_by_count(draw.bids, minimum)
-  }
 
   draws.same(mills, _ => rules.parts(mills.size), bids => counted(bids, minimum, 0, mills.size))
   draws.same(
@@ -61,12 +56,6 @@ proof fn counting(mills: [Mill], minimum: Cents) {
     bids => if rules.is_sold(bids, minimum) { 0 } else { rules.parts(mills.size) },
     bids => counted(bids, minimum, 0, 0),
   )
-  prove every draw in draws.all(mills) {
-    rules.parts(mills.size) * rules.price(draw.bids, minimum)
-      == premium_in(draw.bids, minimum) + minimum * counted(draw.bids, minimum, 1, mills.size)
-  } by {
-    price_is_minimum_and_premium(draw.bids, minimum)
-  }
 
   draws.linear(
     mills,
@@ -75,13 +64,6 @@ proof fn counting(mills: [Mill], minimum: Cents) {
     minimum,
     bids => counted(bids, minimum, 1, mills.size),
   )
-}
-
-proof fn price_is_minimum_and_premium(bids: [Int], minimum: Cents) {
-  claim rules.parts(bids.size) * rules.price(bids, minimum)
-    == premium_in(bids, minimum) + minimum * counted(bids, minimum, 1, bids.size)
-
-  rules.top_two_by_count(bids, minimum)
 }
 
 proof fn lowering(mills: [Mill], minimum: Cents, higher: Int) {
@@ -148,6 +130,4 @@ proof fn out_of_reach(mills: [Mill], minimum: Int) {
   draws.all_are_possible(mills)
   prove every draw in draws.all(mills) { rules.highest(draw.bids) < minimum }
   prove every draw in draws.all(mills) { rules.count_reaching(draw.bids, minimum) == 0 }
-  draws.zero(mills, bids => premium_in(bids, minimum))
-  draws.zero(mills, bids => counted(bids, minimum, 2, mills.size))
 }

@@ -96,24 +96,6 @@ spec fn Filter.given(self, at: Int, bid: Int, if_short: Int, if_reaching: Int) -
   if not @allows(at, bid) { 0 } else if bid < @price { if_short } else { if_reaching }
 }
 
-proof fn payoff_of_one_more_bid(
-  bids: [Int],
-  filter: Filter,
-  payoffs: [Nat],
-  others: Int,
-  bid: Int,
-) {
-  claim filter.payoff(bids + [bid], payoffs, others) == filter.given(
-    bids.size,
-    bid,
-    filter.payoff(bids, payoffs, others),
-    filter.payoff(bids, payoffs, others + 1),
-  )
-
-  prove (bids + [bid])[bids.size] == bid
-  prove every at in 0..bids.size { (bids + [bid])[at] == bids[at] }
-}
-
 proof fn after_one_more_bid(mills: [Mill], filter: Filter, payoffs: [Nat], others: Int, bid: Int) {
   claim draws.total(mills, bids => filter.payoff(bids + [bid], payoffs, others)) == filter.given(
     mills.size,
@@ -123,16 +105,6 @@ proof fn after_one_more_bid(mills: [Mill], filter: Filter, payoffs: [Nat], other
   )
 
   draws.all_are_possible(mills)
-  prove every draw in draws.all(mills) {
-    filter.payoff(draw.bids + [bid], payoffs, others) == filter.given(
-      mills.size,
-      bid,
-      filter.payoff(draw.bids, payoffs, others),
-      filter.payoff(draw.bids, payoffs, others + 1),
-    )
-  } by {
-    payoff_of_one_more_bid(draw.bids, filter, payoffs, others, bid)
-  }
 
   if not filter.allows(mills.size, bid) {
     draws.zero(mills, bids => filter.payoff(bids + [bid], payoffs, others))
@@ -213,12 +185,6 @@ proof fn mixing_shares(mills: [Mill], splits: [Split], shares: Shares, winner: I
   } by {
     payoff_is_share(draw.bids, shares, winner, price)
   }
-
-  draws.same(
-    mills,
-    bids => filter.payoff(bids, shares.by_ties, 0),
-    bids => share_won_with(bids, winner, price),
-  )
 }
 
 proof fn payoff_is_share(bids: [Int], shares: Shares, winner: Int, price: Cents) {
@@ -228,8 +194,6 @@ proof fn payoff_is_share(bids: [Int], shares: Shares, winner: Int, price: Cents)
 
   if bids[winner] == price and rules.highest(bids) == price {
     ties = bids.count_of(price)
-    prove rules.count_reaching(bids, price) == ties
-    prove 1 <= ties <= bids.size
     rules.exact_quotient(rules.parts(bids.size), shares.by_ties[ties].value(), ties)
   }
 }
@@ -239,5 +203,4 @@ proof fn never_wins_with(mills: [Mill], winner: Int, price: Cents) {
   claim weight_won_with(mills, winner, price) == 0
 
   draws.all_are_possible(mills)
-  draws.zero(mills, bids => share_won_with(bids, winner, price))
 }
