@@ -23,3 +23,10 @@
 - The recommended minimum is a valuation that some mill can really bring. If several do equally
   well, it's the lowest of them. If no mill can ever turn up, it's 0.
 - If trying again would exactly break even, the plan gives up.
+- A plan that gives up still shows the later attempts, in case the lot is offered again anyway.
+  They don't count toward the whole plan's figures.
+- Rows whose mill names differ only in case or in surrounding spaces are one mill's. If a mill lists
+  a valuation twice, the chances add up. A later row that gives its attendance has to agree.
+- The table's columns may be in any order. Other columns and empty rows are ignored.
+- A half is rounded up in print. A chance that's possible but would round to 0.00% is shown as
+  <0.01%, and one that's uncertain but would round to 100.00% as >99.99%.
