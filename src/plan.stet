@@ -71,9 +71,7 @@ pub fn with_minimum(mills: [Mill], terms: Terms, minimum: Cents) -> List<Attempt
   claim result.size == terms.attempts and counts_trying_again(result, terms.waiting_cost)
   claim every attempt in result { attempt.is_exact(mills) and attempt.offer.minimum == minimum }
 
-  offers = [auction.offer_at(mills, minimum)]
-  attempts = choose(offers, terms)
-  attempts
+  choose([auction.offer_at(mills, minimum)], terms)
 }
 
 fn choose(offers: [Offer], terms: Terms) -> List<Attempt> {
