@@ -24,6 +24,17 @@ expect_text out '1   100.00  offer it again next season'
 expect_text out '2    60.00  no attempts are left'
 expect_text out '77.50  exactly 155/2'
 
+# The output can't be written if it's closed, or if the disk is full.
+expect_exit 3 sh -c '"$PROGRAM" mills.csv --waiting-cost 5 >&-'
+expect_text err 'timber: output was lost'
+if [ -c /dev/full ]; then
+  # A short report is only written at the end, and a long one overflows the buffer before then.
+  for attempts in 1 500; do
+    expect_exit 3 sh -c '"$PROGRAM" mills.csv -w 5 -n "$1" > /dev/full' sh "$attempts"
+    expect_text err 'timber: output was lost: "standard output": the disk is full'
+  done
+fi
+
 echo 'Birch,2,60,1' >> mills.csv
 expect_exit 1 "$PROGRAM" mills.csv --waiting-cost 5
 expect_text err 'line 4: the attendance has to be from 0 to 1'
