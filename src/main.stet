@@ -10,16 +10,14 @@ import ./money { Amount }
 import ./plan { AttemptCount, Terms }
 import ./report
 
-type Price = Amount where it >= 0, "can't be negative"
-
 // Picks the minimum price for each attempt to auction a lot of timber, and prints the exact odds.
 // FILE, or else standard input, is a CSV table with the columns mill,attendance,valuation,chance
 // and a row for each valuation that a mill may have, such as Alder,80%,52000,1/4.
 data Options {
   file: cli.FileOrDash?,
-  waiting_cost: Price,         // what it costs to wait another season
+  waiting_cost: Amount,        // what it costs to wait another season
   attempts: AttemptCount = 3,  // the most times that the lot can be offered
-  minimum: Price?,             // use this minimum at every attempt, in place of the best
+  minimum: Amount?,            // use this minimum at every attempt, in place of the best
 }
 
 Options is cli.Cli {
@@ -43,9 +41,9 @@ fn main() -> u8 {
     }
   }
 
-  terms = Terms { attempts: options.attempts, waiting_cost: options.waiting_cost.units }
+  terms = Terms { attempts: options.attempts, waiting_cost: options.waiting_cost.cents }
   attempts = if options.minimum is some(minimum) {
-    plan.with_minimum(mills, terms, minimum.units)
+    plan.with_minimum(mills, terms, minimum.cents)
   } else {
     plan.best(mills, terms)
   }

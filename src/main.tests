@@ -83,6 +83,17 @@ test "a missing file or a wrong option exits with 2" with scenarios {
   })
 }
 
+test "52.000 is refused, and not read as 52" with scenarios {
+  with_tool(() => {
+    expect run_command("-w 5", input: "{header}Alder,1,52.000,1\n").exit_code == 1
+    expect run_command("mills.csv -w 5 -m 52.000").exit_code == 2
+    expect run_command("mills.csv -w 52.000") == CommandResult {
+      exit_code: 2,
+      stderr: "timber: --waiting-cost has to be an amount such as 6000 or 6000.50 (see --help)\n",
+    }
+  })
+}
+
 test "a reader that goes away ends the tool with 141" with scenarios {
   with_tool(() => {
     process = start_command("mills.csv -w 5")

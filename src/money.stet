@@ -1,14 +1,29 @@
 // Amounts of money, in any one currency that has two decimal places.
+import decimal
 
 pub type Cents = Int where it >= 0
 
-// An amount as a person writes it.
-pub type Amount = Decimal(2)
+// A third decimal place is refused even if it's a zero, since many people write 52000 as 52.000.
+pub fn parse(text: Str) -> Cents? { Cents.of(try decimal.read_entered(text, 2)) }
 
-pub fn parse(text: Str) -> Cents? { Cents.of((try Amount.read(text)).units) }
+// An amount on the command line, which is read just as one in the table is.
+pub data Amount { cents: Cents }
+
+pub Amount is Shown, FromText {
+  misfit = "has to be an amount such as 6000 or 6000.50"
+
+  fn text(self) -> Text { decimal.text(@cents, 2) }
+  fn read(text: Str) -> Amount? { Amount { cents: try parse(text) } }
+}
 
 test "an amount has up to two places" {
   expect parse(each("1200", "1200.0", "1200.00")) == 120_000
   expect parse("0.05") == 5
   expect parse(each("", "-1", "1.005", "1,200", "$5", "92233720368547758.08")) is none
 }
+
+test "a point between thousands isn't taken for a decimal point" {
+  expect parse(each("52.000", "52.500", "1.052.000")) is none
+}
+
+test "any amount reads back as itself" (amount: Amount) { expect Amount.read("{amount}") == amount }
