@@ -32,3 +32,19 @@ test "fractions are put over their least common denominator" {
   expect numerators == [nat(3), nat(2), nat(0)]
   expect common == nat(12)
 }
+
+// The factors are several words long, since the library's gcd treats long numbers differently.
+test "a reduced fraction has its value, and no common factor" (
+  numerator: u16,
+  denominator: u16,
+  factors: List<u64>,
+) {
+  var factor = nat(1)
+  for each in factors { factor = factor.mul(Nat.from_u64(each).add(nat(1))) }
+
+  above = Int(numerator)
+  below = Int(denominator) + 1
+  common = above.gcd(below)
+  inflated = Fraction { numerator: nat(above).mul(factor), denominator: nat(below).mul(factor) }
+  expect inflated.in_lowest_terms() == ratio(above / common, below / common)
+}
