@@ -1,6 +1,7 @@
 // Exact fractions of any size, which are never negative.
 import big { Nat }
 import system
+import ./ratio { Ratio }
 
 // A fraction isn't kept in lowest terms, so compare two by `compare` and not by `==`.
 pub data Fraction { numerator: Nat, denominator: Nat } where not denominator.is_zero()
@@ -8,6 +9,10 @@ pub data Fraction { numerator: Nat, denominator: Nat } where not denominator.is_
 // It has the same value as `numerator / denominator`.
 pub spec fn Fraction.equals(self, numerator: Int, denominator: Int) -> Bool {
   denominator > 0 and @numerator.value() * denominator == numerator * @denominator.value()
+}
+
+pub spec fn Fraction.ratio(self) -> Ratio {
+  Ratio { numerator: @numerator.value(), denominator: @denominator.value() }
 }
 
 pub fn nat(number: Int) -> Nat {
@@ -122,6 +127,10 @@ fn divide_exactly(dividend: Nat, divisor: Nat) -> Nat {
 
 // Reads a chance from 0 to 1, written as 0.75, 75% or 3/4.
 pub fn parse_chance(text: Str) -> Fraction? {
+  claim if result is some(chance) { ratio.written_as(text) == some(chance.ratio()) }
+  claim (result is not none)
+    == (ratio.written_as(text) is some(number) and number.numerator <= number.denominator)
+
   chance = if text.strip_suffix("%") is some(digits) {
     percent = try parse_decimal(digits)
     Fraction { numerator: percent.numerator, denominator: percent.denominator.mul(nat(100)) }
@@ -137,9 +146,17 @@ pub fn parse_chance(text: Str) -> Fraction? {
 }
 
 fn parse_decimal(text: Str) -> Fraction? {
+  claim (result is none) == (ratio.decimal_written_as(text) is none)
+  claim if result is some(number) { ratio.decimal_written_as(text) == some(number.ratio()) }
+
   (whole, after_point) = text.cut('.')
   places = after_point else ""
+  proof ratio.joined_digits(whole, places)
+  proof powers_agree(places.size)
   Fraction { numerator: try parse_digits("{whole}{places}"), denominator: nat(10).pow(places.size) }
 }
+
+// The library of big numbers has its own definition of a power.
+proof fn powers_agree(exponent: Int) { claim big.power(10, exponent) == 10.power(exponent) }
 
 fn parse_digits(text: Str) -> Nat? { Nat.parse_decimal(text, system.no_limit) }
