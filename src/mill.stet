@@ -2,6 +2,9 @@
 import big { Nat }
 import ./fraction { Fraction, nat }
 import ./money { Cents }
+import ./ratio { Ratio }
+
+part proofs/mill
 
 // What a mill that stays away is taken to bid. It's below every minimum, so it can't win or set
 // the price.
@@ -20,13 +23,52 @@ pub data Valuation { price: Cents, chance: Fraction }
 // The chances of a mill's valuations should have totaled one.
 pub data WrongTotal { total: Fraction }
 
+// The sum of the chances that are listed for the prices from `low` to `high`.
+pub spec fn listed_chance(valuations: [Valuation], low: Int, high: Int) -> Ratio {
+  claim result.denominator > 0
+
+  last = valuations.last() else return Ratio { numerator: 0, denominator: 1 }
+  earlier = listed_chance(valuations[..valuations.size - 1], low, high)
+  if low <= last.price <= high { earlier.plus(last.chance.ratio()) } else { earlier }
+}
+
+pub spec fn total_chance(valuations: [Valuation]) -> Ratio {
+  listed_chance(valuations, 0, Int.max_value())
+}
+
+pub spec fn Mill.chance_of(self, bid: Int) -> Ratio {
+  Ratio {
+    numerator: weight_in(@outcomes, bid, bid),
+    denominator: weight_in(@outcomes, no_bid, Int.max_value()),
+  }
+}
+
+// The mill stays away as often as its attendance says. It bids each price with the chance that it
+// attends, times the chance that's listed for that price.
+pub spec fn Mill.has_chances(self, attendance: Fraction, valuations: [Valuation]) -> Bool {
+  @chance_of(no_bid).equals(attendance.ratio().complement()) and every price: Cents {
+    @chance_of(price).equals(attendance.ratio().times(listed_chance(valuations, price, price)))
+  }
+}
+
 // Leaves out whatever has no chance of happening.
 pub fn Mill.new(name: Str, attendance: Fraction, valuations: [Valuation]) -> Mill {
   require attendance.compare(Fraction.whole(1)) <= 0
+  claim succeeds == (total_chance(valuations).numerator == total_chance(valuations).denominator)
+  claim if succeeds {
+    result.name == name and result.has_chances(attendance, valuations)
+  }
 
   (weights, whole) = fraction.over_common_denominator(valuations.map(each => each.chance))
   var total = nat(0)
-  for weight in weights { total = total.add(weight) }
+  for at, weight in weights {
+    invariant total.value() == listed_weight(valuations[..at], weights, 0, Int.max_value())
+
+    total = total.add(weight)
+  }
+
+  proof weights_total_one(valuations, weights, whole.value())
+  proof total.equals_by_value(whole)
   if total != whole {
     fail WrongTotal { total: Fraction { numerator: total, denominator: whole } }
   }
@@ -38,13 +80,31 @@ pub fn Mill.new(name: Str, attendance: Fraction, valuations: [Valuation]) -> Mil
   var outcomes = List<Outcome>()
   add_if_possible(edit outcomes, no_bid, stays_away.mul(whole))
   for at, valuation in valuations {
+    invariant are_scaled(
+      outcomes,
+      stays_away.value() * whole.value(),
+      attends.numerator.value(),
+      valuations[..at],
+      weights,
+    )
+
     add_if_possible(edit outcomes, valuation.price, attends.numerator.mul(weights[at]))
   }
 
-  Mill { name, outcomes }
+  mill = Mill { name, outcomes }
+  proof scaling_keeps_chances(mill, attendance, attends, valuations, weights, whole.value())
+  mill
 }
 
 fn add_if_possible(edit outcomes: List<Outcome>, bid: Bid, take weight: Nat) {
+  claim every low: Int {
+    every high: Int {
+      weight_in(outcomes, low, high)
+        == weight_in(old outcomes, low, high)
+          + if low <= bid <= high { (old weight).value() } else { 0 }
+    }
+  }
+
   if not weight.is_zero() { outcomes.push(Outcome { bid, weight }) }
 }
 

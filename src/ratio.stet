@@ -3,6 +3,28 @@
 
 pub spec data Ratio { numerator: Int, denominator: Int }
 
+pub spec fn Ratio.plus(self, other: Ratio) -> Ratio {
+  Ratio {
+    numerator: @numerator * other.denominator + other.numerator * @denominator,
+    denominator: @denominator * other.denominator,
+  }
+}
+
+pub spec fn Ratio.times(self, other: Ratio) -> Ratio {
+  Ratio { numerator: @numerator * other.numerator, denominator: @denominator * other.denominator }
+}
+
+// One minus this.
+pub spec fn Ratio.complement(self) -> Ratio {
+  Ratio { numerator: @denominator - @numerator, denominator: @denominator }
+}
+
+pub spec fn Ratio.equals(self, other: Ratio) -> Bool {
+  @denominator > 0
+    and other.denominator > 0
+    and @numerator * other.denominator == other.numerator * @denominator
+}
+
 // The number that's written as 0.75, 75% or 3/4, if the text is in one of those forms.
 pub spec fn written_as(text: [u8]) -> Ratio? {
   if text.size > 0 and text[text.size - 1] == '%' {
