@@ -32,8 +32,9 @@ pub spec fn listed_chance(valuations: [Valuation], low: Int, high: Int) -> Ratio
   if low <= last.price <= high { earlier.plus(last.chance.ratio()) } else { earlier }
 }
 
-pub spec fn total_chance(valuations: [Valuation]) -> Ratio {
-  listed_chance(valuations, 0, Int.max_value())
+pub spec fn totals_one(valuations: [Valuation]) -> Bool {
+  total = listed_chance(valuations, 0, Int.max_value())
+  total.numerator == total.denominator
 }
 
 pub spec fn Mill.chance_of(self, bid: Int) -> Ratio {
@@ -54,7 +55,7 @@ pub spec fn Mill.has_chances(self, attendance: Fraction, valuations: [Valuation]
 // Leaves out whatever has no chance of happening.
 pub fn Mill.new(name: Str, attendance: Fraction, valuations: [Valuation]) -> Mill {
   require attendance.compare(Fraction.whole(1)) <= 0
-  claim succeeds == (total_chance(valuations).numerator == total_chance(valuations).denominator)
+  claim succeeds == totals_one(valuations)
   claim if succeeds {
     result.name == name and result.has_chances(attendance, valuations)
   }

@@ -4,6 +4,7 @@ import unicode
 import ./fraction { Fraction }
 import ./mill { Mill, Valuation }
 import ./money
+import ./ratio
 
 const columns: List<Text> = ["mill", "attendance", "valuation", "chance"]
 
@@ -12,8 +13,21 @@ pub data BadTable { message: Text }
 // The rows so far for one mill.
 data Listing { name: Text, line: Int, attendance: Fraction, valuations: List<Valuation> = [] }
 
+spec fn Listing.describes(self, bidder: Mill) -> Bool {
+  bidder.name == @name and bidder.has_chances(@attendance, @valuations)
+}
+
 // Returns the mills in the order that they first appear.
 pub fn parse(text: Str) -> List<Mill> {
+  claim if read_listings(text) returns listings {
+    succeeds
+        == (listings.size > 0 and every listing in listings { mill.totals_one(listing.valuations) })
+      and if succeeds {
+        result.size == listings.size
+          and every at in 0..listings.size { listings[at].describes(result[at]) }
+      }
+  }
+
   listings = read_listings(text) catch csv.ParseError(e) {
     fail at_line(e.line, e.kind.message().text())
   }
@@ -21,7 +35,11 @@ pub fn parse(text: Str) -> List<Mill> {
   if listings.is_empty() { fail BadTable { message: "no mills are listed" } }
 
   var mills = List<Mill>()
-  for listing in listings {
+  for at, listing in listings {
+    invariant mills.size == at and every done in 0..at {
+      mill.totals_one(listings[done].valuations) and listings[done].describes(mills[done])
+    }
+
     mills.push(Mill(listing.name, listing.attendance, listing.valuations) catch e {
       total = e.total.exact_text()
       fail at_line(listing.line, "the chances for {listing.name} total {total}, and not 1")
@@ -49,7 +67,36 @@ fn read_listings(text: Str) -> List<Listing> {
   by_name.values()
 }
 
+// This is the earlier listing, if there was one, with the row's valuation added. Its attendance is
+// the one on its first row, and on any later row that gives one.
+spec fn Listing.adds(self, row: csv.Reader, earlier: read Listing?) -> Bool {
+  added = @valuations.last() else return false
+  kept = @valuations[..@valuations.size - 1]
+  has_attendance = ratio.written_as(cell(row, "attendance")) is some(written)
+    and written.equals(@attendance.ratio())
+  money.parse(cell(row, "valuation")) == some(added.price)
+    and ratio.written_as(cell(row, "chance")) == some(added.chance.ratio())
+    and if earlier is some(before) {
+      @name == before.name
+        and @attendance == before.attendance
+        and kept == before.valuations
+        and (has_attendance or cell(row, "attendance") == "")
+    } else {
+      @name == cell(row, "mill") and has_attendance and kept.size == 0
+    }
+}
+
 fn add_row(edit by_name: Map<Text, Listing>, row: csv.Reader) {
+  spec mill_key = unicode.name_key(cell(row, "mill"))
+  claim if succeeds {
+    by_name.get(mill_key) is some(after) and after.adds(row, (old by_name).get(mill_key))
+  }
+
+  // The other mills are left alone.
+  claim every other: Text {
+    if other != mill_key { by_name.get(other) == (old by_name).get(other) }
+  }
+
   name = cell(row, "mill")
   if name.is_empty() { fail at_line(row.line, "the mill has no name") }
 

@@ -50,8 +50,7 @@ proof fn weight_is_chance(
 
 proof fn weights_total_one(valuations: [Valuation], weights: [Nat], whole: Int) {
   require are_weights(valuations, weights, whole)
-  claim (listed_weight(valuations, weights, 0, Int.max_value()) == whole)
-    == (total_chance(valuations).numerator == total_chance(valuations).denominator)
+  claim (listed_weight(valuations, weights, 0, Int.max_value()) == whole) == totals_one(valuations)
 
   weight_is_chance(valuations, weights, whole, 0, Int.max_value())
 }
