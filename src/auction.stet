@@ -46,12 +46,23 @@ pub proof fn exact_odds_total_one(mills: [Mill], offer: Offer) {
   expected.chances_total_one(mills, offer.minimum)
 }
 
+pub spec fn is_candidate(mills: [Mill], minimum: Int) -> Bool {
+  if mill.all_stay_away(mills) { minimum == 0 } else { mill.is_valuation(mills, minimum) }
+}
+
+pub spec fn are_falling(offers: [Offer]) -> Bool {
+  every later in 0..offers.size {
+    every earlier in 0..later { offers[earlier].minimum > offers[later].minimum }
+  }
+}
+
 // Returns the offer at each minimum that may be the best, from the highest down. Those are the
 // valuations, since a minimum between two of them can be raised to the higher without losing a
 // sale.
 pub fn offers(mills: [Mill]) -> List<Offer> {
   claim result.size > 0 and every offer in result { offer.is_exact(mills) }
-  claim every offer in result { offer.minimum <= result[0].minimum }
+  claim are_falling(result)
+  claim every offer in result { is_candidate(mills, offer.minimum) }
   claim every bidder in mills {
     every outcome in bidder.outcomes {
       outcome.bid == no_bid or any offer in result { offer.minimum == outcome.bid }
@@ -73,6 +84,7 @@ pub fn offer_at(mills: [Mill], minimum: Cents) -> Offer {
 fn valuations_above(mills: [Mill], floor: mill.Bid) -> List<Cents> {
   claim is_falling(result) and every price in result { price > floor }
   claim has_bids_above(result, mills, floor)
+  claim every price in result { mill.is_valuation(mills, price) }
 
   var prices = List<Cents>()
   for bidder in mills {

@@ -126,3 +126,16 @@ pub spec fn weight_in(outcomes: [Outcome], low: Int, high: Int) -> Int {
 }
 
 pub fn Mill.can_bid(self, price: Cents) -> Bool { @outcomes.any(outcome => outcome.bid == price) }
+
+// Some mill has a chance of turning up with this valuation, since no outcome's weight is zero.
+pub spec fn is_valuation(mills: [Mill], price: Int) -> Bool {
+  price >= 0 and any bidder in mills {
+    any outcome in bidder.outcomes { outcome.bid == price }
+  }
+}
+
+pub spec fn all_stay_away(mills: [Mill]) -> Bool {
+  every bidder in mills {
+    every outcome in bidder.outcomes { outcome.bid == no_bid }
+  }
+}

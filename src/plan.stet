@@ -60,6 +60,18 @@ pub fn best(mills: [Mill], terms: Terms) -> List<Attempt> {
     }
   }
 
+  // The minimum is a valuation that some mill can bring, or 0 if no mill can ever turn up.
+  claim every attempt in result { auction.is_candidate(mills, attempt.offer.minimum) }
+
+  // Every lower valuation would do worse.
+  claim every attempt in result {
+    every lower in 0..attempt.offer.minimum {
+      if mill.is_valuation(mills, lower) {
+        worth_at(mills, lower, attempt.if_unsold) < attempt.worth.numerator.value()
+      }
+    }
+  }
+
   offers = auction.offers(mills)
   attempts = choose(offers, terms)
   proof valuations_are_enough(mills, offers, attempts, terms.waiting_cost)
@@ -76,6 +88,7 @@ pub fn with_minimum(mills: [Mill], terms: Terms, minimum: Cents) -> List<Attempt
 
 fn choose(offers: [Offer], terms: Terms) -> List<Attempt> {
   require offers.size > 0
+  proved require auction.are_falling(offers)
   claim result.size == terms.attempts and counts_trying_again(result, terms.waiting_cost)
   claim every attempt in result { attempt.is_best_of(offers) }
 
@@ -103,6 +116,7 @@ fn choose(offers: [Offer], terms: Terms) -> List<Attempt> {
 // equally well this takes the last, which has the lowest minimum.
 fn best_attempt(offers: [Offer], if_unsold: Fraction) -> Attempt {
   require offers.size > 0
+  proved require auction.are_falling(offers)
   claim result.if_unsold == if_unsold and result.is_best_of(offers)
 
   var chosen = 0, most = nat(0)
@@ -111,6 +125,10 @@ fn best_attempt(offers: [Offer], if_unsold: Fraction) -> Attempt {
 
     // No offer so far is worth more than the chosen one.
     invariant every earlier in offers[..at] { worth_of(earlier, if_unsold) <= most.value() }
+
+    // Those after it are worth less.
+    invariant chosen <= at
+      and every later in chosen + 1..at { worth_of(offers[later], if_unsold) < most.value() }
 
     numerator = offer.proceeds.mul(if_unsold.denominator).add(offer.unsold.mul(if_unsold.numerator))
     if numerator.compare(most) >= 0 {

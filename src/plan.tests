@@ -60,3 +60,10 @@ test "no list of minimums clears more than the plan's, which clears what it says
 
   expect attempts[0].worth.compare(expected) == 0
 }
+
+test "a lower minimum that's no mill's valuation isn't chosen, even if it does as well" {
+  twins = List.filled(2, Mill { name: "mill", outcomes: [Outcome { bid: 100, weight: nat(1) }] })
+  terms = Terms { attempts: 1, waiting_cost: 0 }
+  expect summary(with_minimum(twins, terms, 0)) == ["ask 0, else 0, worth 100"]
+  expect summary(best(twins, terms)) == ["ask 100, else 0, worth 100"]
+}

@@ -11,6 +11,9 @@ spec fn Attempt.is_best_of(self, offers: [Offer]) -> Bool {
     and @worth.numerator.value() == worth_of(@offer, @if_unsold)
     and @worth.denominator.value() == @offer.whole.value() * @if_unsold.denominator.value()
     and every other in offers { worth_of(other, @if_unsold) <= @worth.numerator.value() }
+    and every other in offers {
+      if other.minimum < @offer.minimum { worth_of(other, @if_unsold) < @worth.numerator.value() }
+    }
 }
 
 spec fn cover_valuations(offers: [Offer], mills: [Mill]) -> Bool {
