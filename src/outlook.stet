@@ -5,6 +5,9 @@ import ./fraction { nat }
 import ./mill { Mill }
 import ./money { Cents }
 import ./plan { Attempt }
+import ./series
+
+part proofs/outlook
 
 // Each Nat is a numerator over `whole`.
 pub data Outlook {
@@ -15,10 +18,26 @@ pub data Outlook {
   waiting: Nat,     // the expected cost of waiting, in cents
 }
 
+// Its numbers are what comes of holding auctions at these minimums until the lot sells.
+pub spec fn Outlook.is_exact(self, mills: [Mill], minimums: [Int], waiting_cost: Int) -> Bool {
+  @has_sales_of(mills, minimums)
+    and @waiting.value() == series.waiting(mills, minimums, waiting_cost)
+}
+
+pub spec fn Outlook.has_sales_of(self, mills: [Mill], minimums: [Int]) -> Bool {
+  @whole.value() == series.whole(mills, minimums)
+    and @unsold.value() == series.unsold(mills, minimums)
+    and @proceeds.value() == series.proceeds(mills, minimums)
+    and @wins.size == mills.size
+    and every index in 0..mills.size { @wins[index].value() == series.wins(mills, minimums, index) }
+}
+
 // Follows the attempts until the plan gives up.
 pub fn Outlook.of(mills: [Mill], attempts: [Attempt], waiting_cost: Cents) -> Outlook {
   proved require every attempt in attempts { attempt.is_exact(mills) }
+  proved require plan.counts_trying_again(attempts, waiting_cost)
   claim totals_one(result.wins, result.unsold, result.whole)
+  claim result.is_exact(mills, plan.minimums_asked(attempts), waiting_cost)
 
   var outlook = Outlook {
     whole: nat(1),
@@ -28,9 +47,18 @@ pub fn Outlook.of(mills: [Mill], attempts: [Attempt], waiting_cost: Cents) -> Ou
     waiting: nat(0),
   }
 
-  for attempt in attempts {
+  spec var asked: List<Int> = []
+  for at, attempt in attempts {
+    invariant at < attempts.size
+    invariant asked + plan.minimums_asked(attempts[at..]) == plan.minimums_asked(attempts)
+    invariant totals_one(outlook.wins, outlook.unsold, outlook.whole)
+    invariant outlook.is_ready_after(mills, asked, waiting_cost)
+
     proof auction.exact_odds_total_one(mills, attempt.offer)
+    spec before = outlook
     outlook = outlook.followed_by(attempt.offer)
+    proof following_is_exact(mills, asked, waiting_cost, before, attempt.offer, outlook)
+    spec asked = asked + [attempt.offer.minimum]
     if not attempt.tries_again() { break }
     outlook.waiting = outlook.waiting.add(outlook.unsold.mul(nat(waiting_cost)))
   }
@@ -44,6 +72,7 @@ fn Outlook.followed_by(self, offer: Offer) -> Outlook {
   proved require totals_one(@wins, @unsold, @whole),
     totals_one(offer.wins, offer.unsold, offer.whole)
   claim result.wins.size == @wins.size and totals_one(result.wins, result.unsold, result.whole)
+  claim result.follows(self, offer)
 
   wins = List.filled_by(@wins.size, index => {
     @wins[index].mul(offer.whole).add(@unsold.mul(offer.wins[index]))
@@ -56,27 +85,5 @@ fn Outlook.followed_by(self, offer: Offer) -> Outlook {
     unsold: @unsold.mul(offer.unsold),
     proceeds: @proceeds.mul(offer.whole).add(@unsold.mul(offer.proceeds)),
     waiting: @waiting.mul(offer.whole),
-  }
-}
-
-proof fn sum_of_blend(
-  blend: [Nat],
-  first: [Nat],
-  first_factor: Int,
-  second: [Nat],
-  second_factor: Int,
-) {
-  require blend.size == first.size, blend.size == second.size
-  require every at in 0..blend.size {
-    blend[at].value() == first[at].value() * first_factor + second[at].value() * second_factor
-  }
-
-  claim blend.sum(each => each.value())
-    == first.sum(each => each.value()) * first_factor
-      + second.sum(each => each.value()) * second_factor
-
-  if blend.size > 0 {
-    last = blend.size - 1
-    sum_of_blend(blend[..last], first[..last], first_factor, second[..last], second_factor)
   }
 }

@@ -21,6 +21,16 @@ pub data Attempt {
 
 pub fn Attempt.tries_again(self) -> Bool { not @if_unsold.is_zero() }
 
+// The minimums that the plan really asks, up to the first attempt after which it gives up.
+pub spec fn minimums_asked(attempts: [Attempt]) -> [Int] {
+  first = attempts.first() else return []
+  if first.if_unsold.numerator.value() > 0 {
+    [first.offer.minimum] + minimums_asked(attempts[1..])
+  } else {
+    [first.offer.minimum]
+  }
+}
+
 // What an attempt at this minimum would be worth, over `expected.whole` times the denominator of
 // `if_unsold`.
 pub spec fn worth_at(mills: [Mill], minimum: Int, if_unsold: Fraction) -> Int {

@@ -11,7 +11,8 @@ import ./plan { Attempt }
 data Figure { label: Text, rounded: Text, exact: Fraction }
 
 pub fn write(mills: [Mill], attempts: [Attempt], waiting_cost: Cents) -> Text {
-  proved require attempts.size > 0, every attempt in attempts { attempt.is_exact(mills) }
+  proved require every attempt in attempts { attempt.is_exact(mills) }
+  proved require plan.counts_trying_again(attempts, waiting_cost)
 
   overall = Outlook.of(mills, attempts, waiting_cost)
   var sections: List<Text> = [
