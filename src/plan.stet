@@ -4,8 +4,9 @@ import ./expected
 import ./fraction { Fraction, nat }
 import ./mill { Mill }
 import ./money { Cents }
+import ./series
 
-part proofs/plan
+part proofs/net_value, proofs/plan
 
 pub type AttemptCount = Int where it >= 1
 
@@ -58,10 +59,18 @@ pub spec fn is_left_after(left: Fraction, worth: Fraction, cost: Int) -> Bool {
     == max(worth.numerator.value() - cost * worth.denominator.value(), 0) * left.denominator.value()
 }
 
+// The first attempt's worth is the whole plan's proceeds, less its cost of waiting.
+pub spec fn clears_its_worth(mills: [Mill], attempts: [Attempt], cost: Int) -> Bool {
+  asked = minimums_asked(attempts)
+  attempts.size > 0
+    and attempts[0].worth.equals(series.net_value(mills, asked, cost), series.whole(mills, asked))
+}
+
 // Returns every attempt that the terms allow, in order, each with its best minimum.
 pub fn best(mills: [Mill], terms: Terms) -> List<Attempt> {
   claim result.size == terms.attempts and counts_trying_again(result, terms.waiting_cost)
   claim every attempt in result { attempt.is_exact(mills) }
+  claim clears_its_worth(mills, result, terms.waiting_cost)
 
   // No other minimum would do better, whether or not it's a valuation.
   claim every attempt in result {
@@ -84,6 +93,7 @@ pub fn best(mills: [Mill], terms: Terms) -> List<Attempt> {
 
   offers = auction.offers(mills)
   attempts = choose(offers, terms)
+  proof worth_is_net_value(mills, attempts, terms.waiting_cost)
   proof valuations_are_enough(mills, offers, attempts, terms.waiting_cost)
   attempts
 }
@@ -92,8 +102,11 @@ pub fn best(mills: [Mill], terms: Terms) -> List<Attempt> {
 pub fn with_minimum(mills: [Mill], terms: Terms, minimum: Cents) -> List<Attempt> {
   claim result.size == terms.attempts and counts_trying_again(result, terms.waiting_cost)
   claim every attempt in result { attempt.is_exact(mills) and attempt.offer.minimum == minimum }
+  claim clears_its_worth(mills, result, terms.waiting_cost)
 
-  choose([auction.offer_at(mills, minimum)], terms)
+  attempts = choose([auction.offer_at(mills, minimum)], terms)
+  proof worth_is_net_value(mills, attempts, terms.waiting_cost)
+  attempts
 }
 
 fn choose(offers: [Offer], terms: Terms) -> List<Attempt> {

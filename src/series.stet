@@ -35,3 +35,7 @@ pub spec fn waiting(mills: [Mill], minimums: [Int], cost: Int) -> Int {
   later = minimums[1..]
   expected.unsold(mills, minimums[0]) * (cost * whole(mills, later) + waiting(mills, later, cost))
 }
+
+pub spec fn net_value(mills: [Mill], minimums: [Int], cost: Int) -> Int {
+  proceeds(mills, minimums) - waiting(mills, minimums, cost)
+}

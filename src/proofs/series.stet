@@ -1,4 +1,4 @@
-// What one more auction at the end adds to a series.
+// Lemmas about a series of auctions.
 part of series
 
 pub proof fn one_more(mills: [Mill], earlier: [Int], last: Int) {
@@ -35,4 +35,26 @@ pub proof fn one_more_wait(mills: [Mill], earlier: [Int], last: Int, cost: Int) 
 
   one_more(mills, earlier[1..], last)
   if earlier.size > 1 { one_more_wait(mills, earlier[1..], last, cost) }
+}
+
+pub proof fn net_value_by_first(mills: [Mill], minimums: [Int], cost: Int) {
+  require minimums.size > 0
+
+  spec later = minimums[1..]
+  spec gain = if later.size == 0 {
+    0
+  } else {
+    net_value(mills, later, cost) - cost * whole(mills, later)
+  }
+
+  claim net_value(mills, minimums, cost)
+    == expected.proceeds(mills, minimums[0]) * whole(mills, later)
+      + expected.unsold(mills, minimums[0]) * gain
+}
+
+pub proof fn whole_is_positive(mills: [Mill], minimums: [Int]) {
+  require expected.whole(mills) > 0
+  claim whole(mills, minimums) > 0
+
+  if minimums.size > 0 { whole_is_positive(mills, minimums[1..]) }
 }
