@@ -66,6 +66,11 @@ pub spec fn clears_its_worth(mills: [Mill], attempts: [Attempt], cost: Int) -> B
     and attempts[0].worth.equals(series.net_value(mills, asked, cost), series.whole(mills, asked))
 }
 
+pub spec fn clears_at_most(mills: [Mill], minimums: [Int], cost: Int, limit: Fraction) -> Bool {
+  series.net_value(mills, minimums, cost) * limit.denominator.value()
+    <= limit.numerator.value() * series.whole(mills, minimums)
+}
+
 // Returns every attempt that the terms allow, in order, each with its best minimum.
 pub fn best(mills: [Mill], terms: Terms) -> List<Attempt> {
   claim result.size == terms.attempts and counts_trying_again(result, terms.waiting_cost)
@@ -76,6 +81,13 @@ pub fn best(mills: [Mill], terms: Terms) -> List<Attempt> {
   claim every attempt in result {
     every other: Cents {
       worth_at(mills, other, attempt.if_unsold) <= attempt.worth.numerator.value()
+    }
+  }
+
+  // The officer can't clear more in the seasons allowed, by any minimums or by giving up sooner.
+  claim every other: List<Cents> {
+    if 1 <= other.size <= terms.attempts {
+      clears_at_most(mills, other, terms.waiting_cost, result[0].worth)
     }
   }
 
@@ -95,6 +107,7 @@ pub fn best(mills: [Mill], terms: Terms) -> List<Attempt> {
   attempts = choose(offers, terms)
   proof worth_is_net_value(mills, attempts, terms.waiting_cost)
   proof valuations_are_enough(mills, offers, attempts, terms.waiting_cost)
+  proof no_better_plan(mills, attempts, terms.waiting_cost)
   attempts
 }
 

@@ -44,3 +44,84 @@ proof fn worth_with_gain(mills: [Mill], attempt: Attempt, gain: Int, whole: Int)
     expected.whole(mills) * whole,
   )
 }
+
+spec fn Attempt.is_unbeaten(self, mills: [Mill]) -> Bool {
+  @is_exact(mills) and every other: Cents {
+    worth_at(mills, other, @if_unsold) <= @worth.numerator.value()
+  }
+}
+
+// A plan that's best at each attempt is best as a whole.
+proof fn no_better_plan(mills: [Mill], attempts: [Attempt], cost: Int) {
+  require counts_trying_again(attempts, cost),
+    every attempt in attempts { attempt.is_unbeaten(mills) }
+  claim every other: List<Cents> {
+    if 1 <= other.size <= attempts.size { clears_at_most(mills, other, cost, attempts[0].worth) }
+  } by {
+    if 1 <= other.size <= attempts.size { no_better_series(mills, attempts, cost, other) }
+  }
+}
+
+proof fn no_better_series(mills: [Mill], attempts: [Attempt], cost: Int, other: [Int]) {
+  require counts_trying_again(attempts, cost),
+    every attempt in attempts { attempt.is_unbeaten(mills) }
+  require 1 <= other.size <= attempts.size,
+    every minimum in other { 0 <= minimum <= Int.max_value() }
+  decreases other.size
+  claim clears_at_most(mills, other, cost, attempts[0].worth)
+
+  first = attempts[0]
+  later = other[1..]
+  prove expected.whole(mills) > 0
+  series.net_value_by_first(mills, other, cost)
+  if later.size > 0 {
+    later_attempts_count(attempts, cost)
+    no_better_series(mills, attempts[1..], cost, later)
+    series.whole_is_positive(mills, later)
+    whole = series.whole(mills, later)
+    net = series.net_value(mills, later, cost)
+    gain_is_at_most_left(first.if_unsold, attempts[1].worth, cost, net, whole)
+    less_gain_is_no_better(mills, first, other[0], net - cost * whole, whole)
+  } else {
+    less_gain_is_no_better(mills, first, other[0], 0, 1)
+  }
+}
+
+proof fn gain_is_at_most_left(left: Fraction, worth: Fraction, cost: Int, net: Int, whole: Int) {
+  require is_left_after(left, worth, cost), whole > 0
+  require net * worth.denominator.value() <= worth.numerator.value() * whole
+  claim (net - cost * whole) * left.denominator.value() <= left.numerator.value() * whole
+
+  scale = worth.denominator.value()
+  most = max(worth.numerator.value() - cost * scale, 0)
+  prove (net - cost * whole) * scale <= most * whole
+  prove (net - cost * whole) * scale * left.denominator.value()
+    <= most * whole * left.denominator.value()
+  prove (net - cost * whole) * left.denominator.value() * scale
+    <= left.numerator.value() * whole * scale
+}
+
+proof fn less_gain_is_no_better(
+  mills: [Mill],
+  attempt: Attempt,
+  other: Cents,
+  gain: Int,
+  whole: Int,
+) {
+  require attempt.is_unbeaten(mills), whole > 0
+  require gain * attempt.if_unsold.denominator.value()
+    <= attempt.if_unsold.numerator.value() * whole
+  claim (expected.proceeds(mills, other) * whole + expected.unsold(mills, other) * gain)
+      * attempt.worth.denominator.value()
+    <= attempt.worth.numerator.value() * expected.whole(mills) * whole
+
+  expected.proceeds_are_in_range(mills, other, Int.max_value())
+  scale = attempt.if_unsold.denominator.value()
+  unsold = expected.unsold(mills, other)
+  net = expected.proceeds(mills, other) * whole + unsold * gain
+  prove unsold * (gain * scale) <= unsold * (attempt.if_unsold.numerator.value() * whole)
+  prove worth_at(mills, other, attempt.if_unsold) * whole <= attempt.worth.numerator.value() * whole
+  prove net * scale <= attempt.worth.numerator.value() * whole
+  prove net * scale * expected.whole(mills)
+    <= attempt.worth.numerator.value() * whole * expected.whole(mills)
+}
