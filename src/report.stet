@@ -6,9 +6,18 @@ import ./mill { Mill }
 import ./money { Cents }
 import ./outlook { Outlook }
 import ./plan { Attempt }
+import ./printed
 
 // A row of a section: a label, and a number both rounded and exact.
 data Figure { label: Text, rounded: Text, exact: Fraction }
+
+spec fn Figure.is_chance(self, label: [u8], numerator: Int, whole: Int) -> Bool {
+  @label == label and @exact.equals(numerator, whole) and printed.is_percent(@rounded, @exact)
+}
+
+spec fn Figure.is_amount(self, label: [u8], cents: Int, whole: Int) -> Bool {
+  @label == label and @exact.equals(cents, whole * 100) and printed.is_amount(@rounded, @exact)
+}
 
 pub fn write(mills: [Mill], attempts: [Attempt], waiting_cost: Cents) -> Text {
   proved require every attempt in attempts { attempt.is_exact(mills) }
@@ -75,38 +84,55 @@ fn odds(mills: [Mill], wins: [Nat], unsold: Nat, whole: Nat) -> List<Figure> {
 }
 
 fn section(title: Str, figures: [Figure]) -> Text {
-  var rows = List<List<Text>>()
-  for figure in figures {
-    rows.push(["  {figure.label}", figure.rounded, "exactly {figure.exact.exact_text()}"])
-  }
-
+  rows = figures.map(figure => figure.cells())
   "{title}\n{unicode.format_table(rows, [:left, :right, :left])}"
 }
 
+fn Figure.cells(self) -> List<Text> {
+  claim result.size == 3 and result[0] == "  " + @label and result[1] == @rounded
+  claim result[2].starts_with("exactly ") and @exact.is_written_as(result[2].bytes[8..])
+
+  ["  {@label}", @rounded, "exactly {@exact.exact_text()}"]
+}
+
 fn chance(label: Str, exact: Fraction) -> Figure {
+  claim result.is_chance(label, exact.numerator.value(), exact.denominator.value())
+
   Figure { label, rounded: percent_text(exact), exact }
 }
 
 fn amount(label: Str, cents: Fraction) -> Figure {
+  claim result.is_amount(label, cents.numerator.value(), cents.denominator.value())
+
   exact = over(cents.numerator, cents.denominator.mul(nat(100)))
   Figure { label, rounded: hundredths_text(cents.rounded()), exact }
 }
 
 // Only what's impossible is shown as 0.00%, and only what's certain as 100.00%.
 fn percent_text(exact: Fraction) -> Text {
+  claim printed.is_percent(result, exact)
+
   hundredths = over(exact.numerator.mul(nat(10_000)), exact.denominator).rounded()
+  proof hundredths.equals_by_value(nat(10_000))
+  proof exact.numerator.equals_by_value(exact.denominator)
   if hundredths.is_zero() and not exact.is_zero() { return "<0.01%" }
   if hundredths == nat(10_000) and exact.numerator != exact.denominator { return ">99.99%" }
   "{hundredths_text(hundredths)}%"
 }
 
-fn minimum_text(attempt: Attempt) -> Text { hundredths_text(nat(attempt.offer.minimum)) }
+fn minimum_text(attempt: Attempt) -> Text {
+  claim result == printed.hundredths(attempt.offer.minimum)
+
+  hundredths_text(nat(attempt.offer.minimum))
+}
 
 // Writes 123456 as 1,234.56.
 fn hundredths_text(hundredths: Nat) -> Text {
-  digits = hundredths.decimal().pad_start(3, '0')
-  point = digits.size - 2
-  "{digits[..point]}.{digits[point..]}".with_commas()
+  claim result == printed.hundredths(hundredths.value())
+
+  division = hundredths.div_rem(nat(100)) else panic("100 isn't zero")
+  whole = division.quotient.decimal().with_commas()
+  "{whole}.{division.remainder.decimal().pad_start(2, '0')}"
 }
 
 fn over(numerator: Nat, denominator: Nat) -> Fraction { Fraction { numerator, denominator } }
