@@ -1,12 +1,14 @@
 // Writes a plan for the sales officer to read. This is the only place where anything is rounded.
 import big { Nat }
 import unicode
+import ./expected
 import ./fraction { Fraction, nat }
 import ./mill { Mill }
 import ./money { Cents }
 import ./outlook { Outlook }
 import ./plan { Attempt }
 import ./printed
+import ./series
 
 // A row of a section: a label, and a number both rounded and exact.
 data Figure { label: Text, rounded: Text, exact: Fraction }
@@ -19,14 +21,30 @@ spec fn Figure.is_amount(self, label: [u8], cents: Int, whole: Int) -> Bool {
   @label == label and @exact.equals(cents, whole * 100) and printed.is_amount(@rounded, @exact)
 }
 
+// The figures begin with the chance of a sale, each mill's chance by its name, and no sale.
+spec fn begin_with_odds(
+  figures: [Figure],
+  mills: [Mill],
+  wins: fn(Int) -> Int,
+  unsold: Int,
+  whole: Int,
+) -> Bool {
+  figures.size >= mills.size + 2
+    and figures[0].is_chance("Sale", whole - unsold, whole)
+    and (every at in 0..mills.size {
+      figures[at + 1].is_chance("  to " + mills[at].name, wins(at), whole)
+    })
+    and figures[mills.size + 1].is_chance("No sale", unsold, whole)
+}
+
 pub fn write(mills: [Mill], attempts: [Attempt], waiting_cost: Cents) -> Text {
   proved require every attempt in attempts { attempt.is_exact(mills) }
   proved require plan.counts_trying_again(attempts, waiting_cost)
+  proved require plan.clears_its_worth(mills, attempts, waiting_cost)
 
-  overall = Outlook.of(mills, attempts, waiting_cost)
   var sections: List<Text> = [
     schedule(attempts),
-    section("The whole plan", overall_figures(mills, overall, attempts[0].worth)),
+    section("The whole plan", overall_figures(mills, attempts, waiting_cost)),
   ]
 
   for at, attempt in attempts {
@@ -56,15 +74,71 @@ fn schedule(attempts: [Attempt]) -> Text {
   unicode.format_table(rows, [:right, :right, :left])
 }
 
-fn overall_figures(mills: [Mill], overall: Outlook, worth: Fraction) -> List<Figure> {
+fn overall_figures(mills: [Mill], attempts: [Attempt], waiting_cost: Cents) -> List<Figure> {
+  proved require every attempt in attempts { attempt.is_exact(mills) }
+  proved require plan.counts_trying_again(attempts, waiting_cost)
+  proved require plan.clears_its_worth(mills, attempts, waiting_cost)
+  spec asked = plan.minimums_asked(attempts)
+  spec whole = series.whole(mills, asked)
+  spec proceeds = series.proceeds(mills, asked)
+  spec waiting = series.waiting(mills, asked, waiting_cost)
+  claim begin_with_odds(
+    result,
+    mills,
+    at => series.wins(mills, asked, at),
+    series.unsold(mills, asked),
+    whole,
+  )
+  claim result.size == mills.size + 5
+    and result[mills.size + 2].is_amount("Expected proceeds", proceeds, whole)
+    and result[mills.size + 3].is_amount("Expected cost of waiting", waiting, whole)
+    and result[mills.size + 4].is_amount("Expected net value", proceeds - waiting, whole)
+
+  overall = Outlook.of(mills, attempts, waiting_cost)
+  net_value = amount("Expected net value", attempts[0].worth)
+  proof same_amount(net_value, attempts[0].worth, proceeds - waiting, whole)
   odds(mills, overall.wins, overall.unsold, overall.whole) + [
     amount("Expected proceeds", over(overall.proceeds, overall.whole)),
     amount("Expected cost of waiting", over(overall.waiting, overall.whole)),
-    amount("Expected net value", worth),
+    net_value,
   ]
 }
 
+proof fn same_amount(figure: Figure, worth: Fraction, cents: Int, whole: Int) {
+  require figure.exact.equals(worth.numerator.value(), worth.denominator.value() * 100)
+  require worth.equals(cents, whole)
+  claim figure.exact.equals(cents, whole * 100)
+}
+
 fn attempt_figures(mills: [Mill], attempt: Attempt) -> List<Figure> {
+  proved require attempt.is_exact(mills)
+  spec minimum = attempt.offer.minimum
+  spec whole = expected.whole(mills)
+  spec again = attempt.if_unsold.ratio()
+  claim begin_with_odds(
+    result,
+    mills,
+    at => expected.wins(mills, minimum, at),
+    expected.unsold(mills, minimum),
+    whole,
+  )
+  claim result.size == mills.size + 5
+    and result[mills.size + 2].is_amount(
+      "Expected proceeds",
+      expected.proceeds(mills, minimum),
+      whole,
+    )
+    and result[mills.size + 3].is_amount(
+      "Value of trying again",
+      again.numerator,
+      again.denominator,
+    )
+    and result[mills.size + 4].is_amount(
+      "Expected net value",
+      plan.worth_at(mills, minimum, attempt.if_unsold),
+      whole * again.denominator,
+    )
+
   offer = attempt.offer
   odds(mills, offer.wins, offer.unsold, offer.whole) + [
     amount("Expected proceeds", over(offer.proceeds, offer.whole)),
@@ -74,6 +148,10 @@ fn attempt_figures(mills: [Mill], attempt: Attempt) -> List<Figure> {
 }
 
 fn odds(mills: [Mill], wins: [Nat], unsold: Nat, whole: Nat) -> List<Figure> {
+  require wins.size == mills.size
+  claim result.size == mills.size + 2
+  claim begin_with_odds(result, mills, at => wins[at].value(), unsold.value(), whole.value())
+
   sold = whole.checked_sub(unsold) else panic("a chance is at most one")
   var figures: List<Figure> = [chance("Sale", over(sold, whole))]
   for at, bidder in mills {
