@@ -1,5 +1,7 @@
 // These tests run the real main on a simulated machine.
 import server/scenarios { CommandResult, run_command, start_command, write_file }
+import ./model { Cost, Market, Seasons }
+import ./model_report { in_hundredths }
 
 const header = "mill,attendance,valuation,chance\n"
 
@@ -99,5 +101,31 @@ test "a reader that goes away ends the tool with 141" with scenarios {
     process = start_command("mills.csv -w 5")
     process.close_output()
     expect process.wait_for_exit(1m) == 141
+  })
+}
+
+type Minimum = Int where 0 <= it <= model.top_cents + 1
+
+test "every line of the report is what the plain model says" (
+  market: Market,
+  cost: Cost,
+  seasons: Seasons,
+  minimum: Minimum,
+) with scenarios {
+  with_tool(() => {
+    for chosen in [none, some(Int(minimum))] {
+      var options = "-w {in_hundredths(cost)} -n {seasons}"
+      if chosen is some(cents) { options.add(" -m {in_hundredths(cents)}") }
+
+      ran = run_command(options, input: model_report.table_of(market))
+      if market.bidders.is_empty() {
+        expect ran == CommandResult { exit_code: 1, stderr: "timber: no mills are listed\n" }
+      } else {
+        lines = ran.stdout.lines().map(line => line.words().list().join(" "))
+        expect ran.exit_code == 0 and ran.stderr == ""
+        expect lines.filter(line => line != "")
+          == model_report.lines_of(market, cost, seasons, chosen)
+      }
+    }
   })
 }

@@ -1,0 +1,141 @@
+// The model's market as the officer would write it, and the report that should come back. Like the
+// model, it shares no logic with the program.
+import ./model { Market, Tally }
+
+// The mills' rows are interleaved, and a valuation may be listed twice or have no chance.
+pub fn table_of(market: Market) -> Text {
+  var rows = List<(Int, Text)>()
+  for index, bidder in market.bidders {
+    present = bidder.chances.filter(chance => chance.price is not none)
+    attends = present.sum(chance => Int(chance.weight))
+    seasons = bidder.chances.sum(chance => Int(chance.weight))
+    rows.push((0, "Mill {index},{attends}/{seasons},0.10,{if attends == 0 { 1 } else { 0 }}\n"))
+    for at, chance in bidder.chances {
+      price = chance.price else continue
+      valuation = in_hundredths(price * model.cents_per_price)
+      rows.push((at + 1, "MILL {index},,{valuation},{chance.weight}/{attends}\n"))
+    }
+  }
+
+  rows.sort_by(((turn, _)) => turn)
+  "mill,attendance,valuation,chance\n" + rows.map(((_, row)) => row).join("")
+}
+
+// `if_unsold` is out of `scale`, and `worth` is out of `scale` times the tally's whole.
+data Step { minimum: Int, tally: Tally, scale: i128, if_unsold: i128, worth: i128 }
+
+// Each season takes the first of the minimums that does best.
+fn steps_of(market: Market, minimums: [Int], cost: Int, seasons: Int) -> List<Step> {
+  var steps = List<Step>(), scale: i128 = 1, if_unsold: i128 = 0
+  for _ in 0..seasons {
+    var best: Step? = none
+    for minimum in minimums {
+      tally = market.tally(minimum)
+      worth = scale * tally.proceeds + if_unsold * tally.unsold
+      if best is some(earlier) and earlier.worth >= worth { continue }
+      best = Step { minimum, tally, scale, if_unsold, worth }
+    }
+
+    step = best else panic("there's a minimum to try")
+    scale *= step.tally.whole
+    if_unsold = max(step.worth - scale * cost, 0)
+    steps.insert(0, step)
+  }
+
+  steps
+}
+
+fn valuations_of(market: Market) -> List<Int> {
+  prices = market.bidders.flat_map(bidder => bidder.chances.filter_map(chance => chance.price))
+  if prices.is_empty() { [0] } else { prices.map(price => price * model.cents_per_price).sorted() }
+}
+
+// Returns the lines that aren't blank, with one space between words.
+pub fn lines_of(market: Market, cost: Int, seasons: Int, minimum: Int?) -> List<Text> {
+  minimums: List<Int> = if minimum is some(chosen) { [chosen] } else { valuations_of(market) }
+  steps = steps_of(market, minimums, cost, seasons)
+  var lines: List<Text> = ["Attempt Minimum If unsold"]
+  for at, step in steps {
+    next = if at == seasons - 1 {
+      "no attempts are left"
+    } else if step.if_unsold > 0 {
+      "offer it again next season"
+    } else {
+      "give up, since waiting doesn't pay"
+    }
+
+    lines.push("{at + 1} {in_hundredths(step.minimum)} {next}")
+  }
+
+  lines += whole_plan(steps, cost)
+  for at, step in steps {
+    anyway = at > 0 and steps[at - 1].if_unsold == 0
+    aside = if anyway { ", if the lot is offered again anyway" } else { "" }
+    tally = step.tally
+    lines.push("Attempt {at + 1}, at a minimum of {in_hundredths(step.minimum)}{aside}")
+    lines += odds(tally.wins.map(win => i128(win)), tally.unsold, tally.whole)
+    lines.push(amount("Expected proceeds", tally.proceeds, tally.whole))
+    lines.push(amount("Value of trying again", step.if_unsold, step.scale))
+    lines.push(amount("Expected net value", step.worth, step.scale * tally.whole))
+  }
+
+  lines
+}
+
+fn whole_plan(steps: [Step], cost: Int) -> List<Text> {
+  whole = steps[0].scale * steps[0].tally.whole
+  var wins = steps[0].tally.wins.map(_ => i128(0))
+  var unsold = whole, proceeds: i128 = 0, waiting: i128 = 0
+  for step in steps {
+    reached = unsold / step.tally.whole
+    for index, win in step.tally.wins { wins[index] += reached * win }
+    proceeds += reached * step.tally.proceeds
+    unsold = reached * step.tally.unsold
+    if step.if_unsold == 0 { break }
+    waiting += unsold * cost
+  }
+
+  title: List<Text> = ["The whole plan"]
+  title + odds(wins, unsold, whole) + [
+    amount("Expected proceeds", proceeds, whole),
+    amount("Expected cost of waiting", waiting, whole),
+    amount("Expected net value", proceeds - waiting, whole),
+  ]
+}
+
+fn odds(wins: [i128], unsold: i128, whole: i128) -> List<Text> {
+  var sold: i128 = 0, lines = List<Text>()
+  for index, win in wins {
+    sold += win
+    lines.push(chance("to Mill {index}", win, whole))
+  }
+
+  lines.insert(0, chance("Sale", sold, whole))
+  lines + [chance("No sale", unsold, whole)]
+}
+
+fn chance(label: Str, part: i128, whole: i128) -> Text {
+  percent = if 0 < part * 20_000 < whole {
+    "<0.01"
+  } else if 0 < (whole - part) * 20_000 <= whole {
+    ">99.99"
+  } else {
+    in_hundredths(nearest(part * 10_000, whole))
+  }
+
+  "{label} {percent}% exactly {reduced(part, whole)}"
+}
+
+fn amount(label: Str, cents: i128, whole: i128) -> Text {
+  "{label} {in_hundredths(nearest(cents, whole))} exactly {reduced(cents, whole * 100)}"
+}
+
+fn nearest(above: i128, below: i128) -> Int { Int(above / below) + Int(above % below * 2 >= below) }
+
+pub fn in_hundredths(count: Int) -> Text { "{count / 100}.{(count % 100).zero_pad(2)}" }
+
+fn reduced(above: i128, below: i128) -> Text {
+  var common = above, rest = below
+  while rest != 0 { common = replace(edit rest, common % rest) }
+  if common == below { "{above / common}" } else { "{above / common}/{below / common}" }
+}
