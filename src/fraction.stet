@@ -70,7 +70,6 @@ pub fn Fraction.exact_text(self) -> Text {
   claim @is_written_as(result)
 
   lowest = @in_lowest_terms()
-  proof lowest.denominator.equals_by_value(nat(1))
   if lowest.denominator == nat(1) { return "{lowest.numerator}" }
   "{lowest.numerator}/{lowest.denominator}"
 }

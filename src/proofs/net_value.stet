@@ -15,9 +15,7 @@ proof fn worth_is_net_value(mills: [Mill], attempts: [Attempt], cost: Int) {
   first = attempts[0]
   asked = minimums_asked(attempts)
   later = asked[1..]
-  prove expected.whole(mills) > 0
   series.net_value_by_first(mills, asked, cost)
-  series.whole_is_positive(mills, asked)
   if first.if_unsold.numerator.value() > 0 {
     later_attempts_count(attempts, cost)
     worth_is_net_value(mills, attempts[1..], cost)
@@ -75,7 +73,6 @@ proof fn no_better_series(mills: [Mill], attempts: [Attempt], cost: Int, other: 
   prove expected.whole(mills) > 0
   series.net_value_by_first(mills, other, cost)
   if later.size > 0 {
-    later_attempts_count(attempts, cost)
     no_better_series(mills, attempts[1..], cost, later)
     series.whole_is_positive(mills, later)
     whole = series.whole(mills, later)
@@ -91,14 +88,6 @@ proof fn gain_is_at_most_left(left: Fraction, worth: Fraction, cost: Int, net: I
   require is_left_after(left, worth, cost), whole > 0
   require net * worth.denominator.value() <= worth.numerator.value() * whole
   claim (net - cost * whole) * left.denominator.value() <= left.numerator.value() * whole
-
-  scale = worth.denominator.value()
-  most = max(worth.numerator.value() - cost * scale, 0)
-  prove (net - cost * whole) * scale <= most * whole
-  prove (net - cost * whole) * scale * left.denominator.value()
-    <= most * whole * left.denominator.value()
-  prove (net - cost * whole) * left.denominator.value() * scale
-    <= left.numerator.value() * whole * scale
 }
 
 proof fn less_gain_is_no_better(
@@ -120,8 +109,5 @@ proof fn less_gain_is_no_better(
   unsold = expected.unsold(mills, other)
   net = expected.proceeds(mills, other) * whole + unsold * gain
   prove unsold * (gain * scale) <= unsold * (attempt.if_unsold.numerator.value() * whole)
-  prove worth_at(mills, other, attempt.if_unsold) * whole <= attempt.worth.numerator.value() * whole
   prove net * scale <= attempt.worth.numerator.value() * whole
-  prove net * scale * expected.whole(mills)
-    <= attempt.worth.numerator.value() * whole * expected.whole(mills)
 }
