@@ -36,6 +36,8 @@ test "a mistake is reported with its line" {
   expect summary(header + "Alder,1,10,1\nBirch,1,10,0.5\nBirch,1,20,0.4\n")
     == "line 3: the chances for Birch total 9/10, and not 1"
   expect summary(header + "Alder,1,52,000,1\n").starts_with("line 2: ")
+  expect summary(header + "Alder,1,10,1\n" + each(",,\n", "  \n"))
+    == "line 3: a row has a different number of cells than the header"
 }
 
 test "a table needs its header and a mill" {

@@ -17,7 +17,7 @@ pub Amount is Shown, FromText {
 }
 
 test "an amount has up to two places" {
-  expect parse(each("1200", "1200.0", "1200.00")) == 120_000
+  expect parse(each("1200", "1200.0", "1200.00", "1.2e3", "1.2E+03")) == 120_000
   expect parse("0.05") == 5
   expect parse(each("", "-1", "1.005", "1,200", "$5", "92233720368547758.08")) is none
 }
