@@ -16,7 +16,9 @@
 3. Tied mills share the win equally.
 4. All winning chances plus no sale total exactly one.
 5. No other minimum would do better than the recommended one, counting the value of trying again.
-6. Nothing is rounded until it's printed.
+6. Nothing is rounded until it's printed, and then it's to the nearest.
+7. A mill's odds are the attendance and the chances that the officer wrote.
+8. The whole plan's net value is its proceeds less its cost of waiting.
 
 ## Other rules
 - A valuation that equals the minimum buys the lot.
@@ -27,6 +29,8 @@
   They don't count toward the whole plan's figures.
 - Rows whose mill names differ only in case or in surrounding spaces are one mill's. If a mill lists
   a valuation twice, the chances add up. A later row that gives its attendance has to agree.
-- The table's columns may be in any order. Other columns and empty rows are ignored.
+- The table's columns may be in any order. Other columns and empty rows are ignored, but any line
+  with something on it, even spaces, needs as many cells as the first.
+- An amount may have an exponent, as a spreadsheet writes it: 1.5e5 is 150000. A chance may not.
 - A half is rounded up in print. A chance that's possible but would round to 0.00% is shown as
   <0.01%, and one that's uncertain but would round to 100.00% as >99.99%.

@@ -23,7 +23,8 @@ The mills are in a CSV table, from a file or standard input, with a row for each
 
 `attendance` is the chance that the mill turns up, and is only needed on its first row. `chance` is
 the chance of that valuation if it does, and a mill's chances have to total exactly 1. Write either
-as `0.75`, `75%` or `3/4`. Amounts have up to two decimal places, and no commas.
+as `0.75`, `75%` or `3/4`. Amounts have up to two decimal places and no commas, so `52,000` and
+`52.000` are both refused.
 
 | Option | Meaning |
 |-|-|
@@ -54,23 +55,63 @@ proceeds, plus the value of trying again times the chance of no sale. The exact 
 though the rounded ones may not. [NOTES.md](NOTES.md) has the model's assumptions.
 
 It exits with 1 for a mistake in the table, 2 for a wrong option or a file that can't be read, and 3
-if the output can't be written. Fifty mills with 100 valuations each take under two seconds. The
-fractions get longer with each attempt, so a thousand attempts print tens of megabytes.
+if the output can't be written. If the reader of a pipe goes away, as `head` does, it exits quietly
+with 141. Fifty mills with 100 valuations each take about two seconds. The fractions get longer with
+each attempt, so a thousand attempts print tens of megabytes.
 
 ## What's proved and what's tested
 
-These are proved for any mills, once their chances have been read and turned into whole-number
-weights:
+The proofs cover any mills, waiting cost and number of attempts. They say that an answer is right,
+and not that one always comes, since a large enough sale runs out of memory. They rely on the claims
+of Stet's own libraries, such as those for big numbers.
 
-- Each attempt's winning chances, chance of no sale and expected proceeds are exactly what holding
-  the auction for every combination of bids would give. src/rules.stet states the auction's rules.
-- In that auction a lot never sells below its minimum or above the winner's valuation, and tied mills
-  get equal shares that add up to one win.
-- All winning chances plus no sale total exactly one, for each attempt and for the whole plan.
-- No minimum, to the cent, has a higher net value at an attempt than the recommended one. The net
-  value and the value of trying again are as described above.
+**Proved of the table**
+- A chance or an attendance is read as exactly the number that was written, and is refused only if
+  it's above 1 or isn't in one of the three forms (src/ratio.stet).
+- A row that's accepted adds its valuation and chance to its own mill, and changes no other. A
+  mill's attendance is the one on its first row, and on any later row that gives one.
+- Once the rows are gathered, the table is accepted exactly if it has a mill, and each mill's
+  chances total 1.
+- A mill stays away as often as its attendance says, and brings each valuation with its attendance
+  times the chance listed for it.
 
-These are only tested: reading the table and the options, turning chances into weights, the whole
-plan's figures apart from that total, which of several equally good minimums is chosen, and reducing,
-rounding and printing the numbers. Tests also compare small sales with a plain model, which tries
-every combination of bids and every list of minimums.
+**Proved of each attempt**
+- The winning chances, chance of no sale and expected proceeds are exactly what holding the auction
+  for every combination of bids would give. src/rules.stet states the auction's rules.
+- In that auction a lot never sells below its minimum or above the winner's valuation, and tied
+  mills get equal shares that add up to one win.
+- All winning chances plus no sale total exactly one.
+- No minimum, to the cent, has a higher net value than the recommended one. The net value and the
+  value of trying again are as described above.
+- The recommended minimum is a valuation that some mill has a chance of bringing, or 0 if no mill
+  can turn up. Every lower valuation would do worse.
+
+**Proved of the whole plan**
+- Each mill's chance, the chance of no sale, the proceeds and the cost of waiting are exactly what
+  comes of holding the attempts in turn, until the lot sells or the plan ends (src/series.stet).
+- The chances total exactly one, and the net value is the proceeds less the cost of waiting.
+- No other list of minimums within the attempts allowed has a higher net value than the recommended
+  plan, even one that gives up sooner or later.
+
+**Proved of the report's figures**
+- In a section, each label and each mill's name has its own figure.
+- The text after "exactly" has the figure's exact value.
+- The rounded text is the nearest cent or hundredth of a percent, with a half rounded up. The
+  exceptions are <0.01% and >99.99%, for a chance that would wrongly look impossible or certain.
+
+**Checked on every call.** Reducing a fraction, and putting a mill's chances over one denominator,
+use a greatest common divisor from a library that doesn't prove it. Each division by it is checked
+for a remainder, which would stop the program. The proofs that those steps keep a value rest on that.
+
+**Only tested**
+- Splitting the table into rows and cells, passing on every row that isn't empty, matching mills'
+  names, and reading amounts of money.
+- That every row without a mistake is accepted.
+- Reading the options and passing them on, the error messages and the exit codes.
+- That a printed fraction is in its lowest terms.
+- The schedule at the top of the report, the sections' titles, which section goes under each, and
+  the layout.
+
+One test runs the whole command on generated tables and options, and compares every line of the
+report with a plain model's, which tries every combination of bids. Another tries every list of
+minimums for small sales.
