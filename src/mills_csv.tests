@@ -27,6 +27,22 @@ test "a spreadsheet's file is read, with its columns in any order and others bes
   expect summary(text) == "Fir, Inc.: 500 x1"
 }
 
+test "other columns are ignored, even if two have one name or a row has nothing else" {
+  expect summary("mill,Note,attendance,note,valuation,chance\nFir,a,1,b,5,1\n") == "Fir: 500 x1"
+  expect summary("mill,attendance,valuation,chance,note\nFir,1,5,1,\n,,,,as of May\n")
+    == "Fir: 500 x1"
+}
+
+test "an empty row is ignored, whatever its length, and even above the header" {
+  empty = each(",,,\n", ",,\n", "  \n")
+  expect summary(empty + header + "Fir,1,5,1\n") == "Fir: 500 x1"
+  expect summary(header + "Fir,1,5,1\n" + empty) == "Fir: 500 x1"
+}
+
+test "a no-break space is ignored around a column's name, as it is around a cell" {
+  expect summary("mill\u{a0},attendance,valuation,chance\nFir\u{a0},1,5,1\n") == "Fir: 500 x1"
+}
+
 test "a mistake is reported with its line" {
   expect summary(header + "Alder,1,10,1\n\n,1,10,1\n") == "line 4: the mill has no name"
   expect summary(header + "Alder,1,-10,1\n")
@@ -36,7 +52,7 @@ test "a mistake is reported with its line" {
   expect summary(header + "Alder,1,10,1\nBirch,1,10,0.5\nBirch,1,20,0.4\n")
     == "line 3: the chances for Birch total 9/10, and not 1"
   expect summary(header + "Alder,1,52,000,1\n").starts_with("line 2: ")
-  expect summary(header + "Alder,1,10,1\n" + each(",,\n", "  \n"))
+  expect summary(header + "Alder,1,10,1\n" + each("Birch,1,10\n", ",,,,Birch\n"))
     == "line 3: a row has a different number of cells than the header"
 }
 
@@ -44,6 +60,8 @@ test "a table needs its header and a mill" {
   expect summary(each("", "Alder,0.5,10,1\n", "mill,valuation,chance\n"))
     == "the first row has to name the columns mill,attendance,valuation,chance"
   expect summary(header) == "no mills are listed"
+  expect summary("mill,attendance,valuation,chance, Chance\nFir,1,5,1,0\n")
+    == "line 1: two columns have the same name"
 }
 
 test "a damaged table is read or refused, and never crashes" (position: u8, new_byte: u8?) {
