@@ -70,3 +70,69 @@ test "a damaged table is read or refused, and never crashes" (position: u8, new_
   if new_byte is some(byte) { input[index] = byte } else { input.truncate(index) }
   expect summary(input.utf8_lossy()) != ""
 }
+
+// What another column may hold, or be named.
+table Note | text: Str {
+  empty    | ""
+  spaces   | " \u{a0}"
+  word     | "note"
+  capitals | "Note"
+  number   | "1"
+  quoted   | "\"a,\nb\""
+}
+
+table Padding | text: Str {
+  bare        | ""
+  space       | " "
+  no_break    | "\u{a0}"
+}
+
+// What a spreadsheet or an editor may add to a table.
+type Clutter =
+  | column(at: u8, heading: Note, filling: Note)
+  | empty_row(at: u8, commas: Commas, Padding)
+  | remark(at: u8, Note)
+  | swap_columns(u8, u8)
+  | pad_column(at: u8, Padding)
+
+type Commas = Int where 0 <= it <= 8
+
+// Changes the columns first, so that a remark has a cell for each.
+fn cluttered(plain: Str, clutter: [Clutter]) -> Text {
+  var rows = plain.lines().map(line => line.split(',').map(each => "{each}"))
+  for change in clutter {
+    width = rows[0].size
+    match change {
+      :column(at, heading, filling) => for index, edit row in rows {
+        row.insert(Int(at) % (width + 1), if index == 0 { heading.text } else { filling.text })
+      }
+      :swap_columns(a, b) => for edit row in rows { row.swap(Int(a) % width, Int(b) % width) }
+      :pad_column(at, padding) => for edit row in rows {
+        edit padded = row[Int(at) % width]
+        if not padded.has('"') { padded = "{padding.text}{padded}{padding.text}" }
+      }
+      else => {}
+    }
+  }
+
+  var lines = rows.map(row => row.join(","))
+  for change in clutter {
+    if change is :remark(at, note) {
+      cells = rows[0].map(name => if columns.has(unicode.trim(name)) { "" } else { note.text })
+      lines.insert(1 + Int(at) % lines.size, cells.join(","))
+    }
+  }
+
+  for change in clutter {
+    if change is :empty_row(at, commas, padding) {
+      lines.insert(Int(at) % (lines.size + 1), padding.text + ",".repeat(commas))
+    }
+  }
+
+  lines.join("\n")
+}
+
+test "only the cells of the four columns matter" (clutter: List<Clutter>) {
+  plain = header + "Alder,1/2,10,25%\nBirch,1,7.50,1\nAlder,,20,75%\n"
+  expect summary(cluttered(plain, clutter)) == "Alder: -1 x4, 1000 x1, 2000 x3; Birch: 750 x1"
+}
