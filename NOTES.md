@@ -29,8 +29,9 @@
   They don't count toward the whole plan's figures.
 - Rows whose mill names differ only in case or in surrounding spaces are one mill's. If a mill lists
   a valuation twice, the chances add up. A later row that gives its attendance has to agree.
-- The table's columns may be in any order. Other columns and empty rows are ignored, but any line
-  with something on it, even spaces, needs as many cells as the first.
+- The table's columns may be in any order, but each of the four is named just once. Other columns
+  are ignored, and so are empty rows and rows that only fill other columns. The header is the first
+  line that has more than spaces and commas, and every later such line needs as many cells.
 - An amount may have an exponent, as a spreadsheet writes it: 1.5e5 is 150000. A chance may not.
 - A half is rounded up in print. A chance that's possible but would round to 0.00% is shown as
   <0.01%, and one that's uncertain but would round to 100.00% as >99.99%.

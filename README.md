@@ -104,8 +104,8 @@ use a greatest common divisor from a library that doesn't prove it. Each divisio
 for a remainder, which would stop the program. The proofs that those steps keep a value rest on that.
 
 **Only tested**
-- Splitting the table into rows and cells, passing on every row that isn't empty, matching mills'
-  names, and reading amounts of money.
+- Splitting the table into rows, finding each column, passing on every row that isn't empty,
+  matching mills' names, and reading amounts of money.
 - That every row without a mistake is accepted.
 - Reading the options and passing them on, the error messages and the exit codes.
 - That a printed fraction is in its lowest terms.

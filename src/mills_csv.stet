@@ -10,6 +10,9 @@ const columns: List<Text> = ["mill", "attendance", "valuation", "chance"]
 
 pub data BadTable { message: Text }
 
+// A row's cells in the four columns, without the spaces around them.
+data Row { line: Int, name: Text, attendance: Text, valuation: Text, chance: Text }
+
 // The rows so far for one mill.
 data Listing { name: Text, line: Int, attendance: Fraction, valuations: List<Valuation> = [] }
 
@@ -50,44 +53,73 @@ pub fn parse(text: Str) -> List<Mill> {
 }
 
 fn read_listings(text: Str) -> List<Listing> {
-  var reader = csv.named_reader(text, ',')
-  reader.rename_columns(name => name.trim().lower_ascii())
-  for column in columns {
-    if not reader.names.has(column) {
-      fail BadTable { message: "the first row has to name the columns {columns.join(",")}" }
-    }
-  }
-
   var by_name = Map<Text, Listing>()
-  while reader.next() {
-    // A spreadsheet saves an empty row as a line of commas.
-    if not reader.row.all(each => each.is_blank()) { add_row(edit by_name, reader) }
+  for row in read_rows(text) { add_row(edit by_name, row) }
+  by_name.values()
+}
+
+// Returns the rows below the header that have something in one of the four columns.
+fn read_rows(text: Str) -> List<Row> {
+  var reader = csv.reader(text, ',')
+  if not next_filled(edit reader) { fail no_header() }
+
+  width = reader.row.size
+  places = columns.map(column => find_column(reader, column))
+  var rows = List<Row>()
+  while next_filled(edit reader) {
+    if reader.row.size != width {
+      fail at_line(reader.line, "a row has a different number of cells than the header")
+    }
+
+    cells = places.map(place => unicode.trim(reader.row[place]))
+    if cells.all(each => each.is_blank()) { continue }
+
+    [name, attendance, valuation, chance] = cells else panic("there are four columns")
+    rows.push(Row { line: reader.line, name, attendance, valuation, chance })
   }
 
-  by_name.values()
+  rows
+}
+
+// Moves to the next row that isn't empty. A spreadsheet saves an empty row as a line of commas.
+fn next_filled(edit reader: csv.Reader) -> Bool {
+  while reader.next() {
+    if not reader.row.all(each => each.is_blank()) { return true }
+  }
+
+  false
+}
+
+fn find_column(header: csv.Reader, column: Str) -> Size {
+  names = header.row.map(name => unicode.trim(name).lower_ascii())
+  if names.count(name => name == column) > 1 {
+    fail at_line(header.line, "two columns have the same name")
+  }
+
+  names.find(column) else fail no_header()
 }
 
 // This is the earlier listing, if there was one, with the row's valuation added. Its attendance is
 // the one on its first row, and on any later row that gives one.
-spec fn Listing.adds(self, row: csv.Reader, earlier: read Listing?) -> Bool {
+spec fn Listing.adds(self, row: Row, earlier: read Listing?) -> Bool {
   added = @valuations.last() else return false
   kept = @valuations[..@valuations.size - 1]
-  has_attendance = ratio.written_as(cell(row, "attendance")) is some(written)
-    and written.equals(@attendance.ratio())
-  money.parse(cell(row, "valuation")) == some(added.price)
-    and ratio.written_as(cell(row, "chance")) == some(added.chance.ratio())
+  has_attendance =
+    ratio.written_as(row.attendance) is some(written) and written.equals(@attendance.ratio())
+  money.parse(row.valuation) == some(added.price)
+    and ratio.written_as(row.chance) == some(added.chance.ratio())
     and if earlier is some(before) {
       @name == before.name
         and @attendance == before.attendance
         and kept == before.valuations
-        and (has_attendance or cell(row, "attendance") == "")
+        and (has_attendance or row.attendance == "")
     } else {
-      @name == cell(row, "mill") and has_attendance and kept.size == 0
+      @name == row.name and has_attendance and kept.size == 0
     }
 }
 
-fn add_row(edit by_name: Map<Text, Listing>, row: csv.Reader) {
-  spec mill_key = unicode.name_key(cell(row, "mill"))
+fn add_row(edit by_name: Map<Text, Listing>, row: Row) {
+  spec mill_key = unicode.name_key(row.name)
   claim if succeeds {
     by_name.get(mill_key) is some(after) and after.adds(row, (old by_name).get(mill_key))
   }
@@ -97,36 +129,36 @@ fn add_row(edit by_name: Map<Text, Listing>, row: csv.Reader) {
     if other != mill_key { by_name.get(other) == (old by_name).get(other) }
   }
 
-  name = cell(row, "mill")
+  name = row.name
   if name.is_empty() { fail at_line(row.line, "the mill has no name") }
 
   key = unicode.name_key(name)
   edit listing = by_name.get_or_insert_by(key, () => {
-    Listing { name, line: row.line, attendance: chance_in(row, "attendance") }
+    Listing { name, line: row.line, attendance: row.read_chance(row.attendance, "attendance") }
   })
 
   // Only a mill's first row has to give its attendance.
-  if cell(row, "attendance") != ""
-      and chance_in(row, "attendance").compare(listing.attendance) != 0 {
+  if row.attendance != ""
+      and row.read_chance(row.attendance, "attendance").compare(listing.attendance) != 0 {
     fail at_line(row.line, "the attendance for {name} isn't the same as on line {listing.line}")
   }
 
-  price = money.parse(cell(row, "valuation"))
-    else fail bad_cell(row, "valuation", "an amount such as 52000 or 52000.50")
-  listing.valuations.push(Valuation { price, chance: chance_in(row, "chance") })
+  price = money.parse(row.valuation)
+    else fail row.bad_cell(row.valuation, "valuation", "an amount such as 52000 or 52000.50")
+  listing.valuations.push(Valuation { price, chance: row.read_chance(row.chance, "chance") })
 }
 
-fn chance_in(row: csv.Reader, column: Str) -> Fraction {
-  fraction.parse_chance(cell(row, column))
-    else fail bad_cell(row, column, "from 0 to 1, written like 0.75, 75% or 3/4")
+fn Row.read_chance(self, cell: Str, column: Str) -> Fraction {
+  fraction.parse_chance(cell)
+    else fail @bad_cell(cell, column, "from 0 to 1, written like 0.75, 75% or 3/4")
 }
 
-fn cell(row: csv.Reader, column: Str) -> Str {
-  unicode.trim(row.get(column) else panic("the header has every column"))
+fn Row.bad_cell(self, cell: Str, column: Str, expected: Str) -> BadTable {
+  at_line(@line, "the {column} has to be {expected}, but it's \"{cell}\"")
 }
 
-fn bad_cell(row: csv.Reader, column: Str, expected: Str) -> BadTable {
-  at_line(row.line, "the {column} has to be {expected}, but it's \"{cell(row, column)}\"")
+fn no_header() -> BadTable {
+  BadTable { message: "the first row has to name the columns {columns.join(",")}" }
 }
 
 fn at_line(line: Int, problem: Str) -> BadTable { BadTable { message: "line {line}: {problem}" } }
