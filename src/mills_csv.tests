@@ -56,6 +56,11 @@ test "a mistake is reported with its line" {
     == "line 3: a row has a different number of cells than the header"
 }
 
+test "a name that can't be seen is no name" {
+  expect summary(header + each("\u{200b}", "\u{feff}", " \u{2060}") + ",1,10,1\n")
+    == "line 2: the mill has no name"
+}
+
 test "a table needs its header and a mill" {
   expect summary(each("", "Alder,0.5,10,1\n", "mill,valuation,chance\n"))
     == "the first row has to name the columns mill,attendance,valuation,chance"
