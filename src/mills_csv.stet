@@ -130,7 +130,7 @@ fn add_row(edit by_name: Map<Text, Listing>, row: Row) {
   }
 
   name = row.name
-  if name.is_empty() { fail at_line(row.line, "the mill has no name") }
+  if name.is_blank() { fail at_line(row.line, "the mill has no name") }
 
   key = unicode.name_key(name)
   edit listing = by_name.get_or_insert_by(key, () => {
