@@ -44,3 +44,13 @@ expect_text err 'no such file or folder'
 
 expect_exit 0 "$PROGRAM" --help
 expect_text out usage
+
+# The help is output too.
+for option in -h --help; do
+  expect_exit 3 sh -c '"$PROGRAM" "$1" >&-' sh "$option"
+  expect_text err 'timber: output was lost'
+  if [ -c /dev/full ]; then
+    expect_exit 3 sh -c '"$PROGRAM" "$1" > /dev/full' sh "$option"
+    expect_text err 'timber: output was lost: "standard output": the disk is full'
+  fi
+done
