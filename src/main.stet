@@ -33,7 +33,11 @@ fn read_mills(file: cli.FileOrDash?) -> List<Mill> {
 }
 
 fn main() -> u8 {
-  options = cli.read<Options>("timber") catch e { return cli.report(e) }
+  options = cli.read<Options>("timber", prints_help: false) catch e {
+    if e.reason is :help { return print(e.help.map(line => "{line}\n").join("")) }
+    return cli.report(e)
+  }
+
   mills = read_mills(options.file) catch e {
     return match e {
       mills_csv.BadTable(bad) => io.report(1, "timber: {system.unquoted_line(bad.message)}")
@@ -48,7 +52,11 @@ fn main() -> u8 {
     plan.best(mills, terms)
   }
 
-  text = report.write(mills, attempts, terms.waiting_cost)
+  print(report.write(mills, attempts, terms.waiting_cost))
+}
+
+// Returns the exit code.
+fn print(text: Str) -> u8 {
   io.with_stdout(add => add(text)) catch e { return io.report(3, "timber: output was lost: {e}") }
 
   0
