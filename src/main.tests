@@ -96,6 +96,16 @@ test "52.000 is refused, and not read as 52" with scenarios {
   })
 }
 
+// The waiting cost is so high that these would be quick to run, if they weren't refused.
+test "a price that's given to -n in place of -m is refused" with scenarios {
+  with_tool(() => {
+    for attempts in [1001, 5200] {
+      refused = run_command("mills.csv -w 500 -n {attempts}")
+      expect refused.exit_code == 2 and refused.stdout == ""
+    }
+  })
+}
+
 test "a reader that goes away ends the tool with 141" with scenarios {
   with_tool(() => {
     process = start_command("mills.csv -w 5")
