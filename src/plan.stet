@@ -8,6 +8,9 @@ import ./series
 
 part proofs/net_value, proofs/plan
 
+// Each attempt makes the fractions longer, so memory grows with the square of their number.
+const max_attempts = 1000
+
 pub type AttemptCount = Int where it >= 1
 
 // `waiting_cost` is paid before each attempt but the first.
@@ -127,6 +130,7 @@ fn choose(offers: [Offer], terms: Terms) -> List<Attempt> {
   proved require auction.are_falling(offers)
   claim result.size == terms.attempts and counts_trying_again(result, terms.waiting_cost)
   claim every attempt in result { attempt.is_best_of(offers) }
+  claim result.size <= max_attempts
 
   var last_first = List<Attempt>(), if_unsold = Fraction.whole(0)
   for done in 0..terms.attempts {
