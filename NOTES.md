@@ -2,7 +2,8 @@
 
 ## Open questions about the spec
 - **How many attempts are there?** The spec doesn't say. The officer chooses, and the default is 3.
-  A lot that's unsold after the last one is counted as worth nothing.
+  More than 1000 are refused, since tens of thousands would use up the machine's memory. A lot
+  that's unsold after the last one is counted as worth nothing.
 - **Must an unsold lot be offered again?** The spec says that it *can* be, so the plan waits only if
   the next attempt is worth more than the waiting costs, and giving up is free. If the cost is paid
   either way, a plan that gives up should have had lower minimums.

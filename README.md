@@ -29,7 +29,7 @@ as `0.75`, `75%` or `3/4`. Amounts have up to two decimal places and no commas, 
 | Option | Meaning |
 |-|-|
 | `-w`, `--waiting-cost AMOUNT` | What it costs to wait another season. It's required. |
-| `-n`, `--attempts N` | The most times that the lot can be offered. The default is 3. |
+| `-n`, `--attempts N` | The most times that the lot can be offered, up to 1000. The default is 3. |
 | `-m`, `--minimum AMOUNT` | Use this minimum at every attempt, to compare it with the best. |
 
 The report begins like this, and goes on with a section for each attempt:
@@ -61,9 +61,9 @@ each attempt, so a thousand attempts print tens of megabytes.
 
 ## What's proved and what's tested
 
-The proofs cover any mills, waiting cost and number of attempts. They say that an answer is right,
-and not that one always comes, since a large enough sale runs out of memory. They rely on the claims
-of Stet's own libraries, such as those for big numbers.
+The proofs cover any mills, any waiting cost and every number of attempts that's allowed. They say
+that an answer is right, and not that one always comes, since a large enough sale runs out of
+memory. They rely on the claims of Stet's own libraries, such as those for big numbers.
 
 **Proved of the table**
 - A chance or an attendance is read as exactly the number that was written, and is refused only if

@@ -8,10 +8,9 @@ import ./series
 
 part proofs/net_value, proofs/plan
 
-// Each attempt makes the fractions longer, so memory grows with the square of their number.
-const max_attempts = 1000
-
-pub type AttemptCount = Int where it >= 1
+// Each attempt makes the fractions longer, so memory grows with the square of their number. The
+// spec has no limit, and this one is far more seasons than a sale could last.
+pub type AttemptCount = Int where 1 <= it <= 1000
 
 // `waiting_cost` is paid before each attempt but the first.
 pub data Terms { attempts: AttemptCount, waiting_cost: Cents }
@@ -130,7 +129,6 @@ fn choose(offers: [Offer], terms: Terms) -> List<Attempt> {
   proved require auction.are_falling(offers)
   claim result.size == terms.attempts and counts_trying_again(result, terms.waiting_cost)
   claim every attempt in result { attempt.is_best_of(offers) }
-  claim result.size <= max_attempts
 
   var last_first = List<Attempt>(), if_unsold = Fraction.whole(0)
   for done in 0..terms.attempts {

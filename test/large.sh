@@ -18,3 +18,9 @@ test "$(grep -c 'to Mill .* 5.00%  exactly 209715/4194304$' out)" = 40
 "$PROGRAM" mills.csv --waiting-cost 0 --attempts 100 > out
 grep -q '^Attempt 1, at a minimum of 100,000.00$' out
 test "$(grep -c '^Attempt [0-9]*, ' out)" = 100
+
+# A handful of mills can be planned for the most attempts that are allowed.
+head -n 501 mills.csv > handful.csv
+"$PROGRAM" handful.csv --waiting-cost 0 --attempts 1000 > out
+grep -q '^Attempt 1, at a minimum of 100,000.00$' out
+test "$(grep -c '^Attempt [0-9]*, ' out)" = 1000
