@@ -68,6 +68,8 @@ memory. They rely on the claims of Stet's own libraries, such as those for big n
 **Proved of the table**
 - A chance or an attendance is read as exactly the number that was written, and is refused only if
   it's above 1 or isn't in one of the three forms (src/ratio.stet).
+- A row is accepted exactly if it has a name, an amount and a chance, and an attendance too if
+  it's its mill's first. On a later row the attendance has to be empty or the same.
 - A row that's accepted adds its valuation and chance to its own mill, and changes no other. A
   mill's attendance is the one on its first row, and on any later row that gives one.
 - Once the rows are gathered, the table is accepted exactly if it has a mill, and each mill's
@@ -106,7 +108,6 @@ for a remainder, which would stop the program. The proofs that those steps keep 
 **Only tested**
 - Splitting the table into rows, finding each column, passing on every row that isn't empty,
   matching mills' names, and reading amounts of money.
-- That every row without a mistake is accepted.
 - Reading the options and passing them on, the error messages and the exit codes.
 - That a printed fraction is in its lowest terms.
 - The schedule at the top of the report, the sections' titles, which section goes under each, and

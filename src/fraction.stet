@@ -127,8 +127,7 @@ fn divide_exactly(dividend: Nat, divisor: Nat) -> Nat {
 // Reads a chance from 0 to 1, written as 0.75, 75% or 3/4.
 pub fn parse_chance(text: Str) -> Fraction? {
   claim if result is some(chance) { ratio.written_as(text) == some(chance.ratio()) }
-  claim (result is not none)
-    == (ratio.written_as(text) is some(number) and number.numerator <= number.denominator)
+  claim (result is not none) == ratio.is_chance(text)
 
   chance = if text.strip_suffix("%") is some(digits) {
     percent = try parse_decimal(digits)

@@ -118,8 +118,27 @@ spec fn Listing.adds(self, row: Row, earlier: read Listing?) -> Bool {
     }
 }
 
+// The row has a name, an amount and a chance. It has an attendance if it's its mill's first row,
+// and otherwise has none or the same.
+spec fn Row.is_right(self, earlier: read Listing?) -> Bool {
+  has_attendance = if earlier is some(before) {
+    @attendance == ""
+      or (ratio.is_chance(@attendance)
+        and ratio.written_as(@attendance) is some(written)
+        and written.equals(before.attendance.ratio()))
+  } else {
+    ratio.is_chance(@attendance)
+  }
+
+  not @name.is_blank()
+    and has_attendance
+    and money.parse(@valuation) is not none
+    and ratio.is_chance(@chance)
+}
+
 fn add_row(edit by_name: Map<Text, Listing>, row: Row) {
   spec mill_key = unicode.name_key(row.name)
+  claim succeeds == row.is_right((old by_name).get(mill_key))
   claim if succeeds {
     by_name.get(mill_key) is some(after) and after.adds(row, (old by_name).get(mill_key))
   }

@@ -39,6 +39,11 @@ pub spec fn written_as(text: [u8]) -> Ratio? {
   Ratio { numerator: value_of_digits(above, 10), denominator: value_of_digits(below, 10) }
 }
 
+// The text is a number from 0 to 1, in one of those forms.
+pub spec fn is_chance(text: [u8]) -> Bool {
+  written_as(text) is some(number) and number.numerator <= number.denominator
+}
+
 // The digits on one side of the point may be left out.
 pub spec fn decimal_written_as(text: [u8]) -> Ratio? {
   point = text.find('.') else text.size
