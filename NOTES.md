@@ -1,6 +1,10 @@
 # Notes
 
 ## Open questions about the spec
+- **Should the higher of two equally good minimums be chosen?** Here it's the lower. With two mills
+  that always come and pay 50,000, and one that may bring 10,000, the minimum is 10,000, even though
+  trying again is worth 44,000 at a waiting cost of 6,000. That loses nothing if the table is right,
+  but if the two stayed away after all, the lot could go for 10,000. The higher would be 50,000.
 - **How many attempts are there?** The spec doesn't say. The officer chooses, and the default is 3.
   More than 1000 are refused, since tens of thousands would use up the machine's memory. A lot
   that's unsold after the last one is counted as worth nothing.
@@ -20,6 +24,7 @@
 6. Nothing is rounded until it's printed, and then it's to the nearest.
 7. A mill's odds are the attendance and the chances that the officer wrote.
 8. The whole plan's net value is its proceeds less its cost of waiting.
+9. At the recommended minimum, the lot never sells for less than the value of trying again.
 
 ## Other rules
 - A valuation that equals the minimum buys the lot.

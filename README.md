@@ -85,6 +85,8 @@ memory. They rely on the claims of Stet's own libraries, such as those for big n
 - All winning chances plus no sale total exactly one.
 - No minimum, to the cent, has a higher net value than the recommended one. The net value and the
   value of trying again are as described above.
+- At the recommended minimum, no bids that the table allows sell the lot for less than the value of
+  trying again.
 - The recommended minimum is a valuation that some mill has a chance of bringing, or 0 if no mill
   can turn up. Every lower valuation would do worse.
 

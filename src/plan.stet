@@ -1,12 +1,14 @@
 // Chooses the minimum for each attempt, working back from the last.
 import ./auction { Offer }
+import ./draws
 import ./expected
 import ./fraction { Fraction, nat }
 import ./mill { Mill }
 import ./money { Cents }
+import ./rules
 import ./series
 
-part proofs/net_value, proofs/plan
+part proofs/net_value, proofs/plan, proofs/underselling
 
 // Each attempt makes the fractions longer, so memory grows with the square of their number. The
 // spec has no limit, and this one is far more seasons than a sale could last.
@@ -73,6 +75,15 @@ pub spec fn clears_at_most(mills: [Mill], minimums: [Int], cost: Int, limit: Fra
     <= limit.numerator.value() * series.whole(mills, minimums)
 }
 
+// Whatever the mills bid, the lot doesn't go for less than trying again is worth.
+pub spec fn Attempt.never_undersells(self, mills: [Mill]) -> Bool {
+  every draw in draws.all(mills) {
+    if rules.is_sold(draw.bids, @offer.minimum) {
+      is_at_most(@if_unsold, rules.price(draw.bids, @offer.minimum))
+    }
+  }
+}
+
 // Returns every attempt that the terms allow, in order, each with its best minimum.
 pub fn best(mills: [Mill], terms: Terms) -> List<Attempt> {
   claim result.size == terms.attempts and counts_trying_again(result, terms.waiting_cost)
@@ -93,6 +104,9 @@ pub fn best(mills: [Mill], terms: Terms) -> List<Attempt> {
     }
   }
 
+  // The officer never sells a lot that it would have paid to keep.
+  claim every attempt in result { attempt.never_undersells(mills) }
+
   // The minimum is a valuation that some mill can bring, or 0 if no mill can ever turn up.
   claim every attempt in result { auction.is_candidate(mills, attempt.offer.minimum) }
 
@@ -110,6 +124,7 @@ pub fn best(mills: [Mill], terms: Terms) -> List<Attempt> {
   proof worth_is_net_value(mills, attempts, terms.waiting_cost)
   proof valuations_are_enough(mills, offers, attempts, terms.waiting_cost)
   proof no_better_plan(mills, attempts, terms.waiting_cost)
+  proof none_undersells(mills, attempts, terms.waiting_cost, offers[0].minimum)
   attempts
 }
 

@@ -67,3 +67,10 @@ test "a lower minimum that's no mill's valuation isn't chosen, even if it does a
   expect summary(with_minimum(twins, terms, 0)) == ["ask 0, else 0, worth 100"]
   expect summary(best(twins, terms)) == ["ask 100, else 0, worth 100"]
 }
+
+test "a minimum may be below the value of trying again, if two mills are sure to pay more" {
+  mills =
+    [100, 100, 10].map(bid => Mill { name: "mill", outcomes: [Outcome { bid, weight: nat(1) }] })
+  expect summary(best(mills, Terms { attempts: 2, waiting_cost: 5 }))
+    == ["ask 10, else 95, worth 100", "ask 10, else 0, worth 100"]
+}

@@ -10,7 +10,7 @@ pub spec fn can_bid(bidder: Mill, bid: Int) -> Bool {
 }
 
 pub proof fn all_are_possible(mills: [Mill]) {
-  claim every draw in all(mills) { draw.weight >= 0 and is_possible(mills, draw.bids) }
+  claim every draw in all(mills) { draw.weight > 0 and is_possible(mills, draw.bids) }
 
   if mills.size > 0 { all_are_possible(mills[..mills.size - 1]) }
 }
@@ -25,6 +25,29 @@ pub proof fn at_most(mills: [Mill], f: fn([Int]) -> Int, g: fn([Int]) -> Int) {
   claim total(mills, f) <= total(mills, g)
 
   all_are_possible(mills)
+}
+
+// If `f` is never above `g`, its total can only catch up by equaling it in every draw.
+pub proof fn equal_throughout(mills: [Mill], f: fn([Int]) -> Int, g: fn([Int]) -> Int) {
+  require every draw in all(mills) { f(draw.bids) <= g(draw.bids) }
+  require total(mills, f) >= total(mills, g)
+  claim every draw in all(mills) { f(draw.bids) == g(draw.bids) }
+
+  all_are_possible(mills)
+  equal_in(all(mills), f, g)
+}
+
+proof fn equal_in(listed: [Draw], f: fn([Int]) -> Int, g: fn([Int]) -> Int) {
+  require every draw in listed { draw.weight > 0 and f(draw.bids) <= g(draw.bids) }
+
+  spec gap =
+    listed.sum(draw => draw.weight * g(draw.bids)) - listed.sum(draw => draw.weight * f(draw.bids))
+  claim gap >= 0
+  claim if gap == 0 {
+    every draw in listed { f(draw.bids) == g(draw.bids) }
+  }
+
+  if listed.size > 0 { equal_in(listed[..listed.size - 1], f, g) }
 }
 
 pub proof fn zero(mills: [Mill], f: fn([Int]) -> Int) {
