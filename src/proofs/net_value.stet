@@ -2,12 +2,6 @@
 // series that starts with it.
 part of plan
 
-proof fn later_attempts_count(attempts: [Attempt], cost: Int) {
-  require attempts.size > 1, counts_trying_again(attempts, cost)
-  claim counts_trying_again(attempts[1..], cost)
-  claim is_left_after(attempts[0].if_unsold, attempts[1].worth, cost)
-}
-
 proof fn worth_is_net_value(mills: [Mill], attempts: [Attempt], cost: Int) {
   require counts_trying_again(attempts, cost), every attempt in attempts { attempt.is_exact(mills) }
   claim clears_its_worth(mills, attempts, cost)
@@ -17,9 +11,7 @@ proof fn worth_is_net_value(mills: [Mill], attempts: [Attempt], cost: Int) {
   later = asked[1..]
   series.net_value_by_first(mills, asked, cost)
   if first.if_unsold.numerator.value() > 0 {
-    later_attempts_count(attempts, cost)
     worth_is_net_value(mills, attempts[1..], cost)
-    prove later == minimums_asked(attempts[1..])
     whole = series.whole(mills, later)
     net = series.net_value(mills, later, cost)
     gain_is_left(first.if_unsold, attempts[1].worth, cost, net, whole)

@@ -17,7 +17,6 @@ proof fn worth_by_draws(mills: [Mill], minimum: Int, if_unsold: Fraction) {
     == draws.total(mills, bids => parts * takings(bids, minimum, if_unsold))
 
   scale = if_unsold.denominator.value()
-  draws.zero(mills, _ => 0)
   draws.linear(
     mills,
     bids => scale * (parts * rules.price(bids, minimum)),
@@ -39,12 +38,6 @@ spec fn is_least_above(cents: Int, if_unsold: Fraction) -> Bool {
   is_at_most(if_unsold, cents) and not is_at_most(if_unsold, cents - 1)
 }
 
-proof fn raising_gains(bids: [Int], minimum: Int, raised: Int, if_unsold: Fraction) {
-  require minimum < raised, is_least_above(raised, if_unsold)
-  claim takings(bids, minimum, if_unsold) <= takings(bids, raised, if_unsold)
-  claim if_unsold.numerator.value() <= takings(bids, raised, if_unsold)
-}
-
 proof fn does_not_undersell(mills: [Mill], attempt: Attempt, top: Cents) {
   require attempt.is_unbeaten(mills), is_at_most(attempt.if_unsold, top)
   claim attempt.never_undersells(mills)
@@ -58,8 +51,6 @@ proof fn does_not_undersell(mills: [Mill], attempt: Attempt, top: Cents) {
     prove every draw in draws.all(mills) {
       takings(draw.bids, minimum, if_unsold) <= takings(draw.bids, raised, if_unsold)
         and if_unsold.numerator.value() <= takings(draw.bids, raised, if_unsold)
-    } by {
-      raising_gains(draw.bids, minimum, raised, if_unsold)
     }
 
     worth_by_draws(mills, minimum, if_unsold)
