@@ -14,6 +14,11 @@ test "a mill's rows are gathered, however its name is capitalized" {
     == "Alder: -1 x4, 1000 x1, 2000 x3; Birch: 750 x1"
 }
 
+test "names match beyond ASCII, and the mills stay in the order that they first appear" {
+  rows = "Öhman,1,10,1/2\nOhman,1,30,1\no\u{308}HMAN,,20,1/2\n"
+  expect summary(header + rows) == "Öhman: 1000 x1, 2000 x1; Ohman: 3000 x1"
+}
+
 test "only a mill's first row needs its attendance" {
   expect summary(header + "Alder,1,10,1/2\nAlder,,20,1/2\n") == "Alder: 1000 x1, 2000 x1"
   expect summary(header + "Alder,,10,1/2\nAlder,1,20,1/2\n")
@@ -54,6 +59,21 @@ test "a mistake is reported with its line" {
   expect summary(header + "Alder,1,52,000,1\n").starts_with("line 2: ")
   expect summary(header + "Alder,1,10,1\n" + each("Birch,1,10\n", ",,,,Birch\n"))
     == "line 3: a row has a different number of cells than the header"
+}
+
+test "a row that's only partly filled in is refused, and never skipped" {
+  cells = ["Birch", "1", "20", "1"].map(filled => if each(false, true) { filled } else { "" })
+  outcome = summary(header + "Alder,1,10,1\n" + cells.join(","))
+  match cells.count(cell => cell != "") {
+    0 => expect outcome == "Alder: 1000 x1"
+    4 => expect outcome == "Alder: 1000 x1; Birch: 2000 x1"
+    else => expect outcome.starts_with("line 3: ")
+  }
+}
+
+test "a mistake's line counts the line breaks inside cells" {
+  expect summary("note," + header + "\"a\nb\",Alder,1,10,1\n,,1,10,1\n")
+    == "line 4: the mill has no name"
 }
 
 test "a name that can't be seen is no name" {
