@@ -14,6 +14,11 @@
 - **Do mills remember, or hold back?** Here each mill's attendance and valuation are drawn afresh
   each season, independently of the others, and it bids its valuation. A mill that keeps its
   valuation, or waits for the minimum to fall, would make trying again worth less than is shown.
+- **Should an amount with an exponent be refused?** It's read as written, so 1.23E+05 is 123,000. A
+  spreadsheet may save 123,456 that way if the cell is shown in scientific form, and refusing
+  exponents would catch that.
+- **Will a mill ever have thousands of valuations?** The spec gives no size. The answer is still
+  exact, but it's slow, as README.md says. Keeping running totals for each mill would speed it up.
 
 ## Rules that must always hold
 1. A lot never sells below its minimum, or above the winner's valuation.
@@ -38,6 +43,8 @@
 - The table's columns may be in any order, but each of the four is named just once. Other columns
   are ignored, and so are empty rows and rows that only fill other columns. The header is the first
   line that has more than spaces and commas, and every later such line needs as many cells.
-- An amount may have an exponent, as a spreadsheet writes it: 1.5e5 is 150000. A chance may not.
+- An amount may have an exponent, so 1.5e5 is 150000, but it still has at most two digits after the
+  point. A chance may not have one.
+- If an option is given twice, the last one counts.
 - A half is rounded up in print. A chance that's possible but would round to 0.00% is shown as
   <0.01%, and one that's uncertain but would round to 100.00% as >99.99%.

@@ -56,8 +56,11 @@ though the rounded ones may not. [NOTES.md](NOTES.md) has the model's assumption
 
 It exits with 1 for a mistake in the table, 2 for a wrong option or a file that can't be read, and 3
 if the output can't be written. If the reader of a pipe goes away, as `head` does, it exits quietly
-with 141. Fifty mills with 100 valuations each take about two seconds. The fractions get longer with
-each attempt, so a thousand attempts print tens of megabytes.
+with 141.
+
+Fifty mills with 100 valuations each take up to about four seconds. The time grows with the square of
+the number of valuations, so five mills take two seconds with 1,000 each, and thirty with 4,000. The
+fractions get longer with each attempt, so a thousand attempts print megabytes.
 
 ## What's proved and what's tested
 
