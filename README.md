@@ -58,9 +58,9 @@ It exits with 1 for a mistake in the table, 2 for a wrong option or a file that 
 if the output can't be written. If the reader of a pipe goes away, as `head` does, it exits quietly
 with 141.
 
-Fifty mills with 100 valuations each take up to about four seconds. The time grows with the square of
-the number of valuations, so five mills take two seconds with 1,000 each, and thirty with 4,000. The
-fractions get longer with each attempt, so a thousand attempts print megabytes.
+Fifty mills with 100 valuations each take up to about four seconds. The time grows with the square
+of the number of valuations, so five mills take two seconds with 1,000 each, and thirty with 4,000.
+The fractions get longer with each attempt, so a thousand attempts print megabytes.
 
 ## What's proved and what's tested
 
@@ -71,8 +71,8 @@ memory. They rely on the claims of Stet's own libraries, such as those for big n
 **Proved of the table**
 - A chance or an attendance is read as exactly the number that was written, and is refused only if
   it's above 1 or isn't in one of the three forms (src/ratio.stet).
-- A row is accepted exactly if it has a name, an amount and a chance, and an attendance too if
-  it's its mill's first. On a later row the attendance has to be empty or the same.
+- Once its four cells are found, a row is accepted exactly if it has a name, an amount and a chance,
+  and an attendance too if it's its mill's first. A later row's has to be empty or the same.
 - A row that's accepted adds its valuation and chance to its own mill, and changes no other. A
   mill's attendance is the one on its first row, and on any later row that gives one.
 - Once the rows are gathered, the table is accepted exactly if it has a mill, and each mill's
