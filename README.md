@@ -26,6 +26,10 @@ the chance of that valuation if it does, and a mill's chances have to total exac
 as `0.75`, `75%` or `3/4`. Amounts have up to two decimal places and no commas, so `52,000` and
 `52.000` are both refused.
 
+**Save amounts as plain numbers.** A spreadsheet may save 123,456 as `1.23E+05`, and the table can't
+show whether digits were lost. So any amount with an exponent (`e` or `E`) is refused, in the table
+and in the options. Format the column as a number with no thousands separator, and save it again.
+
 | Option | Meaning |
 |-|-|
 | `-w`, `--waiting-cost AMOUNT` | What it costs to wait another season. It's required. |
@@ -71,6 +75,7 @@ memory. They rely on the claims of Stet's own libraries, such as those for big n
 **Proved of the table**
 - A chance or an attendance is read as exactly the number that was written, and is refused only if
   it's above 1 or isn't in one of the three forms (src/ratio.stet).
+- An amount with an exponent is never accepted. The options' amounts are read by the same function.
 - Once its four cells are found, a row is accepted exactly if it has a name, an amount and a chance,
   and an attendance too if it's its mill's first. A later row's has to be empty or the same.
 - A row that's accepted adds its valuation and chance to its own mill, and changes no other. A
@@ -112,7 +117,7 @@ for a remainder, which would stop the program. The proofs that those steps keep 
 
 **Only tested**
 - Splitting the table into rows, finding each column, passing on every row that isn't empty,
-  matching mills' names, and reading amounts of money.
+  matching mills' names, and the rest of reading amounts of money.
 - Reading the options and passing them on, the error messages and the exit codes.
 - That a printed fraction is in its lowest terms.
 - The schedule at the top of the report, the sections' titles, which section goes under each, and

@@ -96,6 +96,36 @@ test "52.000 is refused, and not read as 52" with scenarios {
   })
 }
 
+test "a valuation with an exponent is a mistake in the table" with scenarios {
+  with_tool(() => {
+    expect run_command("-w 6000", input: "{header}Alder,1,50000,1\nBirch,1,1.23E+05,1\n")
+      == CommandResult {
+        exit_code: 1,
+        stderr: "timber: line 3: the valuation has to be an amount such as 52000 or 52000.50, "
+          + "but it's \"1.23E+05\"\n",
+      }
+  })
+}
+
+test "an amount with an exponent is a wrong option" with scenarios {
+  misfit = "has to be an amount such as 6000 or 6000.50 (see --help)\n"
+  with_tool(() => {
+    expect run_command("mills.csv -w 6e3")
+      == CommandResult { exit_code: 2, stderr: "timber: --waiting-cost {misfit}" }
+    expect run_command("mills.csv -w 6000 -m 5.2E+04")
+      == CommandResult { exit_code: 2, stderr: "timber: --minimum {misfit}" }
+  })
+}
+
+test "an exponent in another column is ignored" with scenarios {
+  with_tool(() => {
+    noted = "mill,attendance,valuation,chance,note\nAlder,1,123456.50,1,1.23E+05\n"
+    ran = run_command("-w 6000 -n 1", input: noted)
+    expect ran.stdout.contains("1  123,456.50  no attempts are left\n")
+    expect ran == run_command("-w 6000 -n 1", input: "{header}Alder,1,123456.50,1\n")
+  })
+}
+
 // The waiting cost is so high that these would be quick to run, if they weren't refused.
 test "a price that's given to -n in place of -m is refused" with scenarios {
   with_tool(() => {

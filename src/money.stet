@@ -4,7 +4,15 @@ import decimal
 pub type Cents = Int where it >= 0
 
 // A third decimal place is refused even if it's a zero, since many people write 52000 as 52.000.
-pub fn parse(text: Str) -> Cents? { Cents.of(try decimal.read_entered(text, 2)) }
+// So is an exponent, since a spreadsheet may have saved 123456 as 1.23E+05.
+pub fn parse(text: Str) -> Cents? {
+  claim if result is not none {
+    every byte in text.bytes { byte != 'e' and byte != 'E' }
+  }
+
+  if text.has('e') or text.has('E') { return none }
+  Cents.of(try decimal.read_entered(text, 2))
+}
 
 // An amount on the command line, which is read just as one in the table is.
 pub data Amount { cents: Cents }
@@ -17,13 +25,17 @@ pub Amount is Shown, FromText {
 }
 
 test "an amount has up to two places" {
-  expect parse(each("1200", "1200.0", "1200.00", "1.2e3", "1.2E+03")) == 120_000
+  expect parse(each("1200", "1200.0", "1200.00", "1200.", "+1200")) == 120_000
   expect parse("0.05") == 5
   expect parse(each("", "-1", "1.005", "1,200", "$5", "92233720368547758.08")) is none
 }
 
 test "a point between thousands isn't taken for a decimal point" {
   expect parse(each("52.000", "52.500", "1.052.000")) is none
+}
+
+test "an exponent is refused, even if no digit was lost" {
+  expect parse(each("1.2e3", "1.2E+03", "1.23E+05", "1.23456E+05", "5e0", "0E0", "100e-2")) is none
 }
 
 test "any amount reads back as itself" (amount: Amount) { expect Amount.read("{amount}") == amount }
