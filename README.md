@@ -58,6 +58,9 @@ attempt's net value less the cost of waiting, or 0 if the plan ends there. Its *
 proceeds, plus the value of trying again times the chance of no sale. The exact chances total one,
 though the rounded ones may not. [NOTES.md](NOTES.md) has the model's assumptions.
 
+Of the valuations that do best as a minimum, it recommends the lowest that isn't below that
+attempt's exact value of trying again. A price given by `--minimum` is used however low it is.
+
 It exits with 1 for a mistake in the table, 2 for a wrong option or a file that can't be read, and 3
 if the output can't be written. If the reader of a pipe goes away, as `head` does, it exits quietly
 with 141.
@@ -93,10 +96,10 @@ memory. They rely on the claims of Stet's own libraries, such as those for big n
 - All winning chances plus no sale total exactly one.
 - No minimum, to the cent, has a higher net value than the recommended one. The net value and the
   value of trying again are as described above.
-- At the recommended minimum, no bids that the table allows sell the lot for less than the value of
-  trying again.
+- The recommended minimum is never below the exact value of trying again, so the lot never sells for
+  less than that.
 - The recommended minimum is a valuation that some mill has a chance of bringing, or 0 if no mill
-  can turn up. Every lower valuation would do worse.
+  can turn up. Every lower valuation would do worse, or is below the value of trying again.
 
 **Proved of the whole plan**
 - Each mill's chance, the chance of no sale, the proceeds and the cost of waiting are exactly what

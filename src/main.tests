@@ -60,6 +60,47 @@ test "--minimum shows what comes of the officer's own price" with scenarios {
   })
 }
 
+// Alder and Birch always come, so any minimum up to 50,000 does equally well.
+const sure_pair = "{header}Alder,1,50000,1\nBirch,1,50000,1\n"
+
+const wavering_pair =
+  "{header}Alder,1,50000,1/2\nAlder,,50000.01,1/2\nBirch,1,50000,1/2\nBirch,,50000.01,1/2\n"
+
+const low_cedar = "Cedar,1/2,10000,1\n"
+const varied_cedar = "Cedar,1/2,10000,1/2\nCedar,,44000,1/4\nCedar,,47000,1/4\n"
+
+fn minimums_in(report_text: Str) -> List<Text> {
+  report_text.lines().filter_map(line => line.cut_text(", at a minimum of ").1.map(at => "{at}"))
+}
+
+test "no recommended minimum is below the value of trying again" with scenarios {
+  with_tool(() => {
+    text = run_command("-w 6000 -n 3", input: sure_pair + low_cedar).stdout
+    expect minimums_in(text) == ["50,000.00", "50,000.00", "10,000.00"]
+    expect text.count("Value of trying again  44,000.00  exactly 44000\n") == 2
+  })
+}
+
+test "a minimum may equal the exact value of trying again, but not the rounded one" with scenarios {
+  with_tool(() => {
+    equal = run_command("-w 6000 -n 2", input: sure_pair + varied_cedar).stdout
+    expect equal.contains("Value of trying again  44,000.00  exactly 44000\n")
+    expect minimums_in(equal) == ["44,000.00", "10,000.00"]
+
+    above = run_command("-w 6000 -n 2", input: wavering_pair + varied_cedar).stdout
+    expect above.contains("Value of trying again  44,000.00  exactly 17600001/400\n")
+    expect minimums_in(above) == ["47,000.00", "10,000.00"]
+  })
+}
+
+test "--minimum is used even if it's below the value of trying again" with scenarios {
+  with_tool(() => {
+    text = run_command("-w 6000 -n 2 -m 10000", input: sure_pair + low_cedar).stdout
+    expect text.contains("Value of trying again  44,000.00  exactly 44000\n")
+    expect minimums_in(text) == ["10,000.00", "10,000.00"]
+  })
+}
+
 test "a mistake in the table exits with 1" with scenarios {
   with_tool(() => {
     expect run_command("-w 5", input: "{header}Alder,1,60,50%\n") == CommandResult {

@@ -75,6 +75,10 @@ pub spec fn clears_at_most(mills: [Mill], minimums: [Int], cost: Int, limit: Fra
     <= limit.numerator.value() * series.whole(mills, minimums)
 }
 
+spec fn is_at_most(amount: Fraction, limit: Int) -> Bool {
+  amount.numerator.value() <= limit * amount.denominator.value()
+}
+
 // Whatever the mills bid, the lot doesn't go for less than trying again is worth.
 pub spec fn Attempt.never_undersells(self, mills: [Mill]) -> Bool {
   every draw in draws.all(mills) {
@@ -104,16 +108,19 @@ pub fn best(mills: [Mill], terms: Terms) -> List<Attempt> {
     }
   }
 
+  // The minimum is never below the exact value of trying again.
+  claim every attempt in result { is_at_most(attempt.if_unsold, attempt.offer.minimum) }
+
   // The officer never sells a lot that it would have paid to keep.
   claim every attempt in result { attempt.never_undersells(mills) }
 
   // The minimum is a valuation that some mill can bring, or 0 if no mill can ever turn up.
   claim every attempt in result { auction.is_candidate(mills, attempt.offer.minimum) }
 
-  // Every lower valuation would do worse.
+  // Every lower valuation would do worse, or else is below the value of trying again.
   claim every attempt in result {
     every lower in 0..attempt.offer.minimum {
-      if mill.is_valuation(mills, lower) {
+      if mill.is_valuation(mills, lower) and is_at_most(attempt.if_unsold, lower) {
         worth_at(mills, lower, attempt.if_unsold) < attempt.worth.numerator.value()
       }
     }
@@ -124,7 +131,7 @@ pub fn best(mills: [Mill], terms: Terms) -> List<Attempt> {
   proof worth_is_net_value(mills, attempts, terms.waiting_cost)
   proof valuations_are_enough(mills, offers, attempts, terms.waiting_cost)
   proof no_better_plan(mills, attempts, terms.waiting_cost)
-  proof none_undersells(mills, attempts, terms.waiting_cost, offers[0].minimum)
+  proof none_is_too_low(mills, offers, attempts, terms.waiting_cost)
   attempts
 }
 
@@ -166,7 +173,7 @@ fn choose(offers: [Offer], terms: Terms) -> List<Attempt> {
 }
 
 // The offers have the same `whole`, so their worths have the same denominator. Of those that do
-// equally well this takes the last, which has the lowest minimum.
+// equally well this takes the last, and so the lowest, whose minimum isn't below `if_unsold`.
 fn best_attempt(offers: [Offer], if_unsold: Fraction) -> Attempt {
   require offers.size > 0
   proved require auction.are_falling(offers)
@@ -179,12 +186,20 @@ fn best_attempt(offers: [Offer], if_unsold: Fraction) -> Attempt {
     // No offer so far is worth more than the chosen one.
     invariant every earlier in offers[..at] { worth_of(earlier, if_unsold) <= most.value() }
 
-    // Those after it are worth less.
-    invariant chosen <= at
-      and every later in chosen + 1..at { worth_of(offers[later], if_unsold) < most.value() }
+    // Those after it are worth less, or are below `if_unsold`.
+    invariant chosen <= at and every later in chosen + 1..at {
+      if is_at_most(if_unsold, offers[later].minimum) {
+        worth_of(offers[later], if_unsold) < most.value()
+      }
+    }
+
+    // It's only below `if_unsold` itself if all those before it are worth less.
+    invariant is_at_most(if_unsold, offers[chosen].minimum)
+      or every earlier in 0..chosen { worth_of(offers[earlier], if_unsold) < most.value() }
 
     numerator = offer.proceeds.mul(if_unsold.denominator).add(offer.unsold.mul(if_unsold.numerator))
-    if numerator.compare(most) >= 0 {
+    order = numerator.compare(most)
+    if order > 0 or (order == 0 and if_unsold.compare(Fraction.whole(offer.minimum)) <= 0) {
       chosen = at
       most = numerator
     }

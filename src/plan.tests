@@ -68,9 +68,27 @@ test "a lower minimum that's no mill's valuation isn't chosen, even if it does a
   expect summary(best(twins, terms)) == ["ask 100, else 0, worth 100"]
 }
 
-test "a minimum may be below the value of trying again, if two mills are sure to pay more" {
-  mills =
-    [100, 100, 10].map(bid => Mill { name: "mill", outcomes: [Outcome { bid, weight: nat(1) }] })
-  expect summary(best(mills, Terms { attempts: 2, waiting_cost: 5 }))
-    == ["ask 10, else 95, worth 100", "ask 10, else 0, worth 100"]
+// Each mill makes each of its bids with the same chance.
+fn mills_bidding(bids: [List<mill.Bid>]) -> List<Mill> {
+  bids.map(own => Mill { name: "mill", outcomes: own.map(bid => Outcome { bid, weight: nat(1) }) })
+}
+
+test "a minimum isn't below the value of trying again, even if two mills are sure to pay more" {
+  expect summary(best(mills_bidding([[100], [100], [10]]), Terms { attempts: 2, waiting_cost: 5 }))
+    == ["ask 100, else 95, worth 100", "ask 10, else 0, worth 100"]
+}
+
+test "of equally good minimums, the lowest that reaches the value of trying again is chosen" {
+  mills = mills_bidding([[100], [100], [0, 10, 90, 95]])
+  minimums = [0, 4, 5, 9, 10, 89, 90, 99, 100].map(waiting_cost => {
+    best(mills, Terms { attempts: 2, waiting_cost })[0].offer.minimum
+  })
+
+  expect minimums == [100, 100, 95, 95, 90, 90, 10, 10, 0]
+}
+
+test "a minimum that's less than half a cent below the value of trying again is passed over" {
+  mills = mills_bidding([[100, 101], [100, 101], [10, 90, 95]])
+  expect summary(best(mills, Terms { attempts: 2, waiting_cost: 10 }))
+    == ["ask 95, else 361/4, worth 401/4", "ask 10, else 0, worth 401/4"]
 }

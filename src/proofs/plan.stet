@@ -12,8 +12,19 @@ spec fn Attempt.is_best_of(self, offers: [Offer]) -> Bool {
     and @worth.denominator.value() == @offer.whole.value() * @if_unsold.denominator.value()
     and every other in offers { worth_of(other, @if_unsold) <= @worth.numerator.value() }
     and every other in offers {
-      if other.minimum < @offer.minimum { worth_of(other, @if_unsold) < @worth.numerator.value() }
+      if wins_tie(other.minimum, @offer.minimum, @if_unsold) {
+        worth_of(other, @if_unsold) < @worth.numerator.value()
+      }
     }
+}
+
+// Whether this minimum would be chosen over the other, if the two did equally well.
+spec fn wins_tie(minimum: Int, other: Int, if_unsold: Fraction) -> Bool {
+  if is_at_most(if_unsold, other) {
+    minimum < other and is_at_most(if_unsold, minimum)
+  } else {
+    minimum > other
+  }
 }
 
 spec fn cover_valuations(offers: [Offer], mills: [Mill]) -> Bool {
@@ -24,10 +35,6 @@ spec fn cover_valuations(offers: [Offer], mills: [Mill]) -> Bool {
         outcome.bid < 0 or any offer in offers { offer.minimum == outcome.bid }
       }
     }
-}
-
-spec fn is_at_most(amount: Fraction, limit: Int) -> Bool {
-  amount.numerator.value() <= limit * amount.denominator.value()
 }
 
 proof fn valuations_are_enough(mills: [Mill], offers: [Offer], attempts: [Attempt], cost: Cents) {
@@ -46,14 +53,30 @@ proof fn valuations_are_enough(mills: [Mill], offers: [Offer], attempts: [Attemp
 proof fn no_better_minimum(mills: [Mill], offers: [Offer], attempt: Attempt, other: Cents) {
   require cover_valuations(offers, mills), attempt.is_best_of(offers)
   require is_at_most(attempt.if_unsold, offers[0].minimum)
-  decreases max(offers[0].minimum - other, 0)
   claim worth_at(mills, other, attempt.if_unsold) <= attempt.worth.numerator.value()
 
   if other > offers[0].minimum {
     holding_back_is_no_better(mills, offers[0].minimum, other, attempt.if_unsold)
-  } else if not any offer in offers { offer.minimum == other } {
-    no_better_minimum(mills, offers, attempt, other + 1)
-    expected.raising_loses_nothing(mills, other)
+  } else {
+    next_valuation_is_no_worse(mills, offers, other, attempt.if_unsold)
+  }
+}
+
+proof fn next_valuation_is_no_worse(
+  mills: [Mill],
+  offers: [Offer],
+  minimum: Cents,
+  if_unsold: Fraction,
+) {
+  require cover_valuations(offers, mills), minimum <= offers[0].minimum
+  decreases offers[0].minimum - minimum
+  claim any offer in offers {
+    offer.minimum >= minimum and worth_at(mills, minimum, if_unsold) <= worth_of(offer, if_unsold)
+  }
+
+  if not any offer in offers { offer.minimum == minimum } {
+    next_valuation_is_no_worse(mills, offers, minimum + 1, if_unsold)
+    expected.raising_loses_nothing(mills, minimum)
   }
 }
 

@@ -1,5 +1,5 @@
-// Why a best minimum never sells the lot for less than trying again is worth: raising it to that
-// value would lose nothing in any draw, and would gain in that one.
+// Why the recommended minimum is never below the value of trying again: raising it to that value
+// would lose nothing in any draw, so a higher valuation would do as well, and would win the tie.
 part of plan
 
 // What one draw brings, over the denominator of `if_unsold`.
@@ -38,36 +38,46 @@ spec fn is_least_above(cents: Int, if_unsold: Fraction) -> Bool {
   is_at_most(if_unsold, cents) and not is_at_most(if_unsold, cents - 1)
 }
 
-proof fn does_not_undersell(mills: [Mill], attempt: Attempt, top: Cents) {
-  require attempt.is_unbeaten(mills), is_at_most(attempt.if_unsold, top)
-  claim attempt.never_undersells(mills)
+proof fn raising_is_no_worse(mills: [Mill], minimum: Cents, raised: Int, if_unsold: Fraction) {
+  require is_least_above(raised, if_unsold), minimum < raised
+  claim worth_at(mills, minimum, if_unsold) <= worth_at(mills, raised, if_unsold)
+
+  parts = rules.parts(mills.size)
+  prove every draw in draws.all(mills) {
+    takings(draw.bids, minimum, if_unsold) <= takings(draw.bids, raised, if_unsold)
+  }
+
+  worth_by_draws(mills, minimum, if_unsold)
+  worth_by_draws(mills, raised, if_unsold)
+  draws.at_most(
+    mills,
+    bids => parts * takings(bids, minimum, if_unsold),
+    bids => parts * takings(bids, raised, if_unsold),
+  )
+}
+
+proof fn is_not_too_low(mills: [Mill], offers: [Offer], attempt: Attempt) {
+  require cover_valuations(offers, mills), attempt.is_best_of(offers)
+  require is_at_most(attempt.if_unsold, offers[0].minimum)
+  claim is_at_most(attempt.if_unsold, attempt.offer.minimum)
 
   minimum = attempt.offer.minimum
   if_unsold = attempt.if_unsold
   if not is_at_most(if_unsold, minimum) {
-    parts = rules.parts(mills.size)
     raised = (if_unsold.numerator.value() - 1) / if_unsold.denominator.value() + 1
-    prove is_least_above(raised, if_unsold) and minimum < raised <= top
-    prove every draw in draws.all(mills) {
-      takings(draw.bids, minimum, if_unsold) <= takings(draw.bids, raised, if_unsold)
-        and if_unsold.numerator.value() <= takings(draw.bids, raised, if_unsold)
-    }
-
-    worth_by_draws(mills, minimum, if_unsold)
-    worth_by_draws(mills, raised, if_unsold)
-    draws.equal_throughout(
-      mills,
-      bids => parts * takings(bids, minimum, if_unsold),
-      bids => parts * takings(bids, raised, if_unsold),
-    )
+    prove is_least_above(raised, if_unsold) and minimum < raised <= offers[0].minimum
+    raising_is_no_worse(mills, minimum, raised, if_unsold)
+    next_valuation_is_no_worse(mills, offers, raised, if_unsold)
   }
 }
 
-proof fn none_undersells(mills: [Mill], attempts: [Attempt], cost: Cents, top: Cents) {
-  require counts_trying_again(attempts, cost), expected.has_no_bid_above(mills, top)
-  require every attempt in attempts { attempt.is_unbeaten(mills) }
-  claim every at in 0..attempts.size { attempts[at].never_undersells(mills) } by {
-    waiting_is_below_top(mills, attempts, cost, top, at)
-    does_not_undersell(mills, attempts[at], top)
+proof fn none_is_too_low(mills: [Mill], offers: [Offer], attempts: [Attempt], cost: Cents) {
+  require cover_valuations(offers, mills), counts_trying_again(attempts, cost)
+  require every attempt in attempts { attempt.is_best_of(offers) and attempt.is_exact(mills) }
+  claim every at in 0..attempts.size {
+    is_at_most(attempts[at].if_unsold, attempts[at].offer.minimum)
+  } by {
+    waiting_is_below_top(mills, attempts, cost, offers[0].minimum, at)
+    is_not_too_low(mills, offers, attempts[at])
   }
 }
