@@ -100,6 +100,8 @@ memory. They rely on the claims of Stet's own libraries, such as those for big n
   less than that.
 - The recommended minimum is a valuation that some mill has a chance of bringing, or 0 if no mill
   can turn up. Every lower valuation would do worse, or is below the value of trying again.
+- A lower valuation that does equally well has the same chances and proceeds, so passing it over
+  changes only the minimum.
 
 **Proved of the whole plan**
 - Each mill's chance, the chance of no sale, the proceeds and the cost of waiting are exactly what

@@ -8,7 +8,7 @@ import ./money { Cents }
 import ./rules
 import ./series
 
-part proofs/net_value, proofs/plan, proofs/underselling
+part proofs/net_value, proofs/passing_over, proofs/plan, proofs/underselling
 
 // Each attempt makes the fractions longer, so memory grows with the square of their number. The
 // spec has no limit, and this one is far more seasons than a sale could last.
@@ -88,6 +88,15 @@ pub spec fn Attempt.never_undersells(self, mills: [Mill]) -> Bool {
   }
 }
 
+// The two minimums give the same chances and the same expected proceeds.
+pub spec fn have_same_figures(mills: [Mill], minimum: Int, other: Int) -> Bool {
+  expected.unsold(mills, minimum) == expected.unsold(mills, other)
+    and expected.proceeds(mills, minimum) == expected.proceeds(mills, other)
+    and every index in 0..mills.size {
+      expected.wins(mills, minimum, index) == expected.wins(mills, other, index)
+    }
+}
+
 // Returns every attempt that the terms allow, in order, each with its best minimum.
 pub fn best(mills: [Mill], terms: Terms) -> List<Attempt> {
   claim result.size == terms.attempts and counts_trying_again(result, terms.waiting_cost)
@@ -126,12 +135,23 @@ pub fn best(mills: [Mill], terms: Terms) -> List<Attempt> {
     }
   }
 
+  // Passing over a lower valuation that does as well changes none of the attempt's figures.
+  claim every attempt in result {
+    every lower in 0..attempt.offer.minimum {
+      if mill.is_valuation(mills, lower)
+          and worth_at(mills, lower, attempt.if_unsold) == attempt.worth.numerator.value() {
+        have_same_figures(mills, lower, attempt.offer.minimum)
+      }
+    }
+  }
+
   offers = auction.offers(mills)
   attempts = choose(offers, terms)
   proof worth_is_net_value(mills, attempts, terms.waiting_cost)
   proof valuations_are_enough(mills, offers, attempts, terms.waiting_cost)
   proof no_better_plan(mills, attempts, terms.waiting_cost)
   proof none_is_too_low(mills, offers, attempts, terms.waiting_cost)
+  proof passing_over_changes_nothing(mills, attempts)
   attempts
 }
 

@@ -42,9 +42,15 @@ proof fn raising_is_no_worse(mills: [Mill], minimum: Cents, raised: Int, if_unso
   require is_least_above(raised, if_unsold), minimum < raised
   claim worth_at(mills, minimum, if_unsold) <= worth_at(mills, raised, if_unsold)
 
+  // It gains something, unless the second highest bid already reaches the raised minimum.
+  claim if worth_at(mills, minimum, if_unsold) == worth_at(mills, raised, if_unsold) {
+    sells_only_from(mills, minimum, raised)
+  }
+
   parts = rules.parts(mills.size)
   prove every draw in draws.all(mills) {
     takings(draw.bids, minimum, if_unsold) <= takings(draw.bids, raised, if_unsold)
+      and if_unsold.numerator.value() <= takings(draw.bids, raised, if_unsold)
   }
 
   worth_by_draws(mills, minimum, if_unsold)
@@ -54,6 +60,14 @@ proof fn raising_is_no_worse(mills: [Mill], minimum: Cents, raised: Int, if_unso
     bids => parts * takings(bids, minimum, if_unsold),
     bids => parts * takings(bids, raised, if_unsold),
   )
+
+  if worth_at(mills, minimum, if_unsold) == worth_at(mills, raised, if_unsold) {
+    draws.equal_throughout(
+      mills,
+      bids => parts * takings(bids, minimum, if_unsold),
+      bids => parts * takings(bids, raised, if_unsold),
+    )
+  }
 }
 
 proof fn is_not_too_low(mills: [Mill], offers: [Offer], attempt: Attempt) {

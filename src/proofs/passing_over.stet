@@ -1,0 +1,96 @@
+// Why passing over an equally good minimum changes no figure. One that's below the value of trying
+// again can only be best if it never sets the price, since a second bid always reaches that value.
+// No bid lies between that value and the recommended minimum, so every draw ends the same way.
+part of plan
+
+// Whenever the lot sells at this minimum, two mills have bid at least `floor`.
+spec fn sells_only_from(mills: [Mill], minimum: Int, floor: Int) -> Bool {
+  every draw in draws.all(mills) {
+    if rules.is_sold(draw.bids, minimum) { rules.second_highest(draw.bids) >= floor }
+  }
+}
+
+spec fn Attempt.is_lowest_allowed(self, mills: [Mill]) -> Bool {
+  is_at_most(@if_unsold, @offer.minimum) and every lower in 0..@offer.minimum {
+    if mill.is_valuation(mills, lower) and is_at_most(@if_unsold, lower) {
+      worth_at(mills, lower, @if_unsold) < @worth.numerator.value()
+    }
+  }
+}
+
+proof fn draws_end_alike(mills: [Mill], minimum: Int, floor: Int) {
+  require minimum <= floor, sells_only_from(mills, minimum, floor)
+  claim have_same_figures(mills, minimum, floor)
+
+  parts = rules.parts(mills.size)
+  draws.same(
+    mills,
+    bids => if rules.is_sold(bids, minimum) { 0 } else { parts },
+    bids => if rules.is_sold(bids, floor) { 0 } else { parts },
+  )
+  draws.same(
+    mills,
+    bids => parts * rules.price(bids, minimum),
+    bids => parts * rules.price(bids, floor),
+  )
+  prove every index in 0..mills.size {
+    expected.wins(mills, minimum, index) == expected.wins(mills, floor, index)
+  } by {
+    draws.same(
+      mills,
+      bids => rules.share(bids, minimum, bids.get(index) else mill.no_bid),
+      bids => rules.share(bids, floor, bids.get(index) else mill.no_bid),
+    )
+  }
+}
+
+// A floor below the recommended minimum does as well as it, so it's no valuation, and can go up.
+proof fn floor_rises(mills: [Mill], attempt: Attempt, lower: Cents, floor: Int) {
+  require attempt.is_lowest_allowed(mills)
+  require worth_at(mills, lower, attempt.if_unsold) == attempt.worth.numerator.value()
+  require lower <= floor <= attempt.offer.minimum, is_at_most(attempt.if_unsold, floor)
+  require sells_only_from(mills, lower, floor)
+  decreases attempt.offer.minimum - floor
+  claim have_same_figures(mills, lower, attempt.offer.minimum)
+
+  draws_end_alike(mills, lower, floor)
+  if floor < attempt.offer.minimum {
+    prove not mill.is_valuation(mills, floor)
+    expected.draws_keep_gap(mills, floor - 1, floor + 1)
+    floor_rises(mills, attempt, lower, floor + 1)
+  }
+}
+
+proof fn tie_has_same_figures(mills: [Mill], attempt: Attempt, lower: Cents) {
+  require attempt.is_unbeaten(mills), attempt.is_lowest_allowed(mills)
+  require lower < attempt.offer.minimum, mill.is_valuation(mills, lower)
+  require worth_at(mills, lower, attempt.if_unsold) == attempt.worth.numerator.value()
+  claim have_same_figures(mills, lower, attempt.offer.minimum)
+
+  if_unsold = attempt.if_unsold
+  raised = (if_unsold.numerator.value() - 1) / if_unsold.denominator.value() + 1
+  prove not is_at_most(if_unsold, lower)
+  prove is_least_above(raised, if_unsold) and lower < raised <= attempt.offer.minimum
+  raising_is_no_worse(mills, lower, raised, if_unsold)
+  floor_rises(mills, attempt, lower, raised)
+}
+
+proof fn passing_over_changes_nothing(mills: [Mill], attempts: [Attempt]) {
+  require every attempt in attempts {
+    attempt.is_unbeaten(mills) and attempt.is_lowest_allowed(mills)
+  }
+
+  claim every attempt in attempts {
+    every lower in 0..attempt.offer.minimum {
+      if mill.is_valuation(mills, lower)
+          and worth_at(mills, lower, attempt.if_unsold) == attempt.worth.numerator.value() {
+        have_same_figures(mills, lower, attempt.offer.minimum)
+      }
+    }
+  } by {
+    if mill.is_valuation(mills, lower)
+        and worth_at(mills, lower, attempt.if_unsold) == attempt.worth.numerator.value() {
+      tie_has_same_figures(mills, attempt, lower)
+    }
+  }
+}
