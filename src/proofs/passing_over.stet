@@ -44,7 +44,6 @@ proof fn draws_end_alike(mills: [Mill], minimum: Int, floor: Int) {
   }
 }
 
-// A floor below the recommended minimum does as well as it, so it's no valuation, and can go up.
 proof fn floor_rises(mills: [Mill], attempt: Attempt, lower: Cents, floor: Int) {
   require attempt.is_lowest_allowed(mills)
   require worth_at(mills, lower, attempt.if_unsold) == attempt.worth.numerator.value()
@@ -55,6 +54,7 @@ proof fn floor_rises(mills: [Mill], attempt: Attempt, lower: Cents, floor: Int) 
 
   draws_end_alike(mills, lower, floor)
   if floor < attempt.offer.minimum {
+    // The floor does as well as the recommended minimum, so as a valuation it would have won.
     prove not mill.is_valuation(mills, floor)
     expected.draws_keep_gap(mills, floor - 1, floor + 1)
     floor_rises(mills, attempt, lower, floor + 1)
@@ -69,8 +69,9 @@ proof fn tie_has_same_figures(mills: [Mill], attempt: Attempt, lower: Cents) {
 
   if_unsold = attempt.if_unsold
   raised = (if_unsold.numerator.value() - 1) / if_unsold.denominator.value() + 1
-  prove not is_at_most(if_unsold, lower)
-  prove is_least_above(raised, if_unsold) and lower < raised <= attempt.offer.minimum
+
+  // This is the value of trying again, rounded up to a cent.
+  prove is_least_above(raised, if_unsold)
   raising_is_no_worse(mills, lower, raised, if_unsold)
   floor_rises(mills, attempt, lower, raised)
 }

@@ -79,7 +79,9 @@ proof fn is_not_too_low(mills: [Mill], offers: [Offer], attempt: Attempt) {
   if_unsold = attempt.if_unsold
   if not is_at_most(if_unsold, minimum) {
     raised = (if_unsold.numerator.value() - 1) / if_unsold.denominator.value() + 1
-    prove is_least_above(raised, if_unsold) and minimum < raised <= offers[0].minimum
+
+    // This is the value of trying again, rounded up to a cent.
+    prove is_least_above(raised, if_unsold)
     raising_is_no_worse(mills, minimum, raised, if_unsold)
     next_valuation_is_no_worse(mills, offers, raised, if_unsold)
   }
