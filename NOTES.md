@@ -40,6 +40,7 @@ None.
 - An amount with an exponent, by `e` or `E`, is refused even if it's exact. In a valuation that's a
   mistake in the table, and in `--waiting-cost` or `--minimum` it's a wrong option. A chance may not
   have one either.
-- If an option is given twice, the last one counts. An earlier amount isn't read, so it isn't refused.
+- If an option is given twice, the last one counts. An earlier amount isn't read, so it isn't
+  refused.
 - A half is rounded up in print. A chance that's possible but would round to 0.00% is shown as
   <0.01%, and one that's uncertain but would round to 100.00% as >99.99%.

@@ -128,6 +128,6 @@ for a remainder, which would stop the program. The proofs that those steps keep 
 - The schedule at the top of the report, the sections' titles, which section goes under each, and
   the layout.
 
-One test runs the whole command on generated tables and options, and compares every line of the
-report with a plain model's, which tries every combination of bids. Another tries every list of
-minimums for small sales.
+Two tests run the whole command on generated tables and options, and compare every line of the
+report with a plain model's, which tries every combination of bids. One of them is aimed at equally
+good minimums. Another test tries every list of minimums for small sales.

@@ -1,6 +1,6 @@
 // These tests run the real main on a simulated machine.
 import server/scenarios { CommandResult, run_command, start_command, write_file }
-import ./model { Cost, Market, Seasons }
+import ./model { Bidder, Chance, Cost, Market, Price, Seasons }
 import ./model_report { in_hundredths }
 
 const header = "mill,attendance,valuation,chance\n"
@@ -187,6 +187,11 @@ test "a reader that goes away ends the tool with 141" with scenarios {
 
 type Minimum = Int where 0 <= it <= model.top_cents + 1
 
+// Returns the lines that aren't blank, with one space between words.
+fn plain_lines(text: Str) -> List<Text> {
+  text.lines().map(line => line.words().list().join(" ")).filter(line => line != "")
+}
+
 test "every line of the report is what the plain model says" (
   market: Market,
   cost: Cost,
@@ -202,11 +207,26 @@ test "every line of the report is what the plain model says" (
       if market.bidders.is_empty() {
         expect ran == CommandResult { exit_code: 1, stderr: "timber: no mills are listed\n" }
       } else {
-        lines = ran.stdout.lines().map(line => line.words().list().join(" "))
         expect ran.exit_code == 0 and ran.stderr == ""
-        expect lines.filter(line => line != "")
-          == model_report.lines_of(market, cost, seasons, chosen)
+        expect plain_lines(ran.stdout) == model_report.lines_of(market, cost, seasons, chosen)
       }
     }
+  })
+}
+
+// Few generated markets have equally good minimums, but most do once two mills are sure to come.
+test "of equally good minimums, the report has the one that the plain model chooses" (
+  sure_price: Price,
+  third: Bidder,
+  fourth: Bidder,
+  cost: Cost,
+  seasons: Seasons,
+) with scenarios {
+  sure = Bidder { chances: [Chance { price: sure_price, weight: 1 }] }
+  market = Market { bidders: [sure, sure, third, fourth] }
+  with_tool(() => {
+    ran = run_command("-w {in_hundredths(cost)} -n {seasons}", input: model_report.table_of(market))
+    expect ran.exit_code == 0 and ran.stderr == ""
+    expect plain_lines(ran.stdout) == model_report.lines_of(market, cost, seasons, none)
   })
 }
