@@ -78,7 +78,7 @@ memory. They rely on the claims of Stet's own libraries, such as those for big n
 **Proved of the table**
 - A chance or an attendance is read as exactly the number that was written, and is refused only if
   it's above 1 or isn't in one of the three forms (src/ratio.stet).
-- An amount with an exponent is never accepted. The options' amounts are read by the same function.
+- A valuation with an exponent is never accepted.
 - Once its four cells are found, a row is accepted exactly if it has a name, an amount and a chance,
   and an attendance too if it's its mill's first. A later row's has to be empty or the same.
 - A row that's accepted adds its valuation and chance to its own mill, and changes no other. A
@@ -123,7 +123,8 @@ for a remainder, which would stop the program. The proofs that those steps keep 
 **Only tested**
 - Splitting the table into rows, finding each column, passing on every row that isn't empty,
   matching mills' names, and the rest of reading amounts of money.
-- Reading the options and passing them on, the error messages and the exit codes.
+- Reading the options and passing them on, refusing an exponent in one, the error messages and the
+  exit codes.
 - That a printed fraction is in its lowest terms.
 - The schedule at the top of the report, the sections' titles, which section goes under each, and
   the layout.
