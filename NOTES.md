@@ -12,23 +12,39 @@ None.
 6. Nothing is rounded until it's printed, and then it's to the nearest.
 7. A mill's odds are the attendance and the chances that the officer wrote.
 8. The whole plan's net value is its proceeds less its cost of waiting.
-9. A recommended minimum is never below that attempt's value of trying again, so the lot never sells
-   for less than that, whoever turns up.
-10. Passing over an equally good minimum for being below that value changes no chance, expected
-    amount or choice to try again.
+9. Without `-k`, a recommended minimum is never below that attempt's value of trying again, so the
+   lot never sells for less than that, whoever turns up. With `-k`, it's below its own value of
+   trying again only if every equally good minimum is.
+10. Without `-k`, passing over an equally good minimum for being below that value changes no chance,
+    expected amount or choice to try again.
+11. With `-k`, every figure is exactly what comes of drawing the valuations once and holding the
+    attempts in turn.
+12. No other list of minimums within the attempts allowed has a higher net value than the
+    recommended plan, even one that gives up sooner or later, with or without `-k`.
+13. Giving the recommended minimums back through `--minimum` prints the same report, with or without
+    `-k`.
 
 ## Other rules
 - A valuation that equals the minimum buys the lot.
 - The recommended minimum is a valuation that some mill can really bring. If several do equally
   well, it's the lowest of them that isn't below the exact value of trying again. One that equals
   that value will do. If no mill can ever turn up, it's 0.
-- A price given by `--minimum` is used as given, however low.
+- With `-k`, the recommended minimum is a valuation that some mill can still bring, given the
+  failures so far. Of those that do equally well, it's the lowest that isn't below its own value of
+  trying again, or the highest should they all be below it.
+- A price given by `--minimum` is used as given, however low, and a list needn't fall. Its last price
+  is repeated for the attempts that are left. More prices than attempts is a wrong option, which is
+  reported before the table is read.
 - There are three attempts by default, and at most 1000. A lot that's unsold after the last one is
   counted as worth nothing.
 - An unsold lot needn't be offered again, and giving up is free. So the plan waits only if the next
   attempt is worth more than the waiting costs. If it would exactly break even, the plan gives up.
 - Each mill's attendance and valuation are drawn afresh each season, independently of the other
-  mills', and it bids its valuation.
+  mills', and it bids its valuation. With `-k`, its valuation is drawn only once.
+- With `-k`, an attempt's figures are given that all earlier attempts failed, even after the plan
+  gives up. The officer doesn't learn who came, and an attempt that's sure to sell teaches nothing.
+- With `-k` and no `--minimum`, the number of different valuations that some mill can bring, to the
+  power of the number of attempts, may be at most 1,000,000. That goes for a single attempt too.
 - No mill is expected to have thousands of valuations. Such a table is answered exactly, but slowly.
 - A plan that gives up still shows the later attempts, in case the lot is offered again anyway.
   They don't count toward the whole plan's figures.
