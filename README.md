@@ -34,7 +34,7 @@ and in the options. Format the column as a number with no thousands separator, a
 |-|-|
 | `-w`, `--waiting-cost AMOUNT` | What it costs to wait another season. It's required. |
 | `-n`, `--attempts N` | The most times that the lot can be offered, up to 1000. The default is 3. |
-| `-m`, `--minimum AMOUNT` | Use this minimum at every attempt, to compare it with the best. |
+| `-m`, `--minimum PRICES` | Use your own minimums, to compare them with the best. Give one price, or one for each attempt, as in `52000/46000/40000`. |
 
 The report begins like this, and goes on with a section for each attempt:
 
@@ -59,7 +59,12 @@ proceeds, plus the value of trying again times the chance of no sale. The exact 
 though the rounded ones may not. [NOTES.md](NOTES.md) has the model's assumptions.
 
 Of the valuations that do best as a minimum, it recommends the lowest that isn't below that
-attempt's exact value of trying again. A price given by `--minimum` is used however low it is.
+attempt's exact value of trying again.
+
+Each price given by `--minimum` is used however low it is, and the prices needn't fall. The last is
+repeated if there are fewer prices than attempts, and more prices than attempts is a wrong option.
+The plan still chooses whether to try again. Giving the recommended minimums back, without their
+commas, prints the same report.
 
 It exits with 1 for a mistake in the table, 2 for a wrong option or a file that can't be read, and 3
 if the output can't be written. If the reader of a pipe goes away, as `head` does, it exits quietly

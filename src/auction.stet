@@ -76,8 +76,21 @@ pub fn offers(mills: [Mill]) -> List<Offer> {
 pub fn offer_at(mills: [Mill], minimum: Cents) -> Offer {
   claim result.minimum == minimum and result.is_exact(mills)
 
-  found = sweep(mills, valuations_above(mills, minimum) + [minimum])
-  found[found.size - 1]
+  offers_at(mills, [minimum])[0]
+}
+
+// Returns the offer at each of these minimums, which may be in any order. One sweep finds them all.
+pub fn offers_at(mills: [Mill], minimums: [Cents]) -> List<Offer> {
+  require minimums.size > 0
+  claim result.size == minimums.size
+  claim every at in 0..result.size {
+    result[at].minimum == minimums[at] and result[at].is_exact(mills)
+  }
+
+  lowest = minimums.min() else panic("there's a minimum")
+  prices = from_highest(valuations_above(mills, lowest) + minimums)
+  found = sweep(mills, prices)
+  minimums.map(minimum => found[prices.find(minimum) else panic("every minimum was swept")])
 }
 
 // Returns them from the highest down, once each.
@@ -92,6 +105,13 @@ fn valuations_above(mills: [Mill], floor: mill.Bid) -> List<Cents> {
       if outcome.bid > floor { prices.push(outcome.bid) }
     }
   }
+
+  from_highest(prices)
+}
+
+fn from_highest(take prices: List<Cents>) -> List<Cents> {
+  claim is_falling(result)
+  claim every price: Cents { result.has(price) == (old prices).has(price) }
 
   prices.sort()
   prices.dedup()

@@ -1,4 +1,4 @@
-// timber [FILE] --waiting-cost AMOUNT [--attempts N] [--minimum AMOUNT]
+// timber [FILE] --waiting-cost AMOUNT [--attempts N] [--minimum PRICES]
 //
 // Reads a table of mills, and prints the best minimum price for each attempt to sell a lot.
 import cli
@@ -6,7 +6,7 @@ import io
 import system
 import ./mill { Mill }
 import ./mills_csv
-import ./money { Amount }
+import ./money { Amount, Prices }
 import ./plan { AttemptCount, Terms }
 import ./report
 
@@ -17,14 +17,16 @@ data Options {
   file: cli.FileOrDash?,
   waiting_cost: Amount,        // what it costs to wait another season
   attempts: AttemptCount = 3,  // the most times that the lot can be offered
-  minimum: Amount?,            // use this minimum at every attempt, in place of the best
+  minimum: Prices?,            // ask 52000/46000/40000, say, and not the best; the last is repeated
 }
+  where (minimum?.cents.size else 0) <= attempts,
+    "--minimum has more prices than there are attempts"
 
 Options is cli.Cli {
   file as "FILE"
   waiting_cost as "-w --waiting-cost AMOUNT"
   attempts as "-n --attempts N"
-  minimum as "-m --minimum AMOUNT"
+  minimum as "-m --minimum PRICES"
 }
 
 fn read_mills(file: cli.FileOrDash?) -> List<Mill> {
@@ -46,8 +48,8 @@ fn main() -> u8 {
   }
 
   terms = Terms { attempts: options.attempts, waiting_cost: options.waiting_cost.cents }
-  attempts = if options.minimum is some(minimum) {
-    plan.with_minimum(mills, terms, minimum.cents)
+  attempts = if options.minimum is some(prices) {
+    plan.with_minimums(mills, terms, prices.cents)
   } else {
     plan.best(mills, terms)
   }

@@ -60,6 +60,21 @@ test "--minimum shows what comes of the officer's own price" with scenarios {
   })
 }
 
+test "an empty price, or more prices than attempts, is a wrong option" with scenarios {
+  with_tool(() => {
+    expect run_command("mills.csv -w 6000 -n 2 -m 52000/46000/40000") == CommandResult {
+      exit_code: 2,
+      stderr: "timber: --minimum has more prices than there are attempts (see --help)\n",
+    }
+
+    for prices in ["4/3/2/1", "60/", "/60", "60//50", "60/5,000", "60/5e1"] {
+      refused = run_command("mills.csv -w 5 -m {prices}")
+      expect refused.exit_code == 2 and refused.stdout == ""
+      expect refused.stderr.starts_with("timber: --minimum has ")
+    }
+  })
+}
+
 // Alder and Birch always come, so any minimum up to 50,000 does equally well.
 const sure_pair = "{header}Alder,1,50000,1\nBirch,1,50000,1\n"
 
@@ -149,12 +164,14 @@ test "a valuation with an exponent is a mistake in the table" with scenarios {
 }
 
 test "an amount with an exponent is a wrong option" with scenarios {
-  misfit = "has to be an amount such as 6000 or 6000.50 (see --help)\n"
+  misfit = "has to be an amount such as 6000 or 6000.50"
   with_tool(() => {
     expect run_command("mills.csv -w 6e3")
-      == CommandResult { exit_code: 2, stderr: "timber: --waiting-cost {misfit}" }
-    expect run_command("mills.csv -w 6000 -m 5.2E+04")
-      == CommandResult { exit_code: 2, stderr: "timber: --minimum {misfit}" }
+      == CommandResult { exit_code: 2, stderr: "timber: --waiting-cost {misfit} (see --help)\n" }
+    expect run_command("mills.csv -w 6000 -m 5.2E+04") == CommandResult {
+      exit_code: 2,
+      stderr: "timber: --minimum {misfit}, or several with slashes between (see --help)\n",
+    }
   })
 }
 
@@ -196,12 +213,15 @@ test "every line of the report is what the plain model says" (
   market: Market,
   cost: Cost,
   seasons: Seasons,
-  minimum: Minimum,
+  minimums: [Minimum; 3],
 ) with scenarios {
   with_tool(() => {
-    for chosen in [none, some(Int(minimum))] {
+    for count in 0..=seasons {
+      chosen = minimums[..count].map(minimum => Int(minimum))
       var options = "-w {in_hundredths(cost)} -n {seasons}"
-      if chosen is some(cents) { options.add(" -m {in_hundredths(cents)}") }
+      if count > 0 {
+        options.add(" -m {chosen.map(cents => in_hundredths(cents)).join("/")}")
+      }
 
       ran = run_command(options, input: model_report.table_of(market))
       if market.bidders.is_empty() {
@@ -227,6 +247,22 @@ test "of equally good minimums, the report has the one that the plain model choo
   with_tool(() => {
     ran = run_command("-w {in_hundredths(cost)} -n {seasons}", input: model_report.table_of(market))
     expect ran.exit_code == 0 and ran.stderr == ""
-    expect plain_lines(ran.stdout) == model_report.lines_of(market, cost, seasons, none)
+    expect plain_lines(ran.stdout) == model_report.lines_of(market, cost, seasons, [])
+  })
+}
+
+test "the recommended minimums, given back, print the same report" (
+  market: Market,
+  cost: Cost,
+  seasons: Seasons,
+) with scenarios {
+  if market.bidders.is_empty() { return }
+
+  with_tool(() => {
+    options = "-w {in_hundredths(cost)} -n {seasons}"
+    best = run_command(options, input: model_report.table_of(market))
+    prices = minimums_in(best.stdout).map(title => "{title.cut(',').0}").join("/")
+    expect best.exit_code == 0
+    expect run_command("{options} -m {prices}", input: model_report.table_of(market)) == best
   })
 }

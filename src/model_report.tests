@@ -24,12 +24,13 @@ pub fn table_of(market: Market) -> Text {
 // `if_unsold` is out of `scale`, and `worth` is out of `scale` times the tally's whole.
 data Step { minimum: Int, tally: Tally, scale: i128, if_unsold: i128, worth: i128 }
 
-// Each season takes the officer's minimum. If there's none, then of the valuations that do best it
-// takes the lowest that isn't below the value of trying again.
-fn steps_of(market: Market, given: Int?, cost: Int, seasons: Int) -> List<Step> {
-  minimums: List<Int> = if given is some(chosen) { [chosen] } else { valuations_of(market) }
+// Each season takes the officer's price for it, or the last. If none were given, then of the
+// valuations that do best it takes the lowest that isn't below the value of trying again.
+fn steps_of(market: Market, given: [Int], cost: Int, seasons: Int) -> List<Step> {
   var steps = List<Step>(), scale: i128 = 1, if_unsold: i128 = 0
-  for _ in 0..seasons {
+  for season in reverse 0..seasons {
+    own = given.get(season) else given.last()
+    minimums: List<Int> = if own is some(chosen) { [chosen] } else { valuations_of(market) }
     tried = minimums.map(minimum => {
       tally = market.tally(minimum)
       worth = scale * tally.proceeds + if_unsold * tally.unsold
@@ -37,7 +38,7 @@ fn steps_of(market: Market, given: Int?, cost: Int, seasons: Int) -> List<Step> 
     })
 
     best = tried.filter(each => tried.all(other => other.worth <= each.worth))
-    step = best.first_where(each => given is not none or scale * each.minimum >= if_unsold)
+    step = best.first_where(each => own is not none or scale * each.minimum >= if_unsold)
       else panic("one of the best valuations reaches the value of trying again")
     scale *= step.tally.whole
     if_unsold = max(step.worth - scale * cost, 0)
@@ -53,8 +54,8 @@ fn valuations_of(market: Market) -> List<Int> {
 }
 
 // Returns the lines that aren't blank, with one space between words.
-pub fn lines_of(market: Market, cost: Int, seasons: Int, minimum: Int?) -> List<Text> {
-  steps = steps_of(market, minimum, cost, seasons)
+pub fn lines_of(market: Market, cost: Int, seasons: Int, given: [Int]) -> List<Text> {
+  steps = steps_of(market, given, cost, seasons)
   var lines: List<Text> = ["Attempt Minimum If unsold"]
   for at, step in steps {
     next = if at == seasons - 1 {

@@ -24,6 +24,21 @@ pub Amount is Shown, FromText {
   fn read(text: Str) -> Amount? { Amount { cents: try parse(text) } }
 }
 
+// One or more amounts on the command line, with slashes between.
+pub data Prices { cents: List<Cents> } where cents.size > 0
+
+pub Prices is Shown, FromText {
+  misfit = "has to be an amount such as 6000 or 6000.50, or several with slashes between"
+
+  fn text(self) -> Text { @cents.map(price => decimal.text(price, 2)).join("/") }
+
+  fn read(text: Str) -> Prices? {
+    var cents = List<Cents>()
+    for price in text.split('/') { cents.push(try parse(price)) }
+    Prices { cents }
+  }
+}
+
 test "an amount has up to two places" {
   expect parse(each("1200", "1200.0", "1200.00", "1200.", "+1200")) == 120_000
   expect parse("0.05") == 5
@@ -39,3 +54,13 @@ test "an exponent is refused, even if no digit was lost" {
 }
 
 test "any amount reads back as itself" (amount: Amount) { expect Amount.read("{amount}") == amount }
+
+test "each price in a list is read as an amount is" {
+  expect Prices.read("520/460.50/600")?.cents == [52_000, 46_050, 60_000]
+  expect Prices.read(each("", "/", "5/", "/5", "5//4", "5/4,000", "5/4e3", "5/-4", "5/4.000"))
+    is none
+}
+
+test "any prices read back as themselves" (prices: Prices) {
+  expect Prices.read("{prices}") == prices
+}

@@ -97,6 +97,13 @@ pub spec fn have_same_figures(mills: [Mill], minimum: Int, other: Int) -> Bool {
     }
 }
 
+// The attempts ask these prices in turn, and any that are left over ask the last.
+pub spec fn asks(attempts: [Attempt], prices: [Int]) -> Bool {
+  prices.size > 0 and every at in 0..attempts.size {
+    attempts[at].offer.minimum == prices[min(at, prices.size - 1)]
+  }
+}
+
 // Returns every attempt that the terms allow, in order, each with its best minimum.
 pub fn best(mills: [Mill], terms: Terms) -> List<Attempt> {
   claim result.size == terms.attempts and counts_trying_again(result, terms.waiting_cost)
@@ -155,15 +162,32 @@ pub fn best(mills: [Mill], terms: Terms) -> List<Attempt> {
   attempts
 }
 
-// The same, but with this minimum at every attempt. The plan still chooses whether to try again.
-pub fn with_minimum(mills: [Mill], terms: Terms, minimum: Cents) -> List<Attempt> {
+// The same, but with the officer's own prices. The plan still chooses whether to try again.
+pub fn with_minimums(mills: [Mill], terms: Terms, prices: [Cents]) -> List<Attempt> {
+  require 1 <= prices.size <= terms.attempts
   claim result.size == terms.attempts and counts_trying_again(result, terms.waiting_cost)
-  claim every attempt in result { attempt.is_exact(mills) and attempt.offer.minimum == minimum }
+  claim every attempt in result { attempt.is_exact(mills) }
+  claim asks(result, prices)
   claim clears_its_worth(mills, result, terms.waiting_cost)
 
-  attempts = choose([auction.offer_at(mills, minimum)], terms)
+  offers = auction.offers_at(mills, terms.minimum_for_each(prices))
+  var last_first = List<Attempt>(), if_unsold = Fraction.whole(0)
+  for offer in reverse offers {
+    attempt = best_attempt([offer], if_unsold)
+    if_unsold = after_waiting(attempt.worth, terms.waiting_cost)
+    last_first.push(attempt)
+  }
+
+  attempts = last_first.reversed()
   proof worth_is_net_value(mills, attempts, terms.waiting_cost)
   attempts
+}
+
+// Repeats the last price for the attempts that are left.
+pub fn Terms.minimum_for_each(self, prices: [Cents]) -> List<Cents> {
+  require 1 <= prices.size <= @attempts
+
+  prices + List.filled(@attempts - prices.size, prices[prices.size - 1])
 }
 
 fn choose(offers: [Offer], terms: Terms) -> List<Attempt> {

@@ -34,10 +34,15 @@ test "the plan gives up unless waiting more than pays for itself" {
 
 test "a chosen minimum is used at every attempt, even if no mill can reach it" {
   terms = Terms { attempts: 2, waiting_cost: 5 }
-  expect summary(with_minimum(lone_mill(), terms, 80))
+  expect summary(with_minimums(lone_mill(), terms, [80]))
     == ["ask 80, else 35, worth 115/2", "ask 80, else 0, worth 40"]
-  expect summary(with_minimum(lone_mill(), terms, 101))
+  expect summary(with_minimums(lone_mill(), terms, [101]))
     == ["ask 101, else 0, worth 0", "ask 101, else 0, worth 0"]
+}
+
+test "chosen prices are asked in turn, even if they rise, and the last is repeated" {
+  expect summary(with_minimums(lone_mill(), Terms { attempts: 3, waiting_cost: 5 }, [60, 80]))
+    == ["ask 60, else 105/2, worth 60", "ask 80, else 35, worth 115/2", "ask 80, else 0, worth 40"]
 }
 
 test "no list of minimums clears more than the plan's, which clears what it says" (
@@ -64,7 +69,7 @@ test "no list of minimums clears more than the plan's, which clears what it says
 test "a lower minimum that's no mill's valuation isn't chosen, even if it does as well" {
   twins = List.filled(2, Mill { name: "mill", outcomes: [Outcome { bid: 100, weight: nat(1) }] })
   terms = Terms { attempts: 1, waiting_cost: 0 }
-  expect summary(with_minimum(twins, terms, 0)) == ["ask 0, else 0, worth 100"]
+  expect summary(with_minimums(twins, terms, [0])) == ["ask 0, else 0, worth 100"]
   expect summary(best(twins, terms)) == ["ask 100, else 0, worth 100"]
 }
 
