@@ -1,6 +1,6 @@
 // These tests run the real main on a simulated machine.
 import server/scenarios { CommandResult, run_command, start_command, write_file }
-import ./model { Bidder, Chance, Cost, Market, Price, Seasons }
+import ./model { Bidder, Chance, Cost, Market, Minimum, Price, Seasons }
 import ./model_report { in_hundredths }
 
 const header = "mill,attendance,valuation,chance\n"
@@ -201,8 +201,6 @@ test "a reader that goes away ends the tool with 141" with scenarios {
     expect process.wait_for_exit(1m) == 141
   })
 }
-
-type Minimum = Int where 0 <= it <= model.top_cents + 1
 
 // Returns the lines that aren't blank, with one space between words.
 fn plain_lines(text: Str) -> List<Text> {

@@ -16,6 +16,8 @@ pub data Market { bidders: List<Bidder> } where bidders.size <= 4
 pub const cents_per_price = 3
 pub const top_cents = 6 * cents_per_price
 
+pub type Minimum = Int where 0 <= it <= top_cents + 1
+
 pub fn Market.mills(self) -> List<Mill> {
   @bidders.map(bidder => Mill {
     name: "mill",

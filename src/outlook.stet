@@ -1,6 +1,7 @@
 // What a plan comes to over all of its attempts.
 import big { Nat }
 import ./auction { Offer, totals_one }
+import ./beliefs { Beliefs }
 import ./fraction { nat }
 import ./mill { Mill }
 import ./money { Cents }
@@ -39,14 +40,7 @@ pub fn Outlook.of(mills: [Mill], attempts: [Attempt], waiting_cost: Cents) -> Ou
   claim totals_one(result.wins, result.unsold, result.whole)
   claim result.is_exact(mills, plan.minimums_asked(attempts), waiting_cost)
 
-  var outlook = Outlook {
-    whole: nat(1),
-    wins: List.filled(mills.size, nat(0)),
-    unsold: nat(1),
-    proceeds: nat(0),
-    waiting: nat(0),
-  }
-
+  var outlook = Outlook.at_first(mills.size)
   spec var asked: List<Int> = []
   for at, attempt in attempts {
     invariant at < attempts.size
@@ -56,7 +50,7 @@ pub fn Outlook.of(mills: [Mill], attempts: [Attempt], waiting_cost: Cents) -> Ou
 
     proof auction.exact_odds_total_one(mills, attempt.offer)
     spec before = outlook
-    outlook = outlook.followed_by(attempt.offer)
+    outlook = outlook.followed_by(attempt.offer, attempt.offer.whole, outlook.unsold)
     proof following_is_exact(mills, asked, waiting_cost, before, attempt.offer, outlook)
     spec asked = asked + [attempt.offer.minimum]
     if not attempt.tries_again() { break }
@@ -66,24 +60,52 @@ pub fn Outlook.of(mills: [Mill], attempts: [Attempt], waiting_cost: Cents) -> Ou
   outlook
 }
 
-// Offers the lot once more, if it's still unsold.
-fn Outlook.followed_by(self, offer: Offer) -> Outlook {
+// The same, for mills that keep their valuations.
+pub fn Outlook.of_kept(start: Beliefs, attempts: [Attempt], waiting_cost: Cents) -> Outlook {
+  season = start.season_weight()
+  var outlook = Outlook.at_first(start.present.size)
+  for at, attempt in attempts {
+    // A later offer's weights already count the chance of reaching it, unless there's none.
+    scale = if at == 0 { attempt.offer.whole } else { season }
+    reached = nat(if outlook.unsold.is_zero() { 0 } else { 1 })
+    outlook = outlook.followed_by(attempt.offer, scale, reached)
+    if not attempt.tries_again() { break }
+    outlook.waiting = outlook.waiting.add(outlook.unsold.mul(nat(waiting_cost)))
+  }
+
+  outlook
+}
+
+fn Outlook.at_first(mill_count: Size) -> Outlook {
+  Outlook {
+    whole: nat(1),
+    wins: List.filled(mill_count, nat(0)),
+    unsold: nat(1),
+    proceeds: nat(0),
+    waiting: nat(0),
+  }
+}
+
+// Offers the lot once more, if it's still unsold. Multiplying the outlook's numbers by `scale`, and
+// the offer's by `reached`, has to put them over one denominator.
+fn Outlook.followed_by(self, offer: Offer, scale: Nat, reached: Nat) -> Outlook {
   require offer.wins.size == @wins.size
+  proved require @unsold.value() * scale.value() == reached.value() * offer.whole.value()
   proved require totals_one(@wins, @unsold, @whole),
     totals_one(offer.wins, offer.unsold, offer.whole)
   claim result.wins.size == @wins.size and totals_one(result.wins, result.unsold, result.whole)
-  claim result.follows(self, offer)
+  claim result.follows(self, offer, scale.value(), reached.value())
 
   wins = List.filled_by(@wins.size, index => {
-    @wins[index].mul(offer.whole).add(@unsold.mul(offer.wins[index]))
+    @wins[index].mul(scale).add(reached.mul(offer.wins[index]))
   })
 
-  proof sum_of_blend(wins, @wins, offer.whole.value(), offer.wins, @unsold.value())
+  proof sum_of_blend(wins, @wins, scale.value(), offer.wins, reached.value())
   Outlook {
-    whole: @whole.mul(offer.whole),
+    whole: @whole.mul(scale),
     wins,
-    unsold: @unsold.mul(offer.unsold),
-    proceeds: @proceeds.mul(offer.whole).add(@unsold.mul(offer.proceeds)),
-    waiting: @waiting.mul(offer.whole),
+    unsold: reached.mul(offer.unsold),
+    proceeds: @proceeds.mul(scale).add(reached.mul(offer.proceeds)),
+    waiting: @waiting.mul(scale),
   }
 }

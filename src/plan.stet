@@ -171,16 +171,23 @@ pub fn with_minimums(mills: [Mill], terms: Terms, prices: [Cents]) -> List<Attem
   claim clears_its_worth(mills, result, terms.waiting_cost)
 
   offers = auction.offers_at(mills, terms.minimum_for_each(prices))
+  attempts = in_turn(offers, terms.waiting_cost, reduces: false)
+  proof worth_is_net_value(mills, attempts, terms.waiting_cost)
+  attempts
+}
+
+// Makes an attempt of each offer. With `reduces`, each value of trying again is put in its lowest
+// terms, which takes time but keeps the earlier attempts' numbers short.
+pub fn in_turn(offers: [Offer], cost: Cents, reduces: Bool) -> List<Attempt> {
   var last_first = List<Attempt>(), if_unsold = Fraction.whole(0)
   for offer in reverse offers {
     attempt = best_attempt([offer], if_unsold)
-    if_unsold = after_waiting(attempt.worth, terms.waiting_cost)
+    left = after_waiting(attempt.worth, cost)
+    if_unsold = if reduces { left.in_lowest_terms() } else { left }
     last_first.push(attempt)
   }
 
-  attempts = last_first.reversed()
-  proof worth_is_net_value(mills, attempts, terms.waiting_cost)
-  attempts
+  last_first.reversed()
 }
 
 // Repeats the last price for the attempts that are left.

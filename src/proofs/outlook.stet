@@ -12,9 +12,7 @@ spec fn Outlook.is_ready_after(self, mills: [Mill], asked: [Int], cost: Int) -> 
       }
 }
 
-spec fn Outlook.follows(self, before: Outlook, offer: Offer) -> Bool {
-  scale = offer.whole.value()
-  reached = before.unsold.value()
+spec fn Outlook.follows(self, before: Outlook, offer: Offer, scale: Int, reached: Int) -> Bool {
   @whole.value() == before.whole.value() * scale
     and @unsold.value() == reached * offer.unsold.value()
     and @proceeds.value() == before.proceeds.value() * scale + reached * offer.proceeds.value()
@@ -37,7 +35,7 @@ proof fn following_is_exact(
 ) {
   require before.is_ready_after(mills, asked, cost),
     offer.is_exact(mills),
-    after.follows(before, offer)
+    after.follows(before, offer, offer.whole.value(), before.unsold.value())
   claim after.is_exact(mills, asked + [offer.minimum], cost)
 
   series.one_more(mills, asked, offer.minimum)

@@ -1,0 +1,25 @@
+// Plans for mills that keep their valuations. Each attempt is given that the earlier ones failed.
+import ./auction { Offer }
+import ./beliefs { Beliefs }
+import ./money { Cents }
+import ./plan { Attempt, Terms }
+
+// Returns every attempt that the terms allow, at these prices. The plan chooses whether to try
+// again.
+pub fn with_minimums(start: Beliefs, terms: Terms, prices: [Cents]) -> List<Attempt> {
+  require 1 <= prices.size <= terms.attempts
+
+  // Each offer has longer numbers than the last, and most of their factors cancel.
+  plan.in_turn(offers(start, terms.minimum_for_each(prices)), terms.waiting_cost, reduces: true)
+}
+
+fn offers(start: Beliefs, minimums: [Cents]) -> List<Offer> {
+  var now = start, found = List<Offer>()
+  for minimum in minimums {
+    offer = auction.offer_at(now.mills(), minimum)
+    now = now.after_failure(minimum, offer.unsold)
+    found.push(offer)
+  }
+
+  found
+}

@@ -1,0 +1,62 @@
+import big { Integer, Nat }
+import ./fraction { Fraction, nat }
+import ./mill { Mill, Outcome }
+import ./model { Cost, Market, Minimum, Seasons }
+import ./model_kept { Exact, Figures }
+import ./outlook { Outlook }
+
+// Each mill makes each of its bids with the same chance.
+fn mills_bidding(bids: [List<mill.Bid>]) -> Beliefs {
+  Beliefs.of(bids.map(own => {
+    Mill { name: "mill", outcomes: own.map(bid => Outcome { bid, weight: nat(1) }) }
+  }))
+}
+
+fn summary(attempts: [Attempt]) -> List<Text> {
+  attempts.map(each => {
+    "ask {each.offer.minimum}, else {each.if_unsold.exact_text()}, worth {each.worth.exact_text()}"
+  })
+}
+
+test "a price that a mill has turned down won't sell next season" {
+  terms = Terms { attempts: 2, waiting_cost: 5 }
+  expect summary(with_minimums(mills_bidding([[60, 100]]), terms, [100]))
+    == ["ask 100, else 0, worth 50", "ask 100, else 0, worth 0"]
+}
+
+test "after an attempt that's sure to sell, the odds are as they stood at that attempt" {
+  terms = Terms { attempts: 3, waiting_cost: 5 }
+  expect summary(with_minimums(mills_bidding([[30, 60, 100]]), terms, [100, 30, 60]))
+    == ["ask 100, else 25, worth 50", "ask 30, else 25, worth 30", "ask 60, else 0, worth 30"]
+}
+
+fn as_exact(numerator: Nat, denominator: Nat) -> Exact {
+  lowest = Fraction { numerator, denominator }.in_lowest_terms()
+  Exact {
+    above: lowest.numerator.to_integer().to_i128() else panic("the model's numbers are small"),
+    below: lowest.denominator.to_integer().to_i128() else panic("the model's numbers are small"),
+  }
+}
+
+test "the whole plan is what comes of drawing the valuations once" (
+  market: Market,
+  waiting_cost: Cost,
+  seasons: Seasons,
+  prices: [Minimum; 3],
+) {
+  start = Beliefs.of(market.mills())
+  terms = Terms { attempts: seasons, waiting_cost }
+  attempts = with_minimums(start, terms, prices[..seasons].map(price => Cents(price)))
+  found = Outlook.of_kept(start, attempts, waiting_cost)
+
+  worlds = model_kept.worlds_of(market)
+  steps = model_kept.steps_of(worlds, prices.map(price => Int(price)), waiting_cost, seasons)
+  expect attempts.map(each => as_exact(each.worth.numerator, each.worth.denominator))
+    == steps.map(step => step.worth)
+  expect model_kept.hold(worlds, model_kept.minimums_asked(steps), waiting_cost) == Figures {
+    wins: found.wins.map(win => as_exact(win, found.whole)),
+    unsold: as_exact(found.unsold, found.whole),
+    proceeds: as_exact(found.proceeds, found.whole),
+    waiting: as_exact(found.waiting, found.whole),
+  }
+}
