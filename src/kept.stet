@@ -3,9 +3,14 @@ import ./auction { Offer }
 import ./beliefs { Beliefs }
 import ./money { Cents }
 import ./plan { Attempt, Terms }
+import ./search
 
-// Returns every attempt that the terms allow, at these prices. The plan chooses whether to try
-// again.
+// Returns every attempt that the terms allow, in order, each with its best minimum.
+pub fn best(start: Beliefs, terms: Terms) -> List<Attempt> {
+  with_minimums(start, terms, search.best_minimums(start, terms))
+}
+
+// The same, but with the officer's own prices. The plan still chooses whether to try again.
 pub fn with_minimums(start: Beliefs, terms: Terms, prices: [Cents]) -> List<Attempt> {
   require 1 <= prices.size <= terms.attempts
 

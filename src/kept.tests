@@ -30,6 +30,30 @@ test "after an attempt that's sure to sell, the odds are as they stood at that a
     == ["ask 100, else 25, worth 50", "ask 30, else 25, worth 30", "ask 60, else 0, worth 30"]
 }
 
+test "the best minimums fall, as each failure rules out a valuation" {
+  expect summary(best(mills_bidding([[30, 50, 60]]), Terms { attempts: 3, waiting_cost: 2 }))
+    == ["ask 60, else 37, worth 134/3", "ask 50, else 28, worth 39", "ask 30, else 0, worth 30"]
+}
+
+test "a valuation that's been ruled out isn't recommended, though it would do as well" {
+  expect summary(best(mills_bidding([[0, 100]]), Terms { attempts: 2, waiting_cost: 5 }))
+    == ["ask 100, else 0, worth 50", "ask 0, else 0, worth 0"]
+}
+
+test "the minimum is 0 if no mill can ever turn up" {
+  expect summary(best(mills_bidding([[mill.no_bid]]), Terms { attempts: 2, waiting_cost: 0 }))
+    == ["ask 0, else 0, worth 0", "ask 0, else 0, worth 0"]
+}
+
+test "of equally good minimums, the lowest that reaches its value of trying again is chosen" {
+  start = mills_bidding([[100], [100], [0, 10, 90, 95]])
+  minimums = [0, 4, 5, 9, 10, 89, 90, 99, 100].map(waiting_cost => {
+    best(start, Terms { attempts: 2, waiting_cost })[0].offer.minimum
+  })
+
+  expect minimums == [100, 100, 95, 95, 90, 90, 10, 10, 0]
+}
+
 fn as_exact(numerator: Nat, denominator: Nat) -> Exact {
   lowest = Fraction { numerator, denominator }.in_lowest_terms()
   Exact {
@@ -59,4 +83,26 @@ test "the whole plan is what comes of drawing the valuations once" (
     proceeds: as_exact(found.proceeds, found.whole),
     waiting: as_exact(found.waiting, found.whole),
   }
+}
+
+// Besides the valuations, the lists have a minimum between two of them and one above them all.
+test "no list of minimums clears more than the plan's, which clears what it says" (
+  market: Market,
+  waiting_cost: Cost,
+  seasons: Seasons,
+) {
+  attempts = best(Beliefs.of(market.mills()), Terms { attempts: seasons, waiting_cost })
+  worlds = model_kept.worlds_of(market)
+  choices = model_kept.valuations_in(worlds) + [model.top_cents / 2 + 1, model.top_cents + 1]
+  var lists: List<List<Int>> = [[]], most = model_kept.exact(0)
+  for _ in 0..seasons {
+    lists = lists.flat_map(earlier => choices.map(choice => earlier + [choice]))
+    for minimums in lists {
+      figures = model_kept.hold(worlds, minimums, waiting_cost)
+      net = figures.proceeds.minus(figures.waiting)
+      if net.is_above(most) { most = net }
+    }
+  }
+
+  expect as_exact(attempts[0].worth.numerator, attempts[0].worth.denominator) == most
 }

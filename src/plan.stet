@@ -262,7 +262,7 @@ fn best_attempt(offers: [Offer], if_unsold: Fraction) -> Attempt {
 }
 
 // What next season's attempt is worth now. Nobody has to wait, so that's never less than zero.
-fn after_waiting(worth: Fraction, cost: Cents) -> Fraction {
+pub fn after_waiting(worth: Fraction, cost: Cents) -> Fraction {
   claim is_left_after(result, worth, cost)
 
   left = worth.numerator.checked_sub(nat(cost).mul(worth.denominator)) else return Fraction.whole(0)
