@@ -62,7 +62,7 @@ pub fn Beliefs.after_failure(self, minimum: Cents, unsold: Nat) -> Beliefs {
     }
   })
 
-  Beliefs { attendances: @attendances, present }
+  Beliefs { attendances: copy @attendances, present }
 }
 
 // Multiplies the weight of each bid that's below the minimum by `if_short`, and of the others by

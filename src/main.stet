@@ -1,9 +1,11 @@
-// timber [FILE] --waiting-cost AMOUNT [--attempts N] [--minimum PRICES]
+// timber [FILE] --waiting-cost AMOUNT [--attempts N] [--minimum PRICES] [--keep-valuations]
 //
 // Reads a table of mills, and prints the best minimum price for each attempt to sell a lot.
 import cli
 import io
 import system
+import ./beliefs { Beliefs }
+import ./kept
 import ./mill { Mill }
 import ./mills_csv
 import ./money { Amount, Prices }
@@ -17,7 +19,8 @@ data Options {
   file: cli.FileOrDash?,
   waiting_cost: Amount,        // what it costs to wait another season
   attempts: AttemptCount = 3,  // the most times that the lot can be offered
-  minimum: Prices?,            // ask 52000/46000/40000, say, and not the best; the last is repeated
+  minimum: Prices?,            // use your own minimums, as in 52000/46000; the last is repeated
+  keep_valuations: Bool,       // mills keep their valuations, so a failed sale is bad news
 }
   where (minimum?.cents.size else 0) <= attempts,
     "--minimum has more prices than there are attempts"
@@ -27,6 +30,7 @@ Options is cli.Cli {
   waiting_cost as "-w --waiting-cost AMOUNT"
   attempts as "-n --attempts N"
   minimum as "-m --minimum PRICES"
+  keep_valuations as "-k --keep-valuations"
 }
 
 fn read_mills(file: cli.FileOrDash?) -> List<Mill> {
@@ -48,6 +52,8 @@ fn main() -> u8 {
   }
 
   terms = Terms { attempts: options.attempts, waiting_cost: options.waiting_cost.cents }
+  if options.keep_valuations { return print(kept_report(mills, terms, options.minimum)) }
+
   attempts = if options.minimum is some(prices) {
     plan.with_minimums(mills, terms, prices.cents)
   } else {
@@ -55,6 +61,17 @@ fn main() -> u8 {
   }
 
   print(report.write(mills, attempts, terms.waiting_cost))
+}
+
+fn kept_report(mills: [Mill], terms: Terms, minimum: Prices?) -> Text {
+  start = Beliefs.of(mills)
+  attempts = if minimum is some(prices) {
+    kept.with_minimums(start, terms, prices.cents)
+  } else {
+    kept.best(start, terms)
+  }
+
+  report.write_kept(start, attempts, terms.waiting_cost)
 }
 
 // Returns the exit code.

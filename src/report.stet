@@ -1,7 +1,7 @@
 // Writes a plan for the sales officer to read. This is the only place where anything is rounded.
 import big { Nat }
 import unicode
-import ./expected
+import ./beliefs { Beliefs }
 import ./fraction { Fraction, nat }
 import ./mill { Mill }
 import ./money { Cents }
@@ -37,16 +37,39 @@ spec fn begin_with_odds(
     and figures[mills.size + 1].is_chance("No sale", unsold, whole)
 }
 
+spec fn show_whole_plan(
+  figures: [Figure],
+  mills: [Mill],
+  wins: fn(Int) -> Int,
+  unsold: Int,
+  proceeds: Int,
+  waiting: Int,
+  whole: Int,
+) -> Bool {
+  begin_with_odds(figures, mills, wins, unsold, whole)
+    and figures.size == mills.size + 5
+    and figures[mills.size + 2].is_amount("Expected proceeds", proceeds, whole)
+    and figures[mills.size + 3].is_amount("Expected cost of waiting", waiting, whole)
+    and figures[mills.size + 4].is_amount("Expected net value", proceeds - waiting, whole)
+}
+
 pub fn write(mills: [Mill], attempts: [Attempt], waiting_cost: Cents) -> Text {
   proved require every attempt in attempts { attempt.is_exact(mills) }
   proved require plan.counts_trying_again(attempts, waiting_cost)
   proved require plan.clears_its_worth(mills, attempts, waiting_cost)
 
-  var sections: List<Text> = [
-    schedule(attempts),
-    section("The whole plan", overall_figures(mills, attempts, waiting_cost)),
-  ]
+  lay_out(mills, attempts, overall_figures(mills, attempts, waiting_cost))
+}
 
+// The same, for mills that keep their valuations.
+pub fn write_kept(start: Beliefs, attempts: [Attempt], waiting_cost: Cents) -> Text {
+  overall = kept_overall_figures(start, attempts, waiting_cost)
+  "Mills keep their valuations from season to season.\n\n{lay_out(start.present, attempts, overall)}"
+}
+
+// The mills are only needed for their names.
+fn lay_out(mills: [Mill], attempts: [Attempt], overall: [Figure]) -> Text {
+  var sections: List<Text> = [schedule(attempts), section("The whole plan", overall)]
   for at, attempt in attempts {
     is_given_up = at > 0 and not attempts[at - 1].tries_again()
     aside = if is_given_up { ", if the lot is offered again anyway" } else { "" }
@@ -79,24 +102,38 @@ fn overall_figures(mills: [Mill], attempts: [Attempt], waiting_cost: Cents) -> L
   proved require plan.counts_trying_again(attempts, waiting_cost)
   proved require plan.clears_its_worth(mills, attempts, waiting_cost)
   spec asked = plan.minimums_asked(attempts)
-  spec whole = series.whole(mills, asked)
-  spec proceeds = series.proceeds(mills, asked)
-  spec waiting = series.waiting(mills, asked, waiting_cost)
-  claim begin_with_odds(
+  claim show_whole_plan(
     result,
     mills,
     at => series.wins(mills, asked, at),
     series.unsold(mills, asked),
-    whole,
+    series.proceeds(mills, asked),
+    series.waiting(mills, asked, waiting_cost),
+    series.whole(mills, asked),
   )
-  claim result.size == mills.size + 5
-    and result[mills.size + 2].is_amount("Expected proceeds", proceeds, whole)
-    and result[mills.size + 3].is_amount("Expected cost of waiting", waiting, whole)
-    and result[mills.size + 4].is_amount("Expected net value", proceeds - waiting, whole)
 
-  overall = Outlook.of(mills, attempts, waiting_cost)
-  net_value = amount("Expected net value", attempts[0].worth)
-  proof same_amount(net_value, attempts[0].worth, proceeds - waiting, whole)
+  outlook_figures(mills, Outlook.of(mills, attempts, waiting_cost), attempts[0].worth)
+}
+
+fn kept_overall_figures(start: Beliefs, attempts: [Attempt], waiting_cost: Cents) -> List<Figure> {
+  outlook_figures(start.present, Outlook.of_kept(start, attempts, waiting_cost), attempts[0].worth)
+}
+
+fn outlook_figures(mills: [Mill], overall: Outlook, worth: Fraction) -> List<Figure> {
+  spec net = overall.proceeds.value() - overall.waiting.value()
+  proved require worth.equals(net, overall.whole.value())
+  claim show_whole_plan(
+    result,
+    mills,
+    at => overall.wins.get(at)?.value() else 0,
+    overall.unsold.value(),
+    overall.proceeds.value(),
+    overall.waiting.value(),
+    overall.whole.value(),
+  )
+
+  net_value = amount("Expected net value", worth)
+  proof same_amount(net_value, worth, net, overall.whole.value())
   odds(mills, overall.wins, overall.unsold, overall.whole) + [
     amount("Expected proceeds", over(overall.proceeds, overall.whole)),
     amount("Expected cost of waiting", over(overall.waiting, overall.whole)),
@@ -110,34 +147,27 @@ proof fn same_amount(figure: Figure, worth: Fraction, cents: Int, whole: Int) {
   claim figure.exact.equals(cents, whole * 100)
 }
 
+// Each figure is the attempt's own, which `write` and `write_kept` require to be exact.
 fn attempt_figures(mills: [Mill], attempt: Attempt) -> List<Figure> {
-  proved require attempt.is_exact(mills)
-  spec minimum = attempt.offer.minimum
-  spec whole = expected.whole(mills)
+  require attempt.offer.wins.size == mills.size
+  spec whole = attempt.offer.whole.value()
   spec again = attempt.if_unsold.ratio()
+  spec worth = attempt.worth.ratio()
   claim begin_with_odds(
     result,
     mills,
-    at => expected.wins(mills, minimum, at),
-    expected.unsold(mills, minimum),
+    at => attempt.offer.wins[at].value(),
+    attempt.offer.unsold.value(),
     whole,
   )
   claim result.size == mills.size + 5
-    and result[mills.size + 2].is_amount(
-      "Expected proceeds",
-      expected.proceeds(mills, minimum),
-      whole,
-    )
+    and result[mills.size + 2].is_amount("Expected proceeds", attempt.offer.proceeds.value(), whole)
     and result[mills.size + 3].is_amount(
       "Value of trying again",
       again.numerator,
       again.denominator,
     )
-    and result[mills.size + 4].is_amount(
-      "Expected net value",
-      plan.worth_at(mills, minimum, attempt.if_unsold),
-      whole * again.denominator,
-    )
+    and result[mills.size + 4].is_amount("Expected net value", worth.numerator, worth.denominator)
 
   offer = attempt.offer
   odds(mills, offer.wins, offer.unsold, offer.whole) + [

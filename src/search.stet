@@ -41,8 +41,9 @@ fn Search.try_each_minimum(edit self, now: Beliefs, left: Int) -> Best {
 
     // Its denominator is `unsold` times `scale`, so its numerator counts the chance of no sale.
     if_unsold = plan.after_waiting(later.worth, @waiting_cost)
-    gain = if offer.unsold.is_zero() { nat(0) } else { if_unsold.numerator }
-    numerator = offer.proceeds.mul(scale).add(gain)
+    var numerator = offer.proceeds.mul(scale)
+    if not offer.unsold.is_zero() { numerator = numerator.add(if_unsold.numerator) }
+
     order = if at == 0 { 1 } else { numerator.compare(most) }
     if order > 0 or (order == 0 and if_unsold.compare(Fraction.whole(offer.minimum)) <= 0) {
       minimums = [offer.minimum] + later.minimums
