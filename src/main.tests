@@ -227,6 +227,11 @@ test "every line of the report is what the plain model says" (
       } else {
         expect ran.exit_code == 0 and ran.stderr == ""
         expect plain_lines(ran.stdout) == model_report.lines_of(market, cost, seasons, chosen)
+
+        keeping = run_command("{options} -k", input: model_report.table_of(market))
+        expect keeping.exit_code == 0 and keeping.stderr == ""
+        expect plain_lines(keeping.stdout)
+          == model_report.kept_lines_of(market, cost, seasons, chosen)
       }
     }
   })
@@ -243,9 +248,14 @@ test "of equally good minimums, the report has the one that the plain model choo
   sure = Bidder { chances: [Chance { price: sure_price, weight: 1 }] }
   market = Market { bidders: [sure, sure, third, fourth] }
   with_tool(() => {
-    ran = run_command("-w {in_hundredths(cost)} -n {seasons}", input: model_report.table_of(market))
+    options = "-w {in_hundredths(cost)} -n {seasons}"
+    ran = run_command(options, input: model_report.table_of(market))
     expect ran.exit_code == 0 and ran.stderr == ""
     expect plain_lines(ran.stdout) == model_report.lines_of(market, cost, seasons, [])
+
+    keeping = run_command("{options} -k", input: model_report.table_of(market))
+    expect keeping.exit_code == 0 and keeping.stderr == ""
+    expect plain_lines(keeping.stdout) == model_report.kept_lines_of(market, cost, seasons, [])
   })
 }
 
@@ -257,10 +267,41 @@ test "the recommended minimums, given back, print the same report" (
   if market.bidders.is_empty() { return }
 
   with_tool(() => {
-    options = "-w {in_hundredths(cost)} -n {seasons}"
-    best = run_command(options, input: model_report.table_of(market))
-    prices = minimums_in(best.stdout).map(title => "{title.cut(',').0}").join("/")
-    expect best.exit_code == 0
-    expect run_command("{options} -m {prices}", input: model_report.table_of(market)) == best
+    for keeps in ["", " -k"] {
+      options = "-w {in_hundredths(cost)} -n {seasons}{keeps}"
+      best = run_command(options, input: model_report.table_of(market))
+      prices = minimums_in(best.stdout).map(title => "{title.cut(',').0}").join("/")
+      expect best.exit_code == 0
+      expect run_command("{options} -m {prices}", input: model_report.table_of(market)) == best
+    }
+  })
+}
+
+test "with one attempt, or one valuation for each mill, -k changes only the opening lines" (
+  market: Market,
+  cost: Cost,
+  seasons: Seasons,
+) with scenarios {
+  if market.bidders.is_empty() { return }
+
+  decided = Market {
+    bidders: market.bidders.map(bidder => {
+      only = bidder.chances.filter_map(chance => chance.price).first()
+      Bidder {
+        chances: bidder.chances.map(chance => {
+          if chance.price is none { chance } else { Chance { ..chance, price: only } }
+        }),
+      }
+    }),
+  }
+
+  with_tool(() => {
+    for (mills, attempts) in [(market, 1), (decided, Int(seasons))] {
+      options = "-w {in_hundredths(cost)} -n {attempts}"
+      afresh = run_command(options, input: model_report.table_of(mills)).stdout
+      expect run_command("{options} -k", input: model_report.table_of(mills)) == CommandResult {
+        stdout: "Mills keep their valuations from season to season.\n\n{afresh}",
+      }
+    }
   })
 }

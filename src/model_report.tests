@@ -1,6 +1,7 @@
 // The model's market as the officer would write it, and the report that should come back. Like the
 // model, it shares no logic with the program.
 import ./model { Market, Tally }
+import ./model_kept { Exact, Figures }
 
 // The mills' rows are interleaved, and a valuation may be listed twice or have no chance.
 pub fn table_of(market: Market) -> Text {
@@ -53,32 +54,81 @@ fn valuations_of(market: Market) -> List<Int> {
   if prices.is_empty() { [0] } else { prices.map(price => price * model.cents_per_price).sorted() }
 }
 
+data Section { minimum: Int, tries_again: Bool, lines: List<Text> }
+
 // Returns the lines that aren't blank, with one space between words.
 pub fn lines_of(market: Market, cost: Int, seasons: Int, given: [Int]) -> List<Text> {
   steps = steps_of(market, given, cost, seasons)
+  lay_out(
+    whole_plan(steps, cost),
+    steps.map(step => {
+      tally = step.tally
+      lines = odds(tally.wins.map(win => i128(win)), tally.unsold, tally.whole) + [
+        amount("Expected proceeds", tally.proceeds, tally.whole),
+        amount("Value of trying again", step.if_unsold, step.scale),
+        amount("Expected net value", step.worth, step.scale * tally.whole),
+      ]
+
+      Section { minimum: step.minimum, tries_again: step.if_unsold > 0, lines }
+    }),
+  )
+}
+
+// The same, for mills that keep their valuations.
+pub fn kept_lines_of(market: Market, cost: Int, seasons: Int, given: [Int]) -> List<Text> {
+  worlds = model_kept.worlds_of(market)
+  steps = model_kept.steps_of(worlds, given, cost, seasons)
+  overall = model_kept.hold(worlds, model_kept.minimums_asked(steps), cost)
+  net = overall.proceeds.minus(overall.waiting)
+  opening: List<Text> = ["Mills keep their valuations from season to season."]
+  opening + lay_out(
+    kept_figures(overall, "Expected cost of waiting", overall.waiting, net),
+    steps.map(step => Section {
+      minimum: step.minimum,
+      tries_again: step.if_unsold.above > 0,
+      lines: kept_figures(step.figures, "Value of trying again", step.if_unsold, step.worth),
+    }),
+  )
+}
+
+// The two kinds of section differ in the amount that comes between the proceeds and the net value.
+fn kept_figures(figures: Figures, label: Str, between: Exact, net: Exact) -> List<Text> {
+  var sold = model_kept.exact(0), lines = List<Text>()
+  for index, win in figures.wins {
+    sold = sold.plus(win)
+    lines.push(chance("to Mill {index}", win.above, win.below))
+  }
+
+  lines.insert(0, chance("Sale", sold.above, sold.below))
+  lines + [
+    chance("No sale", figures.unsold.above, figures.unsold.below),
+    amount("Expected proceeds", figures.proceeds.above, figures.proceeds.below),
+    amount(label, between.above, between.below),
+    amount("Expected net value", net.above, net.below),
+  ]
+}
+
+fn lay_out(overall: [Text], sections: [Section]) -> List<Text> {
   var lines: List<Text> = ["Attempt Minimum If unsold"]
-  for at, step in steps {
-    next = if at == seasons - 1 {
+  for at, section in sections {
+    next = if at == sections.size - 1 {
       "no attempts are left"
-    } else if step.if_unsold > 0 {
+    } else if section.tries_again {
       "offer it again next season"
     } else {
       "give up, since waiting doesn't pay"
     }
 
-    lines.push("{at + 1} {in_hundredths(step.minimum)} {next}")
+    lines.push("{at + 1} {in_hundredths(section.minimum)} {next}")
   }
 
-  lines += whole_plan(steps, cost)
-  for at, step in steps {
-    anyway = at > 0 and steps[at - 1].if_unsold == 0
+  lines.push("The whole plan")
+  lines.extend(overall)
+  for at, section in sections {
+    anyway = at > 0 and not sections[at - 1].tries_again
     aside = if anyway { ", if the lot is offered again anyway" } else { "" }
-    tally = step.tally
-    lines.push("Attempt {at + 1}, at a minimum of {in_hundredths(step.minimum)}{aside}")
-    lines += odds(tally.wins.map(win => i128(win)), tally.unsold, tally.whole)
-    lines.push(amount("Expected proceeds", tally.proceeds, tally.whole))
-    lines.push(amount("Value of trying again", step.if_unsold, step.scale))
-    lines.push(amount("Expected net value", step.worth, step.scale * tally.whole))
+    lines.push("Attempt {at + 1}, at a minimum of {in_hundredths(section.minimum)}{aside}")
+    lines += section.lines
   }
 
   lines
@@ -97,8 +147,7 @@ fn whole_plan(steps: [Step], cost: Int) -> List<Text> {
     waiting += unsold * cost
   }
 
-  title: List<Text> = ["The whole plan"]
-  title + odds(wins, unsold, whole) + [
+  odds(wins, unsold, whole) + [
     amount("Expected proceeds", proceeds, whole),
     amount("Expected cost of waiting", waiting, whole),
     amount("Expected net value", proceeds - waiting, whole),
