@@ -93,6 +93,9 @@ pub fn offers_at(mills: [Mill], minimums: [Cents]) -> List<Offer> {
   minimums.map(minimum => found[prices.find(minimum) else panic("every minimum was swept")])
 }
 
+// Counts the different valuations that some mill has a chance of bringing.
+pub fn valuation_count(mills: [Mill]) -> Size { valuations_above(mills, no_bid).size }
+
 // Returns them from the highest down, once each.
 fn valuations_above(mills: [Mill], floor: mill.Bid) -> List<Cents> {
   claim is_falling(result) and every price in result { price > floor }

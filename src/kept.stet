@@ -2,8 +2,28 @@
 import ./auction { Offer }
 import ./beliefs { Beliefs }
 import ./money { Cents }
-import ./plan { Attempt, Terms }
+import ./plan { Attempt, AttemptCount, Terms }
 import ./search
+
+// The best plan is only sought among this many lists of minimums.
+const most_lists = 1_000_000
+
+// Returns how many of these attempts can be planned, with so many valuations to choose from at
+// each.
+pub fn attempts_that_fit(valuations: Size, attempts: AttemptCount) -> Int {
+  claim 0 <= result <= attempts and valuations.power(result) <= 1_000_000
+  claim result == attempts or valuations.power(result + 1) > 1_000_000
+
+  var lists = 1
+  for fitting in 0..attempts {
+    invariant lists == valuations.power(fitting) and lists <= most_lists
+
+    lists *= valuations
+    if lists > most_lists { return fitting }
+  }
+
+  attempts
+}
 
 // Returns every attempt that the terms allow, in order, each with its best minimum.
 pub fn best(start: Beliefs, terms: Terms) -> List<Attempt> {

@@ -106,3 +106,9 @@ test "no list of minimums clears more than the plan's, which clears what it says
 
   expect as_exact(attempts[0].worth.numerator, attempts[0].worth.denominator) == most
 }
+
+test "a million lists of minimums fit, but no more" {
+  expect [0, 1, 2, 10, 31, 32, 100, 101, 1000, 1001, 1_000_000, 1_000_001].map(count => {
+    attempts_that_fit(count, 1000)
+  }) == [1000, 1000, 19, 6, 4, 3, 3, 2, 2, 1, 1, 0]
+}

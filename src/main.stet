@@ -4,6 +4,7 @@
 import cli
 import io
 import system
+import ./auction
 import ./beliefs { Beliefs }
 import ./kept
 import ./mill { Mill }
@@ -52,7 +53,7 @@ fn main() -> u8 {
   }
 
   terms = Terms { attempts: options.attempts, waiting_cost: options.waiting_cost.cents }
-  if options.keep_valuations { return print(kept_report(mills, terms, options.minimum)) }
+  if options.keep_valuations { return plan_for_kept(mills, terms, options.minimum) }
 
   attempts = if options.minimum is some(prices) {
     plan.with_minimums(mills, terms, prices.cents)
@@ -63,15 +64,27 @@ fn main() -> u8 {
   print(report.write(mills, attempts, terms.waiting_cost))
 }
 
-fn kept_report(mills: [Mill], terms: Terms, minimum: Prices?) -> Text {
+// Returns the exit code.
+fn plan_for_kept(mills: [Mill], terms: Terms, minimum: Prices?) -> u8 {
   start = Beliefs.of(mills)
   attempts = if minimum is some(prices) {
     kept.with_minimums(start, terms, prices.cents)
   } else {
+    valuations = auction.valuation_count(mills)
+    fitting = kept.attempts_that_fit(valuations, terms.attempts)
+    if fitting < terms.attempts {
+      return cli.report(
+        cli.invalid(
+          "timber",
+          "--attempts is too high for -k: with {valuations} valuations, at most {fitting} would fit",
+        )
+      )
+    }
+
     kept.best(start, terms)
   }
 
-  report.write_kept(start, attempts, terms.waiting_cost)
+  print(report.write_kept(start, attempts, terms.waiting_cost))
 }
 
 // Returns the exit code.

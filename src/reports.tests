@@ -320,3 +320,19 @@ test "with -k, an attempt after the plan gives up is still given the failure" wi
 
   expect_report(mills, "-w 10000 -n 2 -k", expected)
 }
+
+test "with -k, a search that's too large is refused" with scenarios {
+  // Neither a valuation with no chance nor one of a mill that never comes is counted.
+  mills = "{three_mills}\nCedar Veneer,,80000,0\nDogwood,0,90000,1\n"
+  scenarios.run(main.main, autostart: false, () => {
+    expect run_command("-w 6000 -n 9 -k", input: each(three_mills, mills)) == CommandResult {
+      exit_code: 2,
+      stderr: "timber: --attempts is too high for -k: with 5 valuations, at most 8 would fit "
+        + "(see --help)\n",
+    }
+
+    for options in ["-n 8 -k", "-n 9 -k -m 52000", "-n 9"] {
+      expect run_command("-w 6000 {options}", input: mills).exit_code == 0
+    }
+  })
+}
