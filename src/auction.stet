@@ -130,23 +130,51 @@ fn sweep(mills: [Mill], minimums: [Cents]) -> List<Offer> {
   }
 
   shares = Shares.among(mills.size)
-  var found = List<Offer>()
+  var found = List<Offer>(), standings = mills.map(Standing.out_of_reach)
   for at, minimum in minimums {
+    invariant are_standings(standings, mills, minimum_of(found.last()))
     invariant every done in 0..at {
       found[done].minimum == minimums[done] and found[done].can_be_lowered(mills)
     }
 
     proof no_bids_in_gap(mills, minimums, at)
-    offer = offer_below(mills, shares, found.last(), minimum)
+    standings = lowered(mills, standings, minimum)
+    offer = offer_below(mills, shares, standings, found.last(), minimum)
     found.push(offer)
   }
 
   found
 }
 
+// The weight of a mill's bids that fall short of a price, that equal it, and that reach it.
+data Standing { short: Nat, equal: Nat, reaching: Nat }
+
+fn Standing.out_of_reach(bidder: Mill) -> Standing {
+  Standing {
+    short: bidder.weight_between(no_bid, Int.max_value()),
+    equal: nat(0),
+    reaching: nat(0),
+  }
+}
+
+// Moves each mill's standing down to the next price, which saves adding up all its bids again.
+fn lowered(mills: [Mill], higher: [Standing], price: Cents) -> List<Standing> {
+  List.filled_by(mills.size, index => {
+    equal = mills[index].weight_between(price, price)
+    short = higher[index].short.checked_sub(equal) else panic("those bids were short before")
+    Standing { short, equal, reaching: higher[index].reaching.add(equal) }
+  })
+}
+
 // Works out the offer at a minimum from the one at the next valuation up, if there is one.
-fn offer_below(mills: [Mill], shares: Shares, higher: read Offer?, minimum: Cents) -> Offer {
-  proved require are_shares(shares, mills.size)
+fn offer_below(
+  mills: [Mill],
+  shares: Shares,
+  standings: [Standing],
+  higher: read Offer?,
+  minimum: Cents,
+) -> Offer {
+  proved require are_shares(shares, mills.size), are_standings(standings, mills, minimum)
   proved require if higher is some(above) {
     above.minimum > minimum and above.can_be_lowered(mills)
   }
@@ -160,7 +188,7 @@ fn offer_below(mills: [Mill], shares: Shares, higher: read Offer?, minimum: Cent
 
   // Whoever wins at the higher minimum still does, so only the draws that top out here are new.
   wins = List.filled_by(mills.size, index => {
-    new_wins = wins_with(mills, shares, index, minimum)
+    new_wins = wins_with(mills, shares, standings, index, minimum)
     if higher is some(above) { above.wins[index].add(new_wins) } else { new_wins }
   })
 
@@ -171,27 +199,33 @@ fn offer_below(mills: [Mill], shares: Shares, higher: read Offer?, minimum: Cent
     nat(0)
   }
 
-  sold = weigh_counts(mills, shares, minimum, 1, mills.size)
+  splits = standings.map(each => Split { short: each.short, reaching: each.reaching })
+  sold = weigh_counts(mills, shares, splits, minimum, 1, mills.size)
   Offer {
     minimum,
-    whole: weigh_counts(mills, shares, minimum, 0, mills.size),
+    whole: weigh_counts(mills, shares, splits, minimum, 0, mills.size),
     wins,
-    unsold: weigh_counts(mills, shares, minimum, 0, 0),
-    contested: weigh_counts(mills, shares, minimum, 2, mills.size),
+    unsold: weigh_counts(mills, shares, splits, minimum, 0, 0),
+    contested: weigh_counts(mills, shares, splits, minimum, 2, mills.size),
     premium,
     proceeds: sold.mul(nat(minimum)).add(premium),
   }
 }
 
 // Weighs the draws in which from `fewest` to `most` mills reach the minimum.
-fn weigh_counts(mills: [Mill], shares: Shares, minimum: Cents, fewest: Size, most: Size) -> Nat {
+fn weigh_counts(
+  mills: [Mill],
+  shares: Shares,
+  splits: [Split],
+  minimum: Cents,
+  fewest: Size,
+  most: Size,
+) -> Nat {
   proved require are_shares(shares, mills.size)
+  proved require Filter { price: minimum, ceiling: Int.max_value(), winner: -1 }.gives(
+    mills, splits,
+  )
   claim result.value() == weight_of_counts(mills, minimum, fewest, most)
-
-  splits = mills.map(bidder => Split {
-    short: bidder.weight_between(no_bid, minimum - 1),
-    reaching: bidder.weight_between(minimum, Int.max_value()),
-  })
 
   payoffs = List.filled_by(mills.size + 1, count => {
     if fewest <= count <= most { shares.parts } else { nat(0) }
@@ -202,8 +236,15 @@ fn weigh_counts(mills: [Mill], shares: Shares, minimum: Cents, fewest: Size, mos
 }
 
 // Weighs the draws in which this mill bids `price` and none bids more, each by the mill's share.
-fn wins_with(mills: [Mill], shares: Shares, winner: Size, price: Cents) -> Nat {
+fn wins_with(
+  mills: [Mill],
+  shares: Shares,
+  standings: [Standing],
+  winner: Size,
+  price: Cents,
+) -> Nat {
   proved require winner < mills.size, are_shares(shares, mills.size)
+  proved require are_standings(standings, mills, price)
   claim result.value() == weight_won_with(mills, winner, price)
 
   if not mills[winner].can_bid(price) {
@@ -212,8 +253,8 @@ fn wins_with(mills: [Mill], shares: Shares, winner: Size, price: Cents) -> Nat {
   }
 
   splits = List.filled_by(mills.size, index => Split {
-    short: if index == winner { nat(0) } else { mills[index].weight_between(no_bid, price - 1) },
-    reaching: mills[index].weight_between(price, price),
+    short: if index == winner { nat(0) } else { standings[index].short },
+    reaching: standings[index].equal,
   })
 
   proof mixing_shares(mills, splits, shares, winner, price)

@@ -24,3 +24,33 @@ head -n 501 mills.csv > handful.csv
 "$PROGRAM" handful.csv --waiting-cost 0 --attempts 1000 > out
 grep -q '^Attempt 1, at a minimum of 100,000.00$' out
 test "$(grep -c '^Attempt [0-9]*, ' out)" = 1000
+
+# Six mills keep five valuations each, all different, over four attempts. That has ten seconds.
+awk 'BEGIN {
+  print "mill,attendance,valuation,chance"
+  for (mill = 1; mill <= 6; mill++)
+    for (step = 1; step <= 5; step++)
+      print "Mill " mill "," 43 + mill * 7 "%," 30000 + step * 7000 + mill * 1100 "," step "/15"
+}' > six.csv
+timeout 10 "$PROGRAM" six.csv --waiting-cost 500 --attempts 4 --keep-valuations > out
+prices=$(awk '/^ +[1-4]  / { gsub(",", "", $2); printf "%s%s", slash, $2; slash = "/" }' out)
+"$PROGRAM" six.csv --waiting-cost 500 --attempts 4 --keep-valuations --minimum "$prices" | cmp - out
+
+# Exactly a million lists of minimums. A mill that always comes is best offered the thirds of its
+# range, and of the lists that do equally well, 667/333 is the lowest.
+awk 'BEGIN {
+  print "mill,attendance,valuation,chance"
+  for (price = 1; price <= 1000; price++) print "Alder,1," price ",1/1000"
+}' > wide.csv
+"$PROGRAM" wide.csv --waiting-cost 0 --attempts 2 --keep-valuations > out
+grep -q '^Attempt 1, at a minimum of 667.00$' out
+grep -q '^Attempt 2, at a minimum of 333.00$' out
+
+# With a single valuation, the most attempts fit, and keeping it changes only the opening lines.
+printf 'mill,attendance,valuation,chance\nAlder,1/3,100,1\nBirch,1/7,100,1\n' > single.csv
+"$PROGRAM" single.csv --waiting-cost 1 --attempts 1000 > out
+"$PROGRAM" single.csv --waiting-cost 1 --attempts 1000 --keep-valuations | tail -n +3 | cmp - out
+
+# The officer's own list has no limit but that on the attempts.
+"$PROGRAM" six.csv --waiting-cost 0 --attempts 1000 --keep-valuations --minimum 70000/65000 > out
+test "$(grep -c '^Attempt [0-9]*, ' out)" = 1000

@@ -18,6 +18,15 @@ spec fn minimum_of(higher: read Offer?) -> Int {
   if higher is some(above) { above.minimum } else { Int.max_value() + 1 }
 }
 
+spec fn are_standings(standings: [Standing], mills: [Mill], price: Int) -> Bool {
+  standings.size == mills.size and every at in 0..mills.size {
+    standings[at].short.value() == mill.weight_in(mills[at].outcomes, no_bid, price - 1)
+      and standings[at].equal.value() == mill.weight_in(mills[at].outcomes, price, price)
+      and standings[at].reaching.value()
+        == mill.weight_in(mills[at].outcomes, price, Int.max_value())
+  }
+}
+
 spec fn premium_in(bids: [Int], minimum: Int) -> Int {
   rules.parts(bids.size) * max(rules.second_highest(bids) - minimum, 0)
 }
