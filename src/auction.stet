@@ -138,6 +138,7 @@ fn sweep(mills: [Mill], minimums: [Cents]) -> List<Offer> {
     }
 
     proof no_bids_in_gap(mills, minimums, at)
+    proof lowering_weights(mills, minimum, minimum_of(found.last()))
     standings = lowered(mills, standings, minimum)
     offer = offer_below(mills, shares, standings, found.last(), minimum)
     found.push(offer)

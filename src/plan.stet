@@ -49,6 +49,12 @@ pub spec fn Attempt.is_exact(self, mills: [Mill]) -> Bool {
     and @worth.denominator.value() == expected.whole(mills) * @if_unsold.denominator.value()
 }
 
+// Its worth is its proceeds, plus `if_unsold` times the chance of no sale.
+pub spec fn Attempt.adds_up(self) -> Bool {
+  @worth.numerator.value() == worth_of(@offer, @if_unsold)
+    and @worth.denominator.value() == @offer.whole.value() * @if_unsold.denominator.value()
+}
+
 // Trying again is worth what the next attempt is, less the cost of waiting, if that's above zero.
 pub spec fn counts_trying_again(attempts: [Attempt], cost: Int) -> Bool {
   attempts.size > 0
@@ -179,11 +185,30 @@ pub fn with_minimums(mills: [Mill], terms: Terms, prices: [Cents]) -> List<Attem
 // Makes an attempt of each offer. With `reduces`, each value of trying again is put in its lowest
 // terms, which takes time but keeps the earlier attempts' numbers short.
 pub fn in_turn(offers: [Offer], cost: Cents, reduces: Bool) -> List<Attempt> {
+  require offers.size > 0
+  claim result.size == offers.size and counts_trying_again(result, cost)
+  claim every at in 0..offers.size { result[at].offer == offers[at] and result[at].adds_up() }
+
   var last_first = List<Attempt>(), if_unsold = Fraction.whole(0)
-  for offer in reverse offers {
-    attempt = best_attempt([offer], if_unsold)
-    left = after_waiting(attempt.worth, cost)
-    if_unsold = if reduces { left.in_lowest_terms() } else { left }
+  for done in 0..offers.size {
+    invariant last_first.size == done and every at in 0..done {
+      last_first[at].offer == offers[offers.size - 1 - at] and last_first[at].adds_up()
+    }
+
+    invariant (if done == 0 { if_unsold } else { last_first[0].if_unsold }).numerator.value() == 0
+    invariant if done > 0 { is_left_after(if_unsold, last_first[done - 1].worth, cost) }
+    invariant every at in 1..done {
+      is_left_after(last_first[at].if_unsold, last_first[at - 1].worth, cost)
+    }
+
+    attempt = best_attempt([offers[offers.size - 1 - done]], if_unsold)
+    if_unsold = after_waiting(attempt.worth, cost)
+    if reduces {
+      lowest = if_unsold.in_lowest_terms()
+      proof same_is_left(if_unsold, lowest, attempt.worth, cost)
+      if_unsold = lowest
+    }
+
     last_first.push(attempt)
   }
 
@@ -193,6 +218,8 @@ pub fn in_turn(offers: [Offer], cost: Cents, reduces: Bool) -> List<Attempt> {
 // Repeats the last price for the attempts that are left.
 pub fn Terms.minimum_for_each(self, prices: [Cents]) -> List<Cents> {
   require 1 <= prices.size <= @attempts
+  claim result.size == @attempts
+  claim every at in 0..result.size { result[at] == prices[min(at, prices.size - 1)] }
 
   prices + List.filled(@attempts - prices.size, prices[prices.size - 1])
 }

@@ -68,6 +68,40 @@ pub proof fn linear(
   linear_in(all(mills), sum, f, factor, g)
 }
 
+pub proof fn scaled(mills: [Mill], product: fn([Int]) -> Int, factor: Int, f: fn([Int]) -> Int) {
+  require every draw in all(mills) { product(draw.bids) == factor * f(draw.bids) }
+  claim total(mills, product) == factor * total(mills, f)
+
+  linear(mills, product, _ => 0, factor, f)
+}
+
+pub proof fn blend(
+  mills: [Mill],
+  sum: fn([Int]) -> Int,
+  first: Int,
+  f: fn([Int]) -> Int,
+  second: Int,
+  g: fn([Int]) -> Int,
+) {
+  require every draw in all(mills) {
+    sum(draw.bids) == first * f(draw.bids) + second * g(draw.bids)
+  }
+
+  claim total(mills, sum) == first * total(mills, f) + second * total(mills, g)
+
+  scaled(mills, bids => first * f(bids), first, f)
+  linear(mills, sum, bids => first * f(bids), second, g)
+}
+
+pub proof fn regroup(mills: [Mill], bid: Int, later: [Int], f: fn([Int]) -> Int) {
+  claim total(mills, bids => f(bids + [bid] + later))
+    == total(mills, bids => f(bids + ([bid] + later)))
+
+  prove every draw in all(mills) { draw.bids + [bid] + later == draw.bids + ([bid] + later) }
+
+  same(mills, bids => f(bids + [bid] + later), bids => f(bids + ([bid] + later)))
+}
+
 proof fn linear_in(
   listed: [Draw],
   sum: fn([Int]) -> Int,

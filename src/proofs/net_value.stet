@@ -21,6 +21,12 @@ proof fn worth_is_net_value(mills: [Mill], attempts: [Attempt], cost: Int) {
   }
 }
 
+proof fn same_is_left(left: Fraction, same: Fraction, worth: Fraction, cost: Int) {
+  require is_left_after(left, worth, cost)
+  require left.equals(same.numerator.value(), same.denominator.value())
+  claim is_left_after(same, worth, cost)
+}
+
 proof fn gain_is_left(left: Fraction, worth: Fraction, cost: Int, net: Int, whole: Int) {
   require is_left_after(left, worth, cost), left.numerator.value() > 0, worth.equals(net, whole)
   claim left.equals(net - cost * whole, whole)
