@@ -9,7 +9,7 @@ import ./expected
 import ./mill { Mill, no_bid }
 import ./rules
 
-part proofs/drawn_once
+part proofs/drawn_once, proofs/splitting
 
 // Adds up `f` of the bids over every combination of mills that may turn up, each by its weight.
 // `later` has the bids of the mills that come after these.

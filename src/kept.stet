@@ -6,6 +6,8 @@ import ./money { Cents }
 import ./plan { Attempt, AttemptCount, Terms }
 import ./search
 
+part proofs/kept
+
 // The offer's numbers are what comes of the attempt at `at`, given that the earlier ones failed.
 pub spec fn is_exact(offer: Offer, start: Beliefs, minimums: [Int], at: Int) -> Bool {
   failed = drawn_once.lessons(start, minimums, at)
@@ -19,6 +21,25 @@ pub spec fn is_exact(offer: Offer, start: Beliefs, minimums: [Int], at: Int) -> 
     and every index in 0..offer.wins.size {
       offer.wins[index].value() == drawn_once.wins(start, failed, [offer.minimum], index)
     }
+}
+
+pub spec fn are_exact(attempts: [Attempt], start: Beliefs, minimums: [Int], cost: Int) -> Bool {
+  attempts.size == minimums.size
+    and (every minimum in minimums { minimum >= 0 })
+    and plan.counts_trying_again(attempts, cost)
+    and every at in 0..attempts.size {
+      is_exact(attempts[at].offer, start, minimums, at) and attempts[at].adds_up()
+    }
+}
+
+// The first attempt's worth is the whole plan's proceeds, less its cost of waiting.
+pub spec fn clears_its_worth(start: Beliefs, attempts: [Attempt], cost: Int) -> Bool {
+  asked = plan.minimums_asked(attempts)
+  attempts.size > 0
+    and attempts[0].worth.equals(
+      drawn_once.net_value(start, [], asked, cost),
+      drawn_once.whole(start, [], asked.size),
+    )
 }
 
 // The best plan is only sought among this many lists of minimums.
@@ -43,15 +64,28 @@ pub fn attempts_that_fit(valuations: Size, attempts: AttemptCount) -> Int {
 
 // Returns every attempt that the terms allow, in order, each with its best minimum.
 pub fn best(start: Beliefs, terms: Terms) -> List<Attempt> {
+  claim result.size == terms.attempts
+  claim are_exact(result, start, plan.minimums_of(result), terms.waiting_cost)
+  claim clears_its_worth(start, result, terms.waiting_cost)
+
   with_minimums(start, terms, search.best_minimums(start, terms))
 }
 
 // The same, but with the officer's own prices. The plan still chooses whether to try again.
 pub fn with_minimums(start: Beliefs, terms: Terms, prices: [Cents]) -> List<Attempt> {
   require 1 <= prices.size <= terms.attempts
+  claim result.size == terms.attempts and plan.asks(result, prices)
+  claim are_exact(result, start, plan.minimums_of(result), terms.waiting_cost)
+  claim clears_its_worth(start, result, terms.waiting_cost)
+
+  minimums = terms.minimum_for_each(prices)
 
   // Each offer has longer numbers than the last, and most of their factors cancel.
-  plan.in_turn(offers(start, terms.minimum_for_each(prices)), terms.waiting_cost, reduces: true)
+  attempts = plan.in_turn(offers(start, minimums), terms.waiting_cost, reduces: true)
+  prove plan.minimums_of(attempts) == minimums
+  proof worth_is_net_value(attempts, start, minimums, terms.waiting_cost, 0)
+  prove attempts[0..] == attempts
+  attempts
 }
 
 fn offers(start: Beliefs, minimums: [Cents]) -> List<Offer> {

@@ -2,7 +2,9 @@
 import big { Nat }
 import ./auction { Offer, totals_one }
 import ./beliefs { Beliefs }
+import ./drawn_once
 import ./fraction { nat }
+import ./kept
 import ./mill { Mill }
 import ./money { Cents }
 import ./plan { Attempt }
@@ -31,6 +33,27 @@ pub spec fn Outlook.has_sales_of(self, mills: [Mill], minimums: [Int]) -> Bool {
     and @proceeds.value() == series.proceeds(mills, minimums)
     and @wins.size == mills.size
     and every index in 0..mills.size { @wins[index].value() == series.wins(mills, minimums, index) }
+}
+
+// The same, if each mill's valuation is drawn only once.
+pub spec fn Outlook.is_exact_if_kept(
+  self,
+  start: Beliefs,
+  minimums: [Int],
+  waiting_cost: Int,
+) -> Bool {
+  @has_kept_sales_of(start, minimums)
+    and @waiting.value() == drawn_once.waiting(start, [], minimums, waiting_cost)
+}
+
+pub spec fn Outlook.has_kept_sales_of(self, start: Beliefs, minimums: [Int]) -> Bool {
+  @whole.value() == drawn_once.whole(start, [], minimums.size)
+    and @unsold.value() == drawn_once.unsold(start, [], minimums)
+    and @proceeds.value() == drawn_once.proceeds(start, [], minimums)
+    and @wins.size == start.present.size
+    and every index in 0..@wins.size {
+      @wins[index].value() == drawn_once.wins(start, [], minimums, index)
+    }
 }
 
 // Follows the attempts until the plan gives up.
@@ -62,13 +85,30 @@ pub fn Outlook.of(mills: [Mill], attempts: [Attempt], waiting_cost: Cents) -> Ou
 
 // The same, for mills that keep their valuations.
 pub fn Outlook.of_kept(start: Beliefs, attempts: [Attempt], waiting_cost: Cents) -> Outlook {
+  spec minimums = plan.minimums_of(attempts)
+  proved require kept.are_exact(attempts, start, minimums, waiting_cost)
+  claim totals_one(result.wins, result.unsold, result.whole)
+  claim result.is_exact_if_kept(start, plan.minimums_asked(attempts), waiting_cost)
+
   season = start.season_weight()
   var outlook = Outlook.at_first(start.present.size)
+  spec var asked: List<Int> = []
   for at, attempt in attempts {
+    invariant at < attempts.size and asked.size == at
+    invariant asked + plan.minimums_asked(attempts[at..]) == plan.minimums_asked(attempts)
+    invariant totals_one(outlook.wins, outlook.unsold, outlook.whole)
+    invariant outlook.is_ready_if_kept(start, minimums, asked, waiting_cost)
+
     // A later offer's weights already count the chance of reaching it, unless there's none.
     scale = if at == 0 { attempt.offer.whole } else { season }
     reached = nat(if outlook.unsold.is_zero() { 0 } else { 1 })
+    spec before = outlook
+    proof kept_scales_agree(start, minimums, asked, waiting_cost, before, attempt.offer)
     outlook = outlook.followed_by(attempt.offer, scale, reached)
+    proof kept_following_is_exact(
+      start, minimums, asked, waiting_cost, before, attempt.offer, outlook,
+    )
+    spec asked = asked + [attempt.offer.minimum]
     if not attempt.tries_again() { break }
     outlook.waiting = outlook.waiting.add(outlook.unsold.mul(nat(waiting_cost)))
   }

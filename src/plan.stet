@@ -36,6 +36,8 @@ pub spec fn minimums_asked(attempts: [Attempt]) -> [Int] {
   }
 }
 
+pub spec fn minimums_of(attempts: [Attempt]) -> [Int] { attempts.map(each => each.offer.minimum) }
+
 // What an attempt at this minimum would be worth, over `expected.whole` times the denominator of
 // `if_unsold`.
 pub spec fn worth_at(mills: [Mill], minimum: Int, if_unsold: Fraction) -> Int {

@@ -2,7 +2,9 @@
 import big { Nat }
 import unicode
 import ./beliefs { Beliefs }
+import ./drawn_once
 import ./fraction { Fraction, nat }
+import ./kept
 import ./mill { Mill }
 import ./money { Cents }
 import ./outlook { Outlook }
@@ -63,6 +65,9 @@ pub fn write(mills: [Mill], attempts: [Attempt], waiting_cost: Cents) -> Text {
 
 // The same, for mills that keep their valuations.
 pub fn write_kept(start: Beliefs, attempts: [Attempt], waiting_cost: Cents) -> Text {
+  proved require kept.are_exact(attempts, start, plan.minimums_of(attempts), waiting_cost)
+  proved require kept.clears_its_worth(start, attempts, waiting_cost)
+
   overall = kept_overall_figures(start, attempts, waiting_cost)
   "Mills keep their valuations from season to season.\n\n{lay_out(start.present, attempts, overall)}"
 }
@@ -116,6 +121,19 @@ fn overall_figures(mills: [Mill], attempts: [Attempt], waiting_cost: Cents) -> L
 }
 
 fn kept_overall_figures(start: Beliefs, attempts: [Attempt], waiting_cost: Cents) -> List<Figure> {
+  proved require kept.are_exact(attempts, start, plan.minimums_of(attempts), waiting_cost)
+  proved require kept.clears_its_worth(start, attempts, waiting_cost)
+  spec asked = plan.minimums_asked(attempts)
+  claim show_whole_plan(
+    result,
+    start.present,
+    at => drawn_once.wins(start, [], asked, at),
+    drawn_once.unsold(start, [], asked),
+    drawn_once.proceeds(start, [], asked),
+    drawn_once.waiting(start, [], asked, waiting_cost),
+    drawn_once.whole(start, [], asked.size),
+  )
+
   outlook_figures(start.present, Outlook.of_kept(start, attempts, waiting_cost), attempts[0].worth)
 }
 

@@ -27,7 +27,7 @@ proof fn same_is_left(left: Fraction, same: Fraction, worth: Fraction, cost: Int
   claim is_left_after(same, worth, cost)
 }
 
-proof fn gain_is_left(left: Fraction, worth: Fraction, cost: Int, net: Int, whole: Int) {
+pub proof fn gain_is_left(left: Fraction, worth: Fraction, cost: Int, net: Int, whole: Int) {
   require is_left_after(left, worth, cost), left.numerator.value() > 0, worth.equals(net, whole)
   claim left.equals(net - cost * whole, whole)
 }

@@ -68,3 +68,95 @@ proof fn sum_of_blend(
     sum_of_blend(blend[..last], first[..last], first_factor, second[..last], second_factor)
   }
 }
+
+// These auctions have been held, and the wait for the next one has been paid for. If the lot may
+// still be unsold, the next offer is given all of their failures.
+spec fn Outlook.is_ready_if_kept(
+  self,
+  start: Beliefs,
+  minimums: [Int],
+  asked: [Int],
+  cost: Int,
+) -> Bool {
+  if asked.size == 0 {
+    return @whole.value() == 1
+      and @unsold.value() == 1
+      and @proceeds.value() == 0
+      and @waiting.value() == 0
+      and @wins.size == start.present.size
+      and every win in @wins { win.value() == 0 }
+  }
+
+  @has_kept_sales_of(start, asked)
+    and @waiting.value() == drawn_once.waiting(start, [], asked, cost) + cost * @unsold.value()
+    and @has_learned(start, minimums, asked)
+}
+
+spec fn Outlook.has_learned(self, start: Beliefs, minimums: [Int], asked: [Int]) -> Bool {
+  (every minimum in asked { minimum >= 0 })
+    and (@unsold.value() == 0 or drawn_once.lessons(start, minimums, asked.size) == asked)
+}
+
+spec fn kept_scale(start: Beliefs, asked: [Int], offer: Offer) -> Int {
+  if asked.size == 0 { offer.whole.value() } else { drawn_once.seasons(start.attendances, 1) }
+}
+
+proof fn kept_scales_agree(
+  start: Beliefs,
+  minimums: [Int],
+  asked: [Int],
+  cost: Int,
+  before: Outlook,
+  offer: Offer,
+) {
+  require before.is_ready_if_kept(start, minimums, asked, cost)
+  require kept.is_exact(offer, start, minimums, asked.size)
+  claim before.unsold.value() * kept_scale(start, asked, offer)
+    == min(before.unsold.value(), 1) * offer.whole.value()
+
+  drawn_once.split_whole(start, [], asked, 1)
+  prove [] + asked == asked
+}
+
+proof fn kept_following_is_exact(
+  start: Beliefs,
+  minimums: [Int],
+  asked: [Int],
+  cost: Int,
+  before: Outlook,
+  offer: Offer,
+  after: Outlook,
+) {
+  require before.is_ready_if_kept(start, minimums, asked, cost)
+  require kept.is_exact(offer, start, minimums, asked.size)
+  require after.follows(
+    before,
+    offer,
+    kept_scale(start, asked, offer),
+    min(before.unsold.value(), 1),
+  )
+  claim after.is_exact_if_kept(start, asked + [offer.minimum], cost)
+  claim after.has_learned(start, minimums, asked + [offer.minimum])
+
+  next = [offer.minimum]
+  drawn_once.one_has_no_wait(start, asked, offer.minimum, cost)
+  if asked.size == 0 {
+    prove asked == [] and asked + next == next
+  } else {
+    prove [] + asked == asked
+    drawn_once.split_whole(start, [], asked, 1)
+    drawn_once.split_unsold(start, [], asked, next)
+    drawn_once.split_proceeds(start, [], asked, next)
+    drawn_once.split_waiting(start, [], asked, next, cost)
+    if before.unsold.value() == 0 {
+      drawn_once.split_whole(start, [], asked, 0)
+      drawn_once.never_reached(start, asked, next, cost)
+    }
+
+    prove every index in 0..start.present.size {
+      after.wins[index].value() == drawn_once.wins(start, [], asked + next, index)
+    } by {
+      drawn_once.split_wins(start, [], asked, next, index)
+    }
+  }
+}

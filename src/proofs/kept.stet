@@ -1,0 +1,113 @@
+// Why an attempt's worth, which is worked out from the last attempt back, is the net value of the
+// series that starts with it.
+part of kept
+
+proof fn lessons_are_prices(start: Beliefs, minimums: [Int], count: Int) {
+  require every minimum in minimums { minimum >= 0 }
+  claim every minimum in drawn_once.lessons(start, minimums, count) { minimum >= 0 }
+
+  if count > 0 { lessons_are_prices(start, minimums, count - 1) }
+}
+
+// What the later minimums add to the net value of the attempt at `at`.
+spec fn gain(start: Beliefs, minimums: [Int], at: Int, later: [Int], cost: Int) -> Int {
+  if later.size == 0 { return 0 }
+  failed = drawn_once.lessons(start, minimums, at + 1)
+  drawn_once.net_value(start, failed, later, cost)
+    - cost * drawn_once.whole(start, failed, later.size)
+}
+
+proof fn by_first_attempt(
+  offer: Offer,
+  start: Beliefs,
+  minimums: [Int],
+  at: Int,
+  later: [Int],
+  cost: Int,
+) {
+  require is_exact(offer, start, minimums, at), every minimum in minimums { minimum >= 0 }
+
+  spec failed = drawn_once.lessons(start, minimums, at)
+  spec span = drawn_once.seasons(start.attendances, later.size)
+  claim drawn_once.whole(start, failed, 1 + later.size) == offer.whole.value() * span
+  claim if offer.unsold.value() > 0 {
+    drawn_once.whole(start, drawn_once.lessons(start, minimums, at + 1), later.size)
+      == offer.unsold.value() * span
+  }
+
+  claim drawn_once.net_value(start, failed, [offer.minimum] + later, cost)
+    == offer.proceeds.value() * span
+      + if offer.unsold.value() > 0 { gain(start, minimums, at, later, cost) } else { 0 }
+
+  drawn_once.net_value_by_first(start, failed, offer.minimum, later, cost)
+  drawn_once.split_whole(start, failed, [offer.minimum], later.size)
+  if offer.unsold.value() == 0 {
+    lessons_are_prices(start, minimums, at)
+    drawn_once.split_whole(start, failed, [offer.minimum], 0)
+    drawn_once.never_reached(start, failed + [offer.minimum], later, cost)
+  }
+}
+
+proof fn worth_with_gain(attempt: Attempt, added: Int, span: Int) {
+  require attempt.adds_up(), span > 0
+
+  spec offer = attempt.offer
+  spec counted = attempt.if_unsold.numerator.value() * (offer.unsold.value() * span)
+  spec net = offer.proceeds.value() * span + added
+  claim offer.whole.value() * span > 0
+  claim if added * attempt.if_unsold.denominator.value() == counted {
+    attempt.worth.equals(net, offer.whole.value() * span)
+  }
+
+  claim if added * attempt.if_unsold.denominator.value() <= counted {
+    net * attempt.worth.denominator.value()
+      <= attempt.worth.numerator.value() * (offer.whole.value() * span)
+  }
+
+  prove offer.whole.value() > 0
+  prove attempt.worth.numerator.value() * span
+    == offer.proceeds.value() * span * attempt.if_unsold.denominator.value() + counted
+  prove if added * attempt.if_unsold.denominator.value() <= counted {
+    net * attempt.if_unsold.denominator.value() <= attempt.worth.numerator.value() * span
+  }
+}
+
+proof fn worth_is_net_value(
+  attempts: [Attempt],
+  start: Beliefs,
+  minimums: [Int],
+  cost: Int,
+  at: Int,
+) {
+  require are_exact(attempts, start, minimums, cost), 0 <= at < attempts.size
+  decreases attempts.size - at
+
+  spec failed = drawn_once.lessons(start, minimums, at)
+  spec asked = plan.minimums_asked(attempts[at..])
+  claim attempts[at].worth.equals(
+    drawn_once.net_value(start, failed, asked, cost),
+    drawn_once.whole(start, failed, asked.size),
+  )
+
+  attempt = attempts[at]
+  prove attempts[at..][1..] == attempts[at + 1..]
+  later = asked[1..]
+  prove asked == [attempt.offer.minimum] + later
+  span = drawn_once.seasons(start.attendances, later.size)
+  by_first_attempt(attempt.offer, start, minimums, at, later, cost)
+  if attempt.if_unsold.numerator.value() > 0 and attempt.offer.unsold.value() > 0 {
+    worth_is_net_value(attempts, start, minimums, cost, at + 1)
+    prove later == plan.minimums_asked(attempts[at + 1..]) and later.size > 0
+    net = drawn_once.net_value(start, drawn_once.lessons(start, minimums, at + 1), later, cost)
+    plan.gain_is_left(
+      attempt.if_unsold,
+      attempts[at + 1].worth,
+      cost,
+      net,
+      attempt.offer.unsold.value() * span,
+    )
+    worth_with_gain(attempt, gain(start, minimums, at, later, cost), span)
+  } else {
+    worth_with_gain(attempt, 0, span)
+  }
+}
