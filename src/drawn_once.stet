@@ -9,7 +9,7 @@ import ./expected
 import ./mill { Mill, no_bid }
 import ./rules
 
-part proofs/drawn_once, proofs/splitting
+part proofs/drawn_once, proofs/raising, proofs/splitting
 
 // Adds up `f` of the bids over every combination of mills that may turn up, each by its weight.
 // `later` has the bids of the mills that come after these.
@@ -100,12 +100,8 @@ pub spec fn wins(start: Beliefs, failed: [Int], minimums: [Int], index: Int) -> 
 }
 
 pub spec fn proceeds(start: Beliefs, failed: [Int], minimums: [Int]) -> Int {
-  total(
-    start,
-    failed,
-    minimums,
-    (bids, minimum) => rules.parts(start.present.size) * rules.price(bids, minimum),
-  )
+  rules.parts(start.present.size)
+    * total(start, failed, minimums, (bids, minimum) => rules.price(bids, minimum))
 }
 
 spec fn total(start: Beliefs, failed: [Int], minimums: [Int], f: fn([Int], Int) -> Int) -> Int {

@@ -2,6 +2,7 @@
 import ./auction { Offer }
 import ./beliefs { Beliefs }
 import ./drawn_once
+import ./fraction { Fraction }
 import ./money { Cents }
 import ./plan { Attempt, AttemptCount, Terms }
 import ./search
@@ -42,6 +43,17 @@ pub spec fn clears_its_worth(start: Beliefs, attempts: [Attempt], cost: Int) -> 
     )
 }
 
+pub spec fn clears_at_most(
+  start: Beliefs,
+  failed: [Int],
+  minimums: [Int],
+  cost: Int,
+  limit: Fraction,
+) -> Bool {
+  drawn_once.net_value(start, failed, minimums, cost) * limit.denominator.value()
+    <= limit.numerator.value() * drawn_once.whole(start, failed, minimums.size)
+}
+
 // The best plan is only sought among this many lists of minimums.
 const most_lists = 1_000_000
 
@@ -68,7 +80,18 @@ pub fn best(start: Beliefs, terms: Terms) -> List<Attempt> {
   claim are_exact(result, start, plan.minimums_of(result), terms.waiting_cost)
   claim clears_its_worth(start, result, terms.waiting_cost)
 
-  with_minimums(start, terms, search.best_minimums(start, terms))
+  // The officer can't clear more in the seasons allowed, by any minimums or by giving up sooner.
+  claim every other: List<Cents> {
+    if 1 <= other.size <= terms.attempts {
+      clears_at_most(start, [], other, terms.waiting_cost, result[0].worth)
+    }
+  }
+
+  found = search.best(start, terms)
+  attempts = with_minimums(start, terms, found.minimums)
+  prove plan.minimums_of(attempts) == found.minimums
+  proof no_better_plan(start, found, terms, attempts[0].worth)
+  attempts
 }
 
 // The same, but with the officer's own prices. The plan still chooses whether to try again.
@@ -78,6 +101,11 @@ pub fn with_minimums(start: Beliefs, terms: Terms, prices: [Cents]) -> List<Atte
   claim are_exact(result, start, plan.minimums_of(result), terms.waiting_cost)
   claim clears_its_worth(start, result, terms.waiting_cost)
 
+  // Giving up after any other attempt would clear no more.
+  claim every held in 1..result.size + 1 {
+    clears_at_most(start, [], plan.minimums_of(result)[..held], terms.waiting_cost, result[0].worth)
+  }
+
   minimums = terms.minimum_for_each(prices)
 
   // Each offer has longer numbers than the last, and most of their factors cancel.
@@ -85,6 +113,7 @@ pub fn with_minimums(start: Beliefs, terms: Terms, prices: [Cents]) -> List<Atte
   prove plan.minimums_of(attempts) == minimums
   proof worth_is_net_value(attempts, start, minimums, terms.waiting_cost, 0)
   prove attempts[0..] == attempts
+  proof gives_up_in_time(attempts, start, minimums, terms.waiting_cost)
   attempts
 }
 

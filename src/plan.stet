@@ -293,6 +293,8 @@ fn best_attempt(offers: [Offer], if_unsold: Fraction) -> Attempt {
 // What next season's attempt is worth now. Nobody has to wait, so that's never less than zero.
 pub fn after_waiting(worth: Fraction, cost: Cents) -> Fraction {
   claim is_left_after(result, worth, cost)
+  claim result.numerator.value()
+    == max(worth.numerator.value() - cost * worth.denominator.value(), 0)
 
   left = worth.numerator.checked_sub(nat(cost).mul(worth.denominator)) else return Fraction.whole(0)
   Fraction { numerator: left, denominator: worth.denominator }

@@ -1,55 +1,110 @@
 // Finds the best minimums for mills that keep their valuations. What's best later depends on what
 // has failed, so this tries each valuation at each attempt.
-import ./auction
+import big { Nat }
+import ./auction { Offer }
 import ./beliefs { Beliefs }
+import ./drawn_once
+import ./expected
 import ./fraction { Fraction, nat }
+import ./mill { Mill }
 import ./money { Cents }
 import ./plan { Terms }
 
-// A minimum for each attempt that's left, and the net value of the first of those attempts.
-data Best { minimums: List<Cents>, worth: Fraction }
+part proofs/search
 
-// The same failures lead to the same beliefs in any order, so most answers are already `known`.
-// Its keys are the beliefs, and the number of attempts that are left.
-data Search { waiting_cost: Cents, known: Map<(Beliefs, Int), Best> }
+// A minimum for each attempt that's left, and the net value of the first of those attempts. The
+// plan holds `held` of them before it gives up.
+pub data Best { minimums: List<Cents>, worth: Fraction, held: ProofOnly<Int> }
 
-pub fn best_minimums(start: Beliefs, terms: Terms) -> List<Cents> {
-  var search = Search { waiting_cost: terms.waiting_cost, known: Map() }
-  search.best(start, terms.attempts).minimums
+// The plan clears its worth, and no list of minimums clears more.
+pub spec fn Best.is_best(self, now: Beliefs, cost: Int, left: Int) -> Bool {
+  @worth.denominator.value() == drawn_once.whole(now, [], left)
+    and reaches(now, @minimums, @held, cost, left, @worth.numerator.value())
+    and every other: List<Cents> {
+      if 1 <= other.size <= left {
+        drawn_once.cleared(now, other, cost, left) <= @worth.numerator.value()
+      }
+    }
 }
 
-fn Search.best(edit self, now: Beliefs, left: Int) -> Best {
-  if @known.get((now, left)) is some(found) { return found }
+spec fn reaches(now: Beliefs, minimums: [Int], held: Int, cost: Int, left: Int, most: Int) -> Bool {
+  1 <= held <= left
+    and minimums.size == left
+    and drawn_once.cleared(now, minimums[..held], cost, left) == most
+}
 
-  found = @try_each_minimum(now, left)
-  @known[(now, left)] = found
+// The same failures lead to the same beliefs in any order, so most answers are already known. The
+// keys are the beliefs, and the number of attempts that are left.
+type Known = Map<(Beliefs, Int), Best>
+
+spec fn is_right(known: Known, cost: Int) -> Bool {
+  every key, found in known { found.is_best(key.0, cost, key.1) }
+}
+
+pub fn best(start: Beliefs, terms: Terms) -> Best {
+  claim result.is_best(start, terms.waiting_cost, terms.attempts)
+
+  var known: Known = Map()
+  look_up(edit known, start, terms.waiting_cost, terms.attempts)
+}
+
+fn look_up(edit known: Known, now: Beliefs, cost: Cents, left: Int) -> Best {
+  proved require left >= 1, is_right(known, cost)
+  claim result.is_best(now, cost, left) and is_right(known, cost)
+
+  if known.get((now, left)) is some(found) { return found }
+
+  found = try_each_minimum(edit known, now, cost, left)
+  known[(now, left)] = found
   found
 }
 
 // Goes from the highest valuation down. Of those that do equally well this takes the last that
 // isn't below its own value of trying again, or else the first.
-fn Search.try_each_minimum(edit self, now: Beliefs, left: Int) -> Best {
-  offers = auction.offers(now.mills())
+fn try_each_minimum(edit known: Known, now: Beliefs, cost: Cents, left: Int) -> Best {
+  proved require left >= 1, is_right(known, cost)
+  claim result.is_best(now, cost, left) and is_right(known, cost)
+
+  mills = now.mills()
+  offers = auction.offers(mills)
   scale = now.season_weight().pow(left - 1)
+  proof seasons_are_a_power(now.attendances, left - 1)
   var minimums = List<Cents>(), most = nat(0)
+  spec var held = 0
   for at, offer in offers {
-    later = if left == 1 {
-      Best { minimums: [], worth: Fraction.whole(0) }
-    } else {
-      @best(now.after_failure(offer.minimum, offer.unsold), left - 1)
+    invariant is_right(known, cost)
+    invariant at == 0 or reaches(now, minimums, held, cost, left, most.value())
+    invariant every done in 0..at {
+      is_covered(now, offers[done].minimum, cost, left, most.value())
     }
 
+    spec var next = now
+    var later = Best { minimums: [], worth: Fraction.whole(0), held: proof_only(0) }
+    if left > 1 {
+      after = now.after_failure(offer.minimum, offer.unsold)
+      later = look_up(edit known, after, cost, left - 1)
+      spec next = after
+    }
+
+    proof best_with_first(mills, now, offer, next, later, cost, left)
+
     // Its denominator is `unsold` times `scale`, so its numerator counts the chance of no sale.
-    if_unsold = plan.after_waiting(later.worth, @waiting_cost)
+    if_unsold = plan.after_waiting(later.worth, cost)
     var numerator = offer.proceeds.mul(scale)
     if not offer.unsold.is_zero() { numerator = numerator.add(if_unsold.numerator) }
 
+    prove numerator.value()
+      == offer.proceeds.value() * drawn_once.seasons(now.attendances, left - 1)
+        + gain(offer, later, cost)
     order = if at == 0 { 1 } else { numerator.compare(most) }
     if order > 0 or (order == 0 and if_unsold.compare(Fraction.whole(offer.minimum)) <= 0) {
+      spec held = if gain(offer, later, cost) > 0 { later.held + 1 } else { 1 }
       minimums = [offer.minimum] + later.minimums
       most = numerator
     }
   }
 
-  Best { minimums, worth: Fraction { numerator: most, denominator: offers[0].whole.mul(scale) } }
+  proof valuations_are_enough(mills, offers, now, cost, left, most)
+  worth = Fraction { numerator: most, denominator: offers[0].whole.mul(scale) }
+  Best { minimums, worth, held: proof_only(held) }
 }

@@ -393,18 +393,12 @@ pub proof fn one_attempt(
 
   one_whole(mills, start, stages, failed)
   one_unsold(mills, start, stages, failed, minimum)
-  one_total(
-    mills,
-    start,
-    stages,
-    failed,
-    minimum,
-    (bids, least) => rules.parts(start.present.size) * rules.price(bids, least),
-  )
-  draws.same(
+  one_total(mills, start, stages, failed, minimum, (bids, least) => rules.price(bids, least))
+  draws.scaled(
     mills,
     bids => rules.parts(mills.size) * rules.price(bids, minimum),
-    bids => rules.parts(start.present.size) * rules.price(bids, minimum),
+    rules.parts(mills.size),
+    bids => rules.price(bids, minimum),
   )
 }
 

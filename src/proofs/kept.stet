@@ -111,3 +111,90 @@ proof fn worth_is_net_value(
     worth_with_gain(attempt, 0, span)
   }
 }
+
+proof fn gives_up_in_time(attempts: [Attempt], start: Beliefs, minimums: [Int], cost: Int) {
+  require are_exact(attempts, start, minimums, cost)
+  claim every held in 1..attempts.size + 1 {
+    clears_at_most(start, [], minimums[..held], cost, attempts[0].worth)
+  } by {
+    no_better_ending(attempts, start, minimums, cost, 0, held)
+  }
+}
+
+proof fn no_better_ending(
+  attempts: [Attempt],
+  start: Beliefs,
+  minimums: [Int],
+  cost: Int,
+  at: Int,
+  end: Int,
+) {
+  require are_exact(attempts, start, minimums, cost), 0 <= at < end <= attempts.size
+  decreases end - at
+  claim clears_at_most(
+    start,
+    drawn_once.lessons(start, minimums, at),
+    minimums[at..end],
+    cost,
+    attempts[at].worth,
+  )
+
+  attempt = attempts[at]
+  later = minimums[at + 1..end]
+  prove minimums[at..end] == [attempt.offer.minimum] + later
+  span = drawn_once.seasons(start.attendances, later.size)
+  by_first_attempt(attempt.offer, start, minimums, at, later, cost)
+  if later.size > 0 and attempt.offer.unsold.value() > 0 {
+    no_better_ending(attempts, start, minimums, cost, at + 1, end)
+    net = drawn_once.net_value(start, drawn_once.lessons(start, minimums, at + 1), later, cost)
+    plan.gain_is_at_most_left(
+      attempt.if_unsold,
+      attempts[at + 1].worth,
+      cost,
+      net,
+      attempt.offer.unsold.value() * span,
+    )
+    worth_with_gain(attempt, gain(start, minimums, at, later, cost), span)
+  } else {
+    worth_with_gain(attempt, 0, span)
+  }
+}
+
+proof fn compares_at_any_size(
+  start: Beliefs,
+  minimums: [Int],
+  cost: Int,
+  count: Int,
+  limit: Fraction,
+) {
+  require minimums.size <= count
+  claim clears_at_most(start, [], minimums, cost, limit)
+    == (drawn_once.cleared(start, minimums, cost, count) * limit.denominator.value()
+      <= limit.numerator.value() * drawn_once.whole(start, [], count))
+
+  drawn_once.split_whole(start, [], minimums, count - minimums.size)
+}
+
+proof fn no_better_plan(start: Beliefs, found: search.Best, terms: Terms, worth: Fraction) {
+  require found.is_best(start, terms.waiting_cost, terms.attempts)
+  require clears_at_most(start, [], found.minimums[..found.held], terms.waiting_cost, worth)
+  claim every other: List<Cents> {
+    if 1 <= other.size <= terms.attempts {
+      clears_at_most(start, [], other, terms.waiting_cost, worth)
+    }
+  } by {
+    if 1 <= other.size <= terms.attempts {
+      compares_at_any_size(
+        start,
+        found.minimums[..found.held],
+        terms.waiting_cost,
+        terms.attempts,
+        worth,
+      )
+      compares_at_any_size(start, other, terms.waiting_cost, terms.attempts, worth)
+      prove drawn_once.cleared(start, other, terms.waiting_cost, terms.attempts)
+          * worth.denominator.value()
+        <= found.worth.numerator.value() * worth.denominator.value()
+    }
+  }
+}

@@ -82,7 +82,13 @@ proof fn no_better_series(mills: [Mill], attempts: [Attempt], cost: Int, other: 
   }
 }
 
-proof fn gain_is_at_most_left(left: Fraction, worth: Fraction, cost: Int, net: Int, whole: Int) {
+pub proof fn gain_is_at_most_left(
+  left: Fraction,
+  worth: Fraction,
+  cost: Int,
+  net: Int,
+  whole: Int,
+) {
   require is_left_after(left, worth, cost), whole > 0
   require net * worth.denominator.value() <= worth.numerator.value() * whole
   claim (net - cost * whole) * left.denominator.value() <= left.numerator.value() * whole

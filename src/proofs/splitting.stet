@@ -146,13 +146,7 @@ pub proof fn split_proceeds(start: Beliefs, failed: [Int], earlier: [Int], later
     == seasons(start.attendances, later.size) * proceeds(start, failed, earlier)
       + proceeds(start, failed + earlier, later)
 
-  split_total(
-    start,
-    failed,
-    earlier,
-    later,
-    (bids, minimum) => rules.parts(start.present.size) * rules.price(bids, minimum),
-  )
+  split_total(start, failed, earlier, later, (bids, minimum) => rules.price(bids, minimum))
 }
 
 pub proof fn split_unsold(start: Beliefs, failed: [Int], earlier: [Int], later: [Int]) {
@@ -322,12 +316,7 @@ pub proof fn never_reached(start: Beliefs, failed: [Int], minimums: [Int], cost:
 
   nothing_given(start, failed, drawn => all_fail(start.attendances, drawn, minimums))
   nothing_given(start, failed, drawn => waits(start.attendances, drawn, minimums))
-  no_total(
-    start,
-    failed,
-    minimums,
-    (bids, minimum) => rules.parts(start.present.size) * rules.price(bids, minimum),
-  )
+  no_total(start, failed, minimums, (bids, minimum) => rules.price(bids, minimum))
 }
 
 proof fn no_total(start: Beliefs, failed: [Int], minimums: [Int], f: fn([Int], Int) -> Int) {

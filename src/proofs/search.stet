@@ -1,0 +1,185 @@
+// Why trying each valuation first, with the best plan after it, finds the best of all lists.
+part of search
+
+// No list that begins with this minimum clears more than `most`.
+spec fn is_covered(now: Beliefs, minimum: Int, cost: Int, left: Int, most: Int) -> Bool {
+  every later: List<Cents> {
+    if later.size < left {
+      drawn_once.cleared(now, [minimum] + later, cost, left) <= most
+    }
+  }
+}
+
+spec fn is_step(mills: [Mill], now: Beliefs, offer: Offer, next: Beliefs) -> Bool {
+  beliefs.are_bidding(mills, now.attendances, now.present)
+    and offer.is_exact(mills)
+    and (offer.unsold.value() == 0 or next.follows(now, offer.minimum))
+}
+
+proof fn cleared_by_first(
+  mills: [Mill],
+  now: Beliefs,
+  offer: Offer,
+  next: Beliefs,
+  later: [Int],
+  cost: Int,
+  left: Int,
+) {
+  require beliefs.are_bidding(mills, now.attendances, now.present),
+    offer.is_exact(mills),
+    later.size < left
+  require later.size == 0 or is_step(mills, now, offer, next)
+  claim drawn_once.cleared(now, [offer.minimum] + later, cost, left)
+    == offer.proceeds.value() * drawn_once.seasons(now.attendances, left - 1)
+      + if later.size > 0 and offer.unsold.value() > 0 {
+        drawn_once.cleared(next, later, cost, left - 1)
+          - cost * drawn_once.whole(next, [], left - 1)
+      } else {
+        0
+      }
+
+  drawn_once.one_attempt(mills, now, [now], [], offer.minimum)
+  drawn_once.net_value_by_first(now, [], offer.minimum, later, cost)
+  drawn_once.seasons_add(now.attendances, later.size, left - 1 - later.size)
+  prove [] + [offer.minimum] == [offer.minimum]
+  if offer.unsold.value() == 0 {
+    drawn_once.split_whole(now, [], [offer.minimum], 0)
+    drawn_once.never_reached(now, [offer.minimum], later, cost)
+  } else if later.size > 0 {
+    drawn_once.shifted_net_value(next, now, offer.minimum, later, cost)
+    drawn_once.shifted_whole(next, now, offer.minimum, left - 1)
+  }
+}
+
+// What the plan after a failure adds to the offer's proceeds.
+spec fn gain(offer: Offer, later: Best, cost: Int) -> Int {
+  if offer.unsold.value() == 0 { return 0 }
+  max(later.worth.numerator.value() - cost * later.worth.denominator.value(), 0)
+}
+
+proof fn best_with_first(
+  mills: [Mill],
+  now: Beliefs,
+  offer: Offer,
+  next: Beliefs,
+  later: Best,
+  cost: Cents,
+  left: Int,
+) {
+  require beliefs.are_bidding(mills, now.attendances, now.present), offer.is_exact(mills), left >= 1
+  require if left == 1 {
+    later.worth.numerator.value() == 0 and later.minimums.size == 0
+  } else {
+    is_step(mills, now, offer, next) and later.is_best(next, cost, left - 1)
+  }
+
+  spec most = offer.proceeds.value() * drawn_once.seasons(now.attendances, left - 1)
+    + gain(offer, later, cost)
+  spec held = if gain(offer, later, cost) > 0 { later.held + 1 } else { 1 }
+  claim reaches(now, [offer.minimum] + later.minimums, held, cost, left, most)
+  claim is_covered(now, offer.minimum, cost, left, most)
+
+  prove every other: List<Cents> {
+    if other.size < left {
+      drawn_once.cleared(now, [offer.minimum] + other, cost, left) <= most
+    }
+  } by {
+    cleared_by_first(mills, now, offer, next, other, cost, left)
+  }
+
+  prove ([offer.minimum] + later.minimums)[..held] == [offer.minimum] + later.minimums[..held - 1]
+  cleared_by_first(mills, now, offer, next, later.minimums[..held - 1], cost, left)
+}
+
+spec fn are_tried(
+  mills: [Mill],
+  offers: [Offer],
+  now: Beliefs,
+  cost: Int,
+  left: Int,
+  most: Int,
+) -> Bool {
+  beliefs.are_bidding(mills, now.attendances, now.present)
+    and offers.size > 0
+    and expected.has_no_bid_above(mills, offers[0].minimum)
+    and (every offer in offers { is_covered(now, offer.minimum, cost, left, most) })
+    and every bidder in mills {
+      every outcome in bidder.outcomes {
+        outcome.bid < 0 or any offer in offers { offer.minimum == outcome.bid }
+      }
+    }
+}
+
+proof fn next_valuation_is_no_worse(
+  mills: [Mill],
+  offers: [Offer],
+  now: Beliefs,
+  cost: Int,
+  left: Int,
+  most: Nat,
+  first: Cents,
+  later: List<Cents>,
+) {
+  require are_tried(mills, offers, now, cost, left, most.value()),
+    first <= offers[0].minimum,
+    later.size < left
+  decreases offers[0].minimum - first
+  claim drawn_once.cleared(now, [first] + later, cost, left) <= most.value()
+
+  if any offer in offers { offer.minimum == first } {
+    prove is_covered(now, first, cost, left, most.value())
+  } else {
+    next_valuation_is_no_worse(mills, offers, now, cost, left, most, first + 1, later)
+    drawn_once.raising_loses_nothing(mills, now, first, later, cost, left)
+  }
+}
+
+proof fn no_better_list(
+  mills: [Mill],
+  offers: [Offer],
+  now: Beliefs,
+  cost: Cents,
+  left: Int,
+  most: Nat,
+  other: List<Cents>,
+) {
+  require are_tried(mills, offers, now, cost, left, most.value()), 1 <= other.size <= left
+  decreases other.size
+  claim drawn_once.cleared(now, other, cost, left) <= most.value()
+
+  later = other[1..]
+  prove other == [other[0]] + later
+  if other[0] <= offers[0].minimum {
+    next_valuation_is_no_worse(mills, offers, now, cost, left, most, other[0], later)
+  } else {
+    drawn_once.holding_back_gains_nothing(mills, now, other[0], later, cost, left)
+    if later.size > 0 { no_better_list(mills, offers, now, cost, left, most, later) }
+  }
+}
+
+proof fn valuations_are_enough(
+  mills: [Mill],
+  offers: [Offer],
+  now: Beliefs,
+  cost: Cents,
+  left: Int,
+  most: Nat,
+) {
+  require are_tried(mills, offers, now, cost, left, most.value())
+  require left >= 1, offers[0].is_exact(mills)
+  claim drawn_once.whole(now, [], left)
+    == offers[0].whole.value() * drawn_once.seasons(now.attendances, left - 1)
+  claim every other: List<Cents> {
+    if 1 <= other.size <= left { drawn_once.cleared(now, other, cost, left) <= most.value() }
+  } by {
+    if 1 <= other.size <= left { no_better_list(mills, offers, now, cost, left, most, other) }
+  }
+
+  drawn_once.one_attempt(mills, now, [now], [], 0)
+  drawn_once.split_whole(now, [], [0], left - 1)
+}
+
+proof fn seasons_are_a_power(attendances: [beliefs.Attendance], count: Int) {
+  require count >= 0
+  claim drawn_once.seasons(attendances, count) == big.power(beliefs.one_season(attendances), count)
+}
