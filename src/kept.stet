@@ -117,6 +117,20 @@ pub fn with_minimums(start: Beliefs, terms: Terms, prices: [Cents]) -> List<Atte
   attempts
 }
 
+// Giving the recommended minimums back gives the same attempts.
+pub proof fn giving_back_changes_nothing(start: Beliefs, terms: Terms, prices: [Cents]) {
+  require prices.size == terms.attempts
+  claim if best(start, terms) returns recommended {
+    if with_minimums(start, terms, prices) returns given {
+      if plan.asks(recommended, prices) { given == recommended }
+    }
+  }
+
+  if best(start, terms) returns recommended {
+    if plan.asks(recommended, prices) { prove prices == search.best(start, terms).minimums }
+  }
+}
+
 fn offers(start: Beliefs, minimums: [Cents]) -> List<Offer> {
   claim result.size == minimums.size
   claim every at in 0..result.size { is_exact(result[at], start, minimums, at) }

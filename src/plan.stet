@@ -8,7 +8,7 @@ import ./money { Cents }
 import ./rules
 import ./series
 
-part proofs/net_value, proofs/passing_over, proofs/plan, proofs/underselling
+part proofs/giving_back, proofs/net_value, proofs/passing_over, proofs/plan, proofs/underselling
 
 // Each attempt makes the fractions longer, so memory grows with the square of their number. The
 // spec has no limit, and this one is far more seasons than a sale could last.
@@ -182,6 +182,42 @@ pub fn with_minimums(mills: [Mill], terms: Terms, prices: [Cents]) -> List<Attem
   attempts = in_turn(offers, terms.waiting_cost, reduces: false)
   proof worth_is_net_value(mills, attempts, terms.waiting_cost)
   attempts
+}
+
+// The two attempts have the same minimum, and each of their figures has the same value.
+pub spec fn Attempt.has_figures_of(self, other: Attempt) -> Bool {
+  @offer.minimum == other.offer.minimum
+    and @offer.whole.value() == other.offer.whole.value()
+    and @offer.unsold.value() == other.offer.unsold.value()
+    and @offer.proceeds.value() == other.offer.proceeds.value()
+    and @offer.wins.size == other.offer.wins.size
+    and (every index in 0..@offer.wins.size {
+      @offer.wins[index].value() == other.offer.wins[index].value()
+    })
+    and @if_unsold.ratio().equals(other.if_unsold.ratio())
+    and @worth.ratio().equals(other.worth.ratio())
+}
+
+// Giving the recommended minimums back gives the same figures.
+pub proof fn giving_back_changes_nothing(mills: [Mill], terms: Terms, prices: [Cents]) {
+  require prices.size == terms.attempts
+  claim if best(mills, terms) returns recommended {
+    if with_minimums(mills, terms, prices) returns given {
+      if asks(recommended, prices) { have_same_attempts(recommended, given) }
+    }
+  }
+
+  if best(mills, terms) returns recommended {
+    if with_minimums(mills, terms, prices) returns given {
+      if asks(recommended, prices) {
+        same_minimums_same_figures(mills, recommended, given, terms.waiting_cost)
+      }
+    }
+  }
+}
+
+spec fn have_same_attempts(first: [Attempt], second: [Attempt]) -> Bool {
+  first.size == second.size and every at in 0..first.size { first[at].has_figures_of(second[at]) }
 }
 
 // Makes an attempt of each offer. With `reduces`, each value of trying again is put in its lowest
