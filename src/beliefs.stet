@@ -118,9 +118,7 @@ fn reweighed(
   claim are_reweighed(result, outcomes, minimum, if_short.value(), if_reaching.value())
 
   var kept = List<Outcome>()
-  for at, outcome in outcomes {
-    invariant are_reweighed(kept, outcomes[..at], minimum, if_short.value(), if_reaching.value())
-
+  for outcome in outcomes {
     weight = outcome.weight.mul(if outcome.bid < minimum { if_short } else { if_reaching })
     if not weight.is_zero() { kept.push(Outcome { bid: outcome.bid, weight }) }
   }
@@ -134,9 +132,7 @@ pub fn Beliefs.season_weight(self) -> Nat {
   claim result.value() == one_season(@attendances)
 
   var product = nat(1)
-  for at, attendance in @attendances {
-    invariant product.value() == one_season(@attendances[..at])
-
+  for attendance in @attendances {
     product = product.mul(attendance.comes.add(attendance.stays_away))
   }
 

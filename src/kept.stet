@@ -65,8 +65,6 @@ pub fn attempts_that_fit(valuations: Size, attempts: AttemptCount) -> Int {
 
   var lists = 1
   for fitting in 0..attempts {
-    invariant lists == valuations.power(fitting) and lists <= most_lists
-
     lists *= valuations
     if lists > most_lists { return fitting }
   }
@@ -112,7 +110,6 @@ pub fn with_minimums(start: Beliefs, terms: Terms, prices: [Cents]) -> List<Atte
   attempts = plan.in_turn(offers(start, minimums), terms.waiting_cost, reduces: true)
   prove plan.minimums_of(attempts) == minimums
   proof worth_is_net_value(attempts, start, minimums, terms.waiting_cost, 0)
-  prove attempts[0..] == attempts
   proof gives_up_in_time(attempts, start, minimums, terms.waiting_cost)
   attempts
 }
@@ -138,6 +135,7 @@ fn offers(start: Beliefs, minimums: [Cents]) -> List<Offer> {
   var now = start, found = List<Offer>()
   spec var stages: List<Beliefs> = [start]
   for at, minimum in minimums {
+    // `stages` has the beliefs at the start, and after each failure that taught something.
     invariant drawn_once.are_stages(stages, drawn_once.lessons(start, minimums, at))
     invariant stages[0] == start and stages[stages.size - 1] == now
     invariant found.size == at
@@ -153,7 +151,6 @@ fn offers(start: Beliefs, minimums: [Cents]) -> List<Offer> {
       drawn_once.lessons(start, minimums, at),
       minimum,
     )
-    prove is_exact(offer, start, minimums, at)
     now = now.after_failure(minimum, offer.unsold)
     spec stages = if offer.unsold.value() == 0 { stages } else { stages + [now] }
     found.push(offer)

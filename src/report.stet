@@ -151,18 +151,11 @@ fn outlook_figures(mills: [Mill], overall: Outlook, worth: Fraction) -> List<Fig
   )
 
   net_value = amount("Expected net value", worth)
-  proof same_amount(net_value, worth, net, overall.whole.value())
   odds(mills, overall.wins, overall.unsold, overall.whole) + [
     amount("Expected proceeds", over(overall.proceeds, overall.whole)),
     amount("Expected cost of waiting", over(overall.waiting, overall.whole)),
     net_value,
   ]
-}
-
-proof fn same_amount(figure: Figure, worth: Fraction, cents: Int, whole: Int) {
-  require figure.exact.equals(worth.numerator.value(), worth.denominator.value() * 100)
-  require worth.equals(cents, whole)
-  claim figure.exact.equals(cents, whole * 100)
 }
 
 // Each figure is the attempt's own, which `write` and `write_kept` require to be exact.

@@ -72,8 +72,9 @@ fn try_each_minimum(edit known: Known, now: Beliefs, cost: Cents, left: Int) -> 
   var minimums = List<Cents>(), most = nat(0)
   spec var held = 0
   for at, offer in offers {
-    invariant is_right(known, cost)
     invariant at == 0 or reaches(now, minimums, held, cost, left, most.value())
+
+    // No list that begins with one of the minimums so far does better.
     invariant every done in 0..at {
       is_covered(now, offers[done].minimum, cost, left, most.value())
     }
@@ -88,14 +89,12 @@ fn try_each_minimum(edit known: Known, now: Beliefs, cost: Cents, left: Int) -> 
 
     proof best_with_first(mills, now, offer, next, later, cost, left)
 
-    // Its denominator is `unsold` times `scale`, so its numerator counts the chance of no sale.
+    // Unless the offer is sure to sell, the later worth is out of `unsold` times `scale`. So the
+    // numerator of `if_unsold` already counts the chance of no sale.
     if_unsold = plan.after_waiting(later.worth, cost)
     var numerator = offer.proceeds.mul(scale)
     if not offer.unsold.is_zero() { numerator = numerator.add(if_unsold.numerator) }
 
-    prove numerator.value()
-      == offer.proceeds.value() * drawn_once.seasons(now.attendances, left - 1)
-        + gain(offer, later, cost)
     order = if at == 0 { 1 } else { numerator.compare(most) }
     if order > 0 or (order == 0 and if_unsold.compare(Fraction.whole(offer.minimum)) <= 0) {
       spec held = if gain(offer, later, cost) > 0 { later.held + 1 } else { 1 }

@@ -160,7 +160,6 @@ proof fn splitting(bidder: Mill, attendance: Attendance, present: Mill) {
   require attendance.chance().equals(chance_of_coming(bidder)), is_present(present, bidder)
   claim is_split(bidder, attendance, present)
 
-  weights_when_present(bidder.outcomes, 0)
   prove mill.weight_in(present.outcomes, no_bid, Int.max_value()) > 0
   prove every price: Cents {
     bidder.chance_of(price).equals(attendance.chance().times(present.chance_of(price)))

@@ -25,7 +25,6 @@ proof fn no_sale_by_mill(attendances: [Attendance], valuations: [Int], later: [I
     no_sale_by_mill(others, theirs, [no_bid] + later, minimum)
     no_sale_by_mill(others, theirs, [valuation] + later, minimum)
     one_more_bid(later, no_bid)
-    one_more_bid(later, valuation)
   }
 }
 
@@ -57,7 +56,6 @@ proof fn mixing(
         == draws.total(mills[..last], bids => f(bids + [outcome.bid] + later))
     } by {
       mixing(mills[..last], others, theirs, [outcome.bid] + later, f)
-      draws.regroup(mills[..last], outcome.bid, later, f)
     }
 
     draws.by_last_bid(
@@ -208,10 +206,6 @@ proof fn one_more_failing(
       drawn => each_fails(others, drawn, minimum) * f(drawn + ([bid] + later)),
     )
 
-  prove every draw in draws.all(present) {
-    draw.bids + [bid] + later == draw.bids + ([bid] + later)
-  }
-
   draws.scaled(
     present,
     drawn => each_fails(attendances, drawn + [bid], minimum) * f(drawn + [bid] + later),
@@ -288,7 +282,6 @@ proof fn through_stages(stages: [Beliefs], failed: [Int], more: [Int], f: fn([In
     last = failed.size - 1
     shifting(stages[last + 1], stages[last], minimum, more, f)
     through_stages(stages[..last + 1], failed[..last], [minimum] + more, f)
-    prove failed[..last] + ([minimum] + more) == failed + more
   }
 }
 

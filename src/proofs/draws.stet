@@ -96,10 +96,6 @@ pub proof fn blend(
 pub proof fn regroup(mills: [Mill], bid: Int, later: [Int], f: fn([Int]) -> Int) {
   claim total(mills, bids => f(bids + [bid] + later))
     == total(mills, bids => f(bids + ([bid] + later)))
-
-  prove every draw in all(mills) { draw.bids + [bid] + later == draw.bids + ([bid] + later) }
-
-  same(mills, bids => f(bids + [bid] + later), bids => f(bids + ([bid] + later)))
 }
 
 proof fn linear_in(

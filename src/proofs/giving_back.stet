@@ -55,7 +55,6 @@ proof fn same_after_waiting(
     == gain * worth.denominator.value()
   if left.numerator.value() > 0 {
     gain_is_left(left, worth, cost, other.numerator.value(), whole)
-    prove gain > 0
     prove other_left.equals(gain, whole)
   } else {
     prove worth.numerator.value() <= cost * worth.denominator.value()

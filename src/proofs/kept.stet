@@ -43,7 +43,6 @@ proof fn by_first_attempt(
   drawn_once.split_whole(start, failed, [offer.minimum], later.size)
   if offer.unsold.value() == 0 {
     lessons_are_prices(start, minimums, at)
-    drawn_once.split_whole(start, failed, [offer.minimum], 0)
     drawn_once.never_reached(start, failed + [offer.minimum], later, cost)
   }
 }
@@ -64,7 +63,6 @@ proof fn worth_with_gain(attempt: Attempt, added: Int, span: Int) {
       <= attempt.worth.numerator.value() * (offer.whole.value() * span)
   }
 
-  prove offer.whole.value() > 0
   prove attempt.worth.numerator.value() * span
     == offer.proceeds.value() * span * attempt.if_unsold.denominator.value() + counted
   prove if added * attempt.if_unsold.denominator.value() <= counted {
@@ -90,7 +88,6 @@ proof fn worth_is_net_value(
   )
 
   attempt = attempts[at]
-  prove attempts[at..][1..] == attempts[at + 1..]
   later = asked[1..]
   prove asked == [attempt.offer.minimum] + later
   span = drawn_once.seasons(start.attendances, later.size)
@@ -192,9 +189,6 @@ proof fn no_better_plan(start: Beliefs, found: search.Best, terms: Terms, worth:
         worth,
       )
       compares_at_any_size(start, other, terms.waiting_cost, terms.attempts, worth)
-      prove drawn_once.cleared(start, other, terms.waiting_cost, terms.attempts)
-          * worth.denominator.value()
-        <= found.worth.numerator.value() * worth.denominator.value()
     }
   }
 }

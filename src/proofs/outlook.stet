@@ -115,7 +115,6 @@ proof fn kept_scales_agree(
     == min(before.unsold.value(), 1) * offer.whole.value()
 
   drawn_once.split_whole(start, [], asked, 1)
-  prove [] + asked == asked
 }
 
 proof fn kept_following_is_exact(
@@ -140,10 +139,7 @@ proof fn kept_following_is_exact(
 
   next = [offer.minimum]
   drawn_once.one_has_no_wait(start, asked, offer.minimum, cost)
-  if asked.size == 0 {
-    prove asked == [] and asked + next == next
-  } else {
-    prove [] + asked == asked
+  if asked.size > 0 {
     drawn_once.split_whole(start, [], asked, 1)
     drawn_once.split_unsold(start, [], asked, next)
     drawn_once.split_proceeds(start, [], asked, next)

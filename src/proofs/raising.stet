@@ -81,7 +81,6 @@ proof fn failing_is_bounded(start: Beliefs, minimum: Int) {
     draws.all_are_possible(start.present)
     higher_fails_more(start.attendances, draw.bids, minimum)
     no_sale_by_mill(start.attendances, draw.bids, [], minimum)
-    no_sale_by_mill(start.attendances, draw.bids, [], minimum + 1)
   }
 }
 
@@ -142,7 +141,6 @@ pub proof fn raising_loses_nothing(
   net_value_alike(start, [minimum], 1, [minimum + 1], later, cost)
   net_value_by_first(start, [], minimum, later, cost)
   net_value_by_first(start, [], minimum + 1, later, cost)
-  prove [] + [minimum] == [minimum] and [] + [minimum + 1] == [minimum + 1]
   prove net_value(start, [], [minimum] + later, cost)
     <= net_value(start, [], [minimum + 1] + later, cost)
 }
@@ -168,8 +166,6 @@ pub proof fn holding_back_gains_nothing(
   net_value_alike(start, [minimum], seasons(start.attendances, 1), [], later, cost)
   net_value_by_first(start, [], minimum, later, cost)
   seasons_add(start.attendances, 1, count - later.size - 1)
-  prove [] + [minimum] == [minimum]
-  prove cost * (unsold(start, [], [minimum]) * seasons(start.attendances, later.size)) >= 0
   prove net_value(start, [], [minimum] + later, cost)
     <= if later.size == 0 {
       0
@@ -189,14 +185,6 @@ proof fn shifted_total(
   claim total(after, [], later, f) == total(before, [failed], later, f)
 
   shifting(after, before, failed, [], drawn => in_turn(before.attendances, drawn, later, f))
-  given_scaled(
-    after,
-    [],
-    drawn => in_turn(after.attendances, drawn, later, f),
-    1,
-    drawn => in_turn(before.attendances, drawn, later, f),
-  )
-  prove [failed] + [] == [failed]
 }
 
 pub proof fn shifted_whole(after: Beliefs, before: Beliefs, failed: Int, count: Int) {
@@ -205,7 +193,6 @@ pub proof fn shifted_whole(after: Beliefs, before: Beliefs, failed: Int, count: 
 
   shifting(after, before, failed, [], _ => 1)
   split_whole(before, [], [failed], count)
-  prove [failed] + [] == [failed] and [] + [failed] == [failed]
 }
 
 pub proof fn shifted_net_value(
@@ -218,15 +205,6 @@ pub proof fn shifted_net_value(
   require after.follows(before, failed), failed >= 0
   claim net_value(after, [], later, cost) == net_value(before, [failed], later, cost)
 
-  prove [failed] + [] == [failed]
-
   shifting(after, before, failed, [], drawn => waits(before.attendances, drawn, later))
-  given_scaled(
-    after,
-    [],
-    drawn => waits(after.attendances, drawn, later),
-    1,
-    drawn => waits(before.attendances, drawn, later),
-  )
   shifted_total(after, before, failed, later, (bids, minimum) => rules.price(bids, minimum))
 }

@@ -41,7 +41,6 @@ proof fn cleared_by_first(
   drawn_once.one_attempt(mills, now, [now], [], offer.minimum)
   drawn_once.net_value_by_first(now, [], offer.minimum, later, cost)
   drawn_once.seasons_add(now.attendances, later.size, left - 1 - later.size)
-  prove [] + [offer.minimum] == [offer.minimum]
   if offer.unsold.value() == 0 {
     drawn_once.split_whole(now, [], [offer.minimum], 0)
     drawn_once.never_reached(now, [offer.minimum], later, cost)
@@ -87,7 +86,6 @@ proof fn best_with_first(
     cleared_by_first(mills, now, offer, next, other, cost, left)
   }
 
-  prove ([offer.minimum] + later.minimums)[..held] == [offer.minimum] + later.minimums[..held - 1]
   cleared_by_first(mills, now, offer, next, later.minimums[..held - 1], cost, left)
 }
 
@@ -126,9 +124,7 @@ proof fn next_valuation_is_no_worse(
   decreases offers[0].minimum - first
   claim drawn_once.cleared(now, [first] + later, cost, left) <= most.value()
 
-  if any offer in offers { offer.minimum == first } {
-    prove is_covered(now, first, cost, left, most.value())
-  } else {
+  if not any offer in offers { offer.minimum == first } {
     next_valuation_is_no_worse(mills, offers, now, cost, left, most, first + 1, later)
     drawn_once.raising_loses_nothing(mills, now, first, later, cost, left)
   }
@@ -148,7 +144,6 @@ proof fn no_better_list(
   claim drawn_once.cleared(now, other, cost, left) <= most.value()
 
   later = other[1..]
-  prove other == [other[0]] + later
   if other[0] <= offers[0].minimum {
     next_valuation_is_no_worse(mills, offers, now, cost, left, most, other[0], later)
   } else {

@@ -13,12 +13,7 @@ proof fn split_failures(attendances: [Attendance], drawn: [Int], earlier: [Int],
   claim all_fail(attendances, drawn, earlier + later)
     == all_fail(attendances, drawn, earlier) * all_fail(attendances, drawn, later)
 
-  if earlier.size > 0 {
-    split_failures(attendances, drawn, earlier[1..], later)
-    prove (earlier + later)[1..] == earlier[1..] + later
-  } else {
-    prove earlier + later == later
-  }
+  if earlier.size > 0 { split_failures(attendances, drawn, earlier[1..], later) }
 }
 
 proof fn split_turns(
@@ -35,10 +30,6 @@ proof fn split_turns(
   if earlier.size > 0 {
     split_turns(attendances, drawn, earlier[1..], later, f)
     seasons_add(attendances, earlier.size - 1, later.size)
-    prove (earlier + later)[1..] == earlier[1..] + later
-    prove (earlier + later)[0] == earlier[0]
-  } else {
-    prove earlier + later == later
   }
 }
 
@@ -50,13 +41,10 @@ proof fn split_waits(attendances: [Attendance], drawn: [Int], earlier: [Int], la
     ) + all_fail(attendances, drawn, earlier) * waits(attendances, drawn, later)
 
   prove (earlier + later)[1..] == earlier[1..] + later
-  prove (earlier + later)[0] == earlier[0]
 
   if earlier.size > 1 {
     split_waits(attendances, drawn, earlier[1..], later)
     seasons_add(attendances, earlier.size - 1, later.size)
-  } else {
-    prove (earlier + later)[1..] == later
   }
 }
 
@@ -228,14 +216,6 @@ pub proof fn split_waiting(start: Beliefs, failed: [Int], earlier: [Int], later:
 proof fn given_sum(start: Beliefs, failed: [Int], f: fn([Int]) -> Int, g: fn([Int]) -> Int) {
   claim given(start, failed, drawn => f(drawn) + g(drawn))
     == given(start, failed, f) + given(start, failed, g)
-
-  draws.linear(
-    start.present,
-    drawn => all_fail(start.attendances, drawn, failed) * (f(drawn) + g(drawn)),
-    drawn => all_fail(start.attendances, drawn, failed) * f(drawn),
-    1,
-    drawn => all_fail(start.attendances, drawn, failed) * g(drawn),
-  )
 }
 
 pub proof fn one_has_no_wait(start: Beliefs, failed: [Int], minimum: Int, cost: Int) {
@@ -265,8 +245,6 @@ pub proof fn net_value_by_first(
   if later.size > 0 {
     split_proceeds(start, failed, [first], later)
     split_waiting(start, failed, [first], later, cost)
-  } else {
-    prove [first] + later == [first]
   }
 }
 
@@ -285,20 +263,17 @@ proof fn nothing_given(start: Beliefs, failed: [Int], f: fn([Int]) -> Int) {
   require whole(start, failed, 0) == 0, every minimum in failed { minimum >= 0 }
   claim given(start, failed, f) == 0
 
-  prove given(start, failed, _ => 1) == 0
   prove every draw in draws.all(start.present) {
     all_fail(start.attendances, draw.bids, failed) >= 0
   } by {
     failing_is_a_weight(start.attendances, draw.bids, failed)
   }
 
-  draws.zero(start.present, _ => 0)
   draws.equal_throughout(
     start.present,
     _ => 0,
     drawn => all_fail(start.attendances, drawn, failed) * 1,
   )
-  draws.zero(start.present, drawn => all_fail(start.attendances, drawn, failed) * f(drawn))
 }
 
 pub proof fn never_reached(start: Beliefs, failed: [Int], minimums: [Int], cost: Int) {

@@ -53,9 +53,7 @@ proof fn no_bids_in_gap(mills: [Mill], minimums: [Cents], at: Int) {
 
 proof fn lowering_weights(mills: [Mill], price: Cents, above: Int) {
   require price < above, expected.has_gap(mills, price, above)
-  claim every bidder in mills { splits_at(bidder.outcomes, price, above) } by {
-    lowering_one_mill(bidder.outcomes, price, above)
-  }
+  claim every bidder in mills { splits_at(bidder.outcomes, price, above) }
 }
 
 spec fn splits_at(outcomes: [mill.Outcome], price: Int, above: Int) -> Bool {
@@ -63,11 +61,6 @@ spec fn splits_at(outcomes: [mill.Outcome], price: Int, above: Int) -> Bool {
   mill.weight_in(outcomes, no_bid, above - 1) == mill.weight_in(outcomes, no_bid, price - 1) + equal
     and mill.weight_in(outcomes, price, Int.max_value())
       == mill.weight_in(outcomes, above, Int.max_value()) + equal
-}
-
-proof fn lowering_one_mill(outcomes: [mill.Outcome], price: Cents, above: Int) {
-  require price < above, every outcome in outcomes { outcome.bid <= price or outcome.bid >= above }
-  claim splits_at(outcomes, price, above)
 }
 
 proof fn counting(mills: [Mill], minimum: Cents) {
