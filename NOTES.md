@@ -26,9 +26,9 @@ None.
 
 ## Other rules
 - A valuation that equals the minimum buys the lot.
-- The recommended minimum is a valuation that some mill can really bring. If several do equally
-  well, it's the lowest of them that isn't below the exact value of trying again. One that equals
-  that value will do. If no mill can ever turn up, it's 0.
+- The recommended minimum is a valuation that some mill can really bring, or 0 if no mill can ever
+  turn up. Without `-k`, if several do equally well, it's the lowest of them that isn't below the
+  exact value of trying again. One that equals that value will do, with `-k` too.
 - With `-k`, the recommended minimum is a valuation that some mill can still bring, given the
   failures so far. Of those that do equally well, it's the lowest that isn't below its own value of
   trying again, or the highest should they all be below it.

@@ -35,6 +35,7 @@ and in the options. Format the column as a number with no thousands separator, a
 | `-w`, `--waiting-cost AMOUNT` | What it costs to wait another season. It's required. |
 | `-n`, `--attempts N` | The most times that the lot can be offered, up to 1000. The default is 3. |
 | `-m`, `--minimum PRICES` | Use your own minimums, to compare them with the best. Give one price, or one for each attempt, as in `52000/46000/40000`. |
+| `-k`, `--keep-valuations` | The mills keep their valuations from season to season. Without it, they value the lot afresh. |
 
 The report begins like this, and goes on with a section for each attempt:
 
@@ -70,9 +71,38 @@ It exits with 1 for a mistake in the table, 2 for a wrong option or a file that 
 if the output can't be written. If the reader of a pipe goes away, as `head` does, it exits quietly
 with 141.
 
-Fifty mills with 100 valuations each take up to about four seconds. The time grows with the square
-of the number of valuations, so five mills take two seconds with 1,000 each, and thirty with 4,000.
-The fractions get longer with each attempt, so a thousand attempts print megabytes.
+Fifty mills with 100 valuations each take about two seconds, and five with 4,000 each take less than
+one. The fractions get longer with each attempt, so a thousand attempts print megabytes.
+
+## Mills that keep their valuations
+
+A mill that has cruised a stand doesn't value it afresh each season, so a failed sale is bad news
+about the next. If the mills above keep their valuations, the plan above clears 47,684.12, and not
+49,425.24. With `-k` the report says so in its first line, and recommends 52,000, 46,000 and 40,000,
+which clear 48,226.51:
+
+    tmp/main examples/mills.csv -w 6000 -k
+    tmp/main examples/mills.csv -w 6000 -k -m 52000/52000/40000
+
+The model has these limits:
+- Each mill's valuation is drawn once, before the first attempt, and never changes.
+- Its attendance is still drawn afresh each season, whatever its valuation and whether it came before.
+- It still bids its valuation, so it never holds back for a lower minimum next season.
+- You learn only that an attempt failed, and not who came.
+
+Every figure in an attempt's section is given that all earlier attempts failed at the minimums shown,
+even after the plan gives up. So the value of trying again depends on this attempt's minimum. If an
+attempt is sure to sell, its failure teaches nothing, and the next one has the same odds to go on.
+
+Each recommended minimum is the best of the valuations that some mill can still bring, or 0 if no
+mill can ever turn up. Among equals it's the lowest that isn't below its own value of trying again,
+or the highest should they all be below it.
+
+**Size.** Count the different valuations that some mill can really bring. If that count to the power
+of the number of attempts is above 1,000,000, `-k` exits with 2, and says how many attempts would
+fit. That limit doesn't apply with `--minimum`. Six mills with five valuations each take about a
+second over four attempts. The slowest searches have 1,000 valuations and two attempts, and take
+five seconds if five mills share them out, or 45 if twenty do.
 
 ## What's proved and what's tested
 
@@ -93,7 +123,7 @@ memory. They rely on the claims of Stet's own libraries, such as those for big n
 - A mill stays away as often as its attendance says, and brings each valuation with its attendance
   times the chance listed for it.
 
-**Proved of each attempt**
+**Proved of each attempt, without `-k`**
 - The winning chances, chance of no sale and expected proceeds are exactly what holding the auction
   for every combination of bids would give. src/rules.stet states the auction's rules.
 - In that auction a lot never sells below its minimum or above the winner's valuation, and tied
@@ -108,12 +138,29 @@ memory. They rely on the claims of Stet's own libraries, such as those for big n
 - A lower valuation that does equally well has the same chances and proceeds, so passing it over
   changes only the minimum.
 
-**Proved of the whole plan**
+**Proved of the whole plan, without `-k`**
 - Each mill's chance, the chance of no sale, the proceeds and the cost of waiting are exactly what
   comes of holding the attempts in turn, until the lot sells or the plan ends (src/series.stet).
 - The chances total exactly one, and the net value is the proceeds less the cost of waiting.
 - No other list of minimums within the attempts allowed has a higher net value than the recommended
   plan, even one that gives up sooner or later.
+
+**Proved with `-k`**
+- The attendance and the chances of each valuation that the plan starts from are the table's.
+- Each attempt's winning chances, chance of no sale and proceeds are exactly what comes of drawing
+  the valuations once, given that the earlier attempts failed, leaving out any that was sure to sell
+  (src/drawn_once.stet). Its net value and value of trying again are as described above.
+- The whole plan's figures are exactly what comes of drawing the valuations once and holding the
+  attempts in turn. Its net value is the proceeds less the cost of waiting.
+- All winning chances plus no sale total exactly one, for each attempt and for the whole plan.
+- No other list of minimums, to the cent and within the attempts allowed, has a higher net value
+  than the recommended plan, even one that gives up sooner or later.
+- Given the count of valuations, the attempts that fit are just those that the limit allows.
+
+**Proved of your own minimums, with or without `-k`**
+- Each attempt asks its price as given, or the last one if there are too few, and its figures and
+  the whole plan's are exact as above.
+- Giving the recommended minimums back gives every attempt the same figures.
 
 **Proved of the report's figures**
 - In a section, each label and each mill's name has its own figure.
@@ -130,10 +177,14 @@ for a remainder, which would stop the program. The proofs that those steps keep 
   matching mills' names, and the rest of reading amounts of money.
 - Reading the options and passing them on, refusing an exponent in one, the error messages and the
   exit codes.
+- With `-k`, that each recommended minimum is a valuation that some mill can still bring, the choice
+  among equally good ones, and that it's the best for an attempt that the plan never reaches.
+- Counting the valuations for the limit on `-k`, and refusing a search that's too large.
+- Reading a list of prices, and that giving the minimums back prints the same report to the letter.
 - That a printed fraction is in its lowest terms.
-- The schedule at the top of the report, the sections' titles, which section goes under each, and
-  the layout.
+- The opening line for `-k`, the schedule at the top of the report, the sections' titles, which
+  section goes under each, and the layout.
 
-Two tests run the whole command on generated tables and options, and compare every line of the
-report with a plain model's, which tries every combination of bids. One of them is aimed at equally
-good minimums. Another test tries every list of minimums for small sales.
+Two tests run the whole command on generated tables and options, with and without `-k`, and compare
+every line of the report with a plain model's, which tries every combination of bids. One of them is
+aimed at equally good minimums. Two more try other lists of minimums for small sales.
