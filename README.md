@@ -86,13 +86,14 @@ which clear 48,226.51:
 
 The model has these limits:
 - Each mill's valuation is drawn once, before the first attempt, and never changes.
-- Its attendance is still drawn afresh each season, whatever its valuation and whether it came before.
+- Its attendance is still drawn afresh each season, whatever its valuation and whether it came
+  before.
 - It still bids its valuation, so it never holds back for a lower minimum next season.
 - You learn only that an attempt failed, and not who came.
 
-Every figure in an attempt's section is given that all earlier attempts failed at the minimums shown,
-even after the plan gives up. So the value of trying again depends on this attempt's minimum. If an
-attempt is sure to sell, its failure teaches nothing, and the next one has the same odds to go on.
+Every figure in an attempt's section is given that all earlier attempts failed at the minimums
+shown, even after the plan gives up. So the value of trying again depends on this attempt's minimum.
+If an attempt is sure to sell, its failure teaches nothing, and the next has the same odds.
 
 Each recommended minimum is the best of the valuations that some mill can still bring, or 0 if no
 mill can ever turn up. Among equals it's the lowest that isn't below its own value of trying again,
