@@ -1,7 +1,11 @@
 # Notes
 
 ## Open questions about the spec
-None.
+- What should be recommended when the unsold value is above every valuation that a mill can bring?
+  The ticket for `-u` doesn't say. Any valuation would then sell the lot for less than it's worth
+  unsold, against rules 5, 9 and 12. So the minimum is the unsold value itself, which no mill
+  reaches, and the plan gives up. With `-k` that can also happen at a later attempt, once the
+  failures have ruled out the higher valuations.
 
 ## Rules that must always hold
 1. A lot never sells below its minimum, or above the winner's valuation.
@@ -11,7 +15,8 @@ None.
 5. No other minimum would do better than the recommended one, counting the value of trying again.
 6. Nothing is rounded until it's printed, and then it's to the nearest.
 7. A mill's odds are the attendance and the chances that the officer wrote.
-8. The whole plan's net value is its proceeds less its cost of waiting.
+8. The whole plan's net value is its proceeds, less its cost of waiting, plus the unsold value times
+   its chance of no sale.
 9. Without `-k`, a recommended minimum is never below that attempt's value of trying again, so the
    lot never sells for less than that, whoever turns up. With `-k`, it's below its own value of
    trying again only if every equally good minimum is.
@@ -23,28 +28,36 @@ None.
     recommended plan, even one that gives up sooner or later, with or without `-k`.
 13. Giving the recommended minimums back through `--minimum` prints the same report, with or without
     `-k`.
+14. Proceeds count only what a mill pays. The unsold value counts exactly once, and only where the
+    plan ends without a sale.
 
 ## Other rules
 - A valuation that equals the minimum buys the lot.
-- The recommended minimum is a valuation that some mill can really bring, or 0 if no mill can ever
-  turn up. Without `-k`, if several do equally well, it's the lowest of them that isn't below the
-  exact value of trying again. One that equals that value will do, with `-k` too.
-- With `-k`, the recommended minimum is a valuation that some mill can still bring, given the
-  failures so far. Of those that do equally well, it's the lowest that isn't below its own value of
-  trying again, or the highest should they all be below it.
+- The recommended minimum is a valuation that some mill can really bring, or the unsold value if no
+  mill can bring that much. Without `-k`, if several do equally well, it's the lowest of them that
+  isn't below the exact value of trying again. One that equals that value will do, with `-k` too.
+- With `-k`, only the valuations that some mill can still bring count, given the failures so far. Of
+  those that do equally well, it's the lowest that isn't below its own value of trying again, or the
+  highest should they all be below it.
 - A price given by `--minimum` is used as given, however low, and a list needn't fall. Its last price
   is repeated for the attempts that are left. More prices than attempts is a wrong option, which is
   reported before the table is read.
-- There are three attempts by default, and at most 1000. A lot that's unsold after the last one is
-  counted as worth nothing.
+- There are three attempts by default, and at most 1000.
+- If the plan ends without a sale, by giving up or by running out of attempts, the lot is worth its
+  unsold value. That's the same in every season, and 0 by default.
 - An unsold lot needn't be offered again, and giving up is free. So the plan waits only if the next
-  attempt is worth more than the waiting costs. If it would exactly break even, the plan gives up.
+  attempt's net value, less the cost of waiting, is above the unsold value. If they're equal, it
+  gives up. The value of trying again is the greater of the two, and at the last attempt it's the
+  unsold value.
+- When the unsold value is above 0, the value of trying again is labelled `Value if unsold`, and the
+  whole plan has the row `Expected unsold value`, even if that comes to 0.
 - Each mill's attendance and valuation are drawn afresh each season, independently of the other
   mills', and it bids its valuation. With `-k`, its valuation is drawn only once.
 - With `-k`, an attempt's figures are given that all earlier attempts failed, even after the plan
   gives up. The officer doesn't learn who came, and an attempt that's sure to sell teaches nothing.
 - With `-k` and no `--minimum`, the number of different valuations that some mill can bring, to the
-  power of the number of attempts, may be at most 1,000,000. That goes for a single attempt too.
+  power of the number of attempts, may be at most 1,000,000. That goes for a single attempt too,
+  and valuations below the unsold value are counted.
 - No mill is expected to have thousands of valuations. Such a table is answered exactly, but slowly.
 - A plan that gives up still shows the later attempts, in case the lot is offered again anyway.
   They don't count toward the whole plan's figures.
@@ -54,8 +67,8 @@ None.
   are ignored, and so are empty rows and rows that only fill other columns. The header is the first
   line that has more than spaces and commas, and every later such line needs as many cells.
 - An amount with an exponent, by `e` or `E`, is refused even if it's exact. In a valuation that's a
-  mistake in the table, and in `--waiting-cost` or `--minimum` it's a wrong option. A chance may not
-  have one either.
+  mistake in the table, and in `--waiting-cost`, `--unsold-value` or `--minimum` it's a wrong
+  option. A chance may not have one either.
 - If an option is given twice, the last one counts. An earlier amount isn't read, so it isn't
   refused.
 - A half is rounded up in print. A chance that's possible but would round to 0.00% is shown as
