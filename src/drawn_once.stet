@@ -7,6 +7,7 @@ import ./beliefs { Attendance, Beliefs }
 import ./draws
 import ./expected
 import ./mill { Mill, no_bid }
+import ./plan { Terms }
 import ./rules
 
 part proofs/drawn_once, proofs/raising, proofs/splitting
@@ -113,8 +114,8 @@ pub spec fn waiting(start: Beliefs, failed: [Int], minimums: [Int], cost: Int) -
     * given(start, failed, drawn => waits(start.attendances, drawn, minimums))
 }
 
-pub spec fn net_value(start: Beliefs, failed: [Int], minimums: [Int], cost: Int) -> Int {
-  proceeds(start, failed, minimums) - waiting(start, failed, minimums, cost)
+pub spec fn net_value(start: Beliefs, failed: [Int], minimums: [Int], terms: Terms) -> Int {
+  proceeds(start, failed, minimums) - waiting(start, failed, minimums, terms.waiting_cost)
 }
 
 // The first `count` minimums, without those that were sure to sell, since their failure teaches

@@ -24,21 +24,21 @@ pub spec fn is_exact(offer: Offer, start: Beliefs, minimums: [Int], at: Int) -> 
     }
 }
 
-pub spec fn are_exact(attempts: [Attempt], start: Beliefs, minimums: [Int], cost: Int) -> Bool {
+pub spec fn are_exact(attempts: [Attempt], start: Beliefs, minimums: [Int], terms: Terms) -> Bool {
   attempts.size == minimums.size
     and (every minimum in minimums { minimum >= 0 })
-    and plan.counts_trying_again(attempts, cost)
+    and plan.counts_trying_again(attempts, terms)
     and every at in 0..attempts.size {
       is_exact(attempts[at].offer, start, minimums, at) and attempts[at].adds_up()
     }
 }
 
 // The first attempt's worth is the whole plan's proceeds, less its cost of waiting.
-pub spec fn clears_its_worth(start: Beliefs, attempts: [Attempt], cost: Int) -> Bool {
+pub spec fn clears_its_worth(start: Beliefs, attempts: [Attempt], terms: Terms) -> Bool {
   asked = plan.minimums_asked(attempts)
   attempts.size > 0
     and attempts[0].worth.equals(
-      drawn_once.net_value(start, [], asked, cost),
+      drawn_once.net_value(start, [], asked, terms),
       drawn_once.whole(start, [], asked.size),
     )
 }
@@ -47,10 +47,10 @@ pub spec fn clears_at_most(
   start: Beliefs,
   failed: [Int],
   minimums: [Int],
-  cost: Int,
+  terms: Terms,
   limit: Fraction,
 ) -> Bool {
-  drawn_once.net_value(start, failed, minimums, cost) * limit.denominator.value()
+  drawn_once.net_value(start, failed, minimums, terms) * limit.denominator.value()
     <= limit.numerator.value() * drawn_once.whole(start, failed, minimums.size)
 }
 
@@ -75,13 +75,13 @@ pub fn attempts_that_fit(valuations: Size, attempts: AttemptCount) -> Int {
 // Returns every attempt that the terms allow, in order, each with its best minimum.
 pub fn best(start: Beliefs, terms: Terms) -> List<Attempt> {
   claim result.size == terms.attempts
-  claim are_exact(result, start, plan.minimums_of(result), terms.waiting_cost)
-  claim clears_its_worth(start, result, terms.waiting_cost)
+  claim are_exact(result, start, plan.minimums_of(result), terms)
+  claim clears_its_worth(start, result, terms)
 
   // The officer can't clear more in the seasons allowed, by any minimums or by giving up sooner.
   claim every other: List<Cents> {
     if 1 <= other.size <= terms.attempts {
-      clears_at_most(start, [], other, terms.waiting_cost, result[0].worth)
+      clears_at_most(start, [], other, terms, result[0].worth)
     }
   }
 
@@ -96,21 +96,21 @@ pub fn best(start: Beliefs, terms: Terms) -> List<Attempt> {
 pub fn with_minimums(start: Beliefs, terms: Terms, prices: [Cents]) -> List<Attempt> {
   require 1 <= prices.size <= terms.attempts
   claim result.size == terms.attempts and plan.asks(result, prices)
-  claim are_exact(result, start, plan.minimums_of(result), terms.waiting_cost)
-  claim clears_its_worth(start, result, terms.waiting_cost)
+  claim are_exact(result, start, plan.minimums_of(result), terms)
+  claim clears_its_worth(start, result, terms)
 
   // Giving up after any other attempt would clear no more.
   claim every held in 1..result.size + 1 {
-    clears_at_most(start, [], plan.minimums_of(result)[..held], terms.waiting_cost, result[0].worth)
+    clears_at_most(start, [], plan.minimums_of(result)[..held], terms, result[0].worth)
   }
 
   minimums = terms.minimum_for_each(prices)
 
   // Each offer has longer numbers than the last, and most of their factors cancel.
-  attempts = plan.in_turn(offers(start, minimums), terms.waiting_cost, reduces: true)
+  attempts = plan.in_turn(offers(start, minimums), terms, reduces: true)
   prove plan.minimums_of(attempts) == minimums
-  proof worth_is_net_value(attempts, start, minimums, terms.waiting_cost, 0)
-  proof gives_up_in_time(attempts, start, minimums, terms.waiting_cost)
+  proof worth_is_net_value(attempts, start, minimums, terms, 0)
+  proof gives_up_in_time(attempts, start, minimums, terms)
   attempts
 }
 

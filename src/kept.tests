@@ -71,7 +71,7 @@ test "the whole plan is what comes of drawing the valuations once" (
   start = Beliefs.of(market.mills())
   terms = Terms { attempts: seasons, waiting_cost }
   attempts = with_minimums(start, terms, prices[..seasons].map(price => Cents(price)))
-  found = Outlook.of_kept(start, attempts, waiting_cost)
+  found = Outlook.of_kept(start, attempts, terms)
 
   worlds = model_kept.worlds_of(market)
   steps = model_kept.steps_of(worlds, prices.map(price => Int(price)), waiting_cost, seasons)

@@ -61,7 +61,7 @@ fn main() -> u8 {
     plan.best(mills, terms)
   }
 
-  print(report.write(mills, attempts, terms.waiting_cost))
+  print(report.write(mills, attempts, terms))
 }
 
 // Returns the exit code.
@@ -84,7 +84,7 @@ fn plan_for_kept(mills: [Mill], terms: Terms, minimum: Prices?) -> u8 {
     kept.best(start, terms)
   }
 
-  print(report.write_kept(start, attempts, terms.waiting_cost))
+  print(report.write_kept(start, attempts, terms))
 }
 
 // Returns the exit code.

@@ -6,8 +6,7 @@ import ./drawn_once
 import ./fraction { nat }
 import ./kept
 import ./mill { Mill }
-import ./money { Cents }
-import ./plan { Attempt }
+import ./plan { Attempt, Terms }
 import ./series
 
 part proofs/outlook
@@ -57,11 +56,12 @@ pub spec fn Outlook.has_kept_sales_of(self, start: Beliefs, minimums: [Int]) -> 
 }
 
 // Follows the attempts until the plan gives up.
-pub fn Outlook.of(mills: [Mill], attempts: [Attempt], waiting_cost: Cents) -> Outlook {
+pub fn Outlook.of(mills: [Mill], attempts: [Attempt], terms: Terms) -> Outlook {
+  spec cost = terms.waiting_cost
   proved require every attempt in attempts { attempt.is_exact(mills) }
-  proved require plan.counts_trying_again(attempts, waiting_cost)
+  proved require plan.counts_trying_again(attempts, terms)
   claim totals_one(result.wins, result.unsold, result.whole)
-  claim result.is_exact(mills, plan.minimums_asked(attempts), waiting_cost)
+  claim result.is_exact(mills, plan.minimums_asked(attempts), cost)
 
   var outlook = Outlook.at_first(mills.size)
   spec var asked: List<Int> = []
@@ -69,26 +69,27 @@ pub fn Outlook.of(mills: [Mill], attempts: [Attempt], waiting_cost: Cents) -> Ou
     invariant at < attempts.size
     invariant asked + plan.minimums_asked(attempts[at..]) == plan.minimums_asked(attempts)
     invariant totals_one(outlook.wins, outlook.unsold, outlook.whole)
-    invariant outlook.is_ready_after(mills, asked, waiting_cost)
+    invariant outlook.is_ready_after(mills, asked, cost)
 
     proof auction.exact_odds_total_one(mills, attempt.offer)
     spec before = outlook
     outlook = outlook.followed_by(attempt.offer, attempt.offer.whole, outlook.unsold)
-    proof following_is_exact(mills, asked, waiting_cost, before, attempt.offer, outlook)
+    proof following_is_exact(mills, asked, cost, before, attempt.offer, outlook)
     spec asked = asked + [attempt.offer.minimum]
     if not attempt.tries_again() { break }
-    outlook.waiting = outlook.waiting.add(outlook.unsold.mul(nat(waiting_cost)))
+    outlook.waiting = outlook.waiting.add(outlook.unsold.mul(nat(terms.waiting_cost)))
   }
 
   outlook
 }
 
 // The same, for mills that keep their valuations.
-pub fn Outlook.of_kept(start: Beliefs, attempts: [Attempt], waiting_cost: Cents) -> Outlook {
+pub fn Outlook.of_kept(start: Beliefs, attempts: [Attempt], terms: Terms) -> Outlook {
+  spec cost = terms.waiting_cost
   spec minimums = plan.minimums_of(attempts)
-  proved require kept.are_exact(attempts, start, minimums, waiting_cost)
+  proved require kept.are_exact(attempts, start, minimums, terms)
   claim totals_one(result.wins, result.unsold, result.whole)
-  claim result.is_exact_if_kept(start, plan.minimums_asked(attempts), waiting_cost)
+  claim result.is_exact_if_kept(start, plan.minimums_asked(attempts), cost)
 
   season = start.season_weight()
   var outlook = Outlook.at_first(start.present.size)
@@ -97,20 +98,18 @@ pub fn Outlook.of_kept(start: Beliefs, attempts: [Attempt], waiting_cost: Cents)
     invariant at < attempts.size and asked.size == at
     invariant asked + plan.minimums_asked(attempts[at..]) == plan.minimums_asked(attempts)
     invariant totals_one(outlook.wins, outlook.unsold, outlook.whole)
-    invariant outlook.is_ready_if_kept(start, minimums, asked, waiting_cost)
+    invariant outlook.is_ready_if_kept(start, minimums, asked, cost)
 
     // A later offer's weights already count the chance of reaching it, unless there's none.
     scale = if at == 0 { attempt.offer.whole } else { season }
     reached = nat(if outlook.unsold.is_zero() { 0 } else { 1 })
     spec before = outlook
-    proof kept_scales_agree(start, minimums, asked, waiting_cost, before, attempt.offer)
+    proof kept_scales_agree(start, minimums, asked, cost, before, attempt.offer)
     outlook = outlook.followed_by(attempt.offer, scale, reached)
-    proof kept_following_is_exact(
-      start, minimums, asked, waiting_cost, before, attempt.offer, outlook,
-    )
+    proof kept_following_is_exact(start, minimums, asked, cost, before, attempt.offer, outlook)
     spec asked = asked + [attempt.offer.minimum]
     if not attempt.tries_again() { break }
-    outlook.waiting = outlook.waiting.add(outlook.unsold.mul(nat(waiting_cost)))
+    outlook.waiting = outlook.waiting.add(outlook.unsold.mul(nat(terms.waiting_cost)))
   }
 
   outlook

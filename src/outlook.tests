@@ -11,7 +11,7 @@ fn summary(terms: Terms) -> List<Text> {
     outcomes: [mill.no_bid, price].map(bid => Outcome { bid, weight: nat(1) }),
   })
 
-  outlook = Outlook.of(mills, plan.best(mills, terms), terms.waiting_cost)
+  outlook = Outlook.of(mills, plan.best(mills, terms), terms)
   numerators = outlook.wins + [outlook.unsold, outlook.proceeds, outlook.waiting]
   numerators.map(numerator => Fraction { numerator, denominator: outlook.whole }.exact_text())
 }
@@ -30,8 +30,9 @@ test "the chances total one, and the proceeds less the waiting are what the plan
   waiting_cost: Cost,
   seasons: Seasons,
 ) {
-  attempts = plan.best(market.mills(), Terms { attempts: seasons, waiting_cost })
-  outlook = Outlook.of(market.mills(), attempts, waiting_cost)
+  terms = Terms { attempts: seasons, waiting_cost }
+  attempts = plan.best(market.mills(), terms)
+  outlook = Outlook.of(market.mills(), attempts, terms)
   var total = outlook.unsold
   for win in outlook.wins { total = total.add(win) }
   expect total == outlook.whole

@@ -58,28 +58,29 @@ pub spec fn Attempt.adds_up(self) -> Bool {
 }
 
 // Trying again is worth what the next attempt is, less the cost of waiting, if that's above zero.
-pub spec fn counts_trying_again(attempts: [Attempt], cost: Int) -> Bool {
+pub spec fn counts_trying_again(attempts: [Attempt], terms: Terms) -> Bool {
   attempts.size > 0
     and attempts[attempts.size - 1].if_unsold.numerator.value() == 0
     and every at in 1..attempts.size {
-      is_left_after(attempts[at - 1].if_unsold, attempts[at].worth, cost)
+      is_left_after(attempts[at - 1].if_unsold, attempts[at].worth, terms)
     }
 }
 
-pub spec fn is_left_after(left: Fraction, worth: Fraction, cost: Int) -> Bool {
+pub spec fn is_left_after(left: Fraction, worth: Fraction, terms: Terms) -> Bool {
   left.numerator.value() * worth.denominator.value()
-    == max(worth.numerator.value() - cost * worth.denominator.value(), 0) * left.denominator.value()
+    == max(worth.numerator.value() - terms.waiting_cost * worth.denominator.value(), 0)
+      * left.denominator.value()
 }
 
 // The first attempt's worth is the whole plan's proceeds, less its cost of waiting.
-pub spec fn clears_its_worth(mills: [Mill], attempts: [Attempt], cost: Int) -> Bool {
+pub spec fn clears_its_worth(mills: [Mill], attempts: [Attempt], terms: Terms) -> Bool {
   asked = minimums_asked(attempts)
   attempts.size > 0
-    and attempts[0].worth.equals(series.net_value(mills, asked, cost), series.whole(mills, asked))
+    and attempts[0].worth.equals(series.net_value(mills, asked, terms), series.whole(mills, asked))
 }
 
-pub spec fn clears_at_most(mills: [Mill], minimums: [Int], cost: Int, limit: Fraction) -> Bool {
-  series.net_value(mills, minimums, cost) * limit.denominator.value()
+pub spec fn clears_at_most(mills: [Mill], minimums: [Int], terms: Terms, limit: Fraction) -> Bool {
+  series.net_value(mills, minimums, terms) * limit.denominator.value()
     <= limit.numerator.value() * series.whole(mills, minimums)
 }
 
@@ -114,9 +115,9 @@ pub spec fn asks(attempts: [Attempt], prices: [Int]) -> Bool {
 
 // Returns every attempt that the terms allow, in order, each with its best minimum.
 pub fn best(mills: [Mill], terms: Terms) -> List<Attempt> {
-  claim result.size == terms.attempts and counts_trying_again(result, terms.waiting_cost)
+  claim result.size == terms.attempts and counts_trying_again(result, terms)
   claim every attempt in result { attempt.is_exact(mills) }
-  claim clears_its_worth(mills, result, terms.waiting_cost)
+  claim clears_its_worth(mills, result, terms)
 
   // No other minimum would do better, whether or not it's a valuation.
   claim every attempt in result {
@@ -127,9 +128,7 @@ pub fn best(mills: [Mill], terms: Terms) -> List<Attempt> {
 
   // The officer can't clear more in the seasons allowed, by any minimums or by giving up sooner.
   claim every other: List<Cents> {
-    if 1 <= other.size <= terms.attempts {
-      clears_at_most(mills, other, terms.waiting_cost, result[0].worth)
-    }
+    if 1 <= other.size <= terms.attempts { clears_at_most(mills, other, terms, result[0].worth) }
   }
 
   // The minimum is never below the exact value of trying again.
@@ -162,10 +161,10 @@ pub fn best(mills: [Mill], terms: Terms) -> List<Attempt> {
 
   offers = auction.offers(mills)
   attempts = choose(offers, terms)
-  proof worth_is_net_value(mills, attempts, terms.waiting_cost)
-  proof valuations_are_enough(mills, offers, attempts, terms.waiting_cost)
-  proof no_better_plan(mills, attempts, terms.waiting_cost)
-  proof none_is_too_low(mills, offers, attempts, terms.waiting_cost)
+  proof worth_is_net_value(mills, attempts, terms)
+  proof valuations_are_enough(mills, offers, attempts, terms)
+  proof no_better_plan(mills, attempts, terms)
+  proof none_is_too_low(mills, offers, attempts, terms)
   proof passing_over_changes_nothing(mills, attempts)
   attempts
 }
@@ -173,14 +172,14 @@ pub fn best(mills: [Mill], terms: Terms) -> List<Attempt> {
 // The same, but with the officer's own prices. The plan still chooses whether to try again.
 pub fn with_minimums(mills: [Mill], terms: Terms, prices: [Cents]) -> List<Attempt> {
   require 1 <= prices.size <= terms.attempts
-  claim result.size == terms.attempts and counts_trying_again(result, terms.waiting_cost)
+  claim result.size == terms.attempts and counts_trying_again(result, terms)
   claim every attempt in result { attempt.is_exact(mills) }
   claim asks(result, prices)
-  claim clears_its_worth(mills, result, terms.waiting_cost)
+  claim clears_its_worth(mills, result, terms)
 
   offers = auction.offers_at(mills, terms.minimum_for_each(prices))
-  attempts = in_turn(offers, terms.waiting_cost, reduces: false)
-  proof worth_is_net_value(mills, attempts, terms.waiting_cost)
+  attempts = in_turn(offers, terms, reduces: false)
+  proof worth_is_net_value(mills, attempts, terms)
   attempts
 }
 
@@ -209,9 +208,7 @@ pub proof fn giving_back_changes_nothing(mills: [Mill], terms: Terms, prices: [C
 
   if best(mills, terms) returns recommended {
     if with_minimums(mills, terms, prices) returns given {
-      if asks(recommended, prices) {
-        same_minimums_same_figures(mills, recommended, given, terms.waiting_cost)
-      }
+      if asks(recommended, prices) { same_minimums_same_figures(mills, recommended, given, terms) }
     }
   }
 }
@@ -222,9 +219,9 @@ spec fn have_same_attempts(first: [Attempt], second: [Attempt]) -> Bool {
 
 // Makes an attempt of each offer. With `reduces`, each value of trying again is put in its lowest
 // terms, which takes time but keeps the earlier attempts' numbers short.
-pub fn in_turn(offers: [Offer], cost: Cents, reduces: Bool) -> List<Attempt> {
+pub fn in_turn(offers: [Offer], terms: Terms, reduces: Bool) -> List<Attempt> {
   require offers.size > 0
-  claim result.size == offers.size and counts_trying_again(result, cost)
+  claim result.size == offers.size and counts_trying_again(result, terms)
   claim every at in 0..offers.size { result[at].offer == offers[at] and result[at].adds_up() }
 
   var last_first = List<Attempt>(), if_unsold = Fraction.whole(0)
@@ -234,16 +231,16 @@ pub fn in_turn(offers: [Offer], cost: Cents, reduces: Bool) -> List<Attempt> {
     }
 
     invariant (if done == 0 { if_unsold } else { last_first[0].if_unsold }).numerator.value() == 0
-    invariant if done > 0 { is_left_after(if_unsold, last_first[done - 1].worth, cost) }
+    invariant if done > 0 { is_left_after(if_unsold, last_first[done - 1].worth, terms) }
     invariant every at in 1..done {
-      is_left_after(last_first[at].if_unsold, last_first[at - 1].worth, cost)
+      is_left_after(last_first[at].if_unsold, last_first[at - 1].worth, terms)
     }
 
     attempt = best_attempt([offers[offers.size - 1 - done]], if_unsold)
-    if_unsold = after_waiting(attempt.worth, cost)
+    if_unsold = after_waiting(attempt.worth, terms)
     if reduces {
       lowest = if_unsold.in_lowest_terms()
-      proof same_is_left(if_unsold, lowest, attempt.worth, cost)
+      proof same_is_left(if_unsold, lowest, attempt.worth, terms)
       if_unsold = lowest
     }
 
@@ -265,23 +262,21 @@ pub fn Terms.minimum_for_each(self, prices: [Cents]) -> List<Cents> {
 fn choose(offers: [Offer], terms: Terms) -> List<Attempt> {
   require offers.size > 0
   proved require auction.are_falling(offers)
-  claim result.size == terms.attempts and counts_trying_again(result, terms.waiting_cost)
+  claim result.size == terms.attempts and counts_trying_again(result, terms)
   claim every attempt in result { attempt.is_best_of(offers) }
 
   var last_first = List<Attempt>(), if_unsold = Fraction.whole(0)
   for done in 0..terms.attempts {
     invariant last_first.size == done and every each in last_first { each.is_best_of(offers) }
     invariant (if done == 0 { if_unsold } else { last_first[0].if_unsold }).numerator.value() == 0
-    invariant if done > 0 {
-      is_left_after(if_unsold, last_first[done - 1].worth, terms.waiting_cost)
-    }
+    invariant if done > 0 { is_left_after(if_unsold, last_first[done - 1].worth, terms) }
 
     invariant every at in 1..done {
-      is_left_after(last_first[at].if_unsold, last_first[at - 1].worth, terms.waiting_cost)
+      is_left_after(last_first[at].if_unsold, last_first[at - 1].worth, terms)
     }
 
     attempt = best_attempt(offers, if_unsold)
-    if_unsold = after_waiting(attempt.worth, terms.waiting_cost)
+    if_unsold = after_waiting(attempt.worth, terms)
     last_first.push(attempt)
   }
 
@@ -327,11 +322,12 @@ fn best_attempt(offers: [Offer], if_unsold: Fraction) -> Attempt {
 }
 
 // What next season's attempt is worth now. Nobody has to wait, so that's never less than zero.
-pub fn after_waiting(worth: Fraction, cost: Cents) -> Fraction {
-  claim is_left_after(result, worth, cost)
+pub fn after_waiting(worth: Fraction, terms: Terms) -> Fraction {
+  claim is_left_after(result, worth, terms)
   claim result.numerator.value()
-    == max(worth.numerator.value() - cost * worth.denominator.value(), 0)
+    == max(worth.numerator.value() - terms.waiting_cost * worth.denominator.value(), 0)
 
-  left = worth.numerator.checked_sub(nat(cost).mul(worth.denominator)) else return Fraction.whole(0)
+  left = worth.numerator.checked_sub(nat(terms.waiting_cost).mul(worth.denominator))
+    else return Fraction.whole(0)
   Fraction { numerator: left, denominator: worth.denominator }
 }

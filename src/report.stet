@@ -6,9 +6,8 @@ import ./drawn_once
 import ./fraction { Fraction, nat }
 import ./kept
 import ./mill { Mill }
-import ./money { Cents }
 import ./outlook { Outlook }
-import ./plan { Attempt }
+import ./plan { Attempt, Terms }
 import ./printed
 import ./series
 
@@ -55,20 +54,20 @@ spec fn show_whole_plan(
     and figures[mills.size + 4].is_amount("Expected net value", proceeds - waiting, whole)
 }
 
-pub fn write(mills: [Mill], attempts: [Attempt], waiting_cost: Cents) -> Text {
+pub fn write(mills: [Mill], attempts: [Attempt], terms: Terms) -> Text {
   proved require every attempt in attempts { attempt.is_exact(mills) }
-  proved require plan.counts_trying_again(attempts, waiting_cost)
-  proved require plan.clears_its_worth(mills, attempts, waiting_cost)
+  proved require plan.counts_trying_again(attempts, terms)
+  proved require plan.clears_its_worth(mills, attempts, terms)
 
-  lay_out(mills, attempts, overall_figures(mills, attempts, waiting_cost))
+  lay_out(mills, attempts, overall_figures(mills, attempts, terms))
 }
 
 // The same, for mills that keep their valuations.
-pub fn write_kept(start: Beliefs, attempts: [Attempt], waiting_cost: Cents) -> Text {
-  proved require kept.are_exact(attempts, start, plan.minimums_of(attempts), waiting_cost)
-  proved require kept.clears_its_worth(start, attempts, waiting_cost)
+pub fn write_kept(start: Beliefs, attempts: [Attempt], terms: Terms) -> Text {
+  proved require kept.are_exact(attempts, start, plan.minimums_of(attempts), terms)
+  proved require kept.clears_its_worth(start, attempts, terms)
 
-  overall = kept_overall_figures(start, attempts, waiting_cost)
+  overall = kept_overall_figures(start, attempts, terms)
   "Mills keep their valuations from season to season.\n\n{lay_out(start.present, attempts, overall)}"
 }
 
@@ -102,10 +101,10 @@ fn schedule(attempts: [Attempt]) -> Text {
   unicode.format_table(rows, [:right, :right, :left])
 }
 
-fn overall_figures(mills: [Mill], attempts: [Attempt], waiting_cost: Cents) -> List<Figure> {
+fn overall_figures(mills: [Mill], attempts: [Attempt], terms: Terms) -> List<Figure> {
   proved require every attempt in attempts { attempt.is_exact(mills) }
-  proved require plan.counts_trying_again(attempts, waiting_cost)
-  proved require plan.clears_its_worth(mills, attempts, waiting_cost)
+  proved require plan.counts_trying_again(attempts, terms)
+  proved require plan.clears_its_worth(mills, attempts, terms)
   spec asked = plan.minimums_asked(attempts)
   claim show_whole_plan(
     result,
@@ -113,16 +112,16 @@ fn overall_figures(mills: [Mill], attempts: [Attempt], waiting_cost: Cents) -> L
     at => series.wins(mills, asked, at),
     series.unsold(mills, asked),
     series.proceeds(mills, asked),
-    series.waiting(mills, asked, waiting_cost),
+    series.waiting(mills, asked, terms.waiting_cost),
     series.whole(mills, asked),
   )
 
-  outlook_figures(mills, Outlook.of(mills, attempts, waiting_cost), attempts[0].worth)
+  outlook_figures(mills, Outlook.of(mills, attempts, terms), attempts[0].worth)
 }
 
-fn kept_overall_figures(start: Beliefs, attempts: [Attempt], waiting_cost: Cents) -> List<Figure> {
-  proved require kept.are_exact(attempts, start, plan.minimums_of(attempts), waiting_cost)
-  proved require kept.clears_its_worth(start, attempts, waiting_cost)
+fn kept_overall_figures(start: Beliefs, attempts: [Attempt], terms: Terms) -> List<Figure> {
+  proved require kept.are_exact(attempts, start, plan.minimums_of(attempts), terms)
+  proved require kept.clears_its_worth(start, attempts, terms)
   spec asked = plan.minimums_asked(attempts)
   claim show_whole_plan(
     result,
@@ -130,11 +129,11 @@ fn kept_overall_figures(start: Beliefs, attempts: [Attempt], waiting_cost: Cents
     at => drawn_once.wins(start, [], asked, at),
     drawn_once.unsold(start, [], asked),
     drawn_once.proceeds(start, [], asked),
-    drawn_once.waiting(start, [], asked, waiting_cost),
+    drawn_once.waiting(start, [], asked, terms.waiting_cost),
     drawn_once.whole(start, [], asked.size),
   )
 
-  outlook_figures(start.present, Outlook.of_kept(start, attempts, waiting_cost), attempts[0].worth)
+  outlook_figures(start.present, Outlook.of_kept(start, attempts, terms), attempts[0].worth)
 }
 
 fn outlook_figures(mills: [Mill], overall: Outlook, worth: Fraction) -> List<Figure> {

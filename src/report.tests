@@ -1,5 +1,5 @@
 import ./mill { Outcome }
-import ./plan { Terms }
+import ./money { Cents }
 
 test "amounts have two places, and commas between thousands" {
   expect [0, 5, 100, 123_456_789].map(cents => hundredths_text(nat(cents)))
@@ -20,7 +20,8 @@ fn report_for(name: Str, waiting_cost: Cents) -> Text {
   ]
 
   mills = [Mill { name, outcomes }]
-  write(mills, plan.best(mills, Terms { attempts: 2, waiting_cost }), waiting_cost)
+  terms = Terms { attempts: 2, waiting_cost }
+  write(mills, plan.best(mills, terms), terms)
 }
 
 test "the schedule comes first, and then the whole plan and each attempt" {

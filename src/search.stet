@@ -17,53 +17,60 @@ part proofs/search
 pub data Best { minimums: List<Cents>, worth: Fraction, held: ProofOnly<Int> }
 
 // The plan clears its worth, and no list of minimums clears more.
-pub spec fn Best.is_best(self, now: Beliefs, cost: Int, left: Int) -> Bool {
+pub spec fn Best.is_best(self, now: Beliefs, terms: Terms, left: Int) -> Bool {
   @worth.denominator.value() == drawn_once.whole(now, [], left)
-    and reaches(now, @minimums, @held, cost, left, @worth.numerator.value())
+    and reaches(now, @minimums, @held, terms, left, @worth.numerator.value())
     and every other: List<Cents> {
       if 1 <= other.size <= left {
-        drawn_once.cleared(now, other, cost, left) <= @worth.numerator.value()
+        drawn_once.cleared(now, other, terms, left) <= @worth.numerator.value()
       }
     }
 }
 
-spec fn reaches(now: Beliefs, minimums: [Int], held: Int, cost: Int, left: Int, most: Int) -> Bool {
+spec fn reaches(
+  now: Beliefs,
+  minimums: [Int],
+  held: Int,
+  terms: Terms,
+  left: Int,
+  most: Int,
+) -> Bool {
   1 <= held <= left
     and minimums.size == left
-    and drawn_once.cleared(now, minimums[..held], cost, left) == most
+    and drawn_once.cleared(now, minimums[..held], terms, left) == most
 }
 
 // The same failures lead to the same beliefs in any order, so most answers are already known. The
 // keys are the beliefs, and the number of attempts that are left.
 type Known = Map<(Beliefs, Int), Best>
 
-spec fn is_right(known: Known, cost: Int) -> Bool {
-  every key, found in known { found.is_best(key.0, cost, key.1) }
+spec fn is_right(known: Known, terms: Terms) -> Bool {
+  every key, found in known { found.is_best(key.0, terms, key.1) }
 }
 
 pub fn best(start: Beliefs, terms: Terms) -> Best {
-  claim result.is_best(start, terms.waiting_cost, terms.attempts)
+  claim result.is_best(start, terms, terms.attempts)
 
   var known: Known = Map()
-  look_up(edit known, start, terms.waiting_cost, terms.attempts)
+  look_up(edit known, start, terms, terms.attempts)
 }
 
-fn look_up(edit known: Known, now: Beliefs, cost: Cents, left: Int) -> Best {
-  proved require left >= 1, is_right(known, cost)
-  claim result.is_best(now, cost, left) and is_right(known, cost)
+fn look_up(edit known: Known, now: Beliefs, terms: Terms, left: Int) -> Best {
+  proved require left >= 1, is_right(known, terms)
+  claim result.is_best(now, terms, left) and is_right(known, terms)
 
   if known.get((now, left)) is some(found) { return found }
 
-  found = try_each_minimum(edit known, now, cost, left)
+  found = try_each_minimum(edit known, now, terms, left)
   known[(now, left)] = found
   found
 }
 
 // Goes from the highest valuation down. Of those that do equally well this takes the last that
 // isn't below its own value of trying again, or else the first.
-fn try_each_minimum(edit known: Known, now: Beliefs, cost: Cents, left: Int) -> Best {
-  proved require left >= 1, is_right(known, cost)
-  claim result.is_best(now, cost, left) and is_right(known, cost)
+fn try_each_minimum(edit known: Known, now: Beliefs, terms: Terms, left: Int) -> Best {
+  proved require left >= 1, is_right(known, terms)
+  claim result.is_best(now, terms, left) and is_right(known, terms)
 
   mills = now.mills()
   offers = auction.offers(mills)
@@ -72,38 +79,38 @@ fn try_each_minimum(edit known: Known, now: Beliefs, cost: Cents, left: Int) -> 
   var minimums = List<Cents>(), most = nat(0)
   spec var held = 0
   for at, offer in offers {
-    invariant at == 0 or reaches(now, minimums, held, cost, left, most.value())
+    invariant at == 0 or reaches(now, minimums, held, terms, left, most.value())
 
     // No list that begins with one of the minimums so far does better.
     invariant every done in 0..at {
-      is_covered(now, offers[done].minimum, cost, left, most.value())
+      is_covered(now, offers[done].minimum, terms, left, most.value())
     }
 
     spec var next = now
     var later = Best { minimums: [], worth: Fraction.whole(0), held: proof_only(0) }
     if left > 1 {
       after = now.after_failure(offer.minimum, offer.unsold)
-      later = look_up(edit known, after, cost, left - 1)
+      later = look_up(edit known, after, terms, left - 1)
       spec next = after
     }
 
-    proof best_with_first(mills, now, offer, next, later, cost, left)
+    proof best_with_first(mills, now, offer, next, later, terms, left)
 
     // Unless the offer is sure to sell, the later worth is out of `unsold` times `scale`. So the
     // numerator of `if_unsold` already counts the chance of no sale.
-    if_unsold = plan.after_waiting(later.worth, cost)
+    if_unsold = plan.after_waiting(later.worth, terms)
     var numerator = offer.proceeds.mul(scale)
     if not offer.unsold.is_zero() { numerator = numerator.add(if_unsold.numerator) }
 
     order = if at == 0 { 1 } else { numerator.compare(most) }
     if order > 0 or (order == 0 and if_unsold.compare(Fraction.whole(offer.minimum)) <= 0) {
-      spec held = if gain(offer, later, cost) > 0 { later.held + 1 } else { 1 }
+      spec held = if gain(offer, later, terms) > 0 { later.held + 1 } else { 1 }
       minimums = [offer.minimum] + later.minimums
       most = numerator
     }
   }
 
-  proof valuations_are_enough(mills, offers, now, cost, left, most)
+  proof valuations_are_enough(mills, offers, now, terms, left, most)
   worth = Fraction { numerator: most, denominator: offers[0].whole.mul(scale) }
   Best { minimums, worth, held: proof_only(held) }
 }

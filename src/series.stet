@@ -2,6 +2,7 @@
 // sells. Each figure is a numerator over `whole`. Nothing here runs.
 import ./expected
 import ./mill { Mill }
+import ./plan { Terms }
 
 part proofs/series
 
@@ -36,6 +37,6 @@ pub spec fn waiting(mills: [Mill], minimums: [Int], cost: Int) -> Int {
   expected.unsold(mills, minimums[0]) * (cost * whole(mills, later) + waiting(mills, later, cost))
 }
 
-pub spec fn net_value(mills: [Mill], minimums: [Int], cost: Int) -> Int {
-  proceeds(mills, minimums) - waiting(mills, minimums, cost)
+pub spec fn net_value(mills: [Mill], minimums: [Int], terms: Terms) -> Int {
+  proceeds(mills, minimums) - waiting(mills, minimums, terms.waiting_cost)
 }

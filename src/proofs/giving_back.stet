@@ -1,17 +1,22 @@
 // Why a plan's figures follow from its minimums alone.
 part of plan
 
-proof fn same_minimums_same_figures(mills: [Mill], first: [Attempt], second: [Attempt], cost: Int) {
-  require are_alike_plans(mills, first, second, cost)
+proof fn same_minimums_same_figures(
+  mills: [Mill],
+  first: [Attempt],
+  second: [Attempt],
+  terms: Terms,
+) {
+  require are_alike_plans(mills, first, second, terms)
   claim every at in 0..first.size { first[at].has_figures_of(second[at]) } by {
-    same_from(mills, first, second, cost, at)
+    same_from(mills, first, second, terms, at)
   }
 }
 
-spec fn are_alike_plans(mills: [Mill], first: [Attempt], second: [Attempt], cost: Int) -> Bool {
+spec fn are_alike_plans(mills: [Mill], first: [Attempt], second: [Attempt], terms: Terms) -> Bool {
   first.size == second.size
-    and counts_trying_again(first, cost)
-    and counts_trying_again(second, cost)
+    and counts_trying_again(first, terms)
+    and counts_trying_again(second, terms)
     and every at in 0..first.size {
       first[at].is_exact(mills)
         and second[at].is_exact(mills)
@@ -19,19 +24,19 @@ spec fn are_alike_plans(mills: [Mill], first: [Attempt], second: [Attempt], cost
     }
 }
 
-proof fn same_from(mills: [Mill], first: [Attempt], second: [Attempt], cost: Int, at: Int) {
-  require are_alike_plans(mills, first, second, cost), 0 <= at < first.size
+proof fn same_from(mills: [Mill], first: [Attempt], second: [Attempt], terms: Terms, at: Int) {
+  require are_alike_plans(mills, first, second, terms), 0 <= at < first.size
   decreases first.size - at
   claim first[at].has_figures_of(second[at])
 
   if at + 1 < first.size {
-    same_from(mills, first, second, cost, at + 1)
+    same_from(mills, first, second, terms, at + 1)
     same_after_waiting(
       first[at].if_unsold,
       first[at + 1].worth,
       second[at].if_unsold,
       second[at + 1].worth,
-      cost,
+      terms,
     )
   }
 
@@ -43,21 +48,21 @@ proof fn same_after_waiting(
   worth: Fraction,
   other_left: Fraction,
   other: Fraction,
-  cost: Int,
+  terms: Terms,
 ) {
-  require is_left_after(left, worth, cost), is_left_after(other_left, other, cost)
+  require is_left_after(left, worth, terms), is_left_after(other_left, other, terms)
   require worth.ratio().equals(other.ratio())
   claim left.ratio().equals(other_left.ratio())
 
-  gain = other.numerator.value() - cost * other.denominator.value()
+  gain = other.numerator.value() - terms.waiting_cost * other.denominator.value()
   whole = other.denominator.value()
-  prove (worth.numerator.value() - cost * worth.denominator.value()) * whole
+  prove (worth.numerator.value() - terms.waiting_cost * worth.denominator.value()) * whole
     == gain * worth.denominator.value()
   if left.numerator.value() > 0 {
-    gain_is_left(left, worth, cost, other.numerator.value(), whole)
+    gain_is_left(left, worth, terms, other.numerator.value(), whole)
     prove other_left.equals(gain, whole)
   } else {
-    prove worth.numerator.value() <= cost * worth.denominator.value()
+    prove worth.numerator.value() <= terms.waiting_cost * worth.denominator.value()
     prove gain <= 0
     prove other_left.numerator.value() == 0
   }

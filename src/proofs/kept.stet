@@ -10,11 +10,11 @@ proof fn lessons_are_prices(start: Beliefs, minimums: [Int], count: Int) {
 }
 
 // What the later minimums add to the net value of the attempt at `at`.
-spec fn gain(start: Beliefs, minimums: [Int], at: Int, later: [Int], cost: Int) -> Int {
+spec fn gain(start: Beliefs, minimums: [Int], at: Int, later: [Int], terms: Terms) -> Int {
   if later.size == 0 { return 0 }
   failed = drawn_once.lessons(start, minimums, at + 1)
-  drawn_once.net_value(start, failed, later, cost)
-    - cost * drawn_once.whole(start, failed, later.size)
+  drawn_once.net_value(start, failed, later, terms)
+    - terms.waiting_cost * drawn_once.whole(start, failed, later.size)
 }
 
 proof fn by_first_attempt(
@@ -23,7 +23,7 @@ proof fn by_first_attempt(
   minimums: [Int],
   at: Int,
   later: [Int],
-  cost: Int,
+  terms: Terms,
 ) {
   require is_exact(offer, start, minimums, at), every minimum in minimums { minimum >= 0 }
 
@@ -35,15 +35,15 @@ proof fn by_first_attempt(
       == offer.unsold.value() * span
   }
 
-  claim drawn_once.net_value(start, failed, [offer.minimum] + later, cost)
+  claim drawn_once.net_value(start, failed, [offer.minimum] + later, terms)
     == offer.proceeds.value() * span
-      + if offer.unsold.value() > 0 { gain(start, minimums, at, later, cost) } else { 0 }
+      + if offer.unsold.value() > 0 { gain(start, minimums, at, later, terms) } else { 0 }
 
-  drawn_once.net_value_by_first(start, failed, offer.minimum, later, cost)
+  drawn_once.net_value_by_first(start, failed, offer.minimum, later, terms)
   drawn_once.split_whole(start, failed, [offer.minimum], later.size)
   if offer.unsold.value() == 0 {
     lessons_are_prices(start, minimums, at)
-    drawn_once.never_reached(start, failed + [offer.minimum], later, cost)
+    drawn_once.never_reached(start, failed + [offer.minimum], later, terms.waiting_cost)
   }
 }
 
@@ -74,16 +74,16 @@ proof fn worth_is_net_value(
   attempts: [Attempt],
   start: Beliefs,
   minimums: [Int],
-  cost: Int,
+  terms: Terms,
   at: Int,
 ) {
-  require are_exact(attempts, start, minimums, cost), 0 <= at < attempts.size
+  require are_exact(attempts, start, minimums, terms), 0 <= at < attempts.size
   decreases attempts.size - at
 
   spec failed = drawn_once.lessons(start, minimums, at)
   spec asked = plan.minimums_asked(attempts[at..])
   claim attempts[at].worth.equals(
-    drawn_once.net_value(start, failed, asked, cost),
+    drawn_once.net_value(start, failed, asked, terms),
     drawn_once.whole(start, failed, asked.size),
   )
 
@@ -91,30 +91,30 @@ proof fn worth_is_net_value(
   later = asked[1..]
   prove asked == [attempt.offer.minimum] + later
   span = drawn_once.seasons(start.attendances, later.size)
-  by_first_attempt(attempt.offer, start, minimums, at, later, cost)
+  by_first_attempt(attempt.offer, start, minimums, at, later, terms)
   if attempt.if_unsold.numerator.value() > 0 and attempt.offer.unsold.value() > 0 {
-    worth_is_net_value(attempts, start, minimums, cost, at + 1)
+    worth_is_net_value(attempts, start, minimums, terms, at + 1)
     prove later == plan.minimums_asked(attempts[at + 1..]) and later.size > 0
-    net = drawn_once.net_value(start, drawn_once.lessons(start, minimums, at + 1), later, cost)
+    net = drawn_once.net_value(start, drawn_once.lessons(start, minimums, at + 1), later, terms)
     plan.gain_is_left(
       attempt.if_unsold,
       attempts[at + 1].worth,
-      cost,
+      terms,
       net,
       attempt.offer.unsold.value() * span,
     )
-    worth_with_gain(attempt, gain(start, minimums, at, later, cost), span)
+    worth_with_gain(attempt, gain(start, minimums, at, later, terms), span)
   } else {
     worth_with_gain(attempt, 0, span)
   }
 }
 
-proof fn gives_up_in_time(attempts: [Attempt], start: Beliefs, minimums: [Int], cost: Int) {
-  require are_exact(attempts, start, minimums, cost)
+proof fn gives_up_in_time(attempts: [Attempt], start: Beliefs, minimums: [Int], terms: Terms) {
+  require are_exact(attempts, start, minimums, terms)
   claim every held in 1..attempts.size + 1 {
-    clears_at_most(start, [], minimums[..held], cost, attempts[0].worth)
+    clears_at_most(start, [], minimums[..held], terms, attempts[0].worth)
   } by {
-    no_better_ending(attempts, start, minimums, cost, 0, held)
+    no_better_ending(attempts, start, minimums, terms, 0, held)
   }
 }
 
@@ -122,17 +122,17 @@ proof fn no_better_ending(
   attempts: [Attempt],
   start: Beliefs,
   minimums: [Int],
-  cost: Int,
+  terms: Terms,
   at: Int,
   end: Int,
 ) {
-  require are_exact(attempts, start, minimums, cost), 0 <= at < end <= attempts.size
+  require are_exact(attempts, start, minimums, terms), 0 <= at < end <= attempts.size
   decreases end - at
   claim clears_at_most(
     start,
     drawn_once.lessons(start, minimums, at),
     minimums[at..end],
-    cost,
+    terms,
     attempts[at].worth,
   )
 
@@ -140,18 +140,18 @@ proof fn no_better_ending(
   later = minimums[at + 1..end]
   prove minimums[at..end] == [attempt.offer.minimum] + later
   span = drawn_once.seasons(start.attendances, later.size)
-  by_first_attempt(attempt.offer, start, minimums, at, later, cost)
+  by_first_attempt(attempt.offer, start, minimums, at, later, terms)
   if later.size > 0 and attempt.offer.unsold.value() > 0 {
-    no_better_ending(attempts, start, minimums, cost, at + 1, end)
-    net = drawn_once.net_value(start, drawn_once.lessons(start, minimums, at + 1), later, cost)
+    no_better_ending(attempts, start, minimums, terms, at + 1, end)
+    net = drawn_once.net_value(start, drawn_once.lessons(start, minimums, at + 1), later, terms)
     plan.gain_is_at_most_left(
       attempt.if_unsold,
       attempts[at + 1].worth,
-      cost,
+      terms,
       net,
       attempt.offer.unsold.value() * span,
     )
-    worth_with_gain(attempt, gain(start, minimums, at, later, cost), span)
+    worth_with_gain(attempt, gain(start, minimums, at, later, terms), span)
   } else {
     worth_with_gain(attempt, 0, span)
   }
@@ -160,35 +160,27 @@ proof fn no_better_ending(
 proof fn compares_at_any_size(
   start: Beliefs,
   minimums: [Int],
-  cost: Int,
+  terms: Terms,
   count: Int,
   limit: Fraction,
 ) {
   require minimums.size <= count
-  claim clears_at_most(start, [], minimums, cost, limit)
-    == (drawn_once.cleared(start, minimums, cost, count) * limit.denominator.value()
+  claim clears_at_most(start, [], minimums, terms, limit)
+    == (drawn_once.cleared(start, minimums, terms, count) * limit.denominator.value()
       <= limit.numerator.value() * drawn_once.whole(start, [], count))
 
   drawn_once.split_whole(start, [], minimums, count - minimums.size)
 }
 
 proof fn no_better_plan(start: Beliefs, found: search.Best, terms: Terms, worth: Fraction) {
-  require found.is_best(start, terms.waiting_cost, terms.attempts)
-  require clears_at_most(start, [], found.minimums[..found.held], terms.waiting_cost, worth)
+  require found.is_best(start, terms, terms.attempts)
+  require clears_at_most(start, [], found.minimums[..found.held], terms, worth)
   claim every other: List<Cents> {
-    if 1 <= other.size <= terms.attempts {
-      clears_at_most(start, [], other, terms.waiting_cost, worth)
-    }
+    if 1 <= other.size <= terms.attempts { clears_at_most(start, [], other, terms, worth) }
   } by {
     if 1 <= other.size <= terms.attempts {
-      compares_at_any_size(
-        start,
-        found.minimums[..found.held],
-        terms.waiting_cost,
-        terms.attempts,
-        worth,
-      )
-      compares_at_any_size(start, other, terms.waiting_cost, terms.attempts, worth)
+      compares_at_any_size(start, found.minimums[..found.held], terms, terms.attempts, worth)
+      compares_at_any_size(start, other, terms, terms.attempts, worth)
     }
   }
 }

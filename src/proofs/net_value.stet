@@ -2,34 +2,35 @@
 // series that starts with it.
 part of plan
 
-proof fn worth_is_net_value(mills: [Mill], attempts: [Attempt], cost: Int) {
-  require counts_trying_again(attempts, cost), every attempt in attempts { attempt.is_exact(mills) }
-  claim clears_its_worth(mills, attempts, cost)
+proof fn worth_is_net_value(mills: [Mill], attempts: [Attempt], terms: Terms) {
+  require counts_trying_again(attempts, terms),
+    every attempt in attempts { attempt.is_exact(mills) }
+  claim clears_its_worth(mills, attempts, terms)
 
   first = attempts[0]
   asked = minimums_asked(attempts)
   later = asked[1..]
-  series.net_value_by_first(mills, asked, cost)
+  series.net_value_by_first(mills, asked, terms)
   if first.if_unsold.numerator.value() > 0 {
-    worth_is_net_value(mills, attempts[1..], cost)
+    worth_is_net_value(mills, attempts[1..], terms)
     whole = series.whole(mills, later)
-    net = series.net_value(mills, later, cost)
-    gain_is_left(first.if_unsold, attempts[1].worth, cost, net, whole)
-    worth_with_gain(mills, first, net - cost * whole, whole)
+    net = series.net_value(mills, later, terms)
+    gain_is_left(first.if_unsold, attempts[1].worth, terms, net, whole)
+    worth_with_gain(mills, first, net - terms.waiting_cost * whole, whole)
   } else {
     worth_with_gain(mills, first, 0, 1)
   }
 }
 
-proof fn same_is_left(left: Fraction, same: Fraction, worth: Fraction, cost: Int) {
-  require is_left_after(left, worth, cost)
+proof fn same_is_left(left: Fraction, same: Fraction, worth: Fraction, terms: Terms) {
+  require is_left_after(left, worth, terms)
   require left.equals(same.numerator.value(), same.denominator.value())
-  claim is_left_after(same, worth, cost)
+  claim is_left_after(same, worth, terms)
 }
 
-pub proof fn gain_is_left(left: Fraction, worth: Fraction, cost: Int, net: Int, whole: Int) {
-  require is_left_after(left, worth, cost), left.numerator.value() > 0, worth.equals(net, whole)
-  claim left.equals(net - cost * whole, whole)
+pub proof fn gain_is_left(left: Fraction, worth: Fraction, terms: Terms, net: Int, whole: Int) {
+  require is_left_after(left, worth, terms), left.numerator.value() > 0, worth.equals(net, whole)
+  claim left.equals(net - terms.waiting_cost * whole, whole)
 }
 
 proof fn worth_with_gain(mills: [Mill], attempt: Attempt, gain: Int, whole: Int) {
@@ -48,35 +49,35 @@ spec fn Attempt.is_unbeaten(self, mills: [Mill]) -> Bool {
 }
 
 // A plan that's best at each attempt is best as a whole.
-proof fn no_better_plan(mills: [Mill], attempts: [Attempt], cost: Int) {
-  require counts_trying_again(attempts, cost),
+proof fn no_better_plan(mills: [Mill], attempts: [Attempt], terms: Terms) {
+  require counts_trying_again(attempts, terms),
     every attempt in attempts { attempt.is_unbeaten(mills) }
   claim every other: List<Cents> {
-    if 1 <= other.size <= attempts.size { clears_at_most(mills, other, cost, attempts[0].worth) }
+    if 1 <= other.size <= attempts.size { clears_at_most(mills, other, terms, attempts[0].worth) }
   } by {
-    if 1 <= other.size <= attempts.size { no_better_series(mills, attempts, cost, other) }
+    if 1 <= other.size <= attempts.size { no_better_series(mills, attempts, terms, other) }
   }
 }
 
-proof fn no_better_series(mills: [Mill], attempts: [Attempt], cost: Int, other: [Int]) {
-  require counts_trying_again(attempts, cost),
+proof fn no_better_series(mills: [Mill], attempts: [Attempt], terms: Terms, other: [Int]) {
+  require counts_trying_again(attempts, terms),
     every attempt in attempts { attempt.is_unbeaten(mills) }
   require 1 <= other.size <= attempts.size,
     every minimum in other { 0 <= minimum <= Int.max_value() }
   decreases other.size
-  claim clears_at_most(mills, other, cost, attempts[0].worth)
+  claim clears_at_most(mills, other, terms, attempts[0].worth)
 
   first = attempts[0]
   later = other[1..]
   prove expected.whole(mills) > 0
-  series.net_value_by_first(mills, other, cost)
+  series.net_value_by_first(mills, other, terms)
   if later.size > 0 {
-    no_better_series(mills, attempts[1..], cost, later)
+    no_better_series(mills, attempts[1..], terms, later)
     series.whole_is_positive(mills, later)
     whole = series.whole(mills, later)
-    net = series.net_value(mills, later, cost)
-    gain_is_at_most_left(first.if_unsold, attempts[1].worth, cost, net, whole)
-    less_gain_is_no_better(mills, first, other[0], net - cost * whole, whole)
+    net = series.net_value(mills, later, terms)
+    gain_is_at_most_left(first.if_unsold, attempts[1].worth, terms, net, whole)
+    less_gain_is_no_better(mills, first, other[0], net - terms.waiting_cost * whole, whole)
   } else {
     less_gain_is_no_better(mills, first, other[0], 0, 1)
   }
@@ -85,13 +86,14 @@ proof fn no_better_series(mills: [Mill], attempts: [Attempt], cost: Int, other: 
 pub proof fn gain_is_at_most_left(
   left: Fraction,
   worth: Fraction,
-  cost: Int,
+  terms: Terms,
   net: Int,
   whole: Int,
 ) {
-  require is_left_after(left, worth, cost), whole > 0
+  require is_left_after(left, worth, terms), whole > 0
   require net * worth.denominator.value() <= worth.numerator.value() * whole
-  claim (net - cost * whole) * left.denominator.value() <= left.numerator.value() * whole
+  claim (net - terms.waiting_cost * whole) * left.denominator.value()
+    <= left.numerator.value() * whole
 }
 
 proof fn less_gain_is_no_better(

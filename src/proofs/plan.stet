@@ -37,15 +37,15 @@ spec fn cover_valuations(offers: [Offer], mills: [Mill]) -> Bool {
     }
 }
 
-proof fn valuations_are_enough(mills: [Mill], offers: [Offer], attempts: [Attempt], cost: Cents) {
-  require cover_valuations(offers, mills), counts_trying_again(attempts, cost)
+proof fn valuations_are_enough(mills: [Mill], offers: [Offer], attempts: [Attempt], terms: Terms) {
+  require cover_valuations(offers, mills), counts_trying_again(attempts, terms)
   require every attempt in attempts { attempt.is_best_of(offers) and attempt.is_exact(mills) }
   claim every at in 0..attempts.size {
     every other: Cents {
       worth_at(mills, other, attempts[at].if_unsold) <= attempts[at].worth.numerator.value()
     }
   } by {
-    waiting_is_below_top(mills, attempts, cost, offers[0].minimum, at)
+    waiting_is_below_top(mills, attempts, terms, offers[0].minimum, at)
     no_better_minimum(mills, offers, attempts[at], other)
   }
 }
@@ -94,19 +94,20 @@ proof fn holding_back_is_no_better(mills: [Mill], top: Cents, other: Int, if_uns
 proof fn waiting_is_below_top(
   mills: [Mill],
   attempts: [Attempt],
-  cost: Cents,
+  terms: Terms,
   top: Cents,
   at: Int,
 ) {
   require 0 <= at < attempts.size, expected.has_no_bid_above(mills, top)
-  require counts_trying_again(attempts, cost), every attempt in attempts { attempt.is_exact(mills) }
+  require counts_trying_again(attempts, terms),
+    every attempt in attempts { attempt.is_exact(mills) }
   decreases attempts.size - at
   claim is_at_most(attempts[at].if_unsold, top)
 
   if at + 1 < attempts.size {
-    waiting_is_below_top(mills, attempts, cost, top, at + 1)
+    waiting_is_below_top(mills, attempts, terms, top, at + 1)
     worth_is_below_top(mills, attempts[at + 1], top)
-    waiting_adds_nothing(attempts[at].if_unsold, attempts[at + 1].worth, cost, top)
+    waiting_adds_nothing(attempts[at].if_unsold, attempts[at + 1].worth, terms, top)
   }
 }
 
@@ -118,8 +119,8 @@ proof fn worth_is_below_top(mills: [Mill], attempt: Attempt, top: Cents) {
   expected.proceeds_are_in_range(mills, attempt.offer.minimum, top)
 }
 
-proof fn waiting_adds_nothing(left: Fraction, worth: Fraction, cost: Cents, top: Cents) {
-  require is_left_after(left, worth, cost), is_at_most(worth, top)
+proof fn waiting_adds_nothing(left: Fraction, worth: Fraction, terms: Terms, top: Cents) {
+  require is_left_after(left, worth, terms), is_at_most(worth, top)
   claim is_at_most(left, top)
 
   prove left.numerator.value() * worth.denominator.value()

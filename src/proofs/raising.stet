@@ -2,8 +2,8 @@
 part of drawn_once
 
 // A list's net value, over the `whole` for `count` attempts, so that lists of any size compare.
-pub spec fn cleared(start: Beliefs, minimums: [Int], cost: Int, count: Int) -> Int {
-  net_value(start, [], minimums, cost) * seasons(start.attendances, count - minimums.size)
+pub spec fn cleared(start: Beliefs, minimums: [Int], terms: Terms, count: Int) -> Int {
+  net_value(start, [], minimums, terms) * seasons(start.attendances, count - minimums.size)
 }
 
 // Each draw has `factor` times the weight of the `failed` failures that it has of the `other` ones.
@@ -52,10 +52,11 @@ proof fn net_value_alike(
   factor: Int,
   other: [Int],
   minimums: [Int],
-  cost: Int,
+  terms: Terms,
 ) {
   require are_alike(start, failed, factor, other)
-  claim net_value(start, failed, minimums, cost) == factor * net_value(start, other, minimums, cost)
+  claim net_value(start, failed, minimums, terms)
+    == factor * net_value(start, other, minimums, terms)
 
   given_alike(start, failed, factor, other, drawn => waits(start.attendances, drawn, minimums))
   total_alike(start, failed, factor, other, minimums, (bids, minimum) => rules.price(bids, minimum))
@@ -126,23 +127,23 @@ pub proof fn raising_loses_nothing(
   start: Beliefs,
   minimum: Int,
   later: [Int],
-  cost: Int,
+  terms: Terms,
   count: Int,
 ) {
   require beliefs.are_bidding(mills, start.attendances, start.present)
   require minimum >= 0, expected.has_gap(mills, minimum - 1, minimum + 1)
-  claim cleared(start, [minimum] + later, cost, count)
-    <= cleared(start, [minimum + 1] + later, cost, count)
+  claim cleared(start, [minimum] + later, terms, count)
+    <= cleared(start, [minimum + 1] + later, terms, count)
 
   expected.raising_loses_nothing(mills, minimum)
   one_attempt(mills, start, [start], [], minimum)
   one_attempt(mills, start, [start], [], minimum + 1)
   fails_like_next(start, minimum)
-  net_value_alike(start, [minimum], 1, [minimum + 1], later, cost)
-  net_value_by_first(start, [], minimum, later, cost)
-  net_value_by_first(start, [], minimum + 1, later, cost)
-  prove net_value(start, [], [minimum] + later, cost)
-    <= net_value(start, [], [minimum + 1] + later, cost)
+  net_value_alike(start, [minimum], 1, [minimum + 1], later, terms)
+  net_value_by_first(start, [], minimum, later, terms)
+  net_value_by_first(start, [], minimum + 1, later, terms)
+  prove net_value(start, [], [minimum] + later, terms)
+    <= net_value(start, [], [minimum + 1] + later, terms)
 }
 
 // A minimum that no mill can reach only wastes a season.
@@ -151,26 +152,26 @@ pub proof fn holding_back_gains_nothing(
   start: Beliefs,
   minimum: Int,
   later: [Int],
-  cost: Int,
+  terms: Terms,
   count: Int,
 ) {
   require beliefs.are_bidding(mills, start.attendances, start.present)
-  require minimum >= 0, expected.has_no_bid_above(mills, minimum - 1), cost >= 0, later.size < count
-  claim cleared(start, [minimum] + later, cost, count)
-    <= if later.size == 0 { 0 } else { cleared(start, later, cost, count) }
+  require minimum >= 0, expected.has_no_bid_above(mills, minimum - 1), later.size < count
+  claim cleared(start, [minimum] + later, terms, count)
+    <= if later.size == 0 { 0 } else { cleared(start, later, terms, count) }
 
   expected.proceeds_are_in_range(mills, minimum, minimum - 1)
   one_attempt(mills, start, [start], [], minimum)
   prove unsold(start, [], [minimum]) == whole(start, [], 1) and proceeds(start, [], [minimum]) == 0
   always_fails(start, minimum)
-  net_value_alike(start, [minimum], seasons(start.attendances, 1), [], later, cost)
-  net_value_by_first(start, [], minimum, later, cost)
+  net_value_alike(start, [minimum], seasons(start.attendances, 1), [], later, terms)
+  net_value_by_first(start, [], minimum, later, terms)
   seasons_add(start.attendances, 1, count - later.size - 1)
-  prove net_value(start, [], [minimum] + later, cost)
+  prove net_value(start, [], [minimum] + later, terms)
     <= if later.size == 0 {
       0
     } else {
-      seasons(start.attendances, 1) * net_value(start, [], later, cost)
+      seasons(start.attendances, 1) * net_value(start, [], later, terms)
     }
 }
 
@@ -200,10 +201,10 @@ pub proof fn shifted_net_value(
   before: Beliefs,
   failed: Int,
   later: [Int],
-  cost: Int,
+  terms: Terms,
 ) {
   require after.follows(before, failed), failed >= 0
-  claim net_value(after, [], later, cost) == net_value(before, [failed], later, cost)
+  claim net_value(after, [], later, terms) == net_value(before, [failed], later, terms)
 
   shifting(after, before, failed, [], drawn => waits(before.attendances, drawn, later))
   shifted_total(after, before, failed, later, (bids, minimum) => rules.price(bids, minimum))

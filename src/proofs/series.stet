@@ -37,17 +37,17 @@ pub proof fn one_more_wait(mills: [Mill], earlier: [Int], last: Int, cost: Int) 
   if earlier.size > 1 { one_more_wait(mills, earlier[1..], last, cost) }
 }
 
-pub proof fn net_value_by_first(mills: [Mill], minimums: [Int], cost: Int) {
+pub proof fn net_value_by_first(mills: [Mill], minimums: [Int], terms: Terms) {
   require minimums.size > 0
 
   spec later = minimums[1..]
   spec gain = if later.size == 0 {
     0
   } else {
-    net_value(mills, later, cost) - cost * whole(mills, later)
+    net_value(mills, later, terms) - terms.waiting_cost * whole(mills, later)
   }
 
-  claim net_value(mills, minimums, cost)
+  claim net_value(mills, minimums, terms)
     == expected.proceeds(mills, minimums[0]) * whole(mills, later)
       + expected.unsold(mills, minimums[0]) * gain
 }

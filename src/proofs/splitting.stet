@@ -229,22 +229,23 @@ pub proof fn net_value_by_first(
   failed: [Int],
   first: Int,
   later: [Int],
-  cost: Int,
+  terms: Terms,
 ) {
   spec span = seasons(start.attendances, later.size)
   spec gain = if later.size == 0 {
     0
   } else {
-    net_value(start, failed + [first], later, cost) - cost * (unsold(start, failed, [first]) * span)
+    net_value(start, failed + [first], later, terms)
+      - terms.waiting_cost * (unsold(start, failed, [first]) * span)
   }
 
-  claim net_value(start, failed, [first] + later, cost)
+  claim net_value(start, failed, [first] + later, terms)
     == proceeds(start, failed, [first]) * span + gain
 
-  one_has_no_wait(start, failed, first, cost)
+  one_has_no_wait(start, failed, first, terms.waiting_cost)
   if later.size > 0 {
     split_proceeds(start, failed, [first], later)
-    split_waiting(start, failed, [first], later, cost)
+    split_waiting(start, failed, [first], later, terms.waiting_cost)
   }
 }
 

@@ -87,13 +87,13 @@ proof fn is_not_too_low(mills: [Mill], offers: [Offer], attempt: Attempt) {
   }
 }
 
-proof fn none_is_too_low(mills: [Mill], offers: [Offer], attempts: [Attempt], cost: Cents) {
-  require cover_valuations(offers, mills), counts_trying_again(attempts, cost)
+proof fn none_is_too_low(mills: [Mill], offers: [Offer], attempts: [Attempt], terms: Terms) {
+  require cover_valuations(offers, mills), counts_trying_again(attempts, terms)
   require every attempt in attempts { attempt.is_best_of(offers) and attempt.is_exact(mills) }
   claim every at in 0..attempts.size {
     is_at_most(attempts[at].if_unsold, attempts[at].offer.minimum)
   } by {
-    waiting_is_below_top(mills, attempts, cost, offers[0].minimum, at)
+    waiting_is_below_top(mills, attempts, terms, offers[0].minimum, at)
     is_not_too_low(mills, offers, attempts[at])
   }
 }
