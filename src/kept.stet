@@ -35,7 +35,7 @@ pub spec fn are_exact(attempts: [Attempt], start: Beliefs, minimums: [Int], term
 
 // The first attempt's worth is the whole plan's proceeds, less its cost of waiting.
 pub spec fn clears_its_worth(start: Beliefs, attempts: [Attempt], terms: Terms) -> Bool {
-  asked = plan.minimums_asked(attempts)
+  asked = plan.minimums_asked(attempts, terms)
   attempts.size > 0
     and attempts[0].worth.equals(
       drawn_once.net_value(start, [], asked, terms),

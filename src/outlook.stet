@@ -61,13 +61,14 @@ pub fn Outlook.of(mills: [Mill], attempts: [Attempt], terms: Terms) -> Outlook {
   proved require every attempt in attempts { attempt.is_exact(mills) }
   proved require plan.counts_trying_again(attempts, terms)
   claim totals_one(result.wins, result.unsold, result.whole)
-  claim result.is_exact(mills, plan.minimums_asked(attempts), cost)
+  claim result.is_exact(mills, plan.minimums_asked(attempts, terms), cost)
 
   var outlook = Outlook.at_first(mills.size)
   spec var asked: List<Int> = []
   for at, attempt in attempts {
     invariant at < attempts.size
-    invariant asked + plan.minimums_asked(attempts[at..]) == plan.minimums_asked(attempts)
+    invariant asked + plan.minimums_asked(attempts[at..], terms)
+      == plan.minimums_asked(attempts, terms)
     invariant totals_one(outlook.wins, outlook.unsold, outlook.whole)
     invariant outlook.is_ready_after(mills, asked, cost)
 
@@ -76,7 +77,7 @@ pub fn Outlook.of(mills: [Mill], attempts: [Attempt], terms: Terms) -> Outlook {
     outlook = outlook.followed_by(attempt.offer, attempt.offer.whole, outlook.unsold)
     proof following_is_exact(mills, asked, cost, before, attempt.offer, outlook)
     spec asked = asked + [attempt.offer.minimum]
-    if not attempt.tries_again() { break }
+    if not attempt.tries_again(terms) { break }
     outlook.waiting = outlook.waiting.add(outlook.unsold.mul(nat(terms.waiting_cost)))
   }
 
@@ -89,14 +90,15 @@ pub fn Outlook.of_kept(start: Beliefs, attempts: [Attempt], terms: Terms) -> Out
   spec minimums = plan.minimums_of(attempts)
   proved require kept.are_exact(attempts, start, minimums, terms)
   claim totals_one(result.wins, result.unsold, result.whole)
-  claim result.is_exact_if_kept(start, plan.minimums_asked(attempts), cost)
+  claim result.is_exact_if_kept(start, plan.minimums_asked(attempts, terms), cost)
 
   season = start.season_weight()
   var outlook = Outlook.at_first(start.present.size)
   spec var asked: List<Int> = []
   for at, attempt in attempts {
     invariant at < attempts.size and asked.size == at
-    invariant asked + plan.minimums_asked(attempts[at..]) == plan.minimums_asked(attempts)
+    invariant asked + plan.minimums_asked(attempts[at..], terms)
+      == plan.minimums_asked(attempts, terms)
     invariant totals_one(outlook.wins, outlook.unsold, outlook.whole)
     invariant outlook.is_ready_if_kept(start, minimums, asked, cost)
 
@@ -108,7 +110,7 @@ pub fn Outlook.of_kept(start: Beliefs, attempts: [Attempt], terms: Terms) -> Out
     outlook = outlook.followed_by(attempt.offer, scale, reached)
     proof kept_following_is_exact(start, minimums, asked, cost, before, attempt.offer, outlook)
     spec asked = asked + [attempt.offer.minimum]
-    if not attempt.tries_again() { break }
+    if not attempt.tries_again(terms) { break }
     outlook.waiting = outlook.waiting.add(outlook.unsold.mul(nat(terms.waiting_cost)))
   }
 

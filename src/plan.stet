@@ -14,25 +14,35 @@ part proofs/giving_back, proofs/net_value, proofs/passing_over, proofs/plan, pro
 // spec has no limit, and this one is far more seasons than a sale could last.
 pub type AttemptCount = Int where 1 <= it <= 1000
 
-// `waiting_cost` is paid before each attempt but the first.
-pub data Terms { attempts: AttemptCount, waiting_cost: Cents }
+pub data Terms {
+  attempts: AttemptCount,
+  waiting_cost: Cents,      // paid before each attempt but the first
+  unsold_value: Cents = 0,  // what the lot is worth if the plan ends without a sale
+}
+
+// If waiting would only equal the unsold value, the plan gives up.
+pub fn Terms.pays_to_wait(self, if_unsold: Fraction) -> Bool {
+  claim result == not is_at_most(if_unsold, @unsold_value)
+
+  if_unsold.compare(Fraction.whole(@unsold_value)) > 0
+}
 
 // Both amounts are expected values in cents, as of this attempt's season.
 pub data Attempt {
   offer: Offer,
-  if_unsold: Fraction,  // the value of trying again, or zero if the plan gives up
+  if_unsold: Fraction,  // the value of trying again, which is the unsold value if the plan gives up
   worth: Fraction,      // the proceeds, plus `if_unsold` times the chance of no sale
 }
 
-pub fn Attempt.tries_again(self) -> Bool { not @if_unsold.is_zero() }
+pub fn Attempt.tries_again(self, terms: Terms) -> Bool { terms.pays_to_wait(@if_unsold) }
 
 // The minimums that the plan really asks, up to the first attempt after which it gives up.
-pub spec fn minimums_asked(attempts: [Attempt]) -> [Int] {
+pub spec fn minimums_asked(attempts: [Attempt], terms: Terms) -> [Int] {
   first = attempts.first() else return []
-  if first.if_unsold.numerator.value() > 0 {
-    [first.offer.minimum] + minimums_asked(attempts[1..])
-  } else {
+  if is_at_most(first.if_unsold, terms.unsold_value) {
     [first.offer.minimum]
+  } else {
+    [first.offer.minimum] + minimums_asked(attempts[1..], terms)
   }
 }
 
@@ -57,24 +67,25 @@ pub spec fn Attempt.adds_up(self) -> Bool {
     and @worth.denominator.value() == @offer.whole.value() * @if_unsold.denominator.value()
 }
 
-// Trying again is worth what the next attempt is, less the cost of waiting, if that's above zero.
+// Trying again is worth what the next attempt is, less the cost of waiting, if that's above the
+// unsold value. Otherwise, and after the last attempt, it's worth the unsold value.
 pub spec fn counts_trying_again(attempts: [Attempt], terms: Terms) -> Bool {
   attempts.size > 0
-    and attempts[attempts.size - 1].if_unsold.numerator.value() == 0
+    and attempts[attempts.size - 1].if_unsold.equals(terms.unsold_value, 1)
     and every at in 1..attempts.size {
       is_left_after(attempts[at - 1].if_unsold, attempts[at].worth, terms)
     }
 }
 
 pub spec fn is_left_after(left: Fraction, worth: Fraction, terms: Terms) -> Bool {
-  left.numerator.value() * worth.denominator.value()
-    == max(worth.numerator.value() - terms.waiting_cost * worth.denominator.value(), 0)
-      * left.denominator.value()
+  whole = worth.denominator.value()
+  waiting = worth.numerator.value() - terms.waiting_cost * whole
+  left.equals(max(waiting, terms.unsold_value * whole), whole)
 }
 
-// The first attempt's worth is the whole plan's proceeds, less its cost of waiting.
+// The first attempt's worth is the whole plan's net value.
 pub spec fn clears_its_worth(mills: [Mill], attempts: [Attempt], terms: Terms) -> Bool {
-  asked = minimums_asked(attempts)
+  asked = minimums_asked(attempts, terms)
   attempts.size > 0
     and attempts[0].worth.equals(series.net_value(mills, asked, terms), series.whole(mills, asked))
 }
@@ -84,7 +95,7 @@ pub spec fn clears_at_most(mills: [Mill], minimums: [Int], terms: Terms, limit: 
     <= limit.numerator.value() * series.whole(mills, minimums)
 }
 
-spec fn is_at_most(amount: Fraction, limit: Int) -> Bool {
+pub spec fn is_at_most(amount: Fraction, limit: Int) -> Bool {
   amount.numerator.value() <= limit * amount.denominator.value()
 }
 
@@ -224,13 +235,16 @@ pub fn in_turn(offers: [Offer], terms: Terms, reduces: Bool) -> List<Attempt> {
   claim result.size == offers.size and counts_trying_again(result, terms)
   claim every at in 0..offers.size { result[at].offer == offers[at] and result[at].adds_up() }
 
-  var last_first = List<Attempt>(), if_unsold = Fraction.whole(0)
+  var last_first = List<Attempt>(), if_unsold = Fraction.whole(terms.unsold_value)
   for done in 0..offers.size {
     invariant last_first.size == done and every at in 0..done {
       last_first[at].offer == offers[offers.size - 1 - at] and last_first[at].adds_up()
     }
 
-    invariant (if done == 0 { if_unsold } else { last_first[0].if_unsold }).numerator.value() == 0
+    invariant (if done == 0 { if_unsold } else { last_first[0].if_unsold }).equals(
+      terms.unsold_value,
+      1,
+    )
     invariant if done > 0 { is_left_after(if_unsold, last_first[done - 1].worth, terms) }
     invariant every at in 1..done {
       is_left_after(last_first[at].if_unsold, last_first[at - 1].worth, terms)
@@ -265,10 +279,13 @@ fn choose(offers: [Offer], terms: Terms) -> List<Attempt> {
   claim result.size == terms.attempts and counts_trying_again(result, terms)
   claim every attempt in result { attempt.is_best_of(offers) }
 
-  var last_first = List<Attempt>(), if_unsold = Fraction.whole(0)
+  var last_first = List<Attempt>(), if_unsold = Fraction.whole(terms.unsold_value)
   for done in 0..terms.attempts {
     invariant last_first.size == done and every each in last_first { each.is_best_of(offers) }
-    invariant (if done == 0 { if_unsold } else { last_first[0].if_unsold }).numerator.value() == 0
+    invariant (if done == 0 { if_unsold } else { last_first[0].if_unsold }).equals(
+      terms.unsold_value,
+      1,
+    )
     invariant if done > 0 { is_left_after(if_unsold, last_first[done - 1].worth, terms) }
 
     invariant every at in 1..done {
@@ -321,13 +338,15 @@ fn best_attempt(offers: [Offer], if_unsold: Fraction) -> Attempt {
   Attempt { offer, if_unsold, worth }
 }
 
-// What next season's attempt is worth now. Nobody has to wait, so that's never less than zero.
+// What next season's attempt is worth now. Nobody has to wait, so that's never less than the
+// unsold value.
 pub fn after_waiting(worth: Fraction, terms: Terms) -> Fraction {
   claim is_left_after(result, worth, terms)
-  claim result.numerator.value()
-    == max(worth.numerator.value() - terms.waiting_cost * worth.denominator.value(), 0)
+  claim is_at_most(result, terms.unsold_value) or result.denominator == worth.denominator
 
-  left = worth.numerator.checked_sub(nat(terms.waiting_cost).mul(worth.denominator))
-    else return Fraction.whole(0)
-  Fraction { numerator: left, denominator: worth.denominator }
+  giving_up = Fraction.whole(terms.unsold_value)
+  cost = nat(terms.waiting_cost).mul(worth.denominator)
+  left = worth.numerator.checked_sub(cost) else return giving_up
+  waiting = Fraction { numerator: left, denominator: worth.denominator }
+  if terms.pays_to_wait(waiting) { waiting } else { giving_up }
 }

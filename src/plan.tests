@@ -26,10 +26,31 @@ test "of two minimums that do equally well, the lower is chosen" {
   expect best(lone_mill(), Terms { attempts: 2, waiting_cost: 39 })[0].offer.minimum == 100
 }
 
+fn tries_again(terms: Terms) -> Bool { best(lone_mill(), terms)[0].tries_again(terms) }
+
 test "the plan gives up unless waiting more than pays for itself" {
-  expect best(lone_mill(), Terms { attempts: 2, waiting_cost: 59 })[0].tries_again()
-  waiting_cost = each(60, 61, Int.max_value())
-  expect not best(lone_mill(), Terms { attempts: 2, waiting_cost })[0].tries_again()
+  expect tries_again(Terms { attempts: 2, waiting_cost: 59 })
+  expect not tries_again(Terms { attempts: 2, waiting_cost: each(60, 61, Int.max_value()) })
+}
+
+test "a lot that's worth something unsold has a higher minimum" {
+  expect summary(best(lone_mill(), Terms { attempts: 2, waiting_cost: 5, unsold_value: 30 }))
+    == ["ask 100, else 60, worth 80", "ask 100, else 30, worth 65"]
+}
+
+// The last attempt is worth 65.
+test "the plan gives up unless waiting is worth more than the unsold value" {
+  expect tries_again(Terms { attempts: 2, waiting_cost: 34, unsold_value: 30 })
+
+  terms = Terms { attempts: 2, waiting_cost: each(35, 36, 66), unsold_value: 30 }
+  expect not tries_again(terms)
+  expect summary(best(lone_mill(), terms))[0] == "ask 100, else 30, worth 65"
+}
+
+test "a chosen price is used even if it's below the unsold value" {
+  terms = Terms { attempts: 2, waiting_cost: 0, unsold_value: 70 }
+  expect summary(with_minimums(lone_mill(), terms, [100, 60]))
+    == ["ask 100, else 70, worth 85", "ask 60, else 70, worth 60"]
 }
 
 test "a chosen minimum is used at every attempt, even if no mill can reach it" {
@@ -50,10 +71,11 @@ test "no list of minimums clears more than the plan's, which clears what it says
   waiting_cost: Cost,
   seasons: Seasons,
 ) {
-  attempts = best(market.mills(), Terms { attempts: seasons, waiting_cost })
+  terms = Terms { attempts: seasons, waiting_cost }
+  attempts = best(market.mills(), terms)
   expect attempts.size == seasons
 
-  last = attempts.find_where(each => not each.tries_again()) else panic("the plan has to end")
+  last = attempts.find_where(each => not each.tries_again(terms)) else panic("the plan has to end")
   auctions = attempts[..last + 1].map(each => market.tally(each.offer.minimum))
   net = model.net_value(auctions, waiting_cost, seasons)
   expect net == market.best_net_value(waiting_cost, seasons)

@@ -59,7 +59,7 @@ pub fn write(mills: [Mill], attempts: [Attempt], terms: Terms) -> Text {
   proved require plan.counts_trying_again(attempts, terms)
   proved require plan.clears_its_worth(mills, attempts, terms)
 
-  lay_out(mills, attempts, overall_figures(mills, attempts, terms))
+  lay_out(mills, attempts, terms, overall_figures(mills, attempts, terms))
 }
 
 // The same, for mills that keep their valuations.
@@ -68,14 +68,15 @@ pub fn write_kept(start: Beliefs, attempts: [Attempt], terms: Terms) -> Text {
   proved require kept.clears_its_worth(start, attempts, terms)
 
   overall = kept_overall_figures(start, attempts, terms)
-  "Mills keep their valuations from season to season.\n\n{lay_out(start.present, attempts, overall)}"
+  sections = lay_out(start.present, attempts, terms, overall)
+  "Mills keep their valuations from season to season.\n\n{sections}"
 }
 
 // The mills are only needed for their names.
-fn lay_out(mills: [Mill], attempts: [Attempt], overall: [Figure]) -> Text {
-  var sections: List<Text> = [schedule(attempts), section("The whole plan", overall)]
+fn lay_out(mills: [Mill], attempts: [Attempt], terms: Terms, overall: [Figure]) -> Text {
+  var sections: List<Text> = [schedule(attempts, terms), section("The whole plan", overall)]
   for at, attempt in attempts {
-    is_given_up = at > 0 and not attempts[at - 1].tries_again()
+    is_given_up = at > 0 and not attempts[at - 1].tries_again(terms)
     aside = if is_given_up { ", if the lot is offered again anyway" } else { "" }
     title = "Attempt {at + 1}, at a minimum of {minimum_text(attempt)}{aside}"
     sections.push(section(title, attempt_figures(mills, attempt)))
@@ -84,10 +85,10 @@ fn lay_out(mills: [Mill], attempts: [Attempt], overall: [Figure]) -> Text {
   sections.join("\n")
 }
 
-fn schedule(attempts: [Attempt]) -> Text {
+fn schedule(attempts: [Attempt], terms: Terms) -> Text {
   var rows: List<List<Text>> = [["Attempt", "Minimum", "If unsold"]]
   for at, attempt in attempts {
-    next_step = if attempt.tries_again() {
+    next_step = if attempt.tries_again(terms) {
       "offer it again next season"
     } else if at + 1 < attempts.size {
       "give up, since waiting doesn't pay"
@@ -105,7 +106,7 @@ fn overall_figures(mills: [Mill], attempts: [Attempt], terms: Terms) -> List<Fig
   proved require every attempt in attempts { attempt.is_exact(mills) }
   proved require plan.counts_trying_again(attempts, terms)
   proved require plan.clears_its_worth(mills, attempts, terms)
-  spec asked = plan.minimums_asked(attempts)
+  spec asked = plan.minimums_asked(attempts, terms)
   claim show_whole_plan(
     result,
     mills,
@@ -122,7 +123,7 @@ fn overall_figures(mills: [Mill], attempts: [Attempt], terms: Terms) -> List<Fig
 fn kept_overall_figures(start: Beliefs, attempts: [Attempt], terms: Terms) -> List<Figure> {
   proved require kept.are_exact(attempts, start, plan.minimums_of(attempts), terms)
   proved require kept.clears_its_worth(start, attempts, terms)
-  spec asked = plan.minimums_asked(attempts)
+  spec asked = plan.minimums_asked(attempts, terms)
   claim show_whole_plan(
     result,
     start.present,

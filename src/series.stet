@@ -37,6 +37,9 @@ pub spec fn waiting(mills: [Mill], minimums: [Int], cost: Int) -> Int {
   expected.unsold(mills, minimums[0]) * (cost * whole(mills, later) + waiting(mills, later, cost))
 }
 
+// The unsold value counts once, and only if every auction fails.
 pub spec fn net_value(mills: [Mill], minimums: [Int], terms: Terms) -> Int {
-  proceeds(mills, minimums) - waiting(mills, minimums, terms.waiting_cost)
+  proceeds(mills, minimums)
+    - waiting(mills, minimums, terms.waiting_cost)
+    + terms.unsold_value * unsold(mills, minimums)
 }

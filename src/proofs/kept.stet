@@ -81,7 +81,7 @@ proof fn worth_is_net_value(
   decreases attempts.size - at
 
   spec failed = drawn_once.lessons(start, minimums, at)
-  spec asked = plan.minimums_asked(attempts[at..])
+  spec asked = plan.minimums_asked(attempts[at..], terms)
   claim attempts[at].worth.equals(
     drawn_once.net_value(start, failed, asked, terms),
     drawn_once.whole(start, failed, asked.size),
@@ -94,7 +94,7 @@ proof fn worth_is_net_value(
   by_first_attempt(attempt.offer, start, minimums, at, later, terms)
   if attempt.if_unsold.numerator.value() > 0 and attempt.offer.unsold.value() > 0 {
     worth_is_net_value(attempts, start, minimums, terms, at + 1)
-    prove later == plan.minimums_asked(attempts[at + 1..]) and later.size > 0
+    prove later == plan.minimums_asked(attempts[at + 1..], terms) and later.size > 0
     net = drawn_once.net_value(start, drawn_once.lessons(start, minimums, at + 1), later, terms)
     plan.gain_is_left(
       attempt.if_unsold,

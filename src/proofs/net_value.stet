@@ -8,7 +8,7 @@ proof fn worth_is_net_value(mills: [Mill], attempts: [Attempt], terms: Terms) {
   claim clears_its_worth(mills, attempts, terms)
 
   first = attempts[0]
-  asked = minimums_asked(attempts)
+  asked = minimums_asked(attempts, terms)
   later = asked[1..]
   series.net_value_by_first(mills, asked, terms)
   if first.if_unsold.numerator.value() > 0 {
