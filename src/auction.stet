@@ -46,8 +46,34 @@ pub proof fn exact_odds_total_one(mills: [Mill], offer: Offer) {
   expected.chances_total_one(mills, offer.minimum)
 }
 
-pub spec fn is_candidate(mills: [Mill], minimum: Int) -> Bool {
-  if mill.all_stay_away(mills) { minimum == 0 } else { mill.is_valuation(mills, minimum) }
+pub spec fn is_candidate(mills: [Mill], minimum: Int, unsold_value: Int) -> Bool {
+  if expected.has_no_bid_above(mills, unsold_value - 1) {
+    minimum == unsold_value
+  } else {
+    mill.is_valuation(mills, minimum)
+  }
+}
+
+// The first offer's minimum is the highest, and no lower than any bid or the unsold value. If some
+// mill can bring the unsold value, there's an offer at every valuation.
+pub spec fn cover_valuations(offers: [Offer], mills: [Mill], unsold_value: Int) -> Bool {
+  offers.size > 0
+    and (every offer in offers { offer.is_exact(mills) and offer.minimum <= offers[0].minimum })
+    and offers[0].minimum >= unsold_value
+    and expected.has_no_bid_above(mills, offers[0].minimum)
+    and if expected.has_no_bid_above(mills, unsold_value - 1) {
+      offers[0].minimum == unsold_value
+    } else {
+      has_every_valuation(offers, mills)
+    }
+}
+
+pub spec fn has_every_valuation(offers: [Offer], mills: [Mill]) -> Bool {
+  every bidder in mills {
+    every outcome in bidder.outcomes {
+      outcome.bid == no_bid or any offer in offers { offer.minimum == outcome.bid }
+    }
+  }
 }
 
 pub spec fn are_falling(offers: [Offer]) -> Bool {
@@ -58,19 +84,15 @@ pub spec fn are_falling(offers: [Offer]) -> Bool {
 
 // Returns the offer at each minimum that may be the best, from the highest down. Those are the
 // valuations, since a minimum between two of them can be raised to the higher without losing a
-// sale.
-pub fn offers(mills: [Mill]) -> List<Offer> {
-  claim result.size > 0 and every offer in result { offer.is_exact(mills) }
-  claim are_falling(result)
-  claim every offer in result { is_candidate(mills, offer.minimum) }
-  claim every bidder in mills {
-    every outcome in bidder.outcomes {
-      outcome.bid == no_bid or any offer in result { offer.minimum == outcome.bid }
-    }
-  }
+// sale. But if no mill can bring the unsold value, any sale would be a loss, so that's the only
+// one.
+pub fn offers(mills: [Mill], unsold_value: Cents) -> List<Offer> {
+  claim cover_valuations(result, mills, unsold_value) and are_falling(result)
+  claim every offer in result { is_candidate(mills, offer.minimum, unsold_value) }
 
   prices = valuations_above(mills, no_bid)
-  sweep(mills, if prices.is_empty() { [0] } else { prices })
+  can_sell = prices.first() is some(top) and top >= unsold_value
+  sweep(mills, if can_sell { prices } else { [unsold_value] })
 }
 
 pub fn offer_at(mills: [Mill], minimum: Cents) -> Offer {

@@ -35,8 +35,16 @@ test "a mill that stays away can't win, even at a minimum of zero" {
 }
 
 test "each valuation is tried once, or zero if nobody can attend" {
-  expect offers([bidding([5, no_bid, 9]), bidding([9, 7])]).map(each => each.minimum) == [9, 7, 5]
-  expect offers([bidding([no_bid])]).map(each => each.minimum) == [0]
+  expect offers([bidding([5, no_bid, 9]), bidding([9, 7])], 0).map(each => each.minimum)
+    == [9, 7, 5]
+  expect offers([bidding([no_bid])], 0).map(each => each.minimum) == [0]
+}
+
+test "the unsold value is the only minimum to try if no mill can bring it" {
+  mills = [bidding([5, no_bid, 9])]
+  expect offers(mills, each(6, 9)).map(offer => offer.minimum) == [9, 5]
+  expect offers(mills, 10).map(each => each.minimum) == [10]
+  expect offers([bidding([no_bid])], 10).map(each => each.minimum) == [10]
 }
 
 test "thirty like mills have the same chance, though the numbers outgrow an Int" {
@@ -57,6 +65,6 @@ fn expect_as_modeled(market: Market, offer: Offer) {
 
 test "the odds and proceeds match an auction for every combination of bids" (market: Market) {
   mills = market.mills()
-  for offer in offers(mills) { expect_as_modeled(market, offer) }
+  for offer in offers(mills, 0) { expect_as_modeled(market, offer) }
   for minimum in 0..=model.top_cents + 1 { expect_as_modeled(market, offer_at(mills, minimum)) }
 }

@@ -133,9 +133,3 @@ pub spec fn is_valuation(mills: [Mill], price: Int) -> Bool {
     any outcome in bidder.outcomes { outcome.bid == price }
   }
 }
-
-pub spec fn all_stay_away(mills: [Mill]) -> Bool {
-  every bidder in mills {
-    every outcome in bidder.outcomes { outcome.bid == no_bid }
-  }
-}

@@ -71,9 +71,12 @@ fn combinations(bidders: [Bidder]) -> List<List<Chance>> {
 pub type Seasons = Int where 1 <= it <= 3
 pub type Cost = Int where 0 <= it <= 10
 
-// What the forest expects to clear if it holds these auctions in turn until the lot sells. It's out
-// of `whole` to the power `seasons`.
-pub fn net_value(auctions: [Tally], cost: Int, seasons: Int) -> i128 {
+// It may be above every valuation.
+pub type UnsoldValue = Int where 0 <= it <= top_cents + 1
+
+// What the forest expects to clear if it holds these auctions in turn until the lot sells, and
+// keeps it if they all fail. It's out of `whole` to the power `seasons`.
+pub fn net_value(auctions: [Tally], cost: Int, unsold_value: Int, seasons: Int) -> i128 {
   var net: i128 = 0, reaching: i128 = 1
   for season in 0..seasons {
     whole = auctions[0].whole
@@ -81,19 +84,23 @@ pub fn net_value(auctions: [Tally], cost: Int, seasons: Int) -> i128 {
     if season < auctions.size {
       net += reaching * (auctions[season].proceeds - if season > 0 { cost * whole } else { 0 })
       reaching *= auctions[season].unsold
+    } else {
+      reaching *= whole
     }
   }
 
-  net
+  net + reaching * unsold_value
 }
 
 // The most that any list of minimums clears. A shorter list gives up early.
-pub fn Market.best_net_value(self, cost: Int, seasons: Int) -> i128 {
+pub fn Market.best_net_value(self, cost: Int, unsold_value: Int, seasons: Int) -> i128 {
   choices = List.filled_by(top_cents + 2, minimum => @tally(minimum))
   var schedules: List<List<Tally>> = [[]], most: i128 = 0
   for _ in 0..seasons {
     schedules = schedules.flat_map(earlier => choices.map(choice => earlier + [choice]))
-    for schedule in schedules { most = max(most, net_value(schedule, cost, seasons)) }
+    for schedule in schedules {
+      most = max(most, net_value(schedule, cost, unsold_value, seasons))
+    }
   }
 
   most

@@ -148,8 +148,10 @@ pub fn best(mills: [Mill], terms: Terms) -> List<Attempt> {
   // The officer never sells a lot that it would have paid to keep.
   claim every attempt in result { attempt.never_undersells(mills) }
 
-  // The minimum is a valuation that some mill can bring, or 0 if no mill can ever turn up.
-  claim every attempt in result { auction.is_candidate(mills, attempt.offer.minimum) }
+  // The minimum is a valuation that some mill can bring, or the unsold value if none reaches that.
+  claim every attempt in result {
+    auction.is_candidate(mills, attempt.offer.minimum, terms.unsold_value)
+  }
 
   // Every lower valuation would do worse, or else is below the value of trying again.
   claim every attempt in result {
@@ -170,7 +172,7 @@ pub fn best(mills: [Mill], terms: Terms) -> List<Attempt> {
     }
   }
 
-  offers = auction.offers(mills)
+  offers = auction.offers(mills, terms.unsold_value)
   attempts = choose(offers, terms)
   proof worth_is_net_value(mills, attempts, terms)
   proof valuations_are_enough(mills, offers, attempts, terms)

@@ -1,6 +1,6 @@
 import big { Integer }
 import ./mill { Outcome }
-import ./model { Cost, Market, Seasons }
+import ./model { Cost, Market, Seasons, UnsoldValue }
 
 // One mill, whose valuation is 60 or 100 with equal chances.
 fn lone_mill() -> List<Mill> {
@@ -47,6 +47,12 @@ test "the plan gives up unless waiting is worth more than the unsold value" {
   expect summary(best(lone_mill(), terms))[0] == "ask 100, else 30, worth 65"
 }
 
+test "a lot that's worth more unsold than any mill would pay isn't sold" {
+  unsold_value = each(101, Int.max_value())
+  expect summary(best(lone_mill(), Terms { attempts: 2, waiting_cost: 0, unsold_value }))
+    == List.filled(2, "ask {unsold_value}, else {unsold_value}, worth {unsold_value}")
+}
+
 test "a chosen price is used even if it's below the unsold value" {
   terms = Terms { attempts: 2, waiting_cost: 0, unsold_value: 70 }
   expect summary(with_minimums(lone_mill(), terms, [100, 60]))
@@ -70,15 +76,17 @@ test "no list of minimums clears more than the plan's, which clears what it says
   market: Market,
   waiting_cost: Cost,
   seasons: Seasons,
+  standing: UnsoldValue,
 ) {
-  terms = Terms { attempts: seasons, waiting_cost }
+  unsold_value = each(0, Int(standing))
+  terms = Terms { attempts: seasons, waiting_cost, unsold_value }
   attempts = best(market.mills(), terms)
   expect attempts.size == seasons
 
   last = attempts.find_where(each => not each.tries_again(terms)) else panic("the plan has to end")
   auctions = attempts[..last + 1].map(each => market.tally(each.offer.minimum))
-  net = model.net_value(auctions, waiting_cost, seasons)
-  expect net == market.best_net_value(waiting_cost, seasons)
+  net = model.net_value(auctions, waiting_cost, unsold_value, seasons)
+  expect net == market.best_net_value(waiting_cost, unsold_value, seasons)
 
   expected = Fraction {
     numerator: Integer.from_i128(net).magnitude,

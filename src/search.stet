@@ -73,7 +73,7 @@ fn try_each_minimum(edit known: Known, now: Beliefs, terms: Terms, left: Int) ->
   claim result.is_best(now, terms, left) and is_right(known, terms)
 
   mills = now.mills()
-  offers = auction.offers(mills)
+  offers = auction.offers(mills, terms.unsold_value)
   scale = now.season_weight().pow(left - 1)
   proof seasons_are_a_power(now.attendances, left - 1)
   var minimums = List<Cents>(), most = nat(0)
