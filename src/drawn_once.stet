@@ -114,8 +114,11 @@ pub spec fn waiting(start: Beliefs, failed: [Int], minimums: [Int], cost: Int) -
     * given(start, failed, drawn => waits(start.attendances, drawn, minimums))
 }
 
+// The unsold value counts once, and only if every auction fails.
 pub spec fn net_value(start: Beliefs, failed: [Int], minimums: [Int], terms: Terms) -> Int {
-  proceeds(start, failed, minimums) - waiting(start, failed, minimums, terms.waiting_cost)
+  proceeds(start, failed, minimums)
+    - waiting(start, failed, minimums, terms.waiting_cost)
+    + terms.unsold_value * unsold(start, failed, minimums)
 }
 
 // The first `count` minimums, without those that were sure to sell, since their failure teaches

@@ -33,7 +33,7 @@ pub spec fn are_exact(attempts: [Attempt], start: Beliefs, minimums: [Int], term
     }
 }
 
-// The first attempt's worth is the whole plan's proceeds, less its cost of waiting.
+// The first attempt's worth is the whole plan's net value.
 pub spec fn clears_its_worth(start: Beliefs, attempts: [Attempt], terms: Terms) -> Bool {
   asked = plan.minimums_asked(attempts, terms)
   attempts.size > 0

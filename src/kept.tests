@@ -1,7 +1,7 @@
 import big { Integer, Nat }
 import ./fraction { Fraction, nat }
 import ./mill { Mill, Outcome }
-import ./model { Cost, Market, Minimum, Seasons }
+import ./model { Cost, Market, Minimum, Seasons, UnsoldValue }
 import ./model_kept { Exact, Figures }
 import ./outlook { Outlook }
 
@@ -40,6 +40,12 @@ test "a valuation that's been ruled out isn't recommended, though it would do as
     == ["ask 100, else 0, worth 50", "ask 0, else 0, worth 0"]
 }
 
+test "the plan stops selling once the valuations that reach the unsold value are ruled out" {
+  terms = Terms { attempts: 3, waiting_cost: 2, unsold_value: 40 }
+  expect summary(best(mills_bidding([[30, 50, 60]]), terms))
+    == ["ask 60, else 43, worth 146/3", "ask 50, else 40, worth 45", "ask 40, else 40, worth 40"]
+}
+
 test "the minimum is 0 if no mill can ever turn up" {
   expect summary(best(mills_bidding([[mill.no_bid]]), Terms { attempts: 2, waiting_cost: 0 }))
     == ["ask 0, else 0, worth 0", "ask 0, else 0, worth 0"]
@@ -67,17 +73,21 @@ test "the whole plan is what comes of drawing the valuations once" (
   waiting_cost: Cost,
   seasons: Seasons,
   prices: [Minimum; 3],
+  standing: UnsoldValue,
 ) {
+  unsold_value = each(0, Int(standing))
   start = Beliefs.of(market.mills())
-  terms = Terms { attempts: seasons, waiting_cost }
+  terms = Terms { attempts: seasons, waiting_cost, unsold_value }
   attempts = with_minimums(start, terms, prices[..seasons].map(price => Cents(price)))
   found = Outlook.of_kept(start, attempts, terms)
 
   worlds = model_kept.worlds_of(market)
-  steps = model_kept.steps_of(worlds, prices.map(price => Int(price)), waiting_cost, seasons)
+  given = prices.map(price => Int(price))
+  steps = model_kept.steps_of(worlds, given, waiting_cost, unsold_value, seasons)
+  asked = model_kept.minimums_asked(steps, unsold_value)
   expect attempts.map(each => as_exact(each.worth.numerator, each.worth.denominator))
     == steps.map(step => step.worth)
-  expect model_kept.hold(worlds, model_kept.minimums_asked(steps), waiting_cost) == Figures {
+  expect model_kept.hold(worlds, asked, waiting_cost) == Figures {
     wins: found.wins.map(win => as_exact(win, found.whole)),
     unsold: as_exact(found.unsold, found.whole),
     proceeds: as_exact(found.proceeds, found.whole),
@@ -90,16 +100,18 @@ test "no list of minimums clears more than the plan's, which clears what it says
   market: Market,
   waiting_cost: Cost,
   seasons: Seasons,
+  standing: UnsoldValue,
 ) {
-  attempts = best(Beliefs.of(market.mills()), Terms { attempts: seasons, waiting_cost })
+  unsold_value = each(0, Int(standing))
+  attempts =
+    best(Beliefs.of(market.mills()), Terms { attempts: seasons, waiting_cost, unsold_value })
   worlds = model_kept.worlds_of(market)
   choices = model_kept.valuations_in(worlds) + [model.top_cents / 2 + 1, model.top_cents + 1]
   var lists: List<List<Int>> = [[]], most = model_kept.exact(0)
   for _ in 0..seasons {
     lists = lists.flat_map(earlier => choices.map(choice => earlier + [choice]))
     for minimums in lists {
-      figures = model_kept.hold(worlds, minimums, waiting_cost)
-      net = figures.proceeds.minus(figures.waiting)
+      net = model_kept.hold(worlds, minimums, waiting_cost).net_value(unsold_value)
       if net.is_above(most) { most = net }
     }
   }

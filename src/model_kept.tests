@@ -110,20 +110,33 @@ pub fn valuations_in(worlds: [World]) -> List<Int> {
   if valuations.is_empty() { [0] } else { valuations }
 }
 
+// The unsold value counts only where every auction has failed.
+pub fn Figures.net_value(self, unsold_value: Int) -> Exact {
+  @proceeds.minus(@waiting).plus(@unsold.times(exact(unsold_value)))
+}
+
 pub data Step { minimum: Int, figures: Figures, if_unsold: Exact, worth: Exact }
 
 // Each season takes the officer's price for it, or the last. If none were given, it takes the best
-// valuation. Among equals that's the lowest that isn't below its own value of trying again, or the
-// highest should they all be below it.
-pub fn steps_of(worlds: [World], given: [Int], cost: Int, seasons: Int) -> List<Step> {
+// valuation, or the unsold value if that's above them all. Among equals it's the lowest that isn't
+// below its own value of trying again, or the highest should they all be below it.
+pub fn steps_of(
+  worlds: [World],
+  given: [Int],
+  cost: Int,
+  unsold_value: Int,
+  seasons: Int,
+) -> List<Step> {
   if seasons == 0 { return [] }
 
-  minimums: List<Int> = if given.is_empty() { valuations_in(worlds) } else { [given[0]] }
+  var minimums: List<Int> = if given.is_empty() { valuations_in(worlds) } else { [given[0]] }
+  if given.is_empty() and minimums.all(each => each < unsold_value) { minimums.push(unsold_value) }
+
   plans = minimums.map(minimum => {
     still_given = if given.size > 1 { given[1..] } else { given }
-    later = steps_of(given_failure(worlds, minimum), still_given, cost, seasons - 1)
+    later = steps_of(given_failure(worlds, minimum), still_given, cost, unsold_value, seasons - 1)
     gain = (later.first()?.worth else exact(0)).minus(exact(cost))
-    if_unsold = if gain.is_above(exact(0)) { gain } else { exact(0) }
+    if_unsold = if gain.is_above(exact(unsold_value)) { gain } else { exact(unsold_value) }
     figures = hold(worlds, [minimum], cost)
     worth = figures.proceeds.plus(figures.unsold.times(if_unsold))
     first: List<Step> = [Step { minimum, figures, if_unsold, worth }]
@@ -136,7 +149,8 @@ pub fn steps_of(worlds: [World], given: [Int], cost: Int, seasons: Int) -> List<
 }
 
 // The minimums up to the first attempt after which the plan gives up.
-pub fn minimums_asked(steps: [Step]) -> List<Int> {
-  last = steps.find_where(step => step.if_unsold == exact(0)) else panic("the plan has to end")
+pub fn minimums_asked(steps: [Step], unsold_value: Int) -> List<Int> {
+  last = steps.find_where(step => step.if_unsold == exact(unsold_value))
+    else panic("the plan has to end")
   steps[..last + 1].map(step => step.minimum)
 }

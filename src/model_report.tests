@@ -77,8 +77,8 @@ pub fn lines_of(market: Market, cost: Int, seasons: Int, given: [Int]) -> List<T
 // The same, for mills that keep their valuations.
 pub fn kept_lines_of(market: Market, cost: Int, seasons: Int, given: [Int]) -> List<Text> {
   worlds = model_kept.worlds_of(market)
-  steps = model_kept.steps_of(worlds, given, cost, seasons)
-  overall = model_kept.hold(worlds, model_kept.minimums_asked(steps), cost)
+  steps = model_kept.steps_of(worlds, given, cost, 0, seasons)
+  overall = model_kept.hold(worlds, model_kept.minimums_asked(steps, 0), cost)
   net = overall.proceeds.minus(overall.waiting)
   opening: List<Text> = ["Mills keep their valuations from season to season."]
   opening + lay_out(

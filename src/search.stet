@@ -75,6 +75,7 @@ fn try_each_minimum(edit known: Known, now: Beliefs, terms: Terms, left: Int) ->
   mills = now.mills()
   offers = auction.offers(mills, terms.unsold_value)
   scale = now.season_weight().pow(left - 1)
+  giving_up = nat(terms.unsold_value).mul(scale)
   proof seasons_are_a_power(now.attendances, left - 1)
   var minimums = List<Cents>(), most = nat(0)
   spec var held = 0
@@ -96,15 +97,20 @@ fn try_each_minimum(edit known: Known, now: Beliefs, terms: Terms, left: Int) ->
 
     proof best_with_first(mills, now, offer, next, later, terms, left)
 
-    // Unless the offer is sure to sell, the later worth is out of `unsold` times `scale`. So the
-    // numerator of `if_unsold` already counts the chance of no sale.
+    // Unless the offer is sure to sell, the later worth is out of `unsold` times `scale`. So if the
+    // plan waits, the numerator of `if_unsold` already counts the chance of no sale.
     if_unsold = plan.after_waiting(later.worth, terms)
-    var numerator = offer.proceeds.mul(scale)
-    if not offer.unsold.is_zero() { numerator = numerator.add(if_unsold.numerator) }
+    waits = not offer.unsold.is_zero() and terms.pays_to_wait(if_unsold)
+    sold = offer.proceeds.mul(scale)
+    numerator = if waits {
+      sold.add(if_unsold.numerator)
+    } else {
+      sold.add(offer.unsold.mul(giving_up))
+    }
 
     order = if at == 0 { 1 } else { numerator.compare(most) }
     if order > 0 or (order == 0 and if_unsold.compare(Fraction.whole(offer.minimum)) <= 0) {
-      spec held = if gain(offer, later, terms) > 0 { later.held + 1 } else { 1 }
+      spec held = if waits { later.held + 1 } else { 1 }
       minimums = [offer.minimum] + later.minimums
       most = numerator
     }
