@@ -1,4 +1,5 @@
 // timber [FILE] --waiting-cost AMOUNT [--attempts N] [--minimum PRICES] [--keep-valuations]
+//   [--unsold-value AMOUNT]
 //
 // Reads a table of mills, and prints the best minimum price for each attempt to sell a lot.
 import cli
@@ -18,10 +19,11 @@ import ./report
 // and a row for each valuation that a mill may have, such as Alder,80%,52000,1/4.
 data Options {
   file: cli.FileOrDash?,
-  waiting_cost: Amount,        // what it costs to wait another season
+  waiting_cost: Amount,  // what it costs to wait another season
   attempts: AttemptCount = 3,  // the most times that the lot can be offered
-  minimum: Prices?,            // use your own minimums, as in 52000/46000; the last is repeated
-  keep_valuations: Bool,       // mills keep their valuations, so a failed sale is bad news
+  minimum: Prices?,  // use your own minimums, as in 52000/46000; the last is repeated
+  keep_valuations: Bool,  // mills keep their valuations, so a failed sale is bad news
+  unsold_value: Amount = Amount { cents: 0 },  // what the lot is worth if it's never sold
 }
   where (minimum?.cents.size else 0) <= attempts,
     "--minimum has more prices than there are attempts"
@@ -32,6 +34,7 @@ Options is cli.Cli {
   attempts as "-n --attempts N"
   minimum as "-m --minimum PRICES"
   keep_valuations as "-k --keep-valuations"
+  unsold_value as "-u --unsold-value AMOUNT"
 }
 
 fn read_mills(file: cli.FileOrDash?) -> List<Mill> {
@@ -52,7 +55,12 @@ fn main() -> u8 {
     }
   }
 
-  terms = Terms { attempts: options.attempts, waiting_cost: options.waiting_cost.cents }
+  terms = Terms {
+    attempts: options.attempts,
+    waiting_cost: options.waiting_cost.cents,
+    unsold_value: options.unsold_value.cents,
+  }
+
   if options.keep_valuations { return plan_for_kept(mills, terms, options.minimum) }
 
   attempts = if options.minimum is some(prices) {

@@ -175,6 +175,29 @@ test "an amount with an exponent is a wrong option" with scenarios {
   })
 }
 
+test "the unsold value is read as the waiting cost is" with scenarios {
+  with_tool(() => {
+    for amount in ["4.5E+04", "-1", "0.001", "52.000", "45,000", "45/40", "much"] {
+      expect run_command("mills.csv -w 6000 -u {amount}") == CommandResult {
+        exit_code: 2,
+        stderr: "timber: --unsold-value has to be an amount such as 6000 or 6000.50 (see --help)\n",
+      }
+    }
+
+    expect run_command("--help").stdout.contains("-u, --unsold-value AMOUNT")
+  })
+}
+
+test "no mill gets a lot that's worth more unsold than it would pay" with scenarios {
+  with_tool(() => {
+    text = run_command("mills.csv -w 0 -n 2 -u 100.01 {each("", "-k")}").stdout
+    expect text.contains("1   100.01  give up, since waiting doesn't pay\n")
+    expect minimums_in(text) == ["100.01", "100.01, if the lot is offered again anyway"]
+    expect plain_lines(text).count(line => line == "No sale 100.00% exactly 1") == 3
+    expect plain_lines(text).has("Expected unsold value 100.01 exactly 10001/100")
+  })
+}
+
 test "an exponent in another column is ignored" with scenarios {
   with_tool(() => {
     noted = "mill,attendance,valuation,chance,note\nAlder,1,123456.50,1,1.23E+05\n"

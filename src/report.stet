@@ -6,6 +6,7 @@ import ./drawn_once
 import ./fraction { Fraction, nat }
 import ./kept
 import ./mill { Mill }
+import ./money { Cents }
 import ./outlook { Outlook }
 import ./plan { Attempt, Terms }
 import ./printed
@@ -45,13 +46,17 @@ spec fn show_whole_plan(
   unsold: Int,
   proceeds: Int,
   waiting: Int,
+  unsold_value: Int,
   whole: Int,
 ) -> Bool {
+  standing = unsold_value * unsold
+  last = if unsold_value > 0 { mills.size + 5 } else { mills.size + 4 }
   begin_with_odds(figures, mills, wins, unsold, whole)
-    and figures.size == mills.size + 5
+    and figures.size == last + 1
     and figures[mills.size + 2].is_amount("Expected proceeds", proceeds, whole)
     and figures[mills.size + 3].is_amount("Expected cost of waiting", waiting, whole)
-    and figures[mills.size + 4].is_amount("Expected net value", proceeds - waiting, whole)
+    and (unsold_value <= 0 or figures[last - 1].is_amount("Expected unsold value", standing, whole))
+    and figures[last].is_amount("Expected net value", proceeds - waiting + standing, whole)
 }
 
 pub fn write(mills: [Mill], attempts: [Attempt], terms: Terms) -> Text {
@@ -79,7 +84,7 @@ fn lay_out(mills: [Mill], attempts: [Attempt], terms: Terms, overall: [Figure]) 
     is_given_up = at > 0 and not attempts[at - 1].tries_again(terms)
     aside = if is_given_up { ", if the lot is offered again anyway" } else { "" }
     title = "Attempt {at + 1}, at a minimum of {minimum_text(attempt)}{aside}"
-    sections.push(section(title, attempt_figures(mills, attempt)))
+    sections.push(section(title, attempt_figures(mills, attempt, terms.unsold_value)))
   }
 
   sections.join("\n")
@@ -114,10 +119,11 @@ fn overall_figures(mills: [Mill], attempts: [Attempt], terms: Terms) -> List<Fig
     series.unsold(mills, asked),
     series.proceeds(mills, asked),
     series.waiting(mills, asked, terms.waiting_cost),
+    terms.unsold_value,
     series.whole(mills, asked),
   )
 
-  outlook_figures(mills, Outlook.of(mills, attempts, terms), attempts[0].worth)
+  outlook_figures(mills, Outlook.of(mills, attempts, terms), terms.unsold_value, attempts[0].worth)
 }
 
 fn kept_overall_figures(start: Beliefs, attempts: [Attempt], terms: Terms) -> List<Figure> {
@@ -131,14 +137,22 @@ fn kept_overall_figures(start: Beliefs, attempts: [Attempt], terms: Terms) -> Li
     drawn_once.unsold(start, [], asked),
     drawn_once.proceeds(start, [], asked),
     drawn_once.waiting(start, [], asked, terms.waiting_cost),
+    terms.unsold_value,
     drawn_once.whole(start, [], asked.size),
   )
 
-  outlook_figures(start.present, Outlook.of_kept(start, attempts, terms), attempts[0].worth)
+  overall = Outlook.of_kept(start, attempts, terms)
+  outlook_figures(start.present, overall, terms.unsold_value, attempts[0].worth)
 }
 
-fn outlook_figures(mills: [Mill], overall: Outlook, worth: Fraction) -> List<Figure> {
-  spec net = overall.proceeds.value() - overall.waiting.value()
+fn outlook_figures(
+  mills: [Mill],
+  overall: Outlook,
+  unsold_value: Cents,
+  worth: Fraction,
+) -> List<Figure> {
+  spec net =
+    overall.proceeds.value() - overall.waiting.value() + unsold_value * overall.unsold.value()
   proved require worth.equals(net, overall.whole.value())
   claim show_whole_plan(
     result,
@@ -147,19 +161,25 @@ fn outlook_figures(mills: [Mill], overall: Outlook, worth: Fraction) -> List<Fig
     overall.unsold.value(),
     overall.proceeds.value(),
     overall.waiting.value(),
+    unsold_value,
     overall.whole.value(),
   )
 
-  net_value = amount("Expected net value", worth)
-  odds(mills, overall.wins, overall.unsold, overall.whole) + [
+  var figures = odds(mills, overall.wins, overall.unsold, overall.whole) + [
     amount("Expected proceeds", over(overall.proceeds, overall.whole)),
     amount("Expected cost of waiting", over(overall.waiting, overall.whole)),
-    net_value,
   ]
+
+  if unsold_value > 0 {
+    standing = overall.unsold.mul(nat(unsold_value))
+    figures.push(amount("Expected unsold value", over(standing, overall.whole)))
+  }
+
+  figures + [amount("Expected net value", worth)]
 }
 
 // Each figure is the attempt's own, which `write` and `write_kept` require to be exact.
-fn attempt_figures(mills: [Mill], attempt: Attempt) -> List<Figure> {
+fn attempt_figures(mills: [Mill], attempt: Attempt, unsold_value: Cents) -> List<Figure> {
   require attempt.offer.wins.size == mills.size
   spec whole = attempt.offer.whole.value()
   spec again = attempt.if_unsold.ratio()
@@ -174,16 +194,17 @@ fn attempt_figures(mills: [Mill], attempt: Attempt) -> List<Figure> {
   claim result.size == mills.size + 5
     and result[mills.size + 2].is_amount("Expected proceeds", attempt.offer.proceeds.value(), whole)
     and result[mills.size + 3].is_amount(
-      "Value of trying again",
+      if unsold_value > 0 { "Value if unsold" } else { "Value of trying again" },
       again.numerator,
       again.denominator,
     )
     and result[mills.size + 4].is_amount("Expected net value", worth.numerator, worth.denominator)
 
   offer = attempt.offer
+  label = if unsold_value > 0 { "Value if unsold" } else { "Value of trying again" }
   odds(mills, offer.wins, offer.unsold, offer.whole) + [
     amount("Expected proceeds", over(offer.proceeds, offer.whole)),
-    amount("Value of trying again", attempt.if_unsold),
+    amount(label, attempt.if_unsold),
     amount("Expected net value", attempt.worth),
   ]
 }
