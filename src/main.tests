@@ -1,6 +1,6 @@
 // These tests run the real main on a simulated machine.
 import server/scenarios { CommandResult, run_command, start_command, write_file }
-import ./model { Bidder, Chance, Cost, Market, Minimum, Price, Seasons }
+import ./model { Bidder, Chance, Cost, Market, Minimum, Price, Seasons, UnsoldValue }
 import ./model_report { in_hundredths }
 
 const header = "mill,attendance,valuation,chance\n"
@@ -230,16 +230,24 @@ fn plain_lines(text: Str) -> List<Text> {
   text.lines().map(line => line.words().list().join(" ")).filter(line => line != "")
 }
 
+// An unsold value of 0 is left to the default.
+fn options_for(cost: Int, unsold_value: Int, seasons: Int) -> Text {
+  options = "-w {in_hundredths(cost)} -n {seasons}"
+  if unsold_value == 0 { options } else { "{options} -u {in_hundredths(unsold_value)}" }
+}
+
 test "every line of the report is what the plain model says" (
   market: Market,
   cost: Cost,
   seasons: Seasons,
   minimums: [Minimum; 3],
+  standing: UnsoldValue,
 ) with scenarios {
+  unsold_value = each(0, Int(standing))
   with_tool(() => {
     for count in 0..=seasons {
       chosen = minimums[..count].map(minimum => Int(minimum))
-      var options = "-w {in_hundredths(cost)} -n {seasons}"
+      var options = options_for(cost, unsold_value, seasons)
       if count > 0 {
         options.add(" -m {chosen.map(cents => in_hundredths(cents)).join("/")}")
       }
@@ -249,12 +257,13 @@ test "every line of the report is what the plain model says" (
         expect ran == CommandResult { exit_code: 1, stderr: "timber: no mills are listed\n" }
       } else {
         expect ran.exit_code == 0 and ran.stderr == ""
-        expect plain_lines(ran.stdout) == model_report.lines_of(market, cost, seasons, chosen)
+        expect plain_lines(ran.stdout)
+          == model_report.lines_of(market, cost, unsold_value, seasons, chosen)
 
         keeping = run_command("{options} -k", input: model_report.table_of(market))
         expect keeping.exit_code == 0 and keeping.stderr == ""
         expect plain_lines(keeping.stdout)
-          == model_report.kept_lines_of(market, cost, seasons, chosen)
+          == model_report.kept_lines_of(market, cost, unsold_value, seasons, chosen)
       }
     }
   })
@@ -267,18 +276,21 @@ test "of equally good minimums, the report has the one that the plain model choo
   fourth: Bidder,
   cost: Cost,
   seasons: Seasons,
+  standing: UnsoldValue,
 ) with scenarios {
+  unsold_value = each(0, Int(standing))
   sure = Bidder { chances: [Chance { price: sure_price, weight: 1 }] }
   market = Market { bidders: [sure, sure, third, fourth] }
   with_tool(() => {
-    options = "-w {in_hundredths(cost)} -n {seasons}"
+    options = options_for(cost, unsold_value, seasons)
     ran = run_command(options, input: model_report.table_of(market))
     expect ran.exit_code == 0 and ran.stderr == ""
-    expect plain_lines(ran.stdout) == model_report.lines_of(market, cost, seasons, [])
+    expect plain_lines(ran.stdout) == model_report.lines_of(market, cost, unsold_value, seasons, [])
 
     keeping = run_command("{options} -k", input: model_report.table_of(market))
     expect keeping.exit_code == 0 and keeping.stderr == ""
-    expect plain_lines(keeping.stdout) == model_report.kept_lines_of(market, cost, seasons, [])
+    expect plain_lines(keeping.stdout)
+      == model_report.kept_lines_of(market, cost, unsold_value, seasons, [])
   })
 }
 
@@ -286,12 +298,14 @@ test "the recommended minimums, given back, print the same report" (
   market: Market,
   cost: Cost,
   seasons: Seasons,
+  standing: UnsoldValue,
 ) with scenarios {
+  unsold_value = each(0, Int(standing))
   if market.bidders.is_empty() { return }
 
   with_tool(() => {
     for keeps in ["", " -k"] {
-      options = "-w {in_hundredths(cost)} -n {seasons}{keeps}"
+      options = options_for(cost, unsold_value, seasons) + keeps
       best = run_command(options, input: model_report.table_of(market))
       prices = minimums_in(best.stdout).map(title => "{title.cut(',').0}").join("/")
       expect best.exit_code == 0
@@ -304,7 +318,9 @@ test "with one attempt, or one valuation for each mill, -k changes only the open
   market: Market,
   cost: Cost,
   seasons: Seasons,
+  standing: UnsoldValue,
 ) with scenarios {
+  unsold_value = each(0, Int(standing))
   if market.bidders.is_empty() { return }
 
   decided = Market {
@@ -320,7 +336,7 @@ test "with one attempt, or one valuation for each mill, -k changes only the open
 
   with_tool(() => {
     for (mills, attempts) in [(market, 1), (decided, Int(seasons))] {
-      options = "-w {in_hundredths(cost)} -n {attempts}"
+      options = options_for(cost, unsold_value, attempts)
       afresh = run_command(options, input: model_report.table_of(mills)).stdout
       expect run_command("{options} -k", input: model_report.table_of(mills)) == CommandResult {
         stdout: "Mills keep their valuations from season to season.\n\n{afresh}",

@@ -23,7 +23,7 @@ pub fn Exact.plus(self, other: Exact) -> Exact {
 
 pub fn Exact.minus(self, other: Exact) -> Exact { @plus(exact(-other.above, other.below)) }
 
-fn Exact.times(self, other: Exact) -> Exact {
+pub fn Exact.times(self, other: Exact) -> Exact {
   (first, second) = (exact(@above, other.below), exact(other.above, @below))
   exact(first.above * second.above, first.below * second.below)
 }

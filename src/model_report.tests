@@ -26,12 +26,22 @@ pub fn table_of(market: Market) -> Text {
 data Step { minimum: Int, tally: Tally, scale: i128, if_unsold: i128, worth: i128 }
 
 // Each season takes the officer's price for it, or the last. If none were given, then of the
-// valuations that do best it takes the lowest that isn't below the value of trying again.
-fn steps_of(market: Market, given: [Int], cost: Int, seasons: Int) -> List<Step> {
-  var steps = List<Step>(), scale: i128 = 1, if_unsold: i128 = 0
+// valuations that do best it takes the lowest that isn't below the value of trying again. The
+// unsold value is a choice too, if it's above them all.
+fn steps_of(
+  market: Market,
+  given: [Int],
+  cost: Int,
+  unsold_value: Int,
+  seasons: Int,
+) -> List<Step> {
+  var steps = List<Step>(), scale: i128 = 1, if_unsold: i128 = unsold_value
+  var choices = valuations_of(market)
+  if choices.all(each => each < unsold_value) { choices.push(unsold_value) }
+
   for season in reverse 0..seasons {
     own = given.get(season) else given.last()
-    minimums: List<Int> = if own is some(chosen) { [chosen] } else { valuations_of(market) }
+    minimums: List<Int> = if own is some(chosen) { [chosen] } else { choices }
     tried = minimums.map(minimum => {
       tally = market.tally(minimum)
       worth = scale * tally.proceeds + if_unsold * tally.unsold
@@ -42,12 +52,14 @@ fn steps_of(market: Market, given: [Int], cost: Int, seasons: Int) -> List<Step>
     step = best.first_where(each => own is not none or scale * each.minimum >= if_unsold)
       else panic("one of the best valuations reaches the value of trying again")
     scale *= step.tally.whole
-    if_unsold = max(step.worth - scale * cost, 0)
+    if_unsold = max(step.worth - scale * cost, scale * unsold_value)
     steps.insert(0, step)
   }
 
   steps
 }
+
+fn Step.tries_again(self, unsold_value: Int) -> Bool { @if_unsold > @scale * unsold_value }
 
 fn valuations_of(market: Market) -> List<Int> {
   prices = market.bidders.flat_map(bidder => bidder.chances.filter_map(chance => chance.price))
@@ -57,42 +69,66 @@ fn valuations_of(market: Market) -> List<Int> {
 data Section { minimum: Int, tries_again: Bool, lines: List<Text> }
 
 // Returns the lines that aren't blank, with one space between words.
-pub fn lines_of(market: Market, cost: Int, seasons: Int, given: [Int]) -> List<Text> {
-  steps = steps_of(market, given, cost, seasons)
+pub fn lines_of(
+  market: Market,
+  cost: Int,
+  unsold_value: Int,
+  seasons: Int,
+  given: [Int],
+) -> List<Text> {
+  steps = steps_of(market, given, cost, unsold_value, seasons)
   lay_out(
-    whole_plan(steps, cost),
+    whole_plan(steps, cost, unsold_value),
     steps.map(step => {
       tally = step.tally
       lines = odds(tally.wins.map(win => i128(win)), tally.unsold, tally.whole) + [
         amount("Expected proceeds", tally.proceeds, tally.whole),
-        amount("Value of trying again", step.if_unsold, step.scale),
+        amount(label_if_unsold(unsold_value), step.if_unsold, step.scale),
         amount("Expected net value", step.worth, step.scale * tally.whole),
       ]
 
-      Section { minimum: step.minimum, tries_again: step.if_unsold > 0, lines }
+      Section { minimum: step.minimum, tries_again: step.tries_again(unsold_value), lines }
     }),
   )
 }
 
 // The same, for mills that keep their valuations.
-pub fn kept_lines_of(market: Market, cost: Int, seasons: Int, given: [Int]) -> List<Text> {
+pub fn kept_lines_of(
+  market: Market,
+  cost: Int,
+  unsold_value: Int,
+  seasons: Int,
+  given: [Int],
+) -> List<Text> {
   worlds = model_kept.worlds_of(market)
-  steps = model_kept.steps_of(worlds, given, cost, 0, seasons)
-  overall = model_kept.hold(worlds, model_kept.minimums_asked(steps, 0), cost)
-  net = overall.proceeds.minus(overall.waiting)
+  steps = model_kept.steps_of(worlds, given, cost, unsold_value, seasons)
+  overall = model_kept.hold(worlds, model_kept.minimums_asked(steps, unsold_value), cost)
+  var between: List<(Text, Exact)> = [("Expected cost of waiting", overall.waiting)]
+  if unsold_value > 0 {
+    between.push(("Expected unsold value", overall.unsold.times(model_kept.exact(unsold_value))))
+  }
+
   opening: List<Text> = ["Mills keep their valuations from season to season."]
   opening + lay_out(
-    kept_figures(overall, "Expected cost of waiting", overall.waiting, net),
+    kept_figures(overall, between, overall.net_value(unsold_value)),
     steps.map(step => Section {
       minimum: step.minimum,
-      tries_again: step.if_unsold.above > 0,
-      lines: kept_figures(step.figures, "Value of trying again", step.if_unsold, step.worth),
+      tries_again: step.if_unsold.is_above(model_kept.exact(unsold_value)),
+      lines: kept_figures(
+        step.figures,
+        [(label_if_unsold(unsold_value), step.if_unsold)],
+        step.worth,
+      ),
     }),
   )
 }
 
-// The two kinds of section differ in the amount that comes between the proceeds and the net value.
-fn kept_figures(figures: Figures, label: Str, between: Exact, net: Exact) -> List<Text> {
+fn label_if_unsold(unsold_value: Int) -> Text {
+  if unsold_value == 0 { "Value of trying again" } else { "Value if unsold" }
+}
+
+// The two kinds of section differ in the amounts that come between the proceeds and the net value.
+fn kept_figures(figures: Figures, between: [(Text, Exact)], net: Exact) -> List<Text> {
   var sold = model_kept.exact(0), lines = List<Text>()
   for index, win in figures.wins {
     sold = sold.plus(win)
@@ -100,12 +136,13 @@ fn kept_figures(figures: Figures, label: Str, between: Exact, net: Exact) -> Lis
   }
 
   lines.insert(0, chance("Sale", sold.above, sold.below))
-  lines + [
+  lines += [
     chance("No sale", figures.unsold.above, figures.unsold.below),
     amount("Expected proceeds", figures.proceeds.above, figures.proceeds.below),
-    amount(label, between.above, between.below),
-    amount("Expected net value", net.above, net.below),
   ]
+
+  for (label, value) in between { lines.push(amount(label, value.above, value.below)) }
+  lines + [amount("Expected net value", net.above, net.below)]
 }
 
 fn lay_out(overall: [Text], sections: [Section]) -> List<Text> {
@@ -134,7 +171,7 @@ fn lay_out(overall: [Text], sections: [Section]) -> List<Text> {
   lines
 }
 
-fn whole_plan(steps: [Step], cost: Int) -> List<Text> {
+fn whole_plan(steps: [Step], cost: Int, unsold_value: Int) -> List<Text> {
   whole = steps[0].scale * steps[0].tally.whole
   var wins = steps[0].tally.wins.map(_ => i128(0))
   var unsold = whole, proceeds: i128 = 0, waiting: i128 = 0
@@ -143,15 +180,18 @@ fn whole_plan(steps: [Step], cost: Int) -> List<Text> {
     for index, win in step.tally.wins { wins[index] += reached * win }
     proceeds += reached * step.tally.proceeds
     unsold = reached * step.tally.unsold
-    if step.if_unsold == 0 { break }
+    if not step.tries_again(unsold_value) { break }
     waiting += unsold * cost
   }
 
-  odds(wins, unsold, whole) + [
+  standing = unsold * unsold_value
+  var lines = odds(wins, unsold, whole) + [
     amount("Expected proceeds", proceeds, whole),
     amount("Expected cost of waiting", waiting, whole),
-    amount("Expected net value", proceeds - waiting, whole),
   ]
+
+  if unsold_value > 0 { lines.push(amount("Expected unsold value", standing, whole)) }
+  lines + [amount("Expected net value", proceeds - waiting + standing, whole)]
 }
 
 fn odds(wins: [i128], unsold: i128, whole: i128) -> List<Text> {

@@ -46,10 +46,19 @@ awk 'BEGIN {
 grep -q '^Attempt 1, at a minimum of 667.00$' out
 grep -q '^Attempt 2, at a minimum of 333.00$' out
 
+# If the lot is worth 400 unsold, the thirds are of the range above that.
+"$PROGRAM" wide.csv --waiting-cost 0 --attempts 2 --keep-valuations --unsold-value 400 > out
+grep -q '^Attempt 1, at a minimum of 800.00$' out
+grep -q '^Attempt 2, at a minimum of 600.00$' out
+
 # With a single valuation, the most attempts fit, and keeping it changes only the opening lines.
 printf 'mill,attendance,valuation,chance\nAlder,1/3,100,1\nBirch,1/7,100,1\n' > single.csv
 "$PROGRAM" single.csv --waiting-cost 1 --attempts 1000 > out
 "$PROGRAM" single.csv --waiting-cost 1 --attempts 1000 --keep-valuations | tail -n +3 | cmp - out
+
+# If the lot is worth more than that valuation, there's nothing to search for, so it's quick.
+timeout 10 "$PROGRAM" single.csv -w 0 --attempts 1000 --keep-valuations --unsold-value 101 > out
+test "$(grep -c '^Attempt [0-9]*, at a minimum of 101.00' out)" = 1000
 
 # The officer's own list has no limit but that on the attempts.
 "$PROGRAM" six.csv --waiting-cost 0 --attempts 1000 --keep-valuations --minimum 70000/65000 > out
