@@ -24,7 +24,8 @@ pub data Terms {
 pub fn Terms.pays_to_wait(self, if_unsold: Fraction) -> Bool {
   claim result == not is_at_most(if_unsold, @unsold_value)
 
-  if_unsold.compare(Fraction.whole(@unsold_value)) > 0
+  // The search for -k mostly asks about zero, which needs no arithmetic.
+  not if_unsold.is_zero() and if_unsold.compare(Fraction.whole(@unsold_value)) > 0
 }
 
 // Both amounts are expected values in cents, as of this attempt's season.
@@ -346,9 +347,8 @@ pub fn after_waiting(worth: Fraction, terms: Terms) -> Fraction {
   claim is_left_after(result, worth, terms)
   claim is_at_most(result, terms.unsold_value) or result.denominator == worth.denominator
 
-  giving_up = Fraction.whole(terms.unsold_value)
   cost = nat(terms.waiting_cost).mul(worth.denominator)
-  left = worth.numerator.checked_sub(cost) else return giving_up
+  left = worth.numerator.checked_sub(cost) else return Fraction.whole(terms.unsold_value)
   waiting = Fraction { numerator: left, denominator: worth.denominator }
-  if terms.pays_to_wait(waiting) { waiting } else { giving_up }
+  if terms.pays_to_wait(waiting) { waiting } else { Fraction.whole(terms.unsold_value) }
 }

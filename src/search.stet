@@ -89,9 +89,11 @@ fn try_each_minimum(edit known: Known, now: Beliefs, terms: Terms, left: Int) ->
 
     spec var next = now
     var later = Best { minimums: [], worth: Fraction.whole(0), held: proof_only(0) }
+    var if_unsold = Fraction.whole(terms.unsold_value)
     if left > 1 {
       after = now.after_failure(offer.minimum, offer.unsold)
       later = look_up(edit known, after, terms, left - 1)
+      if_unsold = plan.after_waiting(later.worth, terms)
       spec next = after
     }
 
@@ -99,7 +101,6 @@ fn try_each_minimum(edit known: Known, now: Beliefs, terms: Terms, left: Int) ->
 
     // Unless the offer is sure to sell, the later worth is out of `unsold` times `scale`. So if the
     // plan waits, the numerator of `if_unsold` already counts the chance of no sale.
-    if_unsold = plan.after_waiting(later.worth, terms)
     waits = not offer.unsold.is_zero() and terms.pays_to_wait(if_unsold)
     sold = offer.proceeds.mul(scale)
     numerator = if waits {
