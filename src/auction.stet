@@ -62,7 +62,7 @@ pub spec fn cover_valuations(offers: [Offer], mills: [Mill], unsold_value: Int) 
     and offers[0].minimum >= unsold_value
     and expected.has_no_bid_above(mills, offers[0].minimum)
     and if expected.has_no_bid_above(mills, unsold_value - 1) {
-      offers[0].minimum == unsold_value
+      offers.size == 1 and offers[0].minimum == unsold_value
     } else {
       has_every_valuation(offers, mills)
     }

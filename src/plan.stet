@@ -100,6 +100,10 @@ pub spec fn is_at_most(amount: Fraction, limit: Int) -> Bool {
   amount.numerator.value() <= limit * amount.denominator.value()
 }
 
+pub spec fn is_at_least(amount: Fraction, floor: Int) -> Bool {
+  amount.numerator.value() >= floor * amount.denominator.value()
+}
+
 // Whatever the mills bid, the lot doesn't go for less than trying again is worth.
 pub spec fn Attempt.never_undersells(self, mills: [Mill]) -> Bool {
   every draw in draws.all(mills) {
@@ -179,6 +183,8 @@ pub fn best(mills: [Mill], terms: Terms) -> List<Attempt> {
   proof valuations_are_enough(mills, offers, attempts, terms)
   proof no_better_plan(mills, attempts, terms)
   proof none_is_too_low(mills, offers, attempts, terms)
+  proof can_give_up(attempts, terms)
+  proof lowest_are_chosen(mills, offers, terms.unsold_value, attempts)
   proof passing_over_changes_nothing(mills, attempts)
   attempts
 }

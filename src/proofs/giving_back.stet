@@ -54,18 +54,39 @@ proof fn same_after_waiting(
   require worth.ratio().equals(other.ratio())
   claim left.ratio().equals(other_left.ratio())
 
-  gain = other.numerator.value() - terms.waiting_cost * other.denominator.value()
   whole = other.denominator.value()
-  prove (worth.numerator.value() - terms.waiting_cost * worth.denominator.value()) * whole
-    == gain * worth.denominator.value()
-  if left.numerator.value() > 0 {
-    gain_is_left(left, worth, terms, other.numerator.value(), whole)
-    prove other_left.equals(gain, whole)
-  } else {
-    prove worth.numerator.value() <= terms.waiting_cost * worth.denominator.value()
-    prove gain <= 0
-    prove other_left.numerator.value() == 0
-  }
+  own = worth.denominator.value()
+  gain = other.numerator.value() - terms.waiting_cost * whole
+  own_gain = worth.numerator.value() - terms.waiting_cost * own
+  same_greater(own_gain, own, gain, whole, terms.unsold_value)
+  same_value(
+    left,
+    max(own_gain, terms.unsold_value * own),
+    own,
+    other_left,
+    max(gain, terms.unsold_value * whole),
+    whole,
+  )
+}
+
+proof fn same_greater(gain: Int, whole: Int, other: Int, other_whole: Int, floor: Int) {
+  require whole > 0, other_whole > 0, gain * other_whole == other * whole
+  claim max(gain, floor * whole) * other_whole == max(other, floor * other_whole) * whole
+}
+
+proof fn same_value(
+  first: Fraction,
+  part: Int,
+  whole: Int,
+  second: Fraction,
+  other: Int,
+  other_whole: Int,
+) {
+  require first.equals(part, whole), second.equals(other, other_whole)
+  require part * other_whole == other * whole
+  claim first.ratio().equals(second.ratio())
+
+  prove first.equals(other, other_whole)
 }
 
 proof fn same_worth(mills: [Mill], first: Attempt, second: Attempt) {

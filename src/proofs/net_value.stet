@@ -11,15 +11,32 @@ proof fn worth_is_net_value(mills: [Mill], attempts: [Attempt], terms: Terms) {
   asked = minimums_asked(attempts, terms)
   later = asked[1..]
   series.net_value_by_first(mills, asked, terms)
-  if first.if_unsold.numerator.value() > 0 {
+  if not is_at_most(first.if_unsold, terms.unsold_value) {
     worth_is_net_value(mills, attempts[1..], terms)
     whole = series.whole(mills, later)
     net = series.net_value(mills, later, terms)
     gain_is_left(first.if_unsold, attempts[1].worth, terms, net, whole)
     worth_with_gain(mills, first, net - terms.waiting_cost * whole, whole)
   } else {
-    worth_with_gain(mills, first, 0, 1)
+    can_give_up(attempts, terms)
+    worth_with_gain(mills, first, terms.unsold_value, 1)
   }
+}
+
+pub proof fn can_give_up(attempts: [Attempt], terms: Terms) {
+  require counts_trying_again(attempts, terms)
+  claim every at in 0..attempts.size {
+    is_at_least(attempts[at].if_unsold, terms.unsold_value)
+  } by {
+    if at + 1 < attempts.size {
+      left_is_at_least(attempts[at].if_unsold, attempts[at + 1].worth, terms)
+    }
+  }
+}
+
+proof fn left_is_at_least(left: Fraction, worth: Fraction, terms: Terms) {
+  require is_left_after(left, worth, terms)
+  claim is_at_least(left, terms.unsold_value)
 }
 
 proof fn same_is_left(left: Fraction, same: Fraction, worth: Fraction, terms: Terms) {
@@ -29,7 +46,8 @@ proof fn same_is_left(left: Fraction, same: Fraction, worth: Fraction, terms: Te
 }
 
 pub proof fn gain_is_left(left: Fraction, worth: Fraction, terms: Terms, net: Int, whole: Int) {
-  require is_left_after(left, worth, terms), left.numerator.value() > 0, worth.equals(net, whole)
+  require is_left_after(left, worth, terms), not is_at_most(left, terms.unsold_value)
+  require worth.equals(net, whole)
   claim left.equals(net - terms.waiting_cost * whole, whole)
 }
 
@@ -79,7 +97,8 @@ proof fn no_better_series(mills: [Mill], attempts: [Attempt], terms: Terms, othe
     gain_is_at_most_left(first.if_unsold, attempts[1].worth, terms, net, whole)
     less_gain_is_no_better(mills, first, other[0], net - terms.waiting_cost * whole, whole)
   } else {
-    less_gain_is_no_better(mills, first, other[0], 0, 1)
+    can_give_up(attempts, terms)
+    less_gain_is_no_better(mills, first, other[0], terms.unsold_value, 1)
   }
 }
 

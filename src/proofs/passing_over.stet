@@ -18,6 +18,35 @@ spec fn Attempt.is_lowest_allowed(self, mills: [Mill]) -> Bool {
   }
 }
 
+proof fn lowest_are_chosen(
+  mills: [Mill],
+  offers: [Offer],
+  unsold_value: Cents,
+  attempts: [Attempt],
+) {
+  require auction.cover_valuations(offers, mills, unsold_value)
+  require every attempt in attempts {
+    attempt.is_best_of(offers)
+      and is_at_most(attempt.if_unsold, attempt.offer.minimum)
+      and is_at_least(attempt.if_unsold, unsold_value)
+  }
+
+  claim every attempt in attempts { attempt.is_lowest_allowed(mills) } by {
+    lowest_is_chosen(mills, offers, unsold_value, attempt)
+  }
+}
+
+proof fn lowest_is_chosen(mills: [Mill], offers: [Offer], unsold_value: Cents, attempt: Attempt) {
+  require auction.cover_valuations(offers, mills, unsold_value), attempt.is_best_of(offers)
+  require is_at_most(attempt.if_unsold, attempt.offer.minimum),
+    is_at_least(attempt.if_unsold, unsold_value)
+  claim attempt.is_lowest_allowed(mills)
+
+  prove every lower in 0..attempt.offer.minimum {
+    if is_at_most(attempt.if_unsold, lower) { lower >= unsold_value }
+  }
+}
+
 proof fn draws_end_alike(mills: [Mill], minimum: Int, floor: Int) {
   require minimum <= floor, sells_only_from(mills, minimum, floor)
   claim have_same_figures(mills, minimum, floor)

@@ -27,18 +27,9 @@ spec fn wins_tie(minimum: Int, other: Int, if_unsold: Fraction) -> Bool {
   }
 }
 
-spec fn cover_valuations(offers: [Offer], mills: [Mill]) -> Bool {
-  offers.size > 0
-    and (every offer in offers { offer.is_exact(mills) and offer.minimum <= offers[0].minimum })
-    and every bidder in mills {
-      every outcome in bidder.outcomes {
-        outcome.bid < 0 or any offer in offers { offer.minimum == outcome.bid }
-      }
-    }
-}
-
 proof fn valuations_are_enough(mills: [Mill], offers: [Offer], attempts: [Attempt], terms: Terms) {
-  require cover_valuations(offers, mills), counts_trying_again(attempts, terms)
+  require auction.cover_valuations(offers, mills, terms.unsold_value),
+    counts_trying_again(attempts, terms)
   require every attempt in attempts { attempt.is_best_of(offers) and attempt.is_exact(mills) }
   claim every at in 0..attempts.size {
     every other: Cents {
@@ -46,16 +37,26 @@ proof fn valuations_are_enough(mills: [Mill], offers: [Offer], attempts: [Attemp
     }
   } by {
     waiting_is_below_top(mills, attempts, terms, offers[0].minimum, at)
-    no_better_minimum(mills, offers, attempts[at], other)
+    can_give_up(attempts, terms)
+    no_better_minimum(mills, offers, terms.unsold_value, attempts[at], other)
   }
 }
 
-proof fn no_better_minimum(mills: [Mill], offers: [Offer], attempt: Attempt, other: Cents) {
-  require cover_valuations(offers, mills), attempt.is_best_of(offers)
-  require is_at_most(attempt.if_unsold, offers[0].minimum)
+proof fn no_better_minimum(
+  mills: [Mill],
+  offers: [Offer],
+  unsold_value: Cents,
+  attempt: Attempt,
+  other: Cents,
+) {
+  require auction.cover_valuations(offers, mills, unsold_value), attempt.is_best_of(offers)
+  require is_at_least(attempt.if_unsold, unsold_value),
+    is_at_most(attempt.if_unsold, offers[0].minimum)
   claim worth_at(mills, other, attempt.if_unsold) <= attempt.worth.numerator.value()
 
-  if other > offers[0].minimum {
+  if expected.has_no_bid_above(mills, unsold_value - 1) {
+    selling_is_no_better(mills, unsold_value, other, attempt.if_unsold)
+  } else if other > offers[0].minimum {
     holding_back_is_no_better(mills, offers[0].minimum, other, attempt.if_unsold)
   } else {
     next_valuation_is_no_worse(mills, offers, other, attempt.if_unsold)
@@ -68,7 +69,9 @@ proof fn next_valuation_is_no_worse(
   minimum: Cents,
   if_unsold: Fraction,
 ) {
-  require cover_valuations(offers, mills), minimum <= offers[0].minimum
+  require auction.has_every_valuation(offers, mills),
+    every offer in offers { offer.is_exact(mills) }
+  require offers.size > 0, minimum <= offers[0].minimum
   decreases offers[0].minimum - minimum
   claim any offer in offers {
     offer.minimum >= minimum and worth_at(mills, minimum, if_unsold) <= worth_of(offer, if_unsold)
@@ -90,7 +93,19 @@ proof fn holding_back_is_no_better(mills: [Mill], top: Cents, other: Int, if_uns
   prove sold * if_unsold.numerator.value() <= sold * (top * if_unsold.denominator.value())
 }
 
-// Trying again is never worth more than the top valuation.
+proof fn selling_is_no_better(mills: [Mill], floor: Cents, other: Cents, if_unsold: Fraction) {
+  require expected.has_no_bid_above(mills, floor - 1), is_at_least(if_unsold, floor)
+  claim worth_at(mills, other, if_unsold) <= worth_at(mills, floor, if_unsold)
+
+  expected.proceeds_are_in_range(mills, floor, floor - 1)
+  expected.proceeds_are_in_range(mills, other, floor)
+  prove expected.unsold(mills, floor) == expected.whole(mills)
+    and expected.proceeds(mills, floor) == 0
+  sold = expected.whole(mills) - expected.unsold(mills, other)
+  prove sold * (floor * if_unsold.denominator.value()) <= sold * if_unsold.numerator.value()
+}
+
+// Trying again is never worth more than the top valuation, or the unsold value if that's higher.
 proof fn waiting_is_below_top(
   mills: [Mill],
   attempts: [Attempt],
@@ -98,7 +113,7 @@ proof fn waiting_is_below_top(
   top: Cents,
   at: Int,
 ) {
-  require 0 <= at < attempts.size, expected.has_no_bid_above(mills, top)
+  require 0 <= at < attempts.size, expected.has_no_bid_above(mills, top), terms.unsold_value <= top
   require counts_trying_again(attempts, terms),
     every attempt in attempts { attempt.is_exact(mills) }
   decreases attempts.size - at
@@ -120,7 +135,7 @@ proof fn worth_is_below_top(mills: [Mill], attempt: Attempt, top: Cents) {
 }
 
 proof fn waiting_adds_nothing(left: Fraction, worth: Fraction, terms: Terms, top: Cents) {
-  require is_left_after(left, worth, terms), is_at_most(worth, top)
+  require is_left_after(left, worth, terms), is_at_most(worth, top), terms.unsold_value <= top
   claim is_at_most(left, top)
 
   prove left.numerator.value() * worth.denominator.value()

@@ -42,7 +42,7 @@ pub proof fn net_value_by_first(mills: [Mill], minimums: [Int], terms: Terms) {
 
   spec later = minimums[1..]
   spec gain = if later.size == 0 {
-    0
+    terms.unsold_value
   } else {
     net_value(mills, later, terms) - terms.waiting_cost * whole(mills, later)
   }

@@ -70,8 +70,8 @@ proof fn raising_is_no_worse(mills: [Mill], minimum: Cents, raised: Int, if_unso
   }
 }
 
-proof fn is_not_too_low(mills: [Mill], offers: [Offer], attempt: Attempt) {
-  require cover_valuations(offers, mills), attempt.is_best_of(offers)
+proof fn is_not_too_low(mills: [Mill], offers: [Offer], unsold_value: Cents, attempt: Attempt) {
+  require auction.cover_valuations(offers, mills, unsold_value), attempt.is_best_of(offers)
   require is_at_most(attempt.if_unsold, offers[0].minimum)
   claim is_at_most(attempt.if_unsold, attempt.offer.minimum)
 
@@ -88,12 +88,13 @@ proof fn is_not_too_low(mills: [Mill], offers: [Offer], attempt: Attempt) {
 }
 
 proof fn none_is_too_low(mills: [Mill], offers: [Offer], attempts: [Attempt], terms: Terms) {
-  require cover_valuations(offers, mills), counts_trying_again(attempts, terms)
+  require auction.cover_valuations(offers, mills, terms.unsold_value),
+    counts_trying_again(attempts, terms)
   require every attempt in attempts { attempt.is_best_of(offers) and attempt.is_exact(mills) }
   claim every at in 0..attempts.size {
     is_at_most(attempts[at].if_unsold, attempts[at].offer.minimum)
   } by {
     waiting_is_below_top(mills, attempts, terms, offers[0].minimum, at)
-    is_not_too_low(mills, offers, attempts[at])
+    is_not_too_low(mills, offers, terms.unsold_value, attempts[at])
   }
 }
