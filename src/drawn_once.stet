@@ -10,7 +10,7 @@ import ./mill { Mill, no_bid }
 import ./plan { Terms }
 import ./rules
 
-part proofs/drawn_once, proofs/raising, proofs/splitting
+part proofs/drawn_once, proofs/out_of_reach, proofs/raising, proofs/splitting
 
 // Adds up `f` of the bids over every combination of mills that may turn up, each by its weight.
 // `later` has the bids of the mills that come after these.

@@ -350,8 +350,11 @@ fn best_attempt(offers: [Offer], if_unsold: Fraction) -> Attempt {
 // What next season's attempt is worth now. Nobody has to wait, so that's never less than the
 // unsold value.
 pub fn after_waiting(worth: Fraction, terms: Terms) -> Fraction {
+  spec gain = worth.numerator.value() - terms.waiting_cost * worth.denominator.value()
   claim is_left_after(result, worth, terms)
-  claim is_at_most(result, terms.unsold_value) or result.denominator == worth.denominator
+  claim is_at_most(result, terms.unsold_value)
+    == (gain <= terms.unsold_value * worth.denominator.value())
+  claim is_at_most(result, terms.unsold_value) or result.numerator.value() == gain
 
   cost = nat(terms.waiting_cost).mul(worth.denominator)
   left = worth.numerator.checked_sub(cost) else return Fraction.whole(terms.unsold_value)

@@ -102,6 +102,8 @@ fn try_each_minimum(edit known: Known, now: Beliefs, terms: Terms, left: Int) ->
     // Unless the offer is sure to sell, the later worth is out of `unsold` times `scale`. So if the
     // plan waits, the numerator of `if_unsold` already counts the chance of no sale.
     waits = not offer.unsold.is_zero() and terms.pays_to_wait(if_unsold)
+    prove waits == is_followed(offer, later, terms)
+    prove if waits { if_unsold.numerator.value() == waiting_gain(later, terms) }
     sold = offer.proceeds.mul(scale)
     numerator = if waits {
       sold.add(if_unsold.numerator)

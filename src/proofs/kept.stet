@@ -11,7 +11,6 @@ proof fn lessons_are_prices(start: Beliefs, minimums: [Int], count: Int) {
 
 // What the later minimums add to the net value of the attempt at `at`.
 spec fn gain(start: Beliefs, minimums: [Int], at: Int, later: [Int], terms: Terms) -> Int {
-  if later.size == 0 { return 0 }
   failed = drawn_once.lessons(start, minimums, at + 1)
   drawn_once.net_value(start, failed, later, terms)
     - terms.waiting_cost * drawn_once.whole(start, failed, later.size)
@@ -37,7 +36,13 @@ proof fn by_first_attempt(
 
   claim drawn_once.net_value(start, failed, [offer.minimum] + later, terms)
     == offer.proceeds.value() * span
-      + if offer.unsold.value() > 0 { gain(start, minimums, at, later, terms) } else { 0 }
+      + if later.size == 0 {
+        terms.unsold_value * offer.unsold.value()
+      } else if offer.unsold.value() > 0 {
+        gain(start, minimums, at, later, terms)
+      } else {
+        0
+      }
 
   drawn_once.net_value_by_first(start, failed, offer.minimum, later, terms)
   drawn_once.split_whole(start, failed, [offer.minimum], later.size)
@@ -92,7 +97,11 @@ proof fn worth_is_net_value(
   prove asked == [attempt.offer.minimum] + later
   span = drawn_once.seasons(start.attendances, later.size)
   by_first_attempt(attempt.offer, start, minimums, at, later, terms)
-  if attempt.if_unsold.numerator.value() > 0 and attempt.offer.unsold.value() > 0 {
+  if plan.is_at_most(attempt.if_unsold, terms.unsold_value) {
+    plan.can_give_up(attempts, terms)
+    prove later.size == 0 and attempt.if_unsold.equals(terms.unsold_value, 1)
+    worth_with_gain(attempt, terms.unsold_value * attempt.offer.unsold.value(), span)
+  } else if attempt.offer.unsold.value() > 0 {
     worth_is_net_value(attempts, start, minimums, terms, at + 1)
     prove later == plan.minimums_asked(attempts[at + 1..], terms) and later.size > 0
     net = drawn_once.net_value(start, drawn_once.lessons(start, minimums, at + 1), later, terms)
@@ -141,7 +150,11 @@ proof fn no_better_ending(
   prove minimums[at..end] == [attempt.offer.minimum] + later
   span = drawn_once.seasons(start.attendances, later.size)
   by_first_attempt(attempt.offer, start, minimums, at, later, terms)
-  if later.size > 0 and attempt.offer.unsold.value() > 0 {
+  if later.size == 0 {
+    plan.can_give_up(attempts, terms)
+    prove plan.is_at_least(attempt.if_unsold, terms.unsold_value)
+    worth_with_gain(attempt, terms.unsold_value * attempt.offer.unsold.value(), span)
+  } else if attempt.offer.unsold.value() > 0 {
     no_better_ending(attempts, start, minimums, terms, at + 1, end)
     net = drawn_once.net_value(start, drawn_once.lessons(start, minimums, at + 1), later, terms)
     plan.gain_is_at_most_left(

@@ -58,6 +58,7 @@ proof fn net_value_alike(
   claim net_value(start, failed, minimums, terms)
     == factor * net_value(start, other, minimums, terms)
 
+  given_alike(start, failed, factor, other, drawn => all_fail(start.attendances, drawn, minimums))
   given_alike(start, failed, factor, other, drawn => waits(start.attendances, drawn, minimums))
   total_alike(start, failed, factor, other, minimums, (bids, minimum) => rules.price(bids, minimum))
 }
@@ -158,7 +159,11 @@ pub proof fn holding_back_gains_nothing(
   require beliefs.are_bidding(mills, start.attendances, start.present)
   require minimum >= 0, expected.has_no_bid_above(mills, minimum - 1), later.size < count
   claim cleared(start, [minimum] + later, terms, count)
-    <= if later.size == 0 { 0 } else { cleared(start, later, terms, count) }
+    <= if later.size == 0 {
+      terms.unsold_value * whole(start, [], count)
+    } else {
+      cleared(start, later, terms, count)
+    }
 
   expected.proceeds_are_in_range(mills, minimum, minimum - 1)
   one_attempt(mills, start, [start], [], minimum)
@@ -166,10 +171,11 @@ pub proof fn holding_back_gains_nothing(
   always_fails(start, minimum)
   net_value_alike(start, [minimum], seasons(start.attendances, 1), [], later, terms)
   net_value_by_first(start, [], minimum, later, terms)
+  split_whole(start, [], [minimum], count - 1)
   seasons_add(start.attendances, 1, count - later.size - 1)
   prove net_value(start, [], [minimum] + later, terms)
     <= if later.size == 0 {
-      0
+      terms.unsold_value * whole(start, [], 1)
     } else {
       seasons(start.attendances, 1) * net_value(start, [], later, terms)
     }
@@ -206,6 +212,7 @@ pub proof fn shifted_net_value(
   require after.follows(before, failed), failed >= 0
   claim net_value(after, [], later, terms) == net_value(before, [failed], later, terms)
 
+  shifting(after, before, failed, [], drawn => all_fail(before.attendances, drawn, later))
   shifting(after, before, failed, [], drawn => waits(before.attendances, drawn, later))
   shifted_total(after, before, failed, later, (bids, minimum) => rules.price(bids, minimum))
 }

@@ -16,6 +16,10 @@ spec fn is_step(mills: [Mill], now: Beliefs, offer: Offer, next: Beliefs) -> Boo
     and (offer.unsold.value() == 0 or next.follows(now, offer.minimum))
 }
 
+spec fn giving_up_gain(now: Beliefs, offer: Offer, terms: Terms, left: Int) -> Int {
+  offer.unsold.value() * (terms.unsold_value * drawn_once.seasons(now.attendances, left - 1))
+}
+
 proof fn cleared_by_first(
   mills: [Mill],
   now: Beliefs,
@@ -31,7 +35,9 @@ proof fn cleared_by_first(
   require later.size == 0 or is_step(mills, now, offer, next)
   claim drawn_once.cleared(now, [offer.minimum] + later, terms, left)
     == offer.proceeds.value() * drawn_once.seasons(now.attendances, left - 1)
-      + if later.size > 0 and offer.unsold.value() > 0 {
+      + if later.size == 0 {
+        giving_up_gain(now, offer, terms, left)
+      } else if offer.unsold.value() > 0 {
         drawn_once.cleared(next, later, terms, left - 1)
           - terms.waiting_cost * drawn_once.whole(next, [], left - 1)
       } else {
@@ -50,10 +56,14 @@ proof fn cleared_by_first(
   }
 }
 
-// What the plan after a failure adds to the offer's proceeds.
-spec fn gain(offer: Offer, later: Best, terms: Terms) -> Int {
-  if offer.unsold.value() == 0 { return 0 }
-  max(later.worth.numerator.value() - terms.waiting_cost * later.worth.denominator.value(), 0)
+spec fn waiting_gain(later: Best, terms: Terms) -> Int {
+  later.worth.numerator.value() - terms.waiting_cost * later.worth.denominator.value()
+}
+
+// The offer may fail, and then waiting is worth more than giving up.
+spec fn is_followed(offer: Offer, later: Best, terms: Terms) -> Bool {
+  offer.unsold.value() > 0
+    and waiting_gain(later, terms) > terms.unsold_value * later.worth.denominator.value()
 }
 
 proof fn best_with_first(
@@ -72,11 +82,19 @@ proof fn best_with_first(
     is_step(mills, now, offer, next) and later.is_best(next, terms, left - 1)
   }
 
+  spec waits = is_followed(offer, later, terms)
   spec most = offer.proceeds.value() * drawn_once.seasons(now.attendances, left - 1)
-    + gain(offer, later, terms)
-  spec held = if gain(offer, later, terms) > 0 { later.held + 1 } else { 1 }
+    + if waits { waiting_gain(later, terms) } else { giving_up_gain(now, offer, terms, left) }
+  spec held = if waits { later.held + 1 } else { 1 }
   claim reaches(now, [offer.minimum] + later.minimums, held, terms, left, most)
   claim is_covered(now, offer.minimum, terms, left, most)
+
+  if left > 1 and offer.unsold.value() > 0 {
+    drawn_once.one_attempt(mills, now, [now], [], offer.minimum)
+    drawn_once.shifted_whole(next, now, offer.minimum, left - 1)
+    prove giving_up_gain(now, offer, terms, left)
+      == terms.unsold_value * later.worth.denominator.value()
+  }
 
   prove every other: List<Cents> {
     if other.size < left {
@@ -98,14 +116,32 @@ spec fn are_tried(
   most: Int,
 ) -> Bool {
   beliefs.are_bidding(mills, now.attendances, now.present)
-    and offers.size > 0
-    and expected.has_no_bid_above(mills, offers[0].minimum)
-    and (every offer in offers { is_covered(now, offer.minimum, terms, left, most) })
-    and every bidder in mills {
-      every outcome in bidder.outcomes {
-        outcome.bid < 0 or any offer in offers { offer.minimum == outcome.bid }
-      }
-    }
+    and auction.cover_valuations(offers, mills, terms.unsold_value)
+    and every offer in offers { is_covered(now, offer.minimum, terms, left, most) }
+}
+
+// Asking the first minimum and then giving up clears at least the unsold value.
+proof fn giving_up_is_covered(
+  mills: [Mill],
+  offers: [Offer],
+  now: Beliefs,
+  terms: Terms,
+  left: Int,
+  most: Int,
+) {
+  require are_tried(mills, offers, now, terms, left, most), left >= 1
+  claim terms.unsold_value * drawn_once.whole(now, [], left) <= most
+
+  top = offers[0]
+  span = drawn_once.seasons(now.attendances, left - 1)
+  expected.proceeds_are_in_range(mills, top.minimum, top.minimum)
+  prove terms.unsold_value * top.whole.value()
+    <= top.proceeds.value() + terms.unsold_value * top.unsold.value()
+  cleared_by_first(mills, now, top, now, [], terms, left)
+  prove drawn_once.cleared(now, [top.minimum] + [], terms, left) <= most
+  drawn_once.one_attempt(mills, now, [now], [], 0)
+  drawn_once.split_whole(now, [], [0], left - 1)
+  prove drawn_once.whole(now, [], left) == top.whole.value() * span
 }
 
 proof fn next_valuation_is_no_worse(
@@ -119,6 +155,7 @@ proof fn next_valuation_is_no_worse(
   later: List<Cents>,
 ) {
   require are_tried(mills, offers, now, terms, left, most.value()),
+    auction.has_every_valuation(offers, mills),
     first <= offers[0].minimum,
     later.size < left
   decreases offers[0].minimum - first
@@ -144,7 +181,10 @@ proof fn no_better_list(
   claim drawn_once.cleared(now, other, terms, left) <= most.value()
 
   later = other[1..]
-  if other[0] <= offers[0].minimum {
+  giving_up_is_covered(mills, offers, now, terms, left, most.value())
+  if expected.has_no_bid_above(mills, terms.unsold_value - 1) {
+    drawn_once.selling_gains_nothing(mills, now, other, terms, left)
+  } else if other[0] <= offers[0].minimum {
     next_valuation_is_no_worse(mills, offers, now, terms, left, most, other[0], later)
   } else {
     drawn_once.holding_back_gains_nothing(mills, now, other[0], later, terms, left)

@@ -233,7 +233,7 @@ pub proof fn net_value_by_first(
 ) {
   spec span = seasons(start.attendances, later.size)
   spec gain = if later.size == 0 {
-    0
+    terms.unsold_value * unsold(start, failed, [first])
   } else {
     net_value(start, failed + [first], later, terms)
       - terms.waiting_cost * (unsold(start, failed, [first]) * span)
@@ -245,6 +245,7 @@ pub proof fn net_value_by_first(
   one_has_no_wait(start, failed, first, terms.waiting_cost)
   if later.size > 0 {
     split_proceeds(start, failed, [first], later)
+    split_unsold(start, failed, [first], later)
     split_waiting(start, failed, [first], later, terms.waiting_cost)
   }
 }
