@@ -85,6 +85,9 @@ pub fn best(start: Beliefs, terms: Terms) -> List<Attempt> {
     }
   }
 
+  // The forest is never worse off for the plan than if it had simply kept the lot.
+  claim plan.is_at_least(result[0].worth, terms.unsold_value)
+
   found = search.best(start, terms)
   attempts = with_minimums(start, terms, found.minimums)
   prove plan.minimums_of(attempts) == found.minimums

@@ -153,6 +153,16 @@ pub fn best(mills: [Mill], terms: Terms) -> List<Attempt> {
   // The officer never sells a lot that it would have paid to keep.
   claim every attempt in result { attempt.never_undersells(mills) }
 
+  // Nobody is advised to take less than the lot is worth unsold.
+  claim every attempt in result { attempt.offer.minimum >= terms.unsold_value }
+
+  // The lot is either sold or kept, so it can't be worth more than the better of the two.
+  claim every top: Cents {
+    if expected.has_no_bid_above(mills, top) and terms.unsold_value <= top {
+      is_at_most(result[0].worth, top)
+    }
+  }
+
   // The minimum is a valuation that some mill can bring, or the unsold value if none reaches that.
   claim every attempt in result {
     auction.is_candidate(mills, attempt.offer.minimum, terms.unsold_value)
@@ -184,6 +194,7 @@ pub fn best(mills: [Mill], terms: Terms) -> List<Attempt> {
   proof no_better_plan(mills, attempts, terms)
   proof none_is_too_low(mills, offers, attempts, terms)
   proof can_give_up(attempts, terms)
+  proof counts_the_lot_once(mills, attempts, terms)
   proof lowest_are_chosen(mills, offers, terms.unsold_value, attempts)
   proof passing_over_changes_nothing(mills, attempts)
   attempts

@@ -16,9 +16,11 @@ part proofs/search
 // plan holds `held` of them before it gives up.
 pub data Best { minimums: List<Cents>, worth: Fraction, held: ProofOnly<Int> }
 
-// The plan clears its worth, and no list of minimums clears more.
+// The plan clears its worth, which is at least the unsold value, and no list of minimums clears
+// more.
 pub spec fn Best.is_best(self, now: Beliefs, terms: Terms, left: Int) -> Bool {
   @worth.denominator.value() == drawn_once.whole(now, [], left)
+    and plan.is_at_least(@worth, terms.unsold_value)
     and reaches(now, @minimums, @held, terms, left, @worth.numerator.value())
     and every other: List<Cents> {
       if 1 <= other.size <= left {
@@ -119,6 +121,7 @@ fn try_each_minimum(edit known: Known, now: Beliefs, terms: Terms, left: Int) ->
     }
   }
 
+  proof giving_up_is_covered(mills, offers, now, terms, left, most.value())
   proof valuations_are_enough(mills, offers, now, terms, left, most)
   worth = Fraction { numerator: most, denominator: offers[0].whole.mul(scale) }
   Best { minimums, worth, held: proof_only(held) }

@@ -188,6 +188,10 @@ proof fn compares_at_any_size(
 proof fn no_better_plan(start: Beliefs, found: search.Best, terms: Terms, worth: Fraction) {
   require found.is_best(start, terms, terms.attempts)
   require clears_at_most(start, [], found.minimums[..found.held], terms, worth)
+  claim plan.is_at_least(worth, terms.unsold_value) by {
+    compares_at_any_size(start, found.minimums[..found.held], terms, terms.attempts, worth)
+  }
+
   claim every other: List<Cents> {
     if 1 <= other.size <= terms.attempts { clears_at_most(start, [], other, terms, worth) }
   } by {

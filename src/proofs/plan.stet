@@ -141,3 +141,18 @@ proof fn waiting_adds_nothing(left: Fraction, worth: Fraction, terms: Terms, top
   prove left.numerator.value() * worth.denominator.value()
     <= top * worth.denominator.value() * left.denominator.value()
 }
+
+proof fn counts_the_lot_once(mills: [Mill], attempts: [Attempt], terms: Terms) {
+  require counts_trying_again(attempts, terms),
+    every attempt in attempts { attempt.is_exact(mills) }
+  claim every top: Cents {
+    if expected.has_no_bid_above(mills, top) and terms.unsold_value <= top {
+      is_at_most(attempts[0].worth, top)
+    }
+  } by {
+    if expected.has_no_bid_above(mills, top) and terms.unsold_value <= top {
+      waiting_is_below_top(mills, attempts, terms, top, 0)
+      worth_is_below_top(mills, attempts[0], top)
+    }
+  }
+}
