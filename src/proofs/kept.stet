@@ -70,9 +70,6 @@ proof fn worth_with_gain(attempt: Attempt, added: Int, span: Int) {
 
   prove attempt.worth.numerator.value() * span
     == offer.proceeds.value() * span * attempt.if_unsold.denominator.value() + counted
-  prove if added * attempt.if_unsold.denominator.value() <= counted {
-    net * attempt.if_unsold.denominator.value() <= attempt.worth.numerator.value() * span
-  }
 }
 
 proof fn worth_is_net_value(
@@ -99,7 +96,6 @@ proof fn worth_is_net_value(
   by_first_attempt(attempt.offer, start, minimums, at, later, terms)
   if plan.is_at_most(attempt.if_unsold, terms.unsold_value) {
     plan.can_give_up(attempts, terms)
-    prove later.size == 0 and attempt.if_unsold.equals(terms.unsold_value, 1)
     worth_with_gain(attempt, terms.unsold_value * attempt.offer.unsold.value(), span)
   } else if attempt.offer.unsold.value() > 0 {
     worth_is_net_value(attempts, start, minimums, terms, at + 1)

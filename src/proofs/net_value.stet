@@ -87,7 +87,6 @@ proof fn no_better_series(mills: [Mill], attempts: [Attempt], terms: Terms, othe
 
   first = attempts[0]
   later = other[1..]
-  prove expected.whole(mills) > 0
   series.net_value_by_first(mills, other, terms)
   if later.size > 0 {
     no_better_series(mills, attempts[1..], terms, later)

@@ -51,7 +51,6 @@ proof fn one_price_is_below(
     theirs = drawn[..last]
     each_falls_short(attendances, drawn, ceiling)
     one_more_bid(later, no_bid)
-    one_more_bid(later, valuation)
     one_price_is_below(others, theirs, [no_bid] + later, minimum, ceiling, f)
     if valuation < ceiling {
       one_price_is_below(others, theirs, [valuation] + later, minimum, ceiling, f)
@@ -189,8 +188,6 @@ pub proof fn selling_gains_nothing(
 
   total_is_below(start, minimums, ceiling, (bids, minimum) => rules.price(bids, minimum))
   given_at_most(start, _ => 0, drawn => waits(attendances, drawn, minimums))
-  given_scaled(start, [], _ => 0, 0, _ => 0)
-  prove waiting(start, [], minimums, terms.waiting_cost) >= 0
   prove net_value(start, [], minimums, terms) <= ceiling * whole(start, [], minimums.size)
   split_whole(start, [], minimums, count - minimums.size)
 }

@@ -99,6 +99,8 @@ proof fn selling_is_no_better(mills: [Mill], floor: Cents, other: Cents, if_unso
 
   expected.proceeds_are_in_range(mills, floor, floor - 1)
   expected.proceeds_are_in_range(mills, other, floor)
+
+  // The lot never sells at the floor.
   prove expected.unsold(mills, floor) == expected.whole(mills)
     and expected.proceeds(mills, floor) == 0
   sold = expected.whole(mills) - expected.unsold(mills, other)

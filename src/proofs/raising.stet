@@ -143,8 +143,6 @@ pub proof fn raising_loses_nothing(
   net_value_alike(start, [minimum], 1, [minimum + 1], later, terms)
   net_value_by_first(start, [], minimum, later, terms)
   net_value_by_first(start, [], minimum + 1, later, terms)
-  prove net_value(start, [], [minimum] + later, terms)
-    <= net_value(start, [], [minimum + 1] + later, terms)
 }
 
 // A minimum that no mill can reach only wastes a season.

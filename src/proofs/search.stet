@@ -92,6 +92,8 @@ proof fn best_with_first(
   if left > 1 and offer.unsold.value() > 0 {
     drawn_once.one_attempt(mills, now, [now], [], offer.minimum)
     drawn_once.shifted_whole(next, now, offer.minimum, left - 1)
+
+    // Giving up and waiting are weighed on the same scale.
     prove giving_up_gain(now, offer, terms, left)
       == terms.unsold_value * later.worth.denominator.value()
   }

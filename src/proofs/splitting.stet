@@ -40,8 +40,6 @@ proof fn split_waits(attendances: [Attendance], drawn: [Int], earlier: [Int], la
       waits(attendances, drawn, earlier) + all_fail(attendances, drawn, earlier)
     ) + all_fail(attendances, drawn, earlier) * waits(attendances, drawn, later)
 
-  prove (earlier + later)[1..] == earlier[1..] + later
-
   if earlier.size > 1 {
     split_waits(attendances, drawn, earlier[1..], later)
     seasons_add(attendances, earlier.size - 1, later.size)
