@@ -36,6 +36,7 @@ and in the options. Format the column as a number with no thousands separator, a
 | `-n`, `--attempts N` | The most times that the lot can be offered, up to 1000. The default is 3. |
 | `-m`, `--minimum PRICES` | Use your own minimums, to compare them with the best. Give one price, or one for each attempt, as in `52000/46000/40000`. |
 | `-k`, `--keep-valuations` | The mills keep their valuations from season to season. Without it, they value the lot afresh. |
+| `-u`, `--unsold-value AMOUNT` | What the lot is worth to the forest if the plan ends without a sale. The default is 0. |
 
 The report begins like this, and goes on with a section for each attempt:
 
@@ -55,9 +56,10 @@ The report begins like this, and goes on with a section for each attempt:
       Expected net value        49,425.24  exactly 1235631/25
 
 An attempt's section supposes that the attempt is held. Its *value of trying again* is the next
-attempt's net value less the cost of waiting, or 0 if the plan ends there. Its *net value* is its
-proceeds, plus the value of trying again times the chance of no sale. The exact chances total one,
-though the rounded ones may not. [NOTES.md](NOTES.md) has the model's assumptions.
+attempt's net value less the cost of waiting, or the unsold value if the plan ends there. Its *net
+value* is its proceeds, plus the value of trying again times the chance of no sale. The exact
+chances total one, though the rounded ones may not. [NOTES.md](NOTES.md) has the model's
+assumptions.
 
 Of the valuations that do best as a minimum, it recommends the lowest that isn't below that
 attempt's exact value of trying again.
@@ -73,6 +75,27 @@ with 141.
 
 Fifty mills with 100 valuations each take about two seconds, and five with 4,000 each take less than
 one. The fractions get longer with each attempt, so a thousand attempts print megabytes.
+
+## What an unsold lot is worth
+
+Timber that doesn't sell is still standing. With one attempt, the mills above are best asked 40,000.
+But if the stand is worth 45,000 to the forest, that clears 44,469, and 52,000 clears 50,219:
+
+    tmp/main examples/mills.csv -w 6000 -n 1 -u 45000
+
+The unsold value is the same in every season, and counts once, if the plan gives up or runs out of
+attempts. It works with or without `-k` and `--minimum`. The plan tries again only if the next
+attempt's net value, less the cost of waiting, is above the unsold value. If they're equal, it gives
+up.
+
+When the unsold value is above 0, each attempt's value of trying again is labelled `Value if
+unsold`, and the whole plan has the row `Expected unsold value`. That's the unsold value times the
+plan's chance of no sale. The plan's net value is its proceeds, less its cost of waiting, plus that
+row. Proceeds count only what a mill pays.
+
+**If no mill can bring the unsold value,** any sale would be a loss. The recommended minimum is then
+the unsold value itself, and the report shows no chance of a sale. With `-k` that can also happen at
+a later attempt, once the failures have ruled out the higher valuations.
 
 ## Mills that keep their valuations
 
@@ -95,9 +118,9 @@ Every figure in an attempt's section is given that all earlier attempts failed a
 shown, even after the plan gives up. So the value of trying again depends on this attempt's minimum.
 If an attempt is sure to sell, its failure teaches nothing, and the next has the same odds.
 
-Each recommended minimum is the best of the valuations that some mill can still bring, or 0 if no
-mill can ever turn up. Among equals it's the lowest that isn't below its own value of trying again,
-or the highest should they all be below it.
+Each recommended minimum is the best of the valuations that some mill can still bring, or the
+unsold value if none reaches that. Among equals it's the lowest that isn't below its own value of
+trying again, or the highest should they all be below it.
 
 **Size.** Count the different valuations that some mill can really bring. If that count to the power
 of the number of attempts is above 1,000,000, `-k` exits with 2, and says how many attempts would
@@ -107,9 +130,9 @@ five seconds if five mills share them out, or 45 if twenty do.
 
 ## What's proved and what's tested
 
-The proofs cover any mills, any waiting cost and every number of attempts that's allowed. They say
-that an answer is right, and not that one always comes, since a large enough sale runs out of
-memory. They rely on the claims of Stet's own libraries, such as those for big numbers.
+The proofs cover any mills, any waiting cost, any unsold value and every number of attempts that's
+allowed. They say that an answer is right, and not that one always comes, since a large enough sale
+runs out of memory. They rely on the claims of Stet's own libraries, such as those for big numbers.
 
 **Proved of the table**
 - A chance or an attendance is read as exactly the number that was written, and is refused only if
@@ -132,17 +155,20 @@ memory. They rely on the claims of Stet's own libraries, such as those for big n
 - All winning chances plus no sale total exactly one.
 - No minimum, to the cent, has a higher net value than the recommended one. The net value and the
   value of trying again are as described above.
-- The recommended minimum is never below the exact value of trying again, so the lot never sells for
-  less than that.
-- The recommended minimum is a valuation that some mill has a chance of bringing, or 0 if no mill
-  can turn up. Every lower valuation would do worse, or is below the value of trying again.
+- The recommended minimum is never below the exact value of trying again or the unsold value, so the
+  lot never sells for less than either.
+- The recommended minimum is a valuation that some mill has a chance of bringing, or the unsold
+  value if no mill can bring that much. Every lower valuation would do worse, or is below the value
+  of trying again.
 - A lower valuation that does equally well has the same chances and proceeds, so passing it over
   changes only the minimum.
 
 **Proved of the whole plan, without `-k`**
 - Each mill's chance, the chance of no sale, the proceeds and the cost of waiting are exactly what
   comes of holding the attempts in turn, until the lot sells or the plan ends (src/series.stet).
-- The chances total exactly one, and the net value is the proceeds less the cost of waiting.
+- The chances total exactly one, and the net value is the proceeds, less the cost of waiting, plus
+  the unsold value times the chance of no sale.
+- The recommended plan's net value is never above both the top valuation and the unsold value.
 - No other list of minimums within the attempts allowed has a higher net value than the recommended
   plan, even one that gives up sooner or later.
 
@@ -152,7 +178,9 @@ memory. They rely on the claims of Stet's own libraries, such as those for big n
   the valuations once, given that the earlier attempts failed, leaving out any that was sure to sell
   (src/drawn_once.stet). Its net value and value of trying again are as described above.
 - The whole plan's figures are exactly what comes of drawing the valuations once and holding the
-  attempts in turn. Its net value is the proceeds less the cost of waiting.
+  attempts in turn. Its net value is the proceeds, less the cost of waiting, plus the unsold value
+  times the chance of no sale.
+- The recommended plan's net value is never below the unsold value.
 - All winning chances plus no sale total exactly one, for each attempt and for the whole plan.
 - No other list of minimums, to the cent and within the attempts allowed, has a higher net value
   than the recommended plan, even one that gives up sooner or later.
@@ -164,7 +192,8 @@ memory. They rely on the claims of Stet's own libraries, such as those for big n
 - Giving the recommended minimums back gives every attempt the same figures.
 
 **Proved of the report's figures**
-- In a section, each label and each mill's name has its own figure.
+- In a section, each label and each mill's name has its own figure. The two labels for the unsold
+  value are used just when it's above 0.
 - The text after "exactly" has the figure's exact value.
 - The rounded text is the nearest cent or hundredth of a percent, with a half rounded up. The
   exceptions are <0.01% and >99.99%, for a chance that would wrongly look impossible or certain.
@@ -178,14 +207,15 @@ for a remainder, which would stop the program. The proofs that those steps keep 
   matching mills' names, and the rest of reading amounts of money.
 - Reading the options and passing them on, refusing an exponent in one, the error messages and the
   exit codes.
-- With `-k`, that each recommended minimum is a valuation that some mill can still bring, the choice
-  among equally good ones, and that it's the best for an attempt that the plan never reaches.
+- With `-k`, that each recommended minimum is a valuation that some mill can still bring or else the
+  unsold value, the choice among equally good ones, and that it's the best for an attempt that the
+  plan never reaches.
 - Counting the valuations for the limit on `-k`, and refusing a search that's too large.
 - Reading a list of prices, and that giving the minimums back prints the same report to the letter.
 - That a printed fraction is in its lowest terms.
 - The opening line for `-k`, the schedule at the top of the report, the sections' titles, which
   section goes under each, and the layout.
 
-Two tests run the whole command on generated tables and options, with and without `-k`, and compare
-every line of the report with a plain model's, which tries every combination of bids. One of them is
-aimed at equally good minimums. Two more try other lists of minimums for small sales.
+Two tests run the whole command on generated tables and options, with and without `-k` and `-u`, and
+compare every line of the report with a plain model's, which tries every combination of bids. One of
+them is aimed at equally good minimums. Two more try other lists of minimums for small sales.
