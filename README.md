@@ -168,7 +168,7 @@ runs out of memory. They rely on the claims of Stet's own libraries, such as tho
   comes of holding the attempts in turn, until the lot sells or the plan ends (src/series.stet).
 - The chances total exactly one, and the net value is the proceeds, less the cost of waiting, plus
   the unsold value times the chance of no sale.
-- The recommended plan's net value is never above both the top valuation and the unsold value.
+- The recommended plan's net value is at most the greater of the top valuation and the unsold value.
 - No other list of minimums within the attempts allowed has a higher net value than the recommended
   plan, even one that gives up sooner or later.
 
