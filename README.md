@@ -138,14 +138,14 @@ runs out of memory. They rely on the claims of Stet's own libraries, such as tho
 - A chance or an attendance is read as exactly the number that was written, and is refused only if
   it's above 1 or isn't in one of the three forms (src/ratio.stet).
 - A valuation with an exponent is never accepted.
-- Once its four cells are found, a row is accepted exactly if it has a name, an amount and a chance,
-  and an attendance too if it's its mill's first. A later row's has to be empty or the same.
+- Once its four cells are found, a row is accepted exactly if it has a name, a valuation, a chance
+  and an attendance. After a mill's first row, the attendance has to be empty or the same.
 - A row that's accepted adds its valuation and chance to its own mill, and changes no other. A
   mill's attendance is the one on its first row, and on any later row that gives one.
 - Once the rows are gathered, the table is accepted exactly if it has a mill, and each mill's
   chances total 1.
-- A mill stays away as often as its attendance says, and brings each valuation with its attendance
-  times the chance listed for it.
+- A mill stays away as often as its attendance says. Its chance of bidding a valuation is its
+  attendance times the chance listed for that valuation.
 
 **Proved of each attempt, without `-k`**
 - The winning chances, chance of no sale and expected proceeds are exactly what holding the auction
@@ -175,8 +175,9 @@ runs out of memory. They rely on the claims of Stet's own libraries, such as tho
 **Proved with `-k`**
 - The attendance and the chances of each valuation that the plan starts from are the table's.
 - Each attempt's winning chances, chance of no sale and proceeds are exactly what comes of drawing
-  the valuations once, given that the earlier attempts failed, leaving out any that was sure to sell
-  (src/drawn_once.stet). Its net value and value of trying again are as described above.
+  the valuations once, given that the earlier attempts failed (src/drawn_once.stet). An earlier
+  attempt that was sure to sell is left out. The net value and the value of trying again are as
+  described above.
 - The whole plan's figures are exactly what comes of drawing the valuations once and holding the
   attempts in turn. Its net value is the proceeds, less the cost of waiting, plus the unsold value
   times the chance of no sale.
@@ -184,7 +185,7 @@ runs out of memory. They rely on the claims of Stet's own libraries, such as tho
 - All winning chances plus no sale total exactly one, for each attempt and for the whole plan.
 - No other list of minimums, to the cent and within the attempts allowed, has a higher net value
   than the recommended plan, even one that gives up sooner or later.
-- Given the count of valuations, the attempts that fit are just those that the limit allows.
+- Once the valuations are counted, the number of attempts that fit the size limit is right.
 
 **Proved of your own minimums, with or without `-k`**
 - Each attempt asks its price as given, or the last one if there are too few, and its figures and
@@ -192,8 +193,8 @@ runs out of memory. They rely on the claims of Stet's own libraries, such as tho
 - Giving the recommended minimums back gives every attempt the same figures.
 
 **Proved of the report's figures**
-- In a section, each label and each mill's name has its own figure. The two labels for the unsold
-  value are used just when it's above 0.
+- In a section, each figure is beside the right label or mill's name. `Value if unsold` and
+  `Expected unsold value` appear exactly when the unsold value is above 0.
 - The text after "exactly" has the figure's exact value.
 - The rounded text is the nearest cent or hundredth of a percent, with a half rounded up. The
   exceptions are <0.01% and >99.99%, for a chance that would wrongly look impossible or certain.
@@ -207,14 +208,18 @@ for a remainder, which would stop the program. The proofs that those steps keep 
   matching mills' names, and the rest of reading amounts of money.
 - Reading the options and passing them on, refusing an exponent in one, the error messages and the
   exit codes.
-- With `-k`, that each recommended minimum is a valuation that some mill can still bring or else the
-  unsold value, the choice among equally good ones, and that it's the best for an attempt that the
+- With `-k`, that a recommended minimum isn't below the unsold value or the value of trying again.
+  That's only proved without `-k`.
+- With `-k`, that each recommended minimum is a valuation that some mill can still bring, or else
+  the unsold value.
+- With `-k`, the choice among equally good minimums, and the best minimum for an attempt that the
   plan never reaches.
 - Counting the valuations for the limit on `-k`, and refusing a search that's too large.
 - Reading a list of prices, and that giving the minimums back prints the same report to the letter.
 - That a printed fraction is in its lowest terms.
-- The opening line for `-k`, the schedule at the top of the report, the sections' titles, which
-  section goes under each, and the layout.
+- Putting the report together. That includes the schedule at the top, with each minimum and whether
+  to offer the lot again, the sections' titles, which section goes under each, the opening line for
+  `-k`, and the layout.
 
 Two tests run the whole command on generated tables and options, with and without `-k` and `-u`, and
 compare every line of the report with a plain model's, which tries every combination of bids. One of
