@@ -76,6 +76,33 @@ test "a mistake's line counts the line breaks inside cells" {
     == "line 4: the mill has no name"
 }
 
+fn hidden_row_at(line: Int) -> Text {
+  "line {line}: a stray quote may be hiding a row, "
+    + "since a cell has a line break and a row's worth of commas"
+}
+
+test "ditto marks that would hide a row are refused, at the line where the first one is" {
+  expect summary("""
+    mill,attendance,valuation,chance,notes
+    Alder,0.9,40000,1,phoned
+    Birch,0.5,46000,1,"
+    Cedar,0.5,75000,1,"
+
+    """)
+    == hidden_row_at(3)
+
+  rows = "Alder,phoned,0.9,40000,1\r\nBirch,\",0.5,46000,1\r\nCedar,\",0.5,75000,1\r\n"
+  expect summary("mill,notes,attendance,valuation,chance\r\n" + rows) == hidden_row_at(3)
+}
+
+test "a note may have several lines, or many commas, or be a ditto mark that's properly quoted" {
+  rows = "Alder,1,40000,1,\"phoned, keen,\nwants fir, not pine\"\n"
+    + "Birch,1,46000,1,\"fir, pine, larch, oak, ash\"\n"
+    + "Cedar,1,75000,1,\"\"\"\"\n"
+  expect summary("mill,attendance,valuation,chance,notes\n" + rows)
+    == "Alder: 4000000 x1; Birch: 4600000 x1; Cedar: 7500000 x1"
+}
+
 test "a name that can't be seen is no name" {
   expect summary(header + each("\u{200b}", "\u{feff}", " \u{2060}") + ",1,10,1\n")
     == "line 2: the mill has no name"
