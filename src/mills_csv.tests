@@ -188,3 +188,59 @@ test "only the cells of the four columns matter" (clutter: List<Clutter>) {
   plain = header + "Alder,1/2,10,25%\nBirch,1,7.50,1\nAlder,,20,75%\n"
   expect summary(cluttered(plain, clutter)) == "Alder: -1 x4, 1000 x1, 2000 x3; Birch: 750 x1"
 }
+
+type MillCount = Int where 1 <= it <= 4
+type NoteColumns = List<Size> where 1 <= it.size <= 3
+
+// The header and a row for each mill, with a column of notes at each of these places.
+fn noted_rows(mill_count: MillCount, note_columns: NoteColumns) -> List<List<Text>> {
+  var rows: List<List<Text>> = [columns]
+  for number in 1..=mill_count { rows.push(["Mill {number}", "1", "10", "1"]) }
+  for edit row in rows {
+    for at in note_columns { row.insert(at % (row.size + 1), "note") }
+  }
+
+  rows
+}
+
+// What may be typed in a cell by hand.
+table StrayQuote | text: Str {
+  ditto          | "\""
+  opening        | "\"as above"
+  closing        | "over 12\""
+}
+
+data Slip { row: u8, column: u8, quote: StrayQuote }
+
+// The first two quotes share a column, since a row then keeps the right number of cells.
+test "wherever stray quotes are typed, the table is refused or has every mill" (
+  mill_count: MillCount,
+  note_columns: NoteColumns,
+  first: Slip,
+  second: Slip,
+  others: List<Slip>,
+) {
+  var rows = noted_rows(mill_count, note_columns)
+  slips = [first, Slip { ..second, column: first.column }] + others.first_items(each(0..4))
+  for slip in slips {
+    edit row = rows[Int(slip.row) % rows.size]
+    row[Int(slip.column) % row.size] = slip.quote.text
+  }
+
+  line_break = each("\n", "\r\n")
+  mills = parse(rows.map(row => row.join(",")).join(line_break)) catch _ { return }
+  expect mills.size == mill_count
+}
+
+test "a cell is refused exactly if it has a line break and as many commas as the header" {
+  var rows = noted_rows(2, List.filled(each(1..=3), Size(2)))
+  rows.push(rows[0].map(_ => ""))
+  width = rows[0].size
+  row = each(0..rows.size)
+  commas = width - each(0, 1, 2)
+  line_break = each("", "\n", "\r\n", "\r")
+  rows[row][each(0..width)] = "\"{",".repeat(commas)}{line_break}\""
+
+  outcome = summary(rows.map(cells => cells.join(",")).join("\n"))
+  expect (outcome == hidden_row_at(row + 1)) == (line_break != "" and commas >= width - 1)
+}
