@@ -30,6 +30,7 @@
     `-k`.
 14. Proceeds count only what a mill pays. The unsold value counts exactly once, and only where the
     plan ends without a sale.
+15. No row of the table is lost inside a cell.
 
 ## Other rules
 - A valuation that equals the minimum buys the lot.
@@ -66,6 +67,9 @@
 - The table's columns may be in any order, but each of the four is named just once. Other columns
   are ignored, and so are empty rows and rows that only fill other columns. The header is the first
   line that has more than spaces and commas, and every later such line needs as many cells.
+- A lone carriage return counts as a line break in a cell that may hide a row. Such a cell is
+  reported before any other mistake in its row.
+- A table needn't end with a line break.
 - An amount with an exponent, by `e` or `E`, is refused even if it's exact. In a valuation that's a
   mistake in the table, and in `--waiting-cost`, `--unsold-value` or `--minimum` it's a wrong
   option. A chance may not have one either.

@@ -30,6 +30,11 @@ as `0.75`, `75%` or `3/4`. Amounts have up to two decimal places and no commas, 
 show whether digits were lost. So any amount with an exponent (`e` or `E`) is refused, in the table
 and in the options. Format the column as a number with no thousands separator, and save it again.
 
+**Don't type ditto marks.** A `"` opens a cell that runs on to the next one, and the table can't show
+whether that's one long note or a lost row. So a cell in any row or column is refused if it has a
+line break and at least as many commas as separate the header's cells, which is four for five
+columns. The message names the line where its row begins. Other notes of several lines are accepted.
+
 | Option | Meaning |
 |-|-|
 | `-w`, `--waiting-cost AMOUNT` | What it costs to wait another season. It's required. |
@@ -204,8 +209,8 @@ use a greatest common divisor from a library that doesn't prove it. Each divisio
 for a remainder, which would stop the program. The proofs that those steps keep a value rest on that.
 
 **Only tested**
-- Splitting the table into rows, finding each column, passing on every row that isn't empty,
-  matching mills' names, and the rest of reading amounts of money.
+- Splitting the table into rows, refusing a cell that may hide one, finding each column, passing on
+  every row that isn't empty, matching mills' names, and the rest of reading amounts of money.
 - Reading the options and passing them on, refusing an exponent in one, the error messages and the
   exit codes.
 - With `-k`, that a recommended minimum isn't below the unsold value or the value of trying again.

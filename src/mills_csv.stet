@@ -64,9 +64,11 @@ fn read_rows(text: Str) -> List<Row> {
   if not next_filled(edit reader) { fail no_header() }
 
   width = reader.row.size
+  refuse_hidden_row(reader, width)
   places = columns.map(column => find_column(reader, column))
   var rows = List<Row>()
   while next_filled(edit reader) {
+    refuse_hidden_row(reader, width)
     if reader.row.size != width {
       fail at_line(reader.line, "a row has a different number of cells than the header")
     }
@@ -88,6 +90,17 @@ fn next_filled(edit reader: csv.Reader) -> Bool {
   }
 
   false
+}
+
+// Two stray quotes, such as ditto marks, make one cell of all that's between them. If they're in
+// the same column, the row still has `width` cells, so only that cell's commas give it away.
+fn refuse_hidden_row(reader: csv.Reader, width: Size) {
+  if reader.row.any(cell => (cell.has('\n') or cell.has('\r')) and cell.count(",") >= width - 1) {
+    fail at_line(
+      reader.line,
+      "a stray quote may be hiding a row, since a cell has a line break and a row's worth of commas",
+    )
+  }
 }
 
 fn find_column(header: csv.Reader, column: Str) -> Size {

@@ -228,8 +228,9 @@ test "wherever stray quotes are typed, the table is refused or has every mill" (
   }
 
   line_break = each("\n", "\r\n")
-  mills = parse(rows.map(row => row.join(",")).join(line_break)) catch _ { return }
-  expect mills.size == mill_count
+  text = rows.map(row => row.join(",")).join(line_break)
+  lost_without_warning = (mill_count - parse(text).size) catch _ { 0 }
+  expect lost_without_warning == 0
 }
 
 test "a cell is refused exactly if it has a line break and as many commas as the header" {
