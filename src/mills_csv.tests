@@ -19,6 +19,12 @@ test "names match beyond ASCII, and the mills stay in the order that they first 
   expect summary(header + rows) == "Öhman: 1000 x1, 2000 x1; Ohman: 3000 x1"
 }
 
+test "a mill that's listed twice is refused, even with a space that can't be seen in its name" {
+  twin = each("Alder Creek", "Alder\u{a0}Creek", "Alder Creek\u{200b}")
+  expect summary(header + "Alder Creek,0.5,60000,1\n{twin},0.5,60000,1\nBirch,0.5,46000,1\n")
+    == "line 2: the chances for Alder Creek total 2, and not 1"
+}
+
 test "only a mill's first row needs its attendance" {
   expect summary(header + "Alder,1,10,1/2\nAlder,,20,1/2\n") == "Alder: 1000 x1, 2000 x1"
   expect summary(header + "Alder,,10,1/2\nAlder,1,20,1/2\n")

@@ -629,3 +629,47 @@ test "an unsold value of 0 leaves the report as it is" with scenarios {
 
   expect_report(three_mills, each("-w 6000 -n 2 -k -u 0", "-w 6000 -n 2 -k"), expected)
 }
+
+test "names that differ only in spaces and unseen characters are one mill's" with scenarios {
+  mills = header
+    + "Alder Creek,0.5,60000,1/4\n"
+    + "alder\u{a0} creek,,52000,1/4\n"
+    + "Alder Creek \u{200b},0.5,48000,1/4\n"
+    + "\u{feff}Al\u{ad}der \u{2060} Creek\u{200e},,40000,1/4\n"
+    + "AlderCreek,0.5,46000,1\n"
+  expected = """
+    Attempt    Minimum  If unsold
+          1  46,000.00  offer it again next season
+          2  46,000.00  no attempts are left
+
+    The whole plan
+      Sale                         90.23%  exactly 231/256
+        to Alder Creek             49.22%  exactly 63/128
+        to AlderCreek              41.02%  exactly 105/256
+      No sale                       9.77%  exactly 25/256
+      Expected proceeds         41,507.81  exactly 664125/16
+      Expected cost of waiting   1,875.00  exactly 1875
+      Expected net value        39,632.81  exactly 634125/16
+
+    Attempt 1, at a minimum of 46,000.00
+      Sale                      68.75%  exactly 11/16
+        to Alder Creek          37.50%  exactly 3/8
+        to AlderCreek           31.25%  exactly 5/16
+      No sale                   31.25%  exactly 5/16
+      Expected proceeds      31,625.00  exactly 31625
+      Value of trying again  25,625.00  exactly 25625
+      Expected net value     39,632.81  exactly 634125/16
+
+    Attempt 2, at a minimum of 46,000.00
+      Sale                      68.75%  exactly 11/16
+        to Alder Creek          37.50%  exactly 3/8
+        to AlderCreek           31.25%  exactly 5/16
+      No sale                   31.25%  exactly 5/16
+      Expected proceeds      31,625.00  exactly 31625
+      Value of trying again       0.00  exactly 0
+      Expected net value     31,625.00  exactly 31625
+
+    """
+
+  expect_report(mills, "-w 6000 -n 2", expected)
+}
