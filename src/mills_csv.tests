@@ -251,3 +251,64 @@ test "a cell is refused exactly if it has a line break and as many commas as the
   outcome = summary(rows.map(cells => cells.join(",")).join("\n"))
   expect (outcome == hidden_row_at(row + 1)) == (line_break != "" and commas >= width - 1)
 }
+
+// The last two only look like an a and like nothing, so they tell mills apart.
+table Letter | text: Str  | plain: Str {
+  small      | "a"        | "a"
+  capital    | "A"        | "a"
+  accented   | "Ö"        | "ö"
+  in_two     | "o\u{308}" | "ö"
+  cyrillic   | "\u{430}"  | "\u{430}"
+  separator  | "\u{2063}" | "\u{2063}"
+}
+
+const spaces =
+  " \t\n\r\u{b}\u{c}\u{85}\u{a0}\u{1680}\u{2000}\u{2009}\u{2028}\u{202f}\u{205f}\u{3000}"
+
+const unseen = "\u{ad}\u{200b}\u{200c}\u{200d}\u{200e}\u{200f}\u{2060}\u{feff}"
+
+type Keystroke = letter(Letter) | space(u8) | unseen(u8)
+
+fn one_of(choices: Str, choice: u8) -> Text {
+  chars = choices.char_list()
+  "{chars[Int(choice) % chars.size]}"
+}
+
+// Returns the name as it's typed, and in lower case with one space between words.
+fn spellings(keystrokes: [Keystroke]) -> (Text, Text) {
+  var typed = "", plain = ""
+  for keystroke in keystrokes {
+    match keystroke {
+      :letter(letter) => {
+        typed += letter.text
+        plain += letter.plain
+      }
+      :space(choice) => {
+        typed += one_of(spaces, choice)
+        plain += " "
+      }
+      :unseen(choice) => typed += one_of(unseen, choice)
+    }
+  }
+
+  (typed, plain.words().list().join(" "))
+}
+
+// The second name is the plain form of the first, or of the first with a keystroke left out.
+test "two names are one mill's exactly if they have the same plain form" (
+  keystrokes: List<Keystroke>,
+) {
+  (typed, plain) = spellings(keystrokes)
+  left_out = each(0..=keystrokes.size)
+  (_, other) = spellings(keystrokes[..left_out] + keystrokes[min(left_out + 1, keystrokes.size)..])
+  if plain == "" or other == "" { return }
+
+  rows = "\"{typed}\",1,10,1\n{other},1,20,1\n"
+  first = unicode.trim(typed)
+  expect summary(header + rows)
+    == if other == plain {
+      "line 2: the chances for {first} total 2, and not 1"
+    } else {
+      "{first}: 1000 x1; {other}: 2000 x1"
+    }
+}
