@@ -6,6 +6,9 @@
   unsold, against rules 5, 9 and 12. So the minimum is the unsold value itself, which no mill
   reaches, and the plan gives up. With `-k` that can also happen at a later attempt, once the
   failures have ruled out the higher valuations.
+- Is a name that has only soft hyphens or marks of direction (U+00AD, U+200E, U+200F) a name? They're
+  only said to be ignored when names are compared, so it's accepted, and all such names are one
+  mill's. A name of nothing but spaces and zero-width characters is refused.
 
 ## Rules that must always hold
 1. A lot never sells below its minimum, or above the winner's valuation.
@@ -31,6 +34,8 @@
 14. Proceeds count only what a mill pays. The unsold value counts exactly once, and only where the
     plan ends without a sale.
 15. No row of the table is lost inside a cell.
+16. Names are one mill's if they differ only in case, in surrounding spaces, in the unseen characters
+    that README.md lists, or in the kind or length of a run of white space.
 
 ## Other rules
 - A valuation that equals the minimum buys the lot.
@@ -62,8 +67,8 @@
 - No mill is expected to have thousands of valuations. Such a table is answered exactly, but slowly.
 - A plan that gives up still shows the later attempts, in case the lot is offered again anyway.
   They don't count toward the whole plan's figures.
-- Rows whose mill names differ only in case or in surrounding spaces are one mill's. If a mill lists
-  a valuation twice, the chances add up. A later row that gives its attendance has to agree.
+- If a mill lists a valuation twice, the chances add up. A later row that gives its attendance has
+  to agree.
 - The table's columns may be in any order, but each of the four is named just once. Other columns
   are ignored, and so are empty rows and rows that only fill other columns. The header is the first
   line that has more than spaces and commas, and every later such line needs as many cells.

@@ -26,6 +26,11 @@ the chance of that valuation if it does, and a mill's chances have to total exac
 as `0.75`, `75%` or `3/4`. Amounts have up to two decimal places and no commas, so `52,000` and
 `52.000` are both refused.
 
+**Spell each mill's name one way.** When names are compared, the unseen characters U+00AD, U+200B to
+U+200F, U+2060 and U+FEFF are ignored, and then any run of white space inside a name counts as one
+space. Case and surrounding spaces are ignored too, and the report shows the first row's spelling.
+Other look-alikes, such as a Latin and a Cyrillic A, stay different mills and bid against each other.
+
 **Save amounts as plain numbers.** A spreadsheet may save 123,456 as `1.23E+05`, and the table can't
 show whether digits were lost. So any amount with an exponent (`e` or `E`) is refused, in the table
 and in the options. Format the column as a number with no thousands separator, and save it again.

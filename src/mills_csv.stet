@@ -150,7 +150,7 @@ spec fn Row.is_right(self, earlier: read Listing?) -> Bool {
 }
 
 fn add_row(edit by_name: Map<Text, Listing>, row: Row) {
-  spec mill_key = unicode.name_key(row.name)
+  spec mill_key = key_of(row.name)
   claim succeeds == row.is_right((old by_name).get(mill_key))
   claim if succeeds {
     by_name.get(mill_key) is some(after) and after.adds(row, (old by_name).get(mill_key))
@@ -164,7 +164,7 @@ fn add_row(edit by_name: Map<Text, Listing>, row: Row) {
   name = row.name
   if name.is_blank() { fail at_line(row.line, "the mill has no name") }
 
-  key = unicode.name_key(name)
+  key = key_of(name)
   edit listing = by_name.get_or_insert_by(key, () => {
     Listing { name, line: row.line, attendance: row.read_chance(row.attendance, "attendance") }
   })
@@ -178,6 +178,23 @@ fn add_row(edit by_name: Map<Text, Listing>, row: Row) {
   price = money.parse(row.valuation)
     else fail row.bad_cell(row.valuation, "valuation", "an amount such as 52000 or 52000.50")
   listing.valuations.push(Valuation { price, chance: row.read_chance(row.chance, "chance") })
+}
+
+// Two names are one mill's if they have the same key. It leaves out soft hyphens, zero-width
+// characters and marks of direction, and then has one space for each run of white space.
+fn key_of(name: Str) -> Text {
+  var seen = ""
+  for char in name.chars {
+    if char is '\u{ad}' | '\u{200b}'..='\u{200f}' | '\u{2060}' | '\u{feff}' { continue }
+
+    if not char.is_space() {
+      seen.push_char(char)
+    } else if not seen.ends_with(" ") {
+      seen.push(' ')
+    }
+  }
+
+  unicode.name_key(seen)
 }
 
 fn Row.read_chance(self, cell: Str, column: Str) -> Fraction {
