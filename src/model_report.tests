@@ -162,7 +162,7 @@ fn lay_out(overall: [Text], sections: [Section]) -> List<Text> {
   lines.push("The whole plan")
   lines.extend(overall)
   for at, section in sections {
-    anyway = at > 0 and not sections[at - 1].tries_again
+    anyway = sections[..at].any(earlier => not earlier.tries_again)
     aside = if anyway { ", if the lot is offered again anyway" } else { "" }
     lines.push("Attempt {at + 1}, at a minimum of {in_hundredths(section.minimum)}{aside}")
     lines += section.lines

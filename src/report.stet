@@ -80,14 +80,33 @@ pub fn write_kept(start: Beliefs, attempts: [Attempt], terms: Terms) -> Text {
 // The mills are only needed for their names.
 fn lay_out(mills: [Mill], attempts: [Attempt], terms: Terms, overall: [Figure]) -> Text {
   var sections: List<Text> = [schedule(attempts, terms), section("The whole plan", overall)]
-  for at, attempt in attempts {
-    is_given_up = at > 0 and not attempts[at - 1].tries_again(terms)
-    aside = if is_given_up { ", if the lot is offered again anyway" } else { "" }
-    title = "Attempt {at + 1}, at a minimum of {minimum_text(attempt)}{aside}"
-    sections.push(section(title, attempt_figures(mills, attempt, terms.unsold_value)))
+  for at, title in titles(attempts, terms) {
+    sections.push(section(title, attempt_figures(mills, attempts[at], terms.unsold_value)))
   }
 
   sections.join("\n")
+}
+
+fn titles(attempts: [Attempt], terms: Terms) -> List<Text> {
+  // The whole plan's figures count this many attempts. The others say that they're no part of it.
+  spec held = plan.minimums_asked(attempts, terms).size
+  claim result.size == attempts.size
+  claim every at in 0..result.size { is_title(result[at], at + 1, attempts[at], at < held) }
+
+  var found = List<Text>()
+  for at, attempt in attempts {
+    is_given_up = at > 0 and not attempts[at - 1].tries_again(terms)
+    aside = if is_given_up { ", if the lot is offered again anyway" } else { "" }
+    found.push("Attempt {at + 1}, at a minimum of {minimum_text(attempt)}{aside}")
+  }
+
+  found
+}
+
+spec fn is_title(text: [u8], number: Int, attempt: Attempt, is_held: Bool) -> Bool {
+  plain =
+    "Attempt " + decimal(number) + ", at a minimum of " + printed.hundredths(attempt.offer.minimum)
+  text == if is_held { plain } else { plain + ", if the lot is offered again anyway" }
 }
 
 fn schedule(attempts: [Attempt], terms: Terms) -> Text {
