@@ -36,6 +36,8 @@
 15. No row of the table is lost inside a cell.
 16. Names are one mill's if they differ only in case, in surrounding spaces, in the unseen characters
     that README.md lists, or in the kind or length of a run of white space.
+17. An attempt's title ends with ", if the lot is offered again anyway" exactly when the plan gave up
+    at some earlier attempt.
 
 ## Other rules
 - A valuation that equals the minimum buys the lot.
@@ -66,7 +68,8 @@
   and valuations below the unsold value are counted.
 - No mill is expected to have thousands of valuations. Such a table is answered exactly, but slowly.
 - A plan that gives up still shows the later attempts, in case the lot is offered again anyway.
-  They don't count toward the whole plan's figures.
+  They don't count toward the whole plan's figures. The schedule at the top says what to do if each
+  of them fails, which may be to offer the lot again.
 - If a mill lists a valuation twice, the chances add up. A later row that gives its attendance has
   to agree.
 - The table's columns may be in any order, but each of the four is named just once. Other columns

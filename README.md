@@ -69,7 +69,8 @@ An attempt's section supposes that the attempt is held. Its *value of trying aga
 attempt's net value less the cost of waiting, or the unsold value if the plan ends there. Its *net
 value* is its proceeds, plus the value of trying again times the chance of no sale. The exact
 chances total one, though the rounded ones may not. [NOTES.md](NOTES.md) has the model's
-assumptions.
+assumptions. Every attempt after the plan first gives up has ", if the lot is offered again anyway"
+in its title, and doesn't count toward the whole plan.
 
 Of the valuations that do best as a minimum, it recommends the lowest that isn't below that
 attempt's exact value of trying again.
@@ -205,6 +206,8 @@ runs out of memory. They rely on the claims of Stet's own libraries, such as tho
 **Proved of the report's figures**
 - In a section, each figure is beside the right label or mill's name. `Value if unsold` and
   `Expected unsold value` appear exactly when the unsold value is above 0.
+- An attempt's title has its number and its minimum. It ends with ", if the lot is offered again
+  anyway" exactly when the plan gave up at some earlier attempt.
 - The text after "exactly" has the figure's exact value.
 - The rounded text is the nearest cent or hundredth of a percent, with a half rounded up. The
   exceptions are <0.01% and >99.99%, for a chance that would wrongly look impossible or certain.
@@ -228,8 +231,8 @@ for a remainder, which would stop the program. The proofs that those steps keep 
 - Reading a list of prices, and that giving the minimums back prints the same report to the letter.
 - That a printed fraction is in its lowest terms.
 - Putting the report together. That includes the schedule at the top, with each minimum and whether
-  to offer the lot again, the sections' titles, which section goes under each, the opening line for
-  `-k`, and the layout.
+  to offer the lot again, which section goes under each title, the opening line for `-k`, and the
+  layout.
 
 Two tests run the whole command on generated tables and options, with and without `-k` and `-u`, and
 compare every line of the report with a plain model's, which tries every combination of bids. One of

@@ -93,11 +93,20 @@ fn titles(attempts: [Attempt], terms: Terms) -> List<Text> {
   claim result.size == attempts.size
   claim every at in 0..result.size { is_title(result[at], at + 1, attempts[at], at < held) }
 
-  var found = List<Text>()
+  var found = List<Text>(), is_given_up = false
   for at, attempt in attempts {
-    is_given_up = at > 0 and not attempts[at - 1].tries_again(terms)
+    invariant if is_given_up {
+      held <= at
+    } else {
+      held == at + plan.minimums_asked(attempts[at..], terms).size
+    }
+
+    invariant found.size == at
+      and every done in 0..at { is_title(found[done], done + 1, attempts[done], done < held) }
+
     aside = if is_given_up { ", if the lot is offered again anyway" } else { "" }
     found.push("Attempt {at + 1}, at a minimum of {minimum_text(attempt)}{aside}")
+    is_given_up = is_given_up or not attempt.tries_again(terms)
   }
 
   found
