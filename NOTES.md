@@ -1,11 +1,6 @@
 # Notes
 
 ## Open questions about the spec
-- What should be recommended when the unsold value is above every valuation that a mill can bring?
-  The ticket for `-u` doesn't say. Any valuation would then sell the lot for less than it's worth
-  unsold, against rules 5, 9 and 12. So the minimum is the unsold value itself, which no mill
-  reaches, and the plan gives up. With `-k` that can also happen at a later attempt, once the
-  failures have ruled out the higher valuations.
 - Is a name that has only soft hyphens or marks of direction (U+00AD, U+200E, U+200F) a name? They're
   only said to be ignored when names are compared, so it's accepted, and all such names are one
   mill's. A name of nothing but spaces and zero-width characters is refused.
@@ -47,6 +42,7 @@
 - With `-k`, only the valuations that some mill can still bring count, given the failures so far. Of
   those that do equally well, it's the lowest that isn't below its own value of trying again, or the
   highest should they all be below it.
+- A minimum that's below its value if unsold gets no warning.
 - A price given by `--minimum` is used as given, however low, and a list needn't fall. Its last price
   is repeated for the attempts that are left. More prices than attempts is a wrong option, which is
   reported before the table is read.

@@ -73,7 +73,7 @@ assumptions. Every attempt after the plan first gives up has ", if the lot is of
 in its title, and doesn't count toward the whole plan.
 
 Of the valuations that do best as a minimum, it recommends the lowest that isn't below that
-attempt's exact value of trying again.
+attempt's exact value of trying again. Without `-k` there's always one.
 
 Each price given by `--minimum` is used however low it is, and the prices needn't fall. The last is
 repeated if there are fewer prices than attempts, and more prices than attempts is a wrong option.
@@ -132,6 +132,13 @@ If an attempt is sure to sell, its failure teaches nothing, and the next has the
 Each recommended minimum is the best of the valuations that some mill can still bring, or the
 unsold value if none reaches that. Among equals it's the lowest that isn't below its own value of
 trying again, or the highest should they all be below it.
+
+**With `-k`, a recommended minimum can be below its value of trying again.** That happens only when
+every minimum that does best is below its own, and the report gives no warning. A failure at a higher
+minimum is worse news, so raising the minimum can lower the value of trying again, and the plan then
+clears less. It's rare, and has been seen for five or six like mills that come always or nearly
+always, with many valuations bunched at the low end. One such sale is best begun at 40,000, though
+trying again is worth 40,293.77.
 
 **Size.** Count the different valuations that some mill can really bring. If that count to the power
 of the number of attempts is above 1,000,000, `-k` exits with 2, and says how many attempts would
@@ -221,8 +228,8 @@ for a remainder, which would stop the program. The proofs that those steps keep 
   every row that isn't empty, matching mills' names, and the rest of reading amounts of money.
 - Reading the options and passing them on, refusing an exponent in one, the error messages and the
   exit codes.
-- With `-k`, that a recommended minimum isn't below the unsold value or the value of trying again.
-  That's only proved without `-k`.
+- With `-k`, that a recommended minimum isn't below the unsold value. That's tried on small sales,
+  and only proved without `-k`.
 - With `-k`, that each recommended minimum is a valuation that some mill can still bring, or else
   the unsold value.
 - With `-k`, the choice among equally good minimums, and the best minimum for an attempt that the

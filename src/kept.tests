@@ -119,6 +119,16 @@ test "no list of minimums clears more than the plan's, which clears what it says
   expect as_exact(attempts[0].worth.numerator, attempts[0].worth.denominator) == most
 }
 
+test "no recommended minimum is below the unsold value" (
+  market: Market,
+  waiting_cost: Cost,
+  seasons: Seasons,
+  unsold_value: UnsoldValue,
+) {
+  terms = Terms { attempts: seasons, waiting_cost, unsold_value }
+  expect best(Beliefs.of(market.mills()), terms).all(each => each.offer.minimum >= unsold_value)
+}
+
 test "a million lists of minimums fit, but no more" {
   expect [0, 1, 2, 10, 31, 32, 100, 101, 1000, 1001, 1_000_000, 1_000_001].map(count => {
     attempts_that_fit(count, 1000)

@@ -739,3 +739,73 @@ test "with -k too, a title shows that the plan gave up two attempts before" with
     ]
   })
 }
+
+test "with -k, the only best minimum may be below its value of trying again" with scenarios {
+  hundreds = [400, 402, 405, 408, 410, 414, 419, 424, 430, 437, 446, 457, 471, 490, 518, 569, 693]
+  var mills: Text = header
+  for number in 1..=5 {
+    for at, price in hundreds {
+      mills += "Mill {number},1,{price * 100},{if at == 0 { "0.2" } else { "0.05" }}\n"
+    }
+  }
+
+  expected = """
+    Mills keep their valuations from season to season.
+
+    Attempt    Minimum  If unsold
+          1  40,000.00  offer it again next season
+          2  40,000.00  offer it again next season
+          3  40,000.00  no attempts are left
+
+    The whole plan
+      Sale                        100.00%  exactly 1
+        to Mill 1                  20.00%  exactly 1/5
+        to Mill 2                  20.00%  exactly 1/5
+        to Mill 3                  20.00%  exactly 1/5
+        to Mill 4                  20.00%  exactly 1/5
+        to Mill 5                  20.00%  exactly 1/5
+      No sale                       0.00%  exactly 0
+      Expected proceeds         46,293.77  exactly 92587543/2000
+      Expected cost of waiting       0.00  exactly 0
+      Expected net value        46,293.77  exactly 92587543/2000
+
+    Attempt 1, at a minimum of 40,000.00
+      Sale                     100.00%  exactly 1
+        to Mill 1               20.00%  exactly 1/5
+        to Mill 2               20.00%  exactly 1/5
+        to Mill 3               20.00%  exactly 1/5
+        to Mill 4               20.00%  exactly 1/5
+        to Mill 5               20.00%  exactly 1/5
+      No sale                    0.00%  exactly 0
+      Expected proceeds      46,293.77  exactly 92587543/2000
+      Value of trying again  40,293.77  exactly 80587543/2000
+      Expected net value     46,293.77  exactly 92587543/2000
+
+    Attempt 2, at a minimum of 40,000.00
+      Sale                     100.00%  exactly 1
+        to Mill 1               20.00%  exactly 1/5
+        to Mill 2               20.00%  exactly 1/5
+        to Mill 3               20.00%  exactly 1/5
+        to Mill 4               20.00%  exactly 1/5
+        to Mill 5               20.00%  exactly 1/5
+      No sale                    0.00%  exactly 0
+      Expected proceeds      46,293.77  exactly 92587543/2000
+      Value of trying again  40,293.77  exactly 80587543/2000
+      Expected net value     46,293.77  exactly 92587543/2000
+
+    Attempt 3, at a minimum of 40,000.00
+      Sale                     100.00%  exactly 1
+        to Mill 1               20.00%  exactly 1/5
+        to Mill 2               20.00%  exactly 1/5
+        to Mill 3               20.00%  exactly 1/5
+        to Mill 4               20.00%  exactly 1/5
+        to Mill 5               20.00%  exactly 1/5
+      No sale                    0.00%  exactly 0
+      Expected proceeds      46,293.77  exactly 92587543/2000
+      Value of trying again       0.00  exactly 0
+      Expected net value     46,293.77  exactly 92587543/2000
+
+    """
+
+  expect_report(mills, "-w 6000 -n 3 -k", expected)
+}
