@@ -222,40 +222,37 @@ fn offer_below(
     nat(0)
   }
 
-  splits = standings.map(each => Split { short: each.short, reaching: each.reaching })
-  sold = weigh_counts(mills, shares, splits, minimum, 1, mills.size)
+  counts = weigh_counts(mills, shares, standings, minimum)
+  sold = counts.all.checked_sub(counts.nobody) else panic("those are among all the draws")
   Offer {
     minimum,
-    whole: weigh_counts(mills, shares, splits, minimum, 0, mills.size),
+    whole: counts.all,
     wins,
-    unsold: weigh_counts(mills, shares, splits, minimum, 0, 0),
-    contested: weigh_counts(mills, shares, splits, minimum, 2, mills.size),
+    unsold: counts.nobody,
+    contested: sold.checked_sub(counts.alone) else panic("those draws are sales"),
     premium,
     proceeds: sold.mul(nat(minimum)).add(premium),
   }
 }
 
-// Weighs the draws in which from `fewest` to `most` mills reach the minimum.
-fn weigh_counts(
-  mills: [Mill],
-  shares: Shares,
-  splits: [Split],
-  minimum: Cents,
-  fewest: Size,
-  most: Size,
-) -> Nat {
-  proved require are_shares(shares, mills.size)
-  proved require Filter { price: minimum, ceiling: Int.max_value(), winner: -1 }.gives(
-    mills, splits,
-  )
-  claim result.value() == weight_of_counts(mills, minimum, fewest, most)
+// The weight of all the draws, of those in which no mill reaches a price, and of those in which
+// just one does.
+data Counts { all: Nat, nobody: Nat, alone: Nat }
 
-  payoffs = List.filled_by(mills.size + 1, count => {
-    if fewest <= count <= most { shares.parts } else { nat(0) }
-  })
+fn weigh_counts(mills: [Mill], shares: Shares, standings: [Standing], price: Cents) -> Counts {
+  proved require are_shares(shares, mills.size), are_standings(standings, mills, price)
+  claim result.all.value() == weight_of_counts(mills, price, 0, mills.size)
+  claim result.nobody.value() == weight_of_counts(mills, price, 0, 0)
+  claim result.alone.value() == weight_of_counts(mills, price, 1, 1)
 
-  proof mixing_counts(mills, splits, payoffs, minimum, fewest, most)
-  weigh(splits, payoffs)
+  var all = shares.parts, nobody = shares.parts, alone = nat(0)
+  for each in standings {
+    all = all.mul(each.short.add(each.reaching))
+    alone = alone.mul(each.short).add(nobody.mul(each.reaching))
+    nobody = nobody.mul(each.short)
+  }
+
+  Counts { all, nobody, alone }
 }
 
 // Weighs the draws in which this mill bids `price` and none bids more, each by the mill's share.
