@@ -19,8 +19,6 @@ pub data Offer {
   whole: Nat,
   wins: List<Nat>,  // each mill's chance of winning
   unsold: Nat,      // the chance of no sale
-  contested: Nat,   // the chance that two or more mills reach the minimum
-  premium: Nat,     // the expected amount that's paid above the minimum, in cents
   proceeds: Nat,    // the expected price, in cents, where no sale counts as 0
 }
 
@@ -33,6 +31,22 @@ pub spec fn Offer.is_exact(self, mills: [Mill]) -> Bool {
     and every index in 0..mills.size {
       @wins[index].value() == expected.wins(mills, @minimum, index)
     }
+}
+
+// The same without who wins, which takes far longer to work out than the rest.
+pub data Takings {
+  minimum: Cents,
+  whole: Nat,
+  unsold: Nat,
+  contested: Nat,  // the chance that two or more mills reach the minimum
+  premium: Nat,    // the expected amount that's paid above the minimum, in cents
+  proceeds: Nat,
+}
+
+pub spec fn Takings.is_exact(self, mills: [Mill]) -> Bool {
+  @whole.value() == expected.whole(mills)
+    and @unsold.value() == expected.unsold(mills, @minimum)
+    and @proceeds.value() == expected.proceeds(mills, @minimum)
 }
 
 pub spec fn totals_one(wins: [Nat], unsold: Nat, whole: Nat) -> Bool {
@@ -54,26 +68,27 @@ pub spec fn is_candidate(mills: [Mill], minimum: Int, unsold_value: Int) -> Bool
   }
 }
 
-// The first offer's minimum is the highest, and no lower than any bid or the unsold value. If some
-// mill can bring the unsold value, there's an offer at every valuation.
-pub spec fn cover_valuations(offers: [Offer], mills: [Mill], unsold_value: Int) -> Bool {
-  offers.size > 0
-    and (every offer in offers { offer.is_exact(mills) and offer.minimum <= offers[0].minimum })
-    and offers[0].minimum >= unsold_value
-    and expected.has_no_bid_above(mills, offers[0].minimum)
+// The first minimum is the highest, and no lower than any bid or the unsold value. If some mill can
+// bring the unsold value, every valuation is among them.
+pub spec fn are_enough(minimums: [Int], mills: [Mill], unsold_value: Int) -> Bool {
+  minimums.size > 0
+    and (every minimum in minimums { minimum <= minimums[0] })
+    and minimums[0] >= unsold_value
+    and expected.has_no_bid_above(mills, minimums[0])
     and if expected.has_no_bid_above(mills, unsold_value - 1) {
-      offers.size == 1 and offers[0].minimum == unsold_value
+      minimums.size == 1 and minimums[0] == unsold_value
     } else {
-      has_every_valuation(offers, mills)
+      has_bids_above(minimums, mills, no_bid)
     }
 }
 
+pub spec fn cover_valuations(offers: [Offer], mills: [Mill], unsold_value: Int) -> Bool {
+  are_enough(offers.map(offer => offer.minimum), mills, unsold_value)
+    and every offer in offers { offer.is_exact(mills) }
+}
+
 pub spec fn has_every_valuation(offers: [Offer], mills: [Mill]) -> Bool {
-  every bidder in mills {
-    every outcome in bidder.outcomes {
-      outcome.bid == no_bid or any offer in offers { offer.minimum == outcome.bid }
-    }
-  }
+  has_bids_above(offers.map(offer => offer.minimum), mills, no_bid)
 }
 
 pub spec fn are_falling(offers: [Offer]) -> Bool {
@@ -82,17 +97,32 @@ pub spec fn are_falling(offers: [Offer]) -> Bool {
   }
 }
 
-// Returns the offer at each minimum that may be the best, from the highest down. Those are the
-// valuations, since a minimum between two of them can be raised to the higher without losing a
-// sale. But if no mill can bring the unsold value, any sale would be a loss, so that's the only
-// one.
+// Returns the offer at each minimum that may be the best, from the highest down.
 pub fn offers(mills: [Mill], unsold_value: Cents) -> List<Offer> {
   claim cover_valuations(result, mills, unsold_value) and are_falling(result)
   claim every offer in result { is_candidate(mills, offer.minimum, unsold_value) }
 
+  sweep(mills, candidates(mills, unsold_value))
+}
+
+// The same, without who wins.
+pub fn takings(mills: [Mill], unsold_value: Cents) -> List<Takings> {
+  claim are_enough(result.map(each => each.minimum), mills, unsold_value)
+  claim every each in result { each.is_exact(mills) }
+
+  sweep_takings(mills, candidates(mills, unsold_value))
+}
+
+// The best minimum is a valuation, since one between two of them can be raised to the higher
+// without losing a sale. But if no mill can bring the unsold value, any sale would be a loss, so
+// that's the only one to try.
+fn candidates(mills: [Mill], unsold_value: Cents) -> List<Cents> {
+  claim are_enough(result, mills, unsold_value) and is_falling(result)
+  claim every minimum in result { is_candidate(mills, minimum, unsold_value) }
+
   prices = valuations_above(mills, no_bid)
   can_sell = prices.first() is some(top) and top >= unsold_value
-  sweep(mills, if can_sell { prices } else { [unsold_value] })
+  if can_sell { prices } else { [unsold_value] }
 }
 
 pub fn offer_at(mills: [Mill], minimum: Cents) -> Offer {
@@ -153,6 +183,41 @@ fn sweep(mills: [Mill], minimums: [Cents]) -> List<Offer> {
 
   shares = Shares.among(mills.size)
   var found = List<Offer>(), standings = mills.map(Standing.out_of_reach)
+  for at, sale in sweep_takings(mills, minimums) {
+    invariant found.size == at and are_standings(standings, mills, price_above(minimums, at))
+    invariant every done in 0..at {
+      found[done].minimum == minimums[done] and found[done].is_exact(mills)
+    }
+
+    Takings { minimum, whole, unsold, proceeds, .. } = sale
+    proof no_bids_in_gap(mills, minimums, at)
+    proof lowering_weights(mills, minimum, price_above(minimums, at))
+    proof lowering(mills, minimum, price_above(minimums, at))
+    proof if at == 0 { out_of_reach(mills, price_above(minimums, at)) }
+    standings = lowered(mills, standings, minimum)
+
+    // Whoever wins at the higher minimum still does, so only the draws that top out here are new.
+    wins = List.filled_by(mills.size, index => {
+      new_wins = wins_with(mills, shares, standings, index, minimum)
+      if found.last() is some(above) { above.wins[index].add(new_wins) } else { new_wins }
+    })
+
+    found.push(Offer { minimum, whole, wins, unsold, proceeds })
+  }
+
+  found
+}
+
+fn sweep_takings(mills: [Mill], minimums: [Cents]) -> List<Takings> {
+  proved require minimums.size > 0, is_falling(minimums)
+  proved require has_bids_above(minimums, mills, minimums[minimums.size - 1])
+  claim result.size == minimums.size
+  claim every at in 0..result.size {
+    result[at].minimum == minimums[at] and result[at].is_exact(mills)
+  }
+
+  shares = Shares.among(mills.size)
+  var found = List<Takings>(), standings = mills.map(Standing.out_of_reach)
   for at, minimum in minimums {
     invariant are_standings(standings, mills, minimum_of(found.last()))
     invariant every done in 0..at {
@@ -162,8 +227,8 @@ fn sweep(mills: [Mill], minimums: [Cents]) -> List<Offer> {
     proof no_bids_in_gap(mills, minimums, at)
     proof lowering_weights(mills, minimum, minimum_of(found.last()))
     standings = lowered(mills, standings, minimum)
-    offer = offer_below(mills, shares, standings, found.last(), minimum)
-    found.push(offer)
+    sale = takings_below(mills, shares, standings, found.last(), minimum)
+    found.push(sale)
   }
 
   found
@@ -189,14 +254,14 @@ fn lowered(mills: [Mill], higher: [Standing], price: Cents) -> List<Standing> {
   })
 }
 
-// Works out the offer at a minimum from the one at the next valuation up, if there is one.
-fn offer_below(
+// Works out the takings at a minimum from those at the next valuation up, if there is one.
+fn takings_below(
   mills: [Mill],
   shares: Shares,
   standings: [Standing],
-  higher: read Offer?,
+  higher: read Takings?,
   minimum: Cents,
-) -> Offer {
+) -> Takings {
   proved require are_shares(shares, mills.size), are_standings(standings, mills, minimum)
   proved require if higher is some(above) {
     above.minimum > minimum and above.can_be_lowered(mills)
@@ -209,12 +274,6 @@ fn offer_below(
   proof if higher is none { out_of_reach(mills, minimum_of(higher)) }
   proof counting(mills, minimum)
 
-  // Whoever wins at the higher minimum still does, so only the draws that top out here are new.
-  wins = List.filled_by(mills.size, index => {
-    new_wins = wins_with(mills, shares, standings, index, minimum)
-    if higher is some(above) { above.wins[index].add(new_wins) } else { new_wins }
-  })
-
   // A contested sale's price doesn't fall with the minimum, so the gap is added to its premium.
   premium = if higher is some(above) {
     above.premium.add(above.contested.mul(nat(above.minimum - minimum)))
@@ -224,10 +283,9 @@ fn offer_below(
 
   counts = weigh_counts(mills, shares, standings, minimum)
   sold = counts.all.checked_sub(counts.nobody) else panic("those are among all the draws")
-  Offer {
+  Takings {
     minimum,
     whole: counts.all,
-    wins,
     unsold: counts.nobody,
     contested: sold.checked_sub(counts.alone) else panic("those draws are sales"),
     premium,

@@ -1,6 +1,6 @@
 import ./fraction { Fraction }
 import ./mill { Outcome }
-import ./model { Market }
+import ./model { Market, UnsoldValue }
 
 // A mill that makes each of these bids equally often.
 fn bidding(bids: [mill.Bid]) -> Mill {
@@ -61,6 +61,17 @@ fn expect_as_modeled(market: Market, offer: Offer) {
   expect not offer.whole.is_zero()
   expect found.map(each => each.mul(nat(tally.whole)))
     == expected.map(each => nat(each).mul(offer.whole))
+}
+
+test "the takings are the offers without their winners" (
+  market: Market,
+  unsold_value: UnsoldValue,
+) {
+  mills = market.mills()
+  expect takings(mills, unsold_value)
+      .map(each => (each.minimum, each.whole, each.unsold, each.proceeds))
+    == offers(mills, unsold_value)
+      .map(each => (each.minimum, each.whole, each.unsold, each.proceeds))
 }
 
 test "the odds and proceeds match an auction for every combination of bids" (market: Market) {

@@ -1,7 +1,7 @@
 // Finds the best minimums for mills that keep their valuations. What's best later depends on what
-// has failed, so this tries each valuation at each attempt.
+// has failed, so this tries each valuation at each attempt. It never asks which mill would win.
 import big { Nat }
-import ./auction { Offer }
+import ./auction { Takings }
 import ./beliefs { Beliefs }
 import ./drawn_once
 import ./expected
@@ -75,7 +75,7 @@ fn try_each_minimum(edit known: Known, now: Beliefs, terms: Terms, left: Int) ->
   claim result.is_best(now, terms, left) and is_right(known, terms)
 
   mills = now.mills()
-  offers = auction.offers(mills, terms.unsold_value)
+  offers = auction.takings(mills, terms.unsold_value)
   scale = now.season_weight().pow(left - 1)
   giving_up = nat(terms.unsold_value).mul(scale)
   proof seasons_are_a_power(now.attendances, left - 1)

@@ -10,20 +10,20 @@ spec fn is_covered(now: Beliefs, minimum: Int, terms: Terms, left: Int, most: In
   }
 }
 
-spec fn is_step(mills: [Mill], now: Beliefs, offer: Offer, next: Beliefs) -> Bool {
+spec fn is_step(mills: [Mill], now: Beliefs, offer: Takings, next: Beliefs) -> Bool {
   beliefs.are_bidding(mills, now.attendances, now.present)
     and offer.is_exact(mills)
     and (offer.unsold.value() == 0 or next.follows(now, offer.minimum))
 }
 
-spec fn giving_up_gain(now: Beliefs, offer: Offer, terms: Terms, left: Int) -> Int {
+spec fn giving_up_gain(now: Beliefs, offer: Takings, terms: Terms, left: Int) -> Int {
   offer.unsold.value() * (terms.unsold_value * drawn_once.seasons(now.attendances, left - 1))
 }
 
 proof fn cleared_by_first(
   mills: [Mill],
   now: Beliefs,
-  offer: Offer,
+  offer: Takings,
   next: Beliefs,
   later: [Int],
   terms: Terms,
@@ -61,7 +61,7 @@ spec fn waiting_gain(later: Best, terms: Terms) -> Int {
 }
 
 // The offer may fail, and then waiting is worth more than giving up.
-spec fn is_followed(offer: Offer, later: Best, terms: Terms) -> Bool {
+spec fn is_followed(offer: Takings, later: Best, terms: Terms) -> Bool {
   offer.unsold.value() > 0
     and waiting_gain(later, terms) > terms.unsold_value * later.worth.denominator.value()
 }
@@ -69,7 +69,7 @@ spec fn is_followed(offer: Offer, later: Best, terms: Terms) -> Bool {
 proof fn best_with_first(
   mills: [Mill],
   now: Beliefs,
-  offer: Offer,
+  offer: Takings,
   next: Beliefs,
   later: Best,
   terms: Terms,
@@ -111,21 +111,23 @@ proof fn best_with_first(
 
 spec fn are_tried(
   mills: [Mill],
-  offers: [Offer],
+  offers: [Takings],
   now: Beliefs,
   terms: Terms,
   left: Int,
   most: Int,
 ) -> Bool {
   beliefs.are_bidding(mills, now.attendances, now.present)
-    and auction.cover_valuations(offers, mills, terms.unsold_value)
-    and every offer in offers { is_covered(now, offer.minimum, terms, left, most) }
+    and auction.are_enough(offers.map(offer => offer.minimum), mills, terms.unsold_value)
+    and every offer in offers {
+      offer.is_exact(mills) and is_covered(now, offer.minimum, terms, left, most)
+    }
 }
 
 // Asking the first minimum and then giving up clears at least the unsold value.
 proof fn giving_up_is_covered(
   mills: [Mill],
-  offers: [Offer],
+  offers: [Takings],
   now: Beliefs,
   terms: Terms,
   left: Int,
@@ -148,7 +150,7 @@ proof fn giving_up_is_covered(
 
 proof fn next_valuation_is_no_worse(
   mills: [Mill],
-  offers: [Offer],
+  offers: [Takings],
   now: Beliefs,
   terms: Terms,
   left: Int,
@@ -157,7 +159,7 @@ proof fn next_valuation_is_no_worse(
   later: List<Cents>,
 ) {
   require are_tried(mills, offers, now, terms, left, most.value()),
-    auction.has_every_valuation(offers, mills),
+    auction.has_bids_above(offers.map(offer => offer.minimum), mills, mill.no_bid),
     first <= offers[0].minimum,
     later.size < left
   decreases offers[0].minimum - first
@@ -171,7 +173,7 @@ proof fn next_valuation_is_no_worse(
 
 proof fn no_better_list(
   mills: [Mill],
-  offers: [Offer],
+  offers: [Takings],
   now: Beliefs,
   terms: Terms,
   left: Int,
@@ -196,7 +198,7 @@ proof fn no_better_list(
 
 proof fn valuations_are_enough(
   mills: [Mill],
-  offers: [Offer],
+  offers: [Takings],
   now: Beliefs,
   terms: Terms,
   left: Int,

@@ -7,15 +7,19 @@ spec fn is_falling(prices: [Int]) -> Bool {
   }
 }
 
-spec fn has_bids_above(prices: [Int], mills: [Mill], floor: Int) -> Bool {
+pub spec fn has_bids_above(prices: [Int], mills: [Mill], floor: Int) -> Bool {
   every bidder in mills {
     every outcome in bidder.outcomes { outcome.bid <= floor or prices.has(outcome.bid) }
   }
 }
 
 // Having no higher offer is like having one that no bid can reach.
-spec fn minimum_of(higher: read Offer?) -> Int {
+spec fn minimum_of(higher: read Takings?) -> Int {
   if higher is some(above) { above.minimum } else { Int.max_value() + 1 }
+}
+
+spec fn price_above(minimums: [Int], at: Int) -> Int {
+  minimums.get(at - 1) else (Int.max_value() + 1)
 }
 
 spec fn are_standings(standings: [Standing], mills: [Mill], price: Int) -> Bool {
@@ -35,7 +39,7 @@ spec fn expected_premium(mills: [Mill], minimum: Int) -> Int {
   draws.total(mills, bids => premium_in(bids, minimum))
 }
 
-spec fn Offer.can_be_lowered(self, mills: [Mill]) -> Bool {
+spec fn Takings.can_be_lowered(self, mills: [Mill]) -> Bool {
   @is_exact(mills)
     and @premium.value() == expected_premium(mills, @minimum)
     and @contested.value() == weight_of_counts(mills, @minimum, 2, mills.size)
@@ -44,11 +48,7 @@ spec fn Offer.can_be_lowered(self, mills: [Mill]) -> Bool {
 proof fn no_bids_in_gap(mills: [Mill], minimums: [Cents], at: Int) {
   require 0 <= at < minimums.size, is_falling(minimums)
   require has_bids_above(minimums, mills, minimums[minimums.size - 1])
-  claim expected.has_gap(
-    mills,
-    minimums[at],
-    if at > 0 { minimums[at - 1] } else { Int.max_value() + 1 },
-  )
+  claim expected.has_gap(mills, minimums[at], price_above(minimums, at))
 }
 
 proof fn lowering_weights(mills: [Mill], price: Cents, above: Int) {
