@@ -182,6 +182,7 @@ fn sweep(mills: [Mill], minimums: [Cents]) -> List<Offer> {
   }
 
   shares = Shares.among(mills.size)
+  weights = mills.map(bidder => bidder.weights_by_bid())
   var found = List<Offer>(), standings = mills.map(Standing.out_of_reach)
   for at, sale in sweep_takings(mills, minimums) {
     invariant found.size == at and are_standings(standings, mills, price_above(minimums, at))
@@ -194,7 +195,7 @@ fn sweep(mills: [Mill], minimums: [Cents]) -> List<Offer> {
     proof lowering_weights(mills, minimum, price_above(minimums, at))
     proof lowering(mills, minimum, price_above(minimums, at))
     proof if at == 0 { out_of_reach(mills, price_above(minimums, at)) }
-    standings = lowered(mills, standings, minimum)
+    standings = lowered(weights, standings, minimum)
 
     // Whoever wins at the higher minimum still does, so only the draws that top out here are new.
     wins = List.filled_by(mills.size, index => {
@@ -217,6 +218,7 @@ fn sweep_takings(mills: [Mill], minimums: [Cents]) -> List<Takings> {
   }
 
   shares = Shares.among(mills.size)
+  weights = mills.map(bidder => bidder.weights_by_bid())
   var found = List<Takings>(), standings = mills.map(Standing.out_of_reach)
   for at, minimum in minimums {
     invariant are_standings(standings, mills, minimum_of(found.last()))
@@ -226,7 +228,7 @@ fn sweep_takings(mills: [Mill], minimums: [Cents]) -> List<Takings> {
 
     proof no_bids_in_gap(mills, minimums, at)
     proof lowering_weights(mills, minimum, minimum_of(found.last()))
-    standings = lowered(mills, standings, minimum)
+    standings = lowered(weights, standings, minimum)
     sale = takings_below(mills, shares, standings, found.last(), minimum)
     found.push(sale)
   }
@@ -246,9 +248,9 @@ fn Standing.out_of_reach(bidder: Mill) -> Standing {
 }
 
 // Moves each mill's standing down to the next price, which saves adding up all its bids again.
-fn lowered(mills: [Mill], higher: [Standing], price: Cents) -> List<Standing> {
-  List.filled_by(mills.size, index => {
-    equal = mills[index].weight_between(price, price)
+fn lowered(weights: [Map<Int, Nat>], higher: [Standing], price: Cents) -> List<Standing> {
+  List.filled_by(weights.size, index => {
+    equal = weights[index].get(price) else nat(0)
     short = higher[index].short.checked_sub(equal) else panic("those bids were short before")
     Standing { short, equal, reaching: higher[index].reaching.add(equal) }
   })
@@ -325,7 +327,7 @@ fn wins_with(
   proved require are_standings(standings, mills, price)
   claim result.value() == weight_won_with(mills, winner, price)
 
-  if not mills[winner].can_bid(price) {
+  if standings[winner].equal.is_zero() {
     proof never_wins_with(mills, winner, price)
     return nat(0)
   }

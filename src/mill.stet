@@ -125,7 +125,26 @@ pub spec fn weight_in(outcomes: [Outcome], low: Int, high: Int) -> Int {
   outcomes.sum(outcome => if low <= outcome.bid <= high { outcome.weight.value() } else { 0 })
 }
 
-pub fn Mill.can_bid(self, price: Cents) -> Bool { @outcomes.any(outcome => outcome.bid == price) }
+// Returns the total weight of each bid that the mill can make.
+pub fn Mill.weights_by_bid(self) -> Map<Int, Nat> {
+  claim are_totals(result, @outcomes)
+
+  var weights = Map<Int, Nat>()
+  for at, outcome in @outcomes {
+    invariant are_totals(weights, @outcomes[..at])
+
+    edit total = weights.get_or_insert(outcome.bid, nat(0))
+    total = total.add(outcome.weight)
+  }
+
+  weights
+}
+
+pub spec fn are_totals(weights: Map<Int, Nat>, outcomes: [Outcome]) -> Bool {
+  every bid: Int {
+    (weights.get(bid)?.value() else 0) == weight_in(outcomes, bid, bid)
+  }
+}
 
 // Some mill has a chance of turning up with this valuation, since no outcome's weight is zero.
 pub spec fn is_valuation(mills: [Mill], price: Int) -> Bool {
