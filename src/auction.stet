@@ -193,16 +193,8 @@ fn sweep(mills: [Mill], minimums: [Cents]) -> List<Offer> {
     Takings { minimum, whole, unsold, proceeds, .. } = sale
     proof no_bids_in_gap(mills, minimums, at)
     proof lowering_weights(mills, minimum, price_above(minimums, at))
-    proof lowering(mills, minimum, price_above(minimums, at))
-    proof if at == 0 { out_of_reach(mills, price_above(minimums, at)) }
     standings = lowered(weights, standings, minimum)
-
-    // Whoever wins at the higher minimum still does, so only the draws that top out here are new.
-    wins = List.filled_by(mills.size, index => {
-      new_wins = wins_with(mills, shares, standings, index, minimum)
-      if found.last() is some(above) { above.wins[index].add(new_wins) } else { new_wins }
-    })
-
+    wins = wins_below(mills, shares, standings, found.last(), minimum)
     found.push(Offer { minimum, whole, wins, unsold, proceeds })
   }
 
@@ -256,6 +248,33 @@ fn lowered(weights: [Map<Int, Nat>], higher: [Standing], price: Cents) -> List<S
   })
 }
 
+// Works out who wins at a minimum from the offer at the next valuation up, if there is one.
+fn wins_below(
+  mills: [Mill],
+  shares: Shares,
+  standings: [Standing],
+  higher: read Offer?,
+  minimum: Cents,
+) -> List<Nat> {
+  spec next_up = if higher is some(above) { above.minimum } else { Int.max_value() + 1 }
+  proved require are_shares(shares, mills.size), are_standings(standings, mills, minimum)
+  proved require if higher is some(above) { above.minimum > minimum and above.is_exact(mills) }
+  proved require expected.has_gap(mills, minimum, next_up)
+  claim result.size == mills.size
+  claim every index in 0..mills.size {
+    result[index].value() == expected.wins(mills, minimum, index)
+  }
+
+  proof lowering(mills, minimum, next_up)
+  proof if higher is none { out_of_reach(mills, next_up) }
+
+  // Whoever wins at the higher minimum still does, so only the draws that top out here are new.
+  List.filled_by(mills.size, index => {
+    new_wins = wins_with(mills, shares, standings, index, minimum)
+    if higher is some(above) { above.wins[index].add(new_wins) } else { new_wins }
+  })
+}
+
 // Works out the takings at a minimum from those at the next valuation up, if there is one.
 fn takings_below(
   mills: [Mill],
@@ -306,12 +325,17 @@ fn weigh_counts(mills: [Mill], shares: Shares, standings: [Standing], price: Cen
   claim result.alone.value() == weight_of_counts(mills, price, 1, 1)
 
   var all = shares.parts, nobody = shares.parts, alone = nat(0)
-  for each in standings {
+  for at, each in standings {
+    invariant all.value() == shares.parts.value() * all_draws(standings[..at])
+    invariant nobody.value() == shares.parts.value() * none_reach(standings[..at])
+    invariant alone.value() == shares.parts.value() * one_reaches(standings[..at])
+
     all = all.mul(each.short.add(each.reaching))
     alone = alone.mul(each.short).add(nobody.mul(each.reaching))
     nobody = nobody.mul(each.short)
   }
 
+  proof counting_by_mill(mills, standings, shares.parts, price)
   Counts { all, nobody, alone }
 }
 

@@ -69,7 +69,15 @@ proof fn counting(mills: [Mill], minimum: Cents) {
   claim expected.proceeds(mills, minimum)
     == expected_premium(mills, minimum) + minimum * weight_of_counts(mills, minimum, 1, mills.size)
 
+  // A draw is a sale unless nobody reaches the minimum, and is contested unless just one does.
+  claim weight_of_counts(mills, minimum, 0, mills.size)
+    == weight_of_counts(mills, minimum, 0, 0) + weight_of_counts(mills, minimum, 1, mills.size)
+  claim weight_of_counts(mills, minimum, 1, mills.size)
+    == weight_of_counts(mills, minimum, 1, 1) + weight_of_counts(mills, minimum, 2, mills.size)
+
   draws.all_are_possible(mills)
+  splitting_counts(mills, minimum, 0)
+  splitting_counts(mills, minimum, 1)
 
   draws.same(mills, _ => rules.parts(mills.size), bids => counted(bids, minimum, 0, mills.size))
   draws.same(
@@ -84,6 +92,21 @@ proof fn counting(mills: [Mill], minimum: Cents) {
     bids => premium_in(bids, minimum),
     minimum,
     bids => counted(bids, minimum, 1, mills.size),
+  )
+}
+
+proof fn splitting_counts(mills: [Mill], minimum: Cents, fewest: Int) {
+  claim weight_of_counts(mills, minimum, fewest, mills.size)
+    == weight_of_counts(mills, minimum, fewest, fewest)
+      + weight_of_counts(mills, minimum, fewest + 1, mills.size)
+
+  draws.all_are_possible(mills)
+  draws.linear(
+    mills,
+    bids => counted(bids, minimum, fewest, mills.size),
+    bids => counted(bids, minimum, fewest, fewest),
+    1,
+    bids => counted(bids, minimum, fewest + 1, mills.size),
   )
 }
 

@@ -172,6 +172,77 @@ proof fn mixing_counts(
   )
 }
 
+// This and the next two are what `weigh_counts` holds after these mills, for each part of a win.
+spec fn all_draws(standings: [Standing]) -> Int {
+  last = standings.last() else return 1
+  all_draws(standings[..standings.size - 1]) * (last.short.value() + last.reaching.value())
+}
+
+spec fn none_reach(standings: [Standing]) -> Int {
+  last = standings.last() else return 1
+  none_reach(standings[..standings.size - 1]) * last.short.value()
+}
+
+spec fn one_reaches(standings: [Standing]) -> Int {
+  last = standings.last() else return 0
+  earlier = standings[..standings.size - 1]
+  one_reaches(earlier) * last.short.value() + none_reach(earlier) * last.reaching.value()
+}
+
+spec fn splits_of(standings: [Standing]) -> [Split] {
+  standings.map(each => Split { short: each.short, reaching: each.reaching })
+}
+
+proof fn mixed_evenly(standings: [Standing], payoffs: [Nat], parts: Int, others: Int) {
+  require 0 <= others, others + standings.size < payoffs.size
+  require every payoff in payoffs { payoff.value() == parts }
+  decreases standings.size
+  claim mixed(splits_of(standings), payoffs, others) == parts * all_draws(standings)
+
+  if standings.size > 0 {
+    earlier = standings[..standings.size - 1]
+    prove splits_of(standings)[..standings.size - 1] == splits_of(earlier)
+    mixed_evenly(earlier, payoffs, parts, others)
+    mixed_evenly(earlier, payoffs, parts, others + 1)
+  }
+}
+
+proof fn mixed_for_few(standings: [Standing], payoffs: [Nat], others: Int) {
+  require 0 <= others, every count in 2..payoffs.size { payoffs[count].value() == 0 }
+  decreases standings.size
+  claim mixed(splits_of(standings), payoffs, others)
+    == payoff_at(payoffs, others) * none_reach(standings)
+      + payoff_at(payoffs, others + 1) * one_reaches(standings)
+
+  if standings.size > 0 {
+    earlier = standings[..standings.size - 1]
+    prove splits_of(standings)[..standings.size - 1] == splits_of(earlier)
+    prove payoff_at(payoffs, others + 2) == 0
+    mixed_for_few(earlier, payoffs, others)
+    mixed_for_few(earlier, payoffs, others + 1)
+  }
+}
+
+spec fn paying(parts: Nat, mill_count: Int, fewest: Int, most: Int) -> [Nat] {
+  range_list(0, mill_count + 1).map(count => if fewest <= count <= most { parts } else { nat(0) })
+}
+
+proof fn counting_by_mill(mills: [Mill], standings: [Standing], parts: Nat, price: Cents) {
+  require are_standings(standings, mills, price), parts.value() == rules.parts(mills.size)
+  claim weight_of_counts(mills, price, 0, mills.size) == parts.value() * all_draws(standings)
+  claim weight_of_counts(mills, price, 0, 0) == parts.value() * none_reach(standings)
+  claim weight_of_counts(mills, price, 1, 1) == parts.value() * one_reaches(standings)
+
+  splits = splits_of(standings)
+  size = mills.size
+  mixing_counts(mills, splits, paying(parts, size, 0, size), price, 0, size)
+  mixed_evenly(standings, paying(parts, size, 0, size), parts.value(), 0)
+  mixing_counts(mills, splits, paying(parts, size, 0, 0), price, 0, 0)
+  mixed_for_few(standings, paying(parts, size, 0, 0), 0)
+  mixing_counts(mills, splits, paying(parts, size, 1, 1), price, 1, 1)
+  mixed_for_few(standings, paying(parts, size, 1, 1), 0)
+}
+
 proof fn mixing_shares(mills: [Mill], splits: [Split], shares: Shares, winner: Int, price: Cents) {
   require 0 <= winner < mills.size, are_shares(shares, mills.size)
   require Filter { price, ceiling: price, winner }.gives(mills, splits)
@@ -199,8 +270,10 @@ proof fn payoff_is_share(bids: [Int], shares: Shares, winner: Int, price: Cents)
 }
 
 proof fn never_wins_with(mills: [Mill], winner: Int, price: Cents) {
-  require 0 <= winner < mills.size, not draws.can_bid(mills[winner], price)
+  require 0 <= winner < mills.size, mill.weight_in(mills[winner].outcomes, price, price) == 0
   claim weight_won_with(mills, winner, price) == 0
+
+  prove not draws.can_bid(mills[winner], price)
 
   draws.all_are_possible(mills)
 }
