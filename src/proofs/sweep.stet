@@ -76,6 +76,8 @@ proof fn counting(mills: [Mill], minimum: Cents) {
     == weight_of_counts(mills, minimum, 1, 1) + weight_of_counts(mills, minimum, 2, mills.size)
 
   draws.all_are_possible(mills)
+
+  // The prover can find the second by itself, but it's the same step for the other claim.
   splitting_counts(mills, minimum, 0)
   splitting_counts(mills, minimum, 1)
 

@@ -201,7 +201,6 @@ proof fn mixed_evenly(standings: [Standing], payoffs: [Nat], parts: Int, others:
 
   if standings.size > 0 {
     earlier = standings[..standings.size - 1]
-    prove splits_of(standings)[..standings.size - 1] == splits_of(earlier)
     mixed_evenly(earlier, payoffs, parts, others)
     mixed_evenly(earlier, payoffs, parts, others + 1)
   }
@@ -216,8 +215,6 @@ proof fn mixed_for_few(standings: [Standing], payoffs: [Nat], others: Int) {
 
   if standings.size > 0 {
     earlier = standings[..standings.size - 1]
-    prove splits_of(standings)[..standings.size - 1] == splits_of(earlier)
-    prove payoff_at(payoffs, others + 2) == 0
     mixed_for_few(earlier, payoffs, others)
     mixed_for_few(earlier, payoffs, others + 1)
   }
@@ -272,8 +269,6 @@ proof fn payoff_is_share(bids: [Int], shares: Shares, winner: Int, price: Cents)
 proof fn never_wins_with(mills: [Mill], winner: Int, price: Cents) {
   require 0 <= winner < mills.size, mill.weight_in(mills[winner].outcomes, price, price) == 0
   claim weight_won_with(mills, winner, price) == 0
-
-  prove not draws.can_bid(mills[winner], price)
 
   draws.all_are_possible(mills)
 }
