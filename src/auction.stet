@@ -182,7 +182,7 @@ fn sweep(mills: [Mill], minimums: [Cents]) -> List<Offer> {
   }
 
   shares = Shares.among(mills.size)
-  weights = mills.map(bidder => bidder.weights_by_bid())
+  weights = mills.map(bidder => bidder.weights_by_bid(minimums[minimums.size - 1]))
   var found = List<Offer>(), standings = mills.map(Standing.out_of_reach)
   for at, sale in sweep_takings(mills, minimums) {
     invariant found.size == at and are_standings(standings, mills, price_above(minimums, at))
@@ -210,7 +210,7 @@ fn sweep_takings(mills: [Mill], minimums: [Cents]) -> List<Takings> {
   }
 
   shares = Shares.among(mills.size)
-  weights = mills.map(bidder => bidder.weights_by_bid())
+  weights = mills.map(bidder => bidder.weights_by_bid(minimums[minimums.size - 1]))
   var found = List<Takings>(), standings = mills.map(Standing.out_of_reach)
   for at, minimum in minimums {
     invariant are_standings(standings, mills, minimum_of(found.last()))

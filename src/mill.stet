@@ -125,13 +125,15 @@ pub spec fn weight_in(outcomes: [Outcome], low: Int, high: Int) -> Int {
   outcomes.sum(outcome => if low <= outcome.bid <= high { outcome.weight.value() } else { 0 })
 }
 
-// Returns the total weight of each bid that the mill can make.
-pub fn Mill.weights_by_bid(self) -> Map<Int, Nat> {
-  claim are_totals(result, @outcomes)
+// Returns the total weight of each bid that the mill can make, from `lowest` up.
+pub fn Mill.weights_by_bid(self, lowest: Cents) -> Map<Int, Nat> {
+  claim are_totals(result, @outcomes, lowest)
 
   var weights = Map<Int, Nat>()
   for at, outcome in @outcomes {
-    invariant are_totals(weights, @outcomes[..at])
+    invariant are_totals(weights, @outcomes[..at], lowest)
+
+    if outcome.bid < lowest { continue }
 
     edit total = weights.get_or_insert(outcome.bid, nat(0))
     total = total.add(outcome.weight)
@@ -140,9 +142,11 @@ pub fn Mill.weights_by_bid(self) -> Map<Int, Nat> {
   weights
 }
 
-pub spec fn are_totals(weights: Map<Int, Nat>, outcomes: [Outcome]) -> Bool {
+pub spec fn are_totals(weights: Map<Int, Nat>, outcomes: [Outcome], lowest: Int) -> Bool {
   every bid: Int {
-    (weights.get(bid)?.value() else 0) == weight_in(outcomes, bid, bid)
+    if bid >= lowest {
+      (weights.get(bid)?.value() else 0) == weight_in(outcomes, bid, bid)
+    }
   }
 }
 
