@@ -110,7 +110,8 @@ pub fn takings(mills: [Mill], unsold_value: Cents) -> List<Takings> {
   claim are_enough(result.map(each => each.minimum), mills, unsold_value)
   claim every each in result { each.is_exact(mills) }
 
-  sweep_takings(mills, candidates(mills, unsold_value))
+  minimums = candidates(mills, unsold_value)
+  sweep_takings(mills, Tables.of(mills, minimums[minimums.size - 1]), minimums)
 }
 
 // The best minimum is a valuation, since one between two of them can be raised to the higher
@@ -181,10 +182,9 @@ fn sweep(mills: [Mill], minimums: [Cents]) -> List<Offer> {
     result[at].minimum == minimums[at] and result[at].is_exact(mills)
   }
 
-  shares = Shares.among(mills.size)
-  weights = mills.map(bidder => bidder.weights_by_bid(minimums[minimums.size - 1]))
-  var found = List<Offer>(), standings = mills.map(Standing.out_of_reach)
-  for at, sale in sweep_takings(mills, minimums) {
+  tables = Tables.of(mills, minimums[minimums.size - 1])
+  var found = List<Offer>(), standings = copy tables.out_of_reach
+  for at, sale in sweep_takings(mills, tables, minimums) {
     invariant found.size == at and are_standings(standings, mills, price_above(minimums, at))
     invariant every done in 0..at {
       found[done].minimum == minimums[done] and found[done].is_exact(mills)
@@ -193,25 +193,24 @@ fn sweep(mills: [Mill], minimums: [Cents]) -> List<Offer> {
     Takings { minimum, whole, unsold, proceeds, .. } = sale
     proof no_bids_in_gap(mills, minimums, at)
     proof lowering_weights(mills, minimum, price_above(minimums, at))
-    standings = lowered(weights, standings, minimum)
-    wins = wins_below(mills, shares, standings, found.last(), minimum)
+    standings = lowered(tables.weights, standings, minimum)
+    wins = wins_below(mills, tables.shares, standings, found.last(), minimum)
     found.push(Offer { minimum, whole, wins, unsold, proceeds })
   }
 
   found
 }
 
-fn sweep_takings(mills: [Mill], minimums: [Cents]) -> List<Takings> {
+fn sweep_takings(mills: [Mill], tables: Tables, minimums: [Cents]) -> List<Takings> {
   proved require minimums.size > 0, is_falling(minimums)
+  proved require tables.are_for(mills, minimums[minimums.size - 1])
   proved require has_bids_above(minimums, mills, minimums[minimums.size - 1])
   claim result.size == minimums.size
   claim every at in 0..result.size {
     result[at].minimum == minimums[at] and result[at].is_exact(mills)
   }
 
-  shares = Shares.among(mills.size)
-  weights = mills.map(bidder => bidder.weights_by_bid(minimums[minimums.size - 1]))
-  var found = List<Takings>(), standings = mills.map(Standing.out_of_reach)
+  var found = List<Takings>(), standings = copy tables.out_of_reach
   for at, minimum in minimums {
     invariant are_standings(standings, mills, minimum_of(found.last()))
     invariant every done in 0..at {
@@ -220,12 +219,26 @@ fn sweep_takings(mills: [Mill], minimums: [Cents]) -> List<Takings> {
 
     proof no_bids_in_gap(mills, minimums, at)
     proof lowering_weights(mills, minimum, minimum_of(found.last()))
-    standings = lowered(weights, standings, minimum)
-    sale = takings_below(mills, shares, standings, found.last(), minimum)
+    standings = lowered(tables.weights, standings, minimum)
+    sale = takings_below(mills, tables.shares, standings, found.last(), minimum)
     found.push(sale)
   }
 
   found
+}
+
+// What a sweep down to some minimum works out once: each mill's weight at each bid, and its
+// standing at a price above them all.
+data Tables { shares: Shares, weights: List<Map<Int, Nat>>, out_of_reach: List<Standing> }
+
+fn Tables.of(mills: [Mill], lowest: Cents) -> Tables {
+  claim result.are_for(mills, lowest)
+
+  Tables {
+    shares: Shares.among(mills.size),
+    weights: mills.map(bidder => bidder.weights_by_bid(lowest)),
+    out_of_reach: mills.map(Standing.out_of_reach),
+  }
 }
 
 // The weight of a mill's bids that fall short of a price, that equal it, and that reach it.

@@ -31,6 +31,13 @@ spec fn are_standings(standings: [Standing], mills: [Mill], price: Int) -> Bool 
   }
 }
 
+spec fn Tables.are_for(self, mills: [Mill], lowest: Int) -> Bool {
+  are_shares(@shares, mills.size)
+    and are_standings(@out_of_reach, mills, Int.max_value() + 1)
+    and @weights.size == mills.size
+    and every at in 0..mills.size { mill.are_totals(@weights[at], mills[at].outcomes, lowest) }
+}
+
 spec fn premium_in(bids: [Int], minimum: Int) -> Int {
   rules.parts(bids.size) * max(rules.second_highest(bids) - minimum, 0)
 }
