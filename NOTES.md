@@ -1,9 +1,9 @@
 # Notes
 
 ## Open questions about the spec
-- Is a name that has only soft hyphens or marks of direction (U+00AD, U+200E, U+200F) a name? They're
-  only said to be ignored when names are compared, so it's accepted, and all such names are one
-  mill's. A name of nothing but spaces and zero-width characters is refused.
+- Is a name that has only soft hyphens or marks of direction (U+00AD, U+200E, U+200F) a name?
+  They're only said to be ignored when names are compared, so it's accepted, and all such names are
+  one mill's. A name of nothing but spaces and zero-width characters is refused.
 
 ## Rules that must always hold
 1. A lot never sells below its minimum, or above the winner's valuation.
@@ -29,10 +29,10 @@
 14. Proceeds count only what a mill pays. The unsold value counts exactly once, and only where the
     plan ends without a sale.
 15. No row of the table is lost inside a cell.
-16. Names are one mill's if they differ only in case, in surrounding spaces, in the unseen characters
-    that README.md lists, or in the kind or length of a run of white space.
-17. An attempt's title ends with ", if the lot is offered again anyway" exactly when the plan gave up
-    at some earlier attempt.
+16. Names are one mill's if they differ only in case, in surrounding spaces, in the unseen
+    characters that README.md lists, or in the kind or length of a run of white space.
+17. An attempt's title ends with ", if the lot is offered again anyway" exactly when the plan gave
+    up at some earlier attempt.
 
 ## Other rules
 - A valuation that equals the minimum buys the lot.
@@ -62,7 +62,6 @@
 - With `-k` and no `--minimum`, the number of different valuations that some mill can bring, to the
   power of the number of attempts, may be at most 1,000,000. That goes for a single attempt too,
   and valuations below the unsold value are counted.
-- No mill is expected to have thousands of valuations. Such a table is answered exactly, but slowly.
 - A plan that gives up still shows the later attempts, in case the lot is offered again anyway.
   They don't count toward the whole plan's figures. The schedule at the top says what to do if each
   of them fails, which may be to offer the lot again.

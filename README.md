@@ -29,15 +29,16 @@ as `0.75`, `75%` or `3/4`. Amounts have up to two decimal places and no commas, 
 **Spell each mill's name one way.** When names are compared, the unseen characters U+00AD, U+200B to
 U+200F, U+2060 and U+FEFF are ignored, and then any run of white space inside a name counts as one
 space. Case and surrounding spaces are ignored too, and the report shows the first row's spelling.
-Other look-alikes, such as a Latin and a Cyrillic A, stay different mills and bid against each other.
+Other look-alikes, such as a Latin and a Cyrillic A, stay different mills and bid against each
+other.
 
 **Save amounts as plain numbers.** A spreadsheet may save 123,456 as `1.23E+05`, and the table can't
 show whether digits were lost. So any amount with an exponent (`e` or `E`) is refused, in the table
 and in the options. Format the column as a number with no thousands separator, and save it again.
 
-**Don't type ditto marks.** A `"` opens a cell that runs on to the next one, and the table can't show
-whether that's one long note or a lost row. So a cell in any row or column is refused if it has a
-line break and at least as many commas as separate the header's cells, which is four for five
+**Don't type ditto marks.** A `"` opens a cell that runs on to the next one, and the table can't
+show whether that's one long note or a lost row. So a cell in any row or column is refused if it has
+a line break and at least as many commas as separate the header's cells, which is four for five
 columns. The message names the line where its row begins. Other notes of several lines are accepted.
 
 | Option | Meaning |
@@ -84,8 +85,8 @@ It exits with 1 for a mistake in the table, 2 for a wrong option or a file that 
 if the output can't be written. If the reader of a pipe goes away, as `head` does, it exits quietly
 with 141.
 
-Fifty mills with 100 valuations each take about two seconds, and five with 4,000 each take less than
-one. The fractions get longer with each attempt, so a thousand attempts print megabytes.
+Fifty mills with 100 valuations each take less than a second, and so do five with 4,000 each. The
+fractions get longer with each attempt, so a thousand attempts print megabytes.
 
 ## What an unsold lot is worth
 
@@ -134,17 +135,30 @@ unsold value if none reaches that. Among equals it's the lowest that isn't below
 trying again, or the highest should they all be below it.
 
 **With `-k`, a recommended minimum can be below its value of trying again.** That happens only when
-every minimum that does best is below its own, and the report gives no warning. A failure at a higher
-minimum is worse news, so raising the minimum can lower the value of trying again, and the plan then
-clears less. It's rare, and has been seen for five or six like mills that come always or nearly
-always, with many valuations bunched at the low end. One such sale is best begun at 40,000, though
-trying again is worth 40,293.77.
+every minimum that does best is below its own, and the report gives no warning. A failure at a
+higher minimum is worse news, so raising the minimum can lower the value of trying again, and the
+plan then clears less. It's rare, and has been seen for five or six like mills that come always or
+nearly always, with many valuations bunched at the low end. One such sale is best begun at 40,000,
+though trying again is worth 40,293.77.
 
 **Size.** Count the different valuations that some mill can really bring. If that count to the power
 of the number of attempts is above 1,000,000, `-k` exits with 2, and says how many attempts would
-fit. That limit doesn't apply with `--minimum`. Six mills with five valuations each take about a
-second over four attempts. The slowest searches have 1,000 valuations and two attempts, and take
-five seconds if five mills share them out, or 45 if twenty do.
+fit. That limit doesn't apply with `--minimum`.
+
+**Time.** Six mills with five valuations each take under a second over four attempts. The slowest
+searches are at the limit, with few attempts and mills that all have the same valuations. The limit
+doesn't count the mills or the digits in their chances, and more of either takes longer:
+
+| Mills | Valuations of each | Attempts | Seconds | Memory |
+|-|-|-|-|-|
+| 5 | 1,000 | 2 | 1 | 0.25 GB |
+| 20 | 100 | 3 | 3 | 0.5 GB |
+| 20 | 1,000 | 2 | 6 | 1 GB |
+| 20, with chances of 15 digits | 1,000 | 2 | 16 | 1.3 GB |
+| 50 | 1,000 | 2 | 20 | 2.4 GB |
+
+Hundreds of attempts are slow too, even with `--minimum`, since the fractions get so long. Twenty
+mills with one valuation take 45 seconds over a thousand attempts, and print 64 MB.
 
 ## What's proved and what's tested
 
@@ -235,6 +249,8 @@ for a remainder, which would stop the program. The proofs that those steps keep 
 - With `-k`, the choice among equally good minimums, and the best minimum for an attempt that the
   plan never reaches.
 - Counting the valuations for the limit on `-k`, and refusing a search that's too large.
+- How long `-k` takes. test/search.sh times twenty mills at the limit, and slow/limit.sh, which is
+  run by hand, does so for each number of attempts.
 - Reading a list of prices, and that giving the minimums back prints the same report to the letter.
 - That a printed fraction is in its lowest terms.
 - Putting the report together. That includes the schedule at the top, with each minimum and whether

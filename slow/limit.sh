@@ -7,8 +7,8 @@ mills=$(mktemp)
 trap 'rm -f "$mills"' EXIT
 status=0
 
-# Takes the numbers of mills, of different valuations and of attempts, a layout, and the seconds that
-# it may take. The mills either all have every valuation ("shared"), or take them in turn ("dealt").
+# Takes the numbers of mills, of different valuations and of attempts, a layout, and a time limit.
+# The mills either all have every valuation ("shared"), or take them in turn ("dealt").
 search() {
   awk -v mills="$1" -v count="$2" -v layout="$4" 'BEGIN {
     print "mill,attendance,valuation,chance"
