@@ -217,6 +217,7 @@ fn sweep_takings(mills: [Mill], tables: Tables, minimums: [Cents]) -> List<Takin
       found[done].minimum == minimums[done] and found[done].can_be_lowered(mills)
     }
 
+    // No bid lies between this minimum and the last, so only the bids that equal it are new.
     proof no_bids_in_gap(mills, minimums, at)
     proof lowering_weights(mills, minimum, minimum_of(found.last()))
     standings = lowered(tables.weights, standings, minimum)
