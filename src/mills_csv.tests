@@ -114,6 +114,11 @@ test "a name that can't be seen is no name" {
     == "line 2: the mill has no name"
 }
 
+test "a name of only soft hyphens or marks of direction is a name, and all such are one mill's" {
+  name = each("\u{ad}", "\u{200e}", "\u{200f}")
+  expect summary(header + "{name},1,10,1/2\n\u{200f}\u{ad},,20,1/2\n") == "{name}: 1000 x1, 2000 x1"
+}
+
 test "a table needs its header and a mill" {
   expect summary(each("", "Alder,0.5,10,1\n", "mill,valuation,chance\n"))
     == "the first row has to name the columns mill,attendance,valuation,chance"

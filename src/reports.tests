@@ -809,3 +809,293 @@ test "with -k, the only best minimum may be below its value of trying again" wit
 
   expect_report(mills, "-w 6000 -n 3 -k", expected)
 }
+
+test "a spreadsheet's table is read from standard input, whatever else it has" with scenarios {
+  mills = "\u{feff}Chance,Valuation,Note,Mill,Attendance\r\n"
+    + ",,,,\r\n"
+    + "25%,48000,new saw,\"Fir, Inc.\",80%\r\n"
+    + "1,45000.50,,Larch,1/2\r\n"
+    + "75%,41000,,\"fir, inc.\",\r\n"
+    + ",,as of May,,\r\n"
+  expected = """
+    Attempt    Minimum  If unsold
+          1  45,000.50  offer it again next season
+          2  41,000.00  no attempts are left
+
+    The whole plan
+      Sale                         96.00%  exactly 24/25
+        to Fir, Inc.               40.00%  exactly 2/5
+        to Larch                   56.00%  exactly 14/25
+      No sale                       4.00%  exactly 1/25
+      Expected proceeds         41,920.32  exactly 1048008/25
+      Expected cost of waiting   1,000.00  exactly 1000
+      Expected net value        40,920.32  exactly 1023008/25
+
+    Attempt 1, at a minimum of 45,000.50
+      Sale                      60.00%  exactly 3/5
+        to Fir, Inc.            20.00%  exactly 1/5
+        to Larch                40.00%  exactly 2/5
+      No sale                   40.00%  exactly 2/5
+      Expected proceeds      27,000.30  exactly 270003/10
+      Value of trying again  34,800.05  exactly 696001/20
+      Expected net value     40,920.32  exactly 1023008/25
+
+    Attempt 2, at a minimum of 41,000.00
+      Sale                      90.00%  exactly 9/10
+        to Fir, Inc.            50.00%  exactly 1/2
+        to Larch                40.00%  exactly 2/5
+      No sale                   10.00%  exactly 1/10
+      Expected proceeds      37,300.05  exactly 746001/20
+      Value of trying again       0.00  exactly 0
+      Expected net value     37,300.05  exactly 746001/20
+
+    """
+
+  scenarios.run(main.main, autostart: false, () => {
+    expect run_command("--waiting-cost 2500 --attempts 2", input: mills)
+      == CommandResult { stdout: expected }
+  })
+}
+
+test "a valuation that's listed twice adds up, and one that can't happen doesn't count"
+    with scenarios {
+  mills = header
+    + "Alder,3/4,50000,1/4\nAlder,,30000,1/2\nAlder,0.75,50000,1/4\nAlder,,90000,0\n"
+    + "Birch,0,80000,1\n"
+    + "Cedar,1/2,30000,1\n"
+  expected = """
+    Attempt    Minimum  If unsold
+          1  50,000.00  offer it again next season
+          2  30,000.00  no attempts are left
+
+    The whole plan
+      Sale                         92.19%  exactly 59/64
+        to Alder                   78.52%  exactly 201/256
+        to Birch                    0.00%  exactly 0
+        to Cedar                   13.67%  exactly 35/256
+      No sale                       7.81%  exactly 5/64
+      Expected proceeds         35,156.25  exactly 140625/4
+      Expected cost of waiting   2,500.00  exactly 2500
+      Expected net value        32,656.25  exactly 130625/4
+
+    Attempt 1, at a minimum of 50,000.00
+      Sale                      37.50%  exactly 3/8
+        to Alder                37.50%  exactly 3/8
+        to Birch                 0.00%  exactly 0
+        to Cedar                 0.00%  exactly 0
+      No sale                   62.50%  exactly 5/8
+      Expected proceeds      18,750.00  exactly 18750
+      Value of trying again  22,250.00  exactly 22250
+      Expected net value     32,656.25  exactly 130625/4
+
+    Attempt 2, at a minimum of 30,000.00
+      Sale                      87.50%  exactly 7/8
+        to Alder                65.63%  exactly 21/32
+        to Birch                 0.00%  exactly 0
+        to Cedar                21.88%  exactly 7/32
+      No sale                   12.50%  exactly 1/8
+      Expected proceeds      26,250.00  exactly 26250
+      Value of trying again       0.00  exactly 0
+      Expected net value     26,250.00  exactly 26250
+
+    """
+
+  expect_report(mills, "-w 4000 -n 2", expected)
+}
+
+test "a chance that's nearly impossible or nearly certain isn't rounded to look so" with scenarios {
+  mills = "{header}Alder,0.99999,50000,1\nBirch,0.00001,50000,1\n"
+  expected = """
+    Attempt    Minimum  If unsold
+          1  50,000.00  no attempts are left
+
+    The whole plan
+      Sale                        >99.99%  exactly 9999900001/10000000000
+        to Alder                  >99.99%  exactly 19999700001/20000000000
+        to Birch                   <0.01%  exactly 100001/20000000000
+      No sale                      <0.01%  exactly 99999/10000000000
+      Expected proceeds         49,999.50  exactly 9999900001/200000
+      Expected cost of waiting       0.00  exactly 0
+      Expected net value        49,999.50  exactly 9999900001/200000
+
+    Attempt 1, at a minimum of 50,000.00
+      Sale                     >99.99%  exactly 9999900001/10000000000
+        to Alder               >99.99%  exactly 19999700001/20000000000
+        to Birch                <0.01%  exactly 100001/20000000000
+      No sale                   <0.01%  exactly 99999/10000000000
+      Expected proceeds      49,999.50  exactly 9999900001/200000
+      Value of trying again       0.00  exactly 0
+      Expected net value     49,999.50  exactly 9999900001/200000
+
+    """
+
+  expect_report(mills, "-w 0 -n 1", expected)
+}
+
+test "half a cent, or half a hundredth of a percent, is rounded up" with scenarios {
+  mills = "{header}Alder,1/32,40000.16,1\n"
+  expected = """
+    Attempt    Minimum  If unsold
+          1  40,000.16  no attempts are left
+
+    The whole plan
+      Sale                         3.13%  exactly 1/32
+        to Alder                   3.13%  exactly 1/32
+      No sale                     96.88%  exactly 31/32
+      Expected proceeds         1,250.01  exactly 250001/200
+      Expected cost of waiting      0.00  exactly 0
+      Expected net value        1,250.01  exactly 250001/200
+
+    Attempt 1, at a minimum of 40,000.16
+      Sale                      3.13%  exactly 1/32
+        to Alder                3.13%  exactly 1/32
+      No sale                  96.88%  exactly 31/32
+      Expected proceeds      1,250.01  exactly 250001/200
+      Value of trying again      0.00  exactly 0
+      Expected net value     1,250.01  exactly 250001/200
+
+    """
+
+  expect_report(mills, "-w 1000 -n 1", expected)
+}
+
+test "the unsold value is the minimum if it's a cent above every valuation" with scenarios {
+  expected = """
+    Attempt    Minimum  If unsold
+          1  75,000.01  give up, since waiting doesn't pay
+          2  75,000.01  no attempts are left
+
+    The whole plan
+      Sale                          0.00%  exactly 0
+        to Alder Creek              0.00%  exactly 0
+        to Birch Brothers           0.00%  exactly 0
+        to Cedar Veneer             0.00%  exactly 0
+      No sale                     100.00%  exactly 1
+      Expected proceeds              0.00  exactly 0
+      Expected cost of waiting       0.00  exactly 0
+      Expected unsold value     75,000.01  exactly 7500001/100
+      Expected net value        75,000.01  exactly 7500001/100
+
+    Attempt 1, at a minimum of 75,000.01
+      Sale                     0.00%  exactly 0
+        to Alder Creek         0.00%  exactly 0
+        to Birch Brothers      0.00%  exactly 0
+        to Cedar Veneer        0.00%  exactly 0
+      No sale                100.00%  exactly 1
+      Expected proceeds         0.00  exactly 0
+      Value if unsold      75,000.01  exactly 7500001/100
+      Expected net value   75,000.01  exactly 7500001/100
+
+    Attempt 2, at a minimum of 75,000.01, if the lot is offered again anyway
+      Sale                     0.00%  exactly 0
+        to Alder Creek         0.00%  exactly 0
+        to Birch Brothers      0.00%  exactly 0
+        to Cedar Veneer        0.00%  exactly 0
+      No sale                100.00%  exactly 1
+      Expected proceeds         0.00  exactly 0
+      Value if unsold      75,000.01  exactly 7500001/100
+      Expected net value   75,000.01  exactly 7500001/100
+
+    """
+
+  expect_report(three_mills, "-w 6000 -n 2 -u 75000.01", expected)
+}
+
+test "with -k, the unsold value is the minimum once the higher ones are ruled out" with scenarios {
+  mills = "{header}Alder,1,60000,1/3\nAlder,,50000,1/3\nAlder,,30000,1/3\n"
+  expected = """
+    Mills keep their valuations from season to season.
+
+    Attempt    Minimum  If unsold
+          1  60,000.00  offer it again next season
+          2  50,000.00  give up, since waiting doesn't pay
+          3  40,000.00  no attempts are left
+
+    The whole plan
+      Sale                         66.67%  exactly 2/3
+        to Alder                   66.67%  exactly 2/3
+      No sale                      33.33%  exactly 1/3
+      Expected proceeds         36,666.67  exactly 110000/3
+      Expected cost of waiting   1,333.33  exactly 4000/3
+      Expected unsold value     13,333.33  exactly 40000/3
+      Expected net value        48,666.67  exactly 146000/3
+
+    Attempt 1, at a minimum of 60,000.00
+      Sale                   33.33%  exactly 1/3
+        to Alder             33.33%  exactly 1/3
+      No sale                66.67%  exactly 2/3
+      Expected proceeds   20,000.00  exactly 20000
+      Value if unsold     43,000.00  exactly 43000
+      Expected net value  48,666.67  exactly 146000/3
+
+    Attempt 2, at a minimum of 50,000.00
+      Sale                   50.00%  exactly 1/2
+        to Alder             50.00%  exactly 1/2
+      No sale                50.00%  exactly 1/2
+      Expected proceeds   25,000.00  exactly 25000
+      Value if unsold     40,000.00  exactly 40000
+      Expected net value  45,000.00  exactly 45000
+
+    Attempt 3, at a minimum of 40,000.00, if the lot is offered again anyway
+      Sale                    0.00%  exactly 0
+        to Alder              0.00%  exactly 0
+      No sale               100.00%  exactly 1
+      Expected proceeds        0.00  exactly 0
+      Value if unsold     40,000.00  exactly 40000
+      Expected net value  40,000.00  exactly 40000
+
+    """
+
+  expect_report(mills, "-w 2000 -k -u 40000", expected)
+}
+
+test "if an option is given twice, the last counts and the first isn't read" with scenarios {
+  expected = """
+    Attempt    Minimum  If unsold
+          1  60,000.00  offer it again next season
+          2  46,000.00  no attempts are left
+
+    The whole plan
+      Sale                         89.85%  exactly 35941/40000
+        to Alder Creek             41.94%  exactly 167751/400000
+        to Birch Brothers          24.13%  exactly 120663/500000
+        to Cedar Veneer            23.78%  exactly 475643/2000000
+      No sale                      10.15%  exactly 4059/40000
+      Expected proceeds         46,305.67  exactly 5788209/125
+      Expected cost of waiting   3,690.00  exactly 3690
+      Expected net value        42,615.67  exactly 5326959/125
+
+    Attempt 1, at a minimum of 60,000.00
+      Sale                      26.20%  exactly 131/500
+        to Alder Creek          16.20%  exactly 81/500
+        to Birch Brothers        0.00%  exactly 0
+        to Cedar Veneer         10.00%  exactly 1/10
+      No sale                   73.80%  exactly 369/500
+      Expected proceeds      15,720.00  exactly 15720
+      Value of trying again  36,444.00  exactly 36444
+      Expected net value     42,615.67  exactly 5326959/125
+
+    Attempt 2, at a minimum of 46,000.00
+      Sale                      86.25%  exactly 69/80
+        to Alder Creek          34.88%  exactly 279/800
+        to Birch Brothers       32.70%  exactly 327/1000
+        to Cedar Veneer         18.68%  exactly 747/4000
+      No sale                   13.75%  exactly 11/80
+      Expected proceeds      41,444.00  exactly 41444
+      Value of trying again       0.00  exactly 0
+      Expected net value     41,444.00  exactly 41444
+
+    """
+
+  expect_report(three_mills, "-w 6e3 -n 3 -m 75000 -w 5000 -n 2 -m 60000/46000", expected)
+}
+
+test "a later row with another attendance is a mistake at its own line" with scenarios {
+  mills = "{header}Alder,0.5,40000,1/2\nBirch,1,46000,1\nAlder,60%,52000,1/2\n"
+  scenarios.run(main.main, autostart: false, files: [("mills.csv", mills)], () => {
+    expect run_command("mills.csv -w 6000") == CommandResult {
+      exit_code: 1,
+      stderr: "timber: line 4: the attendance for Alder isn't the same as on line 2\n",
+    }
+  })
+}
