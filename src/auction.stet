@@ -1,8 +1,9 @@
 // The exact odds and proceeds of one auction.
 //
 // A *draw* is one bid from each mill, and its weight is the product of those bids' weights. There
-// are too many draws to list, so `weigh` adds them up a mill at a time, and the minimums are worked
-// through from the highest down, each building on the one above.
+// are too many draws to list, so a `Sweep` goes through the minimums from the highest down, each
+// building on the one above. At each, the draws are added up a mill at a time: by `weigh_counts`
+// for the takings, and by the far slower `weigh` for who wins.
 import big { Nat }
 import ./draws
 import ./expected
@@ -34,14 +35,7 @@ pub spec fn Offer.is_exact(self, mills: [Mill]) -> Bool {
 }
 
 // The same without who wins, which takes far longer to work out than the rest.
-pub data Takings {
-  minimum: Cents,
-  whole: Nat,
-  unsold: Nat,
-  contested: Nat,  // the chance that two or more mills reach the minimum
-  premium: Nat,    // the expected amount that's paid above the minimum, in cents
-  proceeds: Nat,
-}
+pub data Takings { minimum: Cents, whole: Nat, unsold: Nat, proceeds: Nat }
 
 pub spec fn Takings.is_exact(self, mills: [Mill]) -> Bool {
   @whole.value() == expected.whole(mills)
@@ -102,7 +96,7 @@ pub fn offers(mills: [Mill], unsold_value: Cents) -> List<Offer> {
   claim cover_valuations(result, mills, unsold_value) and are_falling(result)
   claim every offer in result { is_candidate(mills, offer.minimum, unsold_value) }
 
-  sweep(mills, candidates(mills, unsold_value))
+  swept_offers(mills, candidates(mills, unsold_value))
 }
 
 // The same, without who wins.
@@ -111,7 +105,17 @@ pub fn takings(mills: [Mill], unsold_value: Cents) -> List<Takings> {
   claim every each in result { each.is_exact(mills) }
 
   minimums = candidates(mills, unsold_value)
-  sweep_takings(mills, Tables.of(mills, minimums[minimums.size - 1]), minimums)
+  var sweep = Sweep.above(mills, minimums), found = List<Takings>()
+  for at in 0..minimums.size {
+    invariant sweep.has_done(mills, minimums, at) and found.size == at
+    invariant every done in 0..at {
+      found[done].minimum == minimums[done] and found[done].is_exact(mills)
+    }
+
+    found.push(sweep.lower(mills, minimums))
+  }
+
+  found
 }
 
 // The best minimum is a valuation, since one between two of them can be raised to the higher
@@ -142,7 +146,7 @@ pub fn offers_at(mills: [Mill], minimums: [Cents]) -> List<Offer> {
 
   lowest = minimums.min() else panic("there's a minimum")
   prices = from_highest(valuations_above(mills, lowest) + minimums)
-  found = sweep(mills, prices)
+  found = swept_offers(mills, prices)
   minimums.map(minimum => found[prices.find(minimum) else panic("every minimum was swept")])
 }
 
@@ -174,72 +178,112 @@ fn from_highest(take prices: List<Cents>) -> List<Cents> {
   prices.reversed()
 }
 
-fn sweep(mills: [Mill], minimums: [Cents]) -> List<Offer> {
-  proved require minimums.size > 0, is_falling(minimums)
-  proved require has_bids_above(minimums, mills, minimums[minimums.size - 1])
+fn swept_offers(mills: [Mill], minimums: [Cents]) -> List<Offer> {
+  proved require can_be_swept(minimums, mills)
   claim result.size == minimums.size
   claim every at in 0..result.size {
     result[at].minimum == minimums[at] and result[at].is_exact(mills)
   }
 
-  tables = Tables.of(mills, minimums[minimums.size - 1])
-  var found = List<Offer>(), standings = copy tables.out_of_reach
-  for at, sale in sweep_takings(mills, tables, minimums) {
-    invariant found.size == at and are_standings(standings, mills, price_above(minimums, at))
+  var sweep = Sweep.above(mills, minimums), found = List<Offer>()
+  for at in 0..minimums.size {
+    invariant sweep.has_done(mills, minimums, at) and found.size == at
     invariant every done in 0..at {
       found[done].minimum == minimums[done] and found[done].is_exact(mills)
     }
 
-    Takings { minimum, whole, unsold, proceeds, .. } = sale
-    proof no_bids_in_gap(mills, minimums, at)
-    proof lowering_weights(mills, minimum, price_above(minimums, at))
-    standings = lowered(tables.weights, standings, minimum)
-    wins = wins_below(mills, tables.shares, standings, found.last(), minimum)
+    Takings { minimum, whole, unsold, proceeds } = sweep.lower(mills, minimums)
+    wins = sweep.wins(mills, minimums, found.last())
     found.push(Offer { minimum, whole, wins, unsold, proceeds })
   }
 
   found
 }
 
-fn sweep_takings(mills: [Mill], tables: Tables, minimums: [Cents]) -> List<Takings> {
-  proved require minimums.size > 0, is_falling(minimums)
-  proved require tables.are_for(mills, minimums[minimums.size - 1])
-  proved require has_bids_above(minimums, mills, minimums[minimums.size - 1])
-  claim result.size == minimums.size
-  claim every at in 0..result.size {
-    result[at].minimum == minimums[at] and result[at].is_exact(mills)
-  }
-
-  var found = List<Takings>(), standings = copy tables.out_of_reach
-  for at, minimum in minimums {
-    invariant are_standings(standings, mills, minimum_of(found.last()))
-    invariant every done in 0..at {
-      found[done].minimum == minimums[done] and found[done].can_be_lowered(mills)
-    }
-
-    // No bid lies between this minimum and the last, so only the bids that equal it are new.
-    proof no_bids_in_gap(mills, minimums, at)
-    proof lowering_weights(mills, minimum, minimum_of(found.last()))
-    standings = lowered(tables.weights, standings, minimum)
-    sale = takings_below(mills, tables.shares, standings, found.last(), minimum)
-    found.push(sale)
-  }
-
-  found
+// A walk down a list of minimums. The last three fields are as of the one that it reached last.
+data Sweep {
+  shares: Shares,
+  weights: List<Map<Int, Nat>>,  // each mill's weight at each bid, down to the lowest minimum
+  done: Size,                    // how many of the minimums it has reached
+  standings: List<Standing>,
+  contested: Nat,  // the chance that two or more mills reach the minimum
+  premium: Nat,    // the expected amount that's paid above the minimum, in cents
 }
 
-// What a sweep down to some minimum works out once: each mill's weight at each bid, and its
-// standing at a price above them all.
-data Tables { shares: Shares, weights: List<Map<Int, Nat>>, out_of_reach: List<Standing> }
+// Starts at a price that no bid can reach.
+fn Sweep.above(mills: [Mill], minimums: [Cents]) -> Sweep {
+  proved require can_be_swept(minimums, mills)
+  claim result.has_done(mills, minimums, 0)
 
-fn Tables.of(mills: [Mill], lowest: Cents) -> Tables {
-  claim result.are_for(mills, lowest)
-
-  Tables {
+  proof out_of_reach(mills, price_above(minimums, 0))
+  Sweep {
     shares: Shares.among(mills.size),
-    weights: mills.map(bidder => bidder.weights_by_bid(lowest)),
-    out_of_reach: mills.map(Standing.out_of_reach),
+    weights: mills.map(bidder => bidder.weights_by_bid(minimums[minimums.size - 1])),
+    done: 0,
+    standings: mills.map(Standing.out_of_reach),
+    contested: nat(0),
+    premium: nat(0),
   }
+}
+
+// Moves down to the next minimum, and returns the takings there.
+fn Sweep.lower(edit self, mills: [Mill], minimums: [Cents]) -> Takings {
+  proved require @done < minimums.size, @has_done(mills, minimums, @done)
+  claim @has_done(mills, minimums, old @done + 1)
+  claim result.minimum == minimums[old @done] and result.is_exact(mills)
+
+  minimum = minimums[@done]
+
+  // No bid lies between this minimum and the last, so only the bids that equal it are new.
+  proof no_bids_in_gap(mills, minimums, @done)
+  proof lowering_weights(mills, minimum, price_above(minimums, @done))
+  @standings = lowered(@weights, @standings, minimum)
+
+  // A contested sale's price doesn't fall with the minimum, so the gap is added to its premium.
+  proof lowering(mills, minimum, price_above(minimums, @done))
+  proof if @done == 0 { out_of_reach(mills, price_above(minimums, 0)) }
+  if @done > 0 {
+    @premium = @premium.add(@contested.mul(nat(minimums[@done - 1] - minimum)))
+  }
+
+  proof counting(mills, minimum)
+  counts = weigh_counts(mills, @shares, @standings, minimum)
+  sold = counts.all.checked_sub(counts.nobody) else panic("those are among all the draws")
+  @contested = sold.checked_sub(counts.alone) else panic("those draws are sales")
+  @done += 1
+  Takings {
+    minimum,
+    whole: counts.all,
+    unsold: counts.nobody,
+    proceeds: sold.mul(nat(minimum)).add(@premium),
+  }
+}
+
+// Works out who wins at the minimum that it has reached, from the offer at the one before, if any.
+fn Sweep.wins(self, mills: [Mill], minimums: [Cents], higher: read Offer?) -> List<Nat> {
+  spec at = @done - 1
+  proved require @done > 0, @has_done(mills, minimums, @done)
+  proved require if higher is some(above) {
+    above.minimum == price_above(minimums, at) and above.is_exact(mills)
+  } else {
+    at == 0
+  }
+
+  claim result.size == mills.size
+  claim every index in 0..mills.size {
+    result[index].value() == expected.wins(mills, minimums[at], index)
+  }
+
+  minimum = minimums[@done - 1]
+  proof no_bids_in_gap(mills, minimums, at)
+  proof lowering(mills, minimum, price_above(minimums, at))
+  proof if at == 0 { out_of_reach(mills, price_above(minimums, 0)) }
+
+  // Whoever wins at the higher minimum still does, so only the draws that top out here are new.
+  List.filled_by(mills.size, index => {
+    new_wins = wins_with(mills, @shares, @standings, index, minimum)
+    if higher is some(above) { above.wins[index].add(new_wins) } else { new_wins }
+  })
 }
 
 // The weight of a mill's bids that fall short of a price, that equal it, and that reach it.
@@ -260,72 +304,6 @@ fn lowered(weights: [Map<Int, Nat>], higher: [Standing], price: Cents) -> List<S
     short = higher[index].short.checked_sub(equal) else panic("those bids were short before")
     Standing { short, equal, reaching: higher[index].reaching.add(equal) }
   })
-}
-
-// Works out who wins at a minimum from the offer at the next valuation up, if there is one.
-fn wins_below(
-  mills: [Mill],
-  shares: Shares,
-  standings: [Standing],
-  higher: read Offer?,
-  minimum: Cents,
-) -> List<Nat> {
-  spec next_up = if higher is some(above) { above.minimum } else { Int.max_value() + 1 }
-  proved require are_shares(shares, mills.size), are_standings(standings, mills, minimum)
-  proved require if higher is some(above) { above.minimum > minimum and above.is_exact(mills) }
-  proved require expected.has_gap(mills, minimum, next_up)
-  claim result.size == mills.size
-  claim every index in 0..mills.size {
-    result[index].value() == expected.wins(mills, minimum, index)
-  }
-
-  proof lowering(mills, minimum, next_up)
-  proof if higher is none { out_of_reach(mills, next_up) }
-
-  // Whoever wins at the higher minimum still does, so only the draws that top out here are new.
-  List.filled_by(mills.size, index => {
-    new_wins = wins_with(mills, shares, standings, index, minimum)
-    if higher is some(above) { above.wins[index].add(new_wins) } else { new_wins }
-  })
-}
-
-// Works out the takings at a minimum from those at the next valuation up, if there is one.
-fn takings_below(
-  mills: [Mill],
-  shares: Shares,
-  standings: [Standing],
-  higher: read Takings?,
-  minimum: Cents,
-) -> Takings {
-  proved require are_shares(shares, mills.size), are_standings(standings, mills, minimum)
-  proved require if higher is some(above) {
-    above.minimum > minimum and above.can_be_lowered(mills)
-  }
-
-  proved require expected.has_gap(mills, minimum, minimum_of(higher))
-  claim result.minimum == minimum and result.can_be_lowered(mills)
-
-  proof lowering(mills, minimum, minimum_of(higher))
-  proof if higher is none { out_of_reach(mills, minimum_of(higher)) }
-  proof counting(mills, minimum)
-
-  // A contested sale's price doesn't fall with the minimum, so the gap is added to its premium.
-  premium = if higher is some(above) {
-    above.premium.add(above.contested.mul(nat(above.minimum - minimum)))
-  } else {
-    nat(0)
-  }
-
-  counts = weigh_counts(mills, shares, standings, minimum)
-  sold = counts.all.checked_sub(counts.nobody) else panic("those are among all the draws")
-  Takings {
-    minimum,
-    whole: counts.all,
-    unsold: counts.nobody,
-    contested: sold.checked_sub(counts.alone) else panic("those draws are sales"),
-    premium,
-    proceeds: sold.mul(nat(minimum)).add(premium),
-  }
 }
 
 // The weight of all the draws, of those in which no mill reaches a price, and of those in which

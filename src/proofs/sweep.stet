@@ -13,11 +13,14 @@ pub spec fn has_bids_above(prices: [Int], mills: [Mill], floor: Int) -> Bool {
   }
 }
 
-// Having no higher offer is like having one that no bid can reach.
-spec fn minimum_of(higher: read Takings?) -> Int {
-  if higher is some(above) { above.minimum } else { Int.max_value() + 1 }
+// The minimums fall, and skip no bid on their way down.
+spec fn can_be_swept(minimums: [Int], mills: [Mill]) -> Bool {
+  minimums.size > 0
+    and is_falling(minimums)
+    and has_bids_above(minimums, mills, minimums[minimums.size - 1])
 }
 
+// Above the first minimum is a price that no bid can reach.
 spec fn price_above(minimums: [Int], at: Int) -> Int {
   minimums.get(at - 1) else (Int.max_value() + 1)
 }
@@ -31,13 +34,6 @@ spec fn are_standings(standings: [Standing], mills: [Mill], price: Int) -> Bool 
   }
 }
 
-spec fn Tables.are_for(self, mills: [Mill], lowest: Int) -> Bool {
-  are_shares(@shares, mills.size)
-    and are_standings(@out_of_reach, mills, Int.max_value() + 1)
-    and @weights.size == mills.size
-    and every at in 0..mills.size { mill.are_totals(@weights[at], mills[at].outcomes, lowest) }
-}
-
 spec fn premium_in(bids: [Int], minimum: Int) -> Int {
   rules.parts(bids.size) * max(rules.second_highest(bids) - minimum, 0)
 }
@@ -46,15 +42,24 @@ spec fn expected_premium(mills: [Mill], minimum: Int) -> Int {
   draws.total(mills, bids => premium_in(bids, minimum))
 }
 
-spec fn Takings.can_be_lowered(self, mills: [Mill]) -> Bool {
-  @is_exact(mills)
-    and @premium.value() == expected_premium(mills, @minimum)
-    and @contested.value() == weight_of_counts(mills, @minimum, 2, mills.size)
+// The sweep has reached this many of the minimums, and its numbers are right for the last of those.
+spec fn Sweep.has_done(self, mills: [Mill], minimums: [Int], count: Int) -> Bool {
+  price = price_above(minimums, count)
+  can_be_swept(minimums, mills)
+    and @done == count
+    and count <= minimums.size
+    and are_shares(@shares, mills.size)
+    and are_standings(@standings, mills, price)
+    and @premium.value() == expected_premium(mills, price)
+    and @contested.value() == weight_of_counts(mills, price, 2, mills.size)
+    and @weights.size == mills.size
+    and every at in 0..mills.size {
+      mill.are_totals(@weights[at], mills[at].outcomes, minimums[minimums.size - 1])
+    }
 }
 
 proof fn no_bids_in_gap(mills: [Mill], minimums: [Cents], at: Int) {
-  require 0 <= at < minimums.size, is_falling(minimums)
-  require has_bids_above(minimums, mills, minimums[minimums.size - 1])
+  require 0 <= at < minimums.size, can_be_swept(minimums, mills)
   claim expected.has_gap(mills, minimums[at], price_above(minimums, at))
 }
 
