@@ -14,33 +14,28 @@ import ./rules
 
 part proofs/sweep, proofs/weighing
 
-// What comes of offering the lot at a minimum. Each Nat is a numerator over `whole`.
-pub data Offer {
+// What the forest gets by offering the lot at a minimum. Each Nat is a numerator over `whole`.
+pub data Takings {
   minimum: Cents,
   whole: Nat,
-  wins: List<Nat>,  // each mill's chance of winning
-  unsold: Nat,      // the chance of no sale
-  proceeds: Nat,    // the expected price, in cents, where no sale counts as 0
+  unsold: Nat,    // the chance of no sale
+  proceeds: Nat,  // the expected price, in cents, where no sale counts as 0
 }
 
-// The offer's numbers are what the rules give, over every draw.
-pub spec fn Offer.is_exact(self, mills: [Mill]) -> Bool {
-  @whole.value() == expected.whole(mills)
-    and @unsold.value() == expected.unsold(mills, @minimum)
-    and @proceeds.value() == expected.proceeds(mills, @minimum)
-    and @wins.size == mills.size
-    and every index in 0..mills.size {
-      @wins[index].value() == expected.wins(mills, @minimum, index)
-    }
-}
-
-// The same without who wins, which takes far longer to work out than the rest.
-pub data Takings { minimum: Cents, whole: Nat, unsold: Nat, proceeds: Nat }
-
+// Its numbers are what the rules give, over every draw.
 pub spec fn Takings.is_exact(self, mills: [Mill]) -> Bool {
   @whole.value() == expected.whole(mills)
     and @unsold.value() == expected.unsold(mills, @minimum)
     and @proceeds.value() == expected.proceeds(mills, @minimum)
+}
+
+// The takings, and each mill's chance of winning, over the same `whole`.
+pub data Offer { takings: Takings, wins: List<Nat> }
+
+pub spec fn Offer.is_exact(self, mills: [Mill]) -> Bool {
+  @takings.is_exact(mills) and @wins.size == mills.size and every index in 0..mills.size {
+    @wins[index].value() == expected.wins(mills, @takings.minimum, index)
+  }
 }
 
 pub spec fn totals_one(wins: [Nat], unsold: Nat, whole: Nat) -> Bool {
@@ -49,9 +44,9 @@ pub spec fn totals_one(wins: [Nat], unsold: Nat, whole: Nat) -> Bool {
 
 pub proof fn exact_odds_total_one(mills: [Mill], offer: Offer) {
   require offer.is_exact(mills)
-  claim totals_one(offer.wins, offer.unsold, offer.whole)
+  claim totals_one(offer.wins, offer.takings.unsold, offer.takings.whole)
 
-  expected.chances_total_one(mills, offer.minimum)
+  expected.chances_total_one(mills, offer.takings.minimum)
 }
 
 pub spec fn is_candidate(mills: [Mill], minimum: Int, unsold_value: Int) -> Bool {
@@ -77,30 +72,32 @@ pub spec fn are_enough(minimums: [Int], mills: [Mill], unsold_value: Int) -> Boo
 }
 
 pub spec fn cover_valuations(offers: [Offer], mills: [Mill], unsold_value: Int) -> Bool {
-  are_enough(offers.map(offer => offer.minimum), mills, unsold_value)
+  are_enough(offers.map(offer => offer.takings.minimum), mills, unsold_value)
     and every offer in offers { offer.is_exact(mills) }
 }
 
 pub spec fn has_every_valuation(offers: [Offer], mills: [Mill]) -> Bool {
-  has_bids_above(offers.map(offer => offer.minimum), mills, no_bid)
+  has_bids_above(offers.map(offer => offer.takings.minimum), mills, no_bid)
 }
 
 pub spec fn are_falling(offers: [Offer]) -> Bool {
   every later in 0..offers.size {
-    every earlier in 0..later { offers[earlier].minimum > offers[later].minimum }
+    every earlier in 0..later {
+      offers[earlier].takings.minimum > offers[later].takings.minimum
+    }
   }
 }
 
 // Returns the offer at each minimum that may be the best, from the highest down.
-pub fn offers(mills: [Mill], unsold_value: Cents) -> List<Offer> {
+pub fn candidate_offers(mills: [Mill], unsold_value: Cents) -> List<Offer> {
   claim cover_valuations(result, mills, unsold_value) and are_falling(result)
-  claim every offer in result { is_candidate(mills, offer.minimum, unsold_value) }
+  claim every offer in result { is_candidate(mills, offer.takings.minimum, unsold_value) }
 
   swept_offers(mills, candidates(mills, unsold_value))
 }
 
 // The same, without who wins.
-pub fn takings(mills: [Mill], unsold_value: Cents) -> List<Takings> {
+pub fn candidate_takings(mills: [Mill], unsold_value: Cents) -> List<Takings> {
   claim are_enough(result.map(each => each.minimum), mills, unsold_value)
   claim every each in result { each.is_exact(mills) }
 
@@ -131,7 +128,7 @@ fn candidates(mills: [Mill], unsold_value: Cents) -> List<Cents> {
 }
 
 pub fn offer_at(mills: [Mill], minimum: Cents) -> Offer {
-  claim result.minimum == minimum and result.is_exact(mills)
+  claim result.takings.minimum == minimum and result.is_exact(mills)
 
   offers_at(mills, [minimum])[0]
 }
@@ -141,7 +138,7 @@ pub fn offers_at(mills: [Mill], minimums: [Cents]) -> List<Offer> {
   require minimums.size > 0
   claim result.size == minimums.size
   claim every at in 0..result.size {
-    result[at].minimum == minimums[at] and result[at].is_exact(mills)
+    result[at].takings.minimum == minimums[at] and result[at].is_exact(mills)
   }
 
   lowest = minimums.min() else panic("there's a minimum")
@@ -182,19 +179,19 @@ fn swept_offers(mills: [Mill], minimums: [Cents]) -> List<Offer> {
   proved require can_be_swept(minimums, mills)
   claim result.size == minimums.size
   claim every at in 0..result.size {
-    result[at].minimum == minimums[at] and result[at].is_exact(mills)
+    result[at].takings.minimum == minimums[at] and result[at].is_exact(mills)
   }
 
   var sweep = Sweep.above(mills, minimums), found = List<Offer>()
   for at in 0..minimums.size {
     invariant sweep.has_done(mills, minimums, at) and found.size == at
     invariant every done in 0..at {
-      found[done].minimum == minimums[done] and found[done].is_exact(mills)
+      found[done].takings.minimum == minimums[done] and found[done].is_exact(mills)
     }
 
-    Takings { minimum, whole, unsold, proceeds } = sweep.lower(mills, minimums)
+    takings = sweep.lower(mills, minimums)
     wins = sweep.wins(mills, minimums, found.last())
-    found.push(Offer { minimum, whole, wins, unsold, proceeds })
+    found.push(Offer { takings, wins })
   }
 
   found
@@ -264,7 +261,7 @@ fn Sweep.wins(self, mills: [Mill], minimums: [Cents], higher: read Offer?) -> Li
   spec at = @done - 1
   proved require @done > 0, @has_done(mills, minimums, @done)
   proved require if higher is some(above) {
-    above.minimum == price_above(minimums, at) and above.is_exact(mills)
+    above.takings.minimum == price_above(minimums, at) and above.is_exact(mills)
   } else {
     at == 0
   }

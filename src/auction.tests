@@ -8,12 +8,12 @@ fn bidding(bids: [mill.Bid]) -> Mill {
 }
 
 fn Offer.exact(self, numerator: Nat) -> Text {
-  Fraction { numerator, denominator: @whole }.exact_text()
+  Fraction { numerator, denominator: @takings.whole }.exact_text()
 }
 
 fn Offer.summary(self) -> Text {
   wins = @wins.map(win => @exact(win)).join(" ")
-  "wins {wins}, unsold {@exact(@unsold)}, proceeds {@exact(@proceeds)}"
+  "wins {wins}, unsold {@exact(@takings.unsold)}, proceeds {@exact(@takings.proceeds)}"
 }
 
 test "the winner pays the second highest valuation or the minimum, whichever is greater" {
@@ -34,33 +34,36 @@ test "a mill that stays away can't win, even at a minimum of zero" {
   expect offer_at(mills, 0).summary() == "wins 1/4 1/2, unsold 1/4, proceeds 0"
 }
 
+fn minimums_tried(mills: [Mill], unsold_value: Cents) -> List<Cents> {
+  candidate_offers(mills, unsold_value).map(offer => offer.takings.minimum)
+}
+
 test "each valuation is tried once, or zero if nobody can attend" {
-  expect offers([bidding([5, no_bid, 9]), bidding([9, 7])], 0).map(each => each.minimum)
-    == [9, 7, 5]
-  expect offers([bidding([no_bid])], 0).map(each => each.minimum) == [0]
+  expect minimums_tried([bidding([5, no_bid, 9]), bidding([9, 7])], 0) == [9, 7, 5]
+  expect minimums_tried([bidding([no_bid])], 0) == [0]
 }
 
 test "the unsold value is the only minimum to try if no mill can bring it" {
   mills = [bidding([5, no_bid, 9])]
-  expect offers(mills, each(6, 9)).map(offer => offer.minimum) == [9, 5]
-  expect offers(mills, 10).map(each => each.minimum) == [10]
-  expect offers([bidding([no_bid])], 10).map(each => each.minimum) == [10]
+  expect minimums_tried(mills, each(6, 9)) == [9, 5]
+  expect minimums_tried(mills, 10) == [10]
+  expect minimums_tried([bidding([no_bid])], 10) == [10]
 }
 
 test "thirty like mills have the same chance, though the numbers outgrow an Int" {
   offer = offer_at(List.filled(30, bidding([no_bid, 10, 20, 30, Int.max_value()])), 20)
   expect offer.wins.all(win => win == offer.wins[0])
-  expect offer.wins[0].mul(nat(30)).add(offer.unsold) == offer.whole
-  expect offer.exact(offer.unsold) == "{nat(2).pow(30)}/{nat(5).pow(30)}"
+  expect offer.wins[0].mul(nat(30)).add(offer.takings.unsold) == offer.takings.whole
+  expect offer.exact(offer.takings.unsold) == "{nat(2).pow(30)}/{nat(5).pow(30)}"
 }
 
 fn expect_as_modeled(market: Market, offer: Offer) {
-  tally = market.tally(offer.minimum)
-  found = offer.wins + [offer.unsold, offer.proceeds]
+  tally = market.tally(offer.takings.minimum)
+  found = offer.wins + [offer.takings.unsold, offer.takings.proceeds]
   expected = tally.wins + [tally.unsold, tally.proceeds]
-  expect not offer.whole.is_zero()
+  expect not offer.takings.whole.is_zero()
   expect found.map(each => each.mul(nat(tally.whole)))
-    == expected.map(each => nat(each).mul(offer.whole))
+    == expected.map(each => nat(each).mul(offer.takings.whole))
 }
 
 test "the takings are the offers without their winners" (
@@ -68,14 +71,12 @@ test "the takings are the offers without their winners" (
   unsold_value: UnsoldValue,
 ) {
   mills = market.mills()
-  expect takings(mills, unsold_value)
-      .map(each => (each.minimum, each.whole, each.unsold, each.proceeds))
-    == offers(mills, unsold_value)
-      .map(each => (each.minimum, each.whole, each.unsold, each.proceeds))
+  expect candidate_takings(mills, unsold_value)
+    == candidate_offers(mills, unsold_value).map(offer => offer.takings)
 }
 
 test "the odds and proceeds match an auction for every combination of bids" (market: Market) {
   mills = market.mills()
-  for offer in offers(mills, 0) { expect_as_modeled(market, offer) }
+  for offer in candidate_offers(mills, 0) { expect_as_modeled(market, offer) }
   for minimum in 0..=model.top_cents + 1 { expect_as_modeled(market, offer_at(mills, minimum)) }
 }

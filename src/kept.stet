@@ -12,15 +12,16 @@ part proofs/kept
 // The offer's numbers are what comes of the attempt at `at`, given that the earlier ones failed.
 pub spec fn is_exact(offer: Offer, start: Beliefs, minimums: [Int], at: Int) -> Bool {
   failed = drawn_once.lessons(start, minimums, at)
+  takings = offer.takings
   0 <= at < minimums.size
-    and offer.minimum == minimums[at]
-    and offer.whole.value() == drawn_once.whole(start, failed, 1)
-    and offer.unsold.value() == drawn_once.unsold(start, failed, [offer.minimum])
-    and offer.proceeds.value() == drawn_once.proceeds(start, failed, [offer.minimum])
-    and auction.totals_one(offer.wins, offer.unsold, offer.whole)
+    and takings.minimum == minimums[at]
+    and takings.whole.value() == drawn_once.whole(start, failed, 1)
+    and takings.unsold.value() == drawn_once.unsold(start, failed, [takings.minimum])
+    and takings.proceeds.value() == drawn_once.proceeds(start, failed, [takings.minimum])
+    and auction.totals_one(offer.wins, takings.unsold, takings.whole)
     and offer.wins.size == start.present.size
     and every index in 0..offer.wins.size {
-      offer.wins[index].value() == drawn_once.wins(start, failed, [offer.minimum], index)
+      offer.wins[index].value() == drawn_once.wins(start, failed, [takings.minimum], index)
     }
 }
 
@@ -154,8 +155,8 @@ fn offers(start: Beliefs, minimums: [Cents]) -> List<Offer> {
       drawn_once.lessons(start, minimums, at),
       minimum,
     )
-    now = now.after_failure(minimum, offer.unsold)
-    spec stages = if offer.unsold.value() == 0 { stages } else { stages + [now] }
+    now = now.after_failure(minimum, offer.takings.unsold)
+    spec stages = if offer.takings.unsold.value() == 0 { stages } else { stages + [now] }
     found.push(offer)
   }
 

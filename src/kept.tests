@@ -14,7 +14,7 @@ fn mills_bidding(bids: [List<mill.Bid>]) -> Beliefs {
 
 fn summary(attempts: [Attempt]) -> List<Text> {
   attempts.map(each => {
-    "ask {each.offer.minimum}, else {each.if_unsold.exact_text()}, worth {each.worth.exact_text()}"
+    "ask {each.minimum()}, else {each.if_unsold.exact_text()}, worth {each.worth.exact_text()}"
   })
 }
 
@@ -54,7 +54,7 @@ test "the minimum is 0 if no mill can ever turn up" {
 test "of equally good minimums, the lowest that reaches its value of trying again is chosen" {
   start = mills_bidding([[100], [100], [0, 10, 90, 95]])
   minimums = [0, 4, 5, 9, 10, 89, 90, 99, 100].map(waiting_cost => {
-    best(start, Terms { attempts: 2, waiting_cost })[0].offer.minimum
+    best(start, Terms { attempts: 2, waiting_cost })[0].minimum()
   })
 
   expect minimums == [100, 100, 95, 95, 90, 90, 10, 10, 0]
@@ -126,7 +126,7 @@ test "no recommended minimum is below the unsold value" (
   unsold_value: UnsoldValue,
 ) {
   terms = Terms { attempts: seasons, waiting_cost, unsold_value }
-  expect best(Beliefs.of(market.mills()), terms).all(each => each.offer.minimum >= unsold_value)
+  expect best(Beliefs.of(market.mills()), terms).all(each => each.minimum() >= unsold_value)
 }
 
 test "a million lists of minimums fit, but no more" {

@@ -74,9 +74,9 @@ pub fn Outlook.of(mills: [Mill], attempts: [Attempt], terms: Terms) -> Outlook {
 
     proof auction.exact_odds_total_one(mills, attempt.offer)
     spec before = outlook
-    outlook = outlook.followed_by(attempt.offer, attempt.offer.whole, outlook.unsold)
+    outlook = outlook.followed_by(attempt.offer, attempt.offer.takings.whole, outlook.unsold)
     proof following_is_exact(mills, asked, cost, before, attempt.offer, outlook)
-    spec asked = asked + [attempt.offer.minimum]
+    spec asked = asked + [attempt.minimum()]
     if not attempt.tries_again(terms) { break }
     outlook.waiting = outlook.waiting.add(outlook.unsold.mul(nat(terms.waiting_cost)))
   }
@@ -103,13 +103,13 @@ pub fn Outlook.of_kept(start: Beliefs, attempts: [Attempt], terms: Terms) -> Out
     invariant outlook.is_ready_if_kept(start, minimums, asked, cost)
 
     // A later offer's weights already count the chance of reaching it, unless there's none.
-    scale = if at == 0 { attempt.offer.whole } else { season }
+    scale = if at == 0 { attempt.offer.takings.whole } else { season }
     reached = nat(if outlook.unsold.is_zero() { 0 } else { 1 })
     spec before = outlook
     proof kept_scales_agree(start, minimums, asked, cost, before, attempt.offer)
     outlook = outlook.followed_by(attempt.offer, scale, reached)
     proof kept_following_is_exact(start, minimums, asked, cost, before, attempt.offer, outlook)
-    spec asked = asked + [attempt.offer.minimum]
+    spec asked = asked + [attempt.minimum()]
     if not attempt.tries_again(terms) { break }
     outlook.waiting = outlook.waiting.add(outlook.unsold.mul(nat(terms.waiting_cost)))
   }
@@ -131,9 +131,9 @@ fn Outlook.at_first(mill_count: Size) -> Outlook {
 // the offer's by `reached`, has to put them over one denominator.
 fn Outlook.followed_by(self, offer: Offer, scale: Nat, reached: Nat) -> Outlook {
   require offer.wins.size == @wins.size
-  proved require @unsold.value() * scale.value() == reached.value() * offer.whole.value()
+  proved require @unsold.value() * scale.value() == reached.value() * offer.takings.whole.value()
   proved require totals_one(@wins, @unsold, @whole),
-    totals_one(offer.wins, offer.unsold, offer.whole)
+    totals_one(offer.wins, offer.takings.unsold, offer.takings.whole)
   claim result.wins.size == @wins.size and totals_one(result.wins, result.unsold, result.whole)
   claim result.follows(self, offer, scale.value(), reached.value())
 
@@ -145,8 +145,8 @@ fn Outlook.followed_by(self, offer: Offer, scale: Nat, reached: Nat) -> Outlook 
   Outlook {
     whole: @whole.mul(scale),
     wins,
-    unsold: reached.mul(offer.unsold),
-    proceeds: @proceeds.mul(scale).add(reached.mul(offer.proceeds)),
+    unsold: reached.mul(offer.takings.unsold),
+    proceeds: @proceeds.mul(scale).add(reached.mul(offer.takings.proceeds)),
     waiting: @waiting.mul(scale),
   }
 }

@@ -35,19 +35,21 @@ pub data Attempt {
   worth: Fraction,      // the proceeds, plus `if_unsold` times the chance of no sale
 }
 
+pub fn Attempt.minimum(self) -> Cents { @offer.takings.minimum }
+
 pub fn Attempt.tries_again(self, terms: Terms) -> Bool { terms.pays_to_wait(@if_unsold) }
 
 // The minimums that the plan really asks, up to the first attempt after which it gives up.
 pub spec fn minimums_asked(attempts: [Attempt], terms: Terms) -> [Int] {
   first = attempts.first() else return []
   if is_at_most(first.if_unsold, terms.unsold_value) {
-    [first.offer.minimum]
+    [first.minimum()]
   } else {
-    [first.offer.minimum] + minimums_asked(attempts[1..], terms)
+    [first.minimum()] + minimums_asked(attempts[1..], terms)
   }
 }
 
-pub spec fn minimums_of(attempts: [Attempt]) -> [Int] { attempts.map(each => each.offer.minimum) }
+pub spec fn minimums_of(attempts: [Attempt]) -> [Int] { attempts.map(each => each.minimum()) }
 
 // What an attempt at this minimum would be worth, over `expected.whole` times the denominator of
 // `if_unsold`.
@@ -58,14 +60,14 @@ pub spec fn worth_at(mills: [Mill], minimum: Int, if_unsold: Fraction) -> Int {
 
 pub spec fn Attempt.is_exact(self, mills: [Mill]) -> Bool {
   @offer.is_exact(mills)
-    and @worth.numerator.value() == worth_at(mills, @offer.minimum, @if_unsold)
+    and @worth.numerator.value() == worth_at(mills, @minimum(), @if_unsold)
     and @worth.denominator.value() == expected.whole(mills) * @if_unsold.denominator.value()
 }
 
 // Its worth is its proceeds, plus `if_unsold` times the chance of no sale.
 pub spec fn Attempt.adds_up(self) -> Bool {
   @worth.numerator.value() == worth_of(@offer, @if_unsold)
-    and @worth.denominator.value() == @offer.whole.value() * @if_unsold.denominator.value()
+    and @worth.denominator.value() == @offer.takings.whole.value() * @if_unsold.denominator.value()
 }
 
 // Trying again is worth what the next attempt is, less the cost of waiting, if that's above the
@@ -107,8 +109,8 @@ pub spec fn is_at_least(amount: Fraction, floor: Int) -> Bool {
 // Whatever the mills bid, the lot doesn't go for less than trying again is worth.
 pub spec fn Attempt.never_undersells(self, mills: [Mill]) -> Bool {
   every draw in draws.all(mills) {
-    if rules.is_sold(draw.bids, @offer.minimum) {
-      is_at_most(@if_unsold, rules.price(draw.bids, @offer.minimum))
+    if rules.is_sold(draw.bids, @minimum()) {
+      is_at_most(@if_unsold, rules.price(draw.bids, @minimum()))
     }
   }
 }
@@ -124,9 +126,8 @@ pub spec fn have_same_figures(mills: [Mill], minimum: Int, other: Int) -> Bool {
 
 // The attempts ask these prices in turn, and any that are left over ask the last.
 pub spec fn asks(attempts: [Attempt], prices: [Int]) -> Bool {
-  prices.size > 0 and every at in 0..attempts.size {
-    attempts[at].offer.minimum == prices[min(at, prices.size - 1)]
-  }
+  prices.size > 0
+    and every at in 0..attempts.size { attempts[at].minimum() == prices[min(at, prices.size - 1)] }
 }
 
 // Returns every attempt that the terms allow, in order, each with its best minimum.
@@ -148,13 +149,13 @@ pub fn best(mills: [Mill], terms: Terms) -> List<Attempt> {
   }
 
   // The minimum is never below the exact value of trying again.
-  claim every attempt in result { is_at_most(attempt.if_unsold, attempt.offer.minimum) }
+  claim every attempt in result { is_at_most(attempt.if_unsold, attempt.minimum()) }
 
   // The officer never sells a lot that it would have paid to keep.
   claim every attempt in result { attempt.never_undersells(mills) }
 
   // Nobody is advised to take less than the lot is worth unsold.
-  claim every attempt in result { attempt.offer.minimum >= terms.unsold_value }
+  claim every attempt in result { attempt.minimum() >= terms.unsold_value }
 
   // The lot is either sold or kept, so it can't be worth more than the better of the two.
   claim every top: Cents {
@@ -165,12 +166,12 @@ pub fn best(mills: [Mill], terms: Terms) -> List<Attempt> {
 
   // The minimum is a valuation that some mill can bring, or the unsold value if none reaches that.
   claim every attempt in result {
-    auction.is_candidate(mills, attempt.offer.minimum, terms.unsold_value)
+    auction.is_candidate(mills, attempt.minimum(), terms.unsold_value)
   }
 
   // Every lower valuation would do worse, or else is below the value of trying again.
   claim every attempt in result {
-    every lower in 0..attempt.offer.minimum {
+    every lower in 0..attempt.minimum() {
       if mill.is_valuation(mills, lower) and is_at_most(attempt.if_unsold, lower) {
         worth_at(mills, lower, attempt.if_unsold) < attempt.worth.numerator.value()
       }
@@ -179,15 +180,15 @@ pub fn best(mills: [Mill], terms: Terms) -> List<Attempt> {
 
   // Passing over a lower valuation that does as well changes none of the attempt's figures.
   claim every attempt in result {
-    every lower in 0..attempt.offer.minimum {
+    every lower in 0..attempt.minimum() {
       if mill.is_valuation(mills, lower)
           and worth_at(mills, lower, attempt.if_unsold) == attempt.worth.numerator.value() {
-        have_same_figures(mills, lower, attempt.offer.minimum)
+        have_same_figures(mills, lower, attempt.minimum())
       }
     }
   }
 
-  offers = auction.offers(mills, terms.unsold_value)
+  offers = auction.candidate_offers(mills, terms.unsold_value)
   attempts = choose(offers, terms)
   proof worth_is_net_value(mills, attempts, terms)
   proof valuations_are_enough(mills, offers, attempts, terms)
@@ -216,10 +217,10 @@ pub fn with_minimums(mills: [Mill], terms: Terms, prices: [Cents]) -> List<Attem
 
 // The two attempts have the same minimum, and each of their figures has the same value.
 pub spec fn Attempt.has_figures_of(self, other: Attempt) -> Bool {
-  @offer.minimum == other.offer.minimum
-    and @offer.whole.value() == other.offer.whole.value()
-    and @offer.unsold.value() == other.offer.unsold.value()
-    and @offer.proceeds.value() == other.offer.proceeds.value()
+  @minimum() == other.minimum()
+    and @offer.takings.whole.value() == other.offer.takings.whole.value()
+    and @offer.takings.unsold.value() == other.offer.takings.unsold.value()
+    and @offer.takings.proceeds.value() == other.offer.takings.proceeds.value()
     and @offer.wins.size == other.offer.wins.size
     and (every index in 0..@offer.wins.size {
       @offer.wins[index].value() == other.offer.wins[index].value()
@@ -336,25 +337,26 @@ fn best_attempt(offers: [Offer], if_unsold: Fraction) -> Attempt {
 
     // Those after it are worth less, or are below `if_unsold`.
     invariant chosen <= at and every later in chosen + 1..at {
-      if is_at_most(if_unsold, offers[later].minimum) {
+      if is_at_most(if_unsold, offers[later].takings.minimum) {
         worth_of(offers[later], if_unsold) < most.value()
       }
     }
 
     // It's only below `if_unsold` itself if all those before it are worth less.
-    invariant is_at_most(if_unsold, offers[chosen].minimum)
+    invariant is_at_most(if_unsold, offers[chosen].takings.minimum)
       or every earlier in 0..chosen { worth_of(offers[earlier], if_unsold) < most.value() }
 
-    numerator = offer.proceeds.mul(if_unsold.denominator).add(offer.unsold.mul(if_unsold.numerator))
+    numerator = offer.takings.proceeds.mul(if_unsold.denominator)
+      .add(offer.takings.unsold.mul(if_unsold.numerator))
     order = numerator.compare(most)
-    if order > 0 or (order == 0 and if_unsold.compare(Fraction.whole(offer.minimum)) <= 0) {
+    if order > 0 or (order == 0 and if_unsold.compare(Fraction.whole(offer.takings.minimum)) <= 0) {
       chosen = at
       most = numerator
     }
   }
 
   offer = offers[chosen]
-  worth = Fraction { numerator: most, denominator: offer.whole.mul(if_unsold.denominator) }
+  worth = Fraction { numerator: most, denominator: offer.takings.whole.mul(if_unsold.denominator) }
   Attempt { offer, if_unsold, worth }
 }
 

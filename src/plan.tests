@@ -9,7 +9,7 @@ fn lone_mill() -> List<Mill> {
 
 fn summary(attempts: [Attempt]) -> List<Text> {
   attempts.map(each => {
-    "ask {each.offer.minimum}, else {each.if_unsold.exact_text()}, worth {each.worth.exact_text()}"
+    "ask {each.minimum()}, else {each.if_unsold.exact_text()}, worth {each.worth.exact_text()}"
   })
 }
 
@@ -22,8 +22,8 @@ test "a lot that can be offered again has a higher minimum" {
 }
 
 test "of two minimums that do equally well, the lower is chosen" {
-  expect best(lone_mill(), Terms { attempts: 2, waiting_cost: 40 })[0].offer.minimum == 60
-  expect best(lone_mill(), Terms { attempts: 2, waiting_cost: 39 })[0].offer.minimum == 100
+  expect best(lone_mill(), Terms { attempts: 2, waiting_cost: 40 })[0].minimum() == 60
+  expect best(lone_mill(), Terms { attempts: 2, waiting_cost: 39 })[0].minimum() == 100
 }
 
 fn tries_again(terms: Terms) -> Bool { best(lone_mill(), terms)[0].tries_again(terms) }
@@ -84,7 +84,7 @@ test "no list of minimums clears more than the plan's, which clears what it says
   expect attempts.size == seasons
 
   last = attempts.find_where(each => not each.tries_again(terms)) else panic("the plan has to end")
-  auctions = attempts[..last + 1].map(each => market.tally(each.offer.minimum))
+  auctions = attempts[..last + 1].map(each => market.tally(each.minimum()))
   net = model.net_value(auctions, waiting_cost, unsold_value, seasons)
   expect net == market.best_net_value(waiting_cost, unsold_value, seasons)
 
@@ -116,7 +116,7 @@ test "a minimum isn't below the value of trying again, even if two mills are sur
 test "of equally good minimums, the lowest that reaches the value of trying again is chosen" {
   mills = mills_bidding([[100], [100], [0, 10, 90, 95]])
   minimums = [0, 4, 5, 9, 10, 89, 90, 99, 100].map(waiting_cost => {
-    best(mills, Terms { attempts: 2, waiting_cost })[0].offer.minimum
+    best(mills, Terms { attempts: 2, waiting_cost })[0].minimum()
   })
 
   expect minimums == [100, 100, 95, 95, 90, 90, 10, 10, 0]

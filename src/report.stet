@@ -114,7 +114,7 @@ fn titles(attempts: [Attempt], terms: Terms) -> List<Text> {
 
 spec fn is_title(text: [u8], number: Int, attempt: Attempt, is_held: Bool) -> Bool {
   plain =
-    "Attempt " + decimal(number) + ", at a minimum of " + printed.hundredths(attempt.offer.minimum)
+    "Attempt " + decimal(number) + ", at a minimum of " + printed.hundredths(attempt.minimum())
   text == if is_held { plain } else { plain + ", if the lot is offered again anyway" }
 }
 
@@ -209,18 +209,19 @@ fn outlook_figures(
 // Each figure is the attempt's own, which `write` and `write_kept` require to be exact.
 fn attempt_figures(mills: [Mill], attempt: Attempt, unsold_value: Cents) -> List<Figure> {
   require attempt.offer.wins.size == mills.size
-  spec whole = attempt.offer.whole.value()
+  spec whole = attempt.offer.takings.whole.value()
+  spec proceeds = attempt.offer.takings.proceeds.value()
   spec again = attempt.if_unsold.ratio()
   spec worth = attempt.worth.ratio()
   claim begin_with_odds(
     result,
     mills,
     at => attempt.offer.wins[at].value(),
-    attempt.offer.unsold.value(),
+    attempt.offer.takings.unsold.value(),
     whole,
   )
   claim result.size == mills.size + 5
-    and result[mills.size + 2].is_amount("Expected proceeds", attempt.offer.proceeds.value(), whole)
+    and result[mills.size + 2].is_amount("Expected proceeds", proceeds, whole)
     and result[mills.size + 3].is_amount(
       if unsold_value > 0 { "Value if unsold" } else { "Value of trying again" },
       again.numerator,
@@ -228,10 +229,10 @@ fn attempt_figures(mills: [Mill], attempt: Attempt, unsold_value: Cents) -> List
     )
     and result[mills.size + 4].is_amount("Expected net value", worth.numerator, worth.denominator)
 
-  offer = attempt.offer
+  takings = attempt.offer.takings
   label = if unsold_value > 0 { "Value if unsold" } else { "Value of trying again" }
-  odds(mills, offer.wins, offer.unsold, offer.whole) + [
-    amount("Expected proceeds", over(offer.proceeds, offer.whole)),
+  odds(mills, attempt.offer.wins, takings.unsold, takings.whole) + [
+    amount("Expected proceeds", over(takings.proceeds, takings.whole)),
     amount(label, attempt.if_unsold),
     amount("Expected net value", attempt.worth),
   ]
@@ -289,9 +290,9 @@ fn percent_text(exact: Fraction) -> Text {
 }
 
 fn minimum_text(attempt: Attempt) -> Text {
-  claim result == printed.hundredths(attempt.offer.minimum)
+  claim result == printed.hundredths(attempt.minimum())
 
-  hundredths_text(nat(attempt.offer.minimum))
+  hundredths_text(nat(attempt.minimum()))
 }
 
 // Writes 123456 as 1,234.56.

@@ -75,7 +75,7 @@ fn try_each_minimum(edit known: Known, now: Beliefs, terms: Terms, left: Int) ->
   claim result.is_best(now, terms, left) and is_right(known, terms)
 
   mills = now.mills()
-  offers = auction.takings(mills, terms.unsold_value)
+  offers = auction.candidate_takings(mills, terms.unsold_value)
   scale = now.season_weight().pow(left - 1)
   giving_up = nat(terms.unsold_value).mul(scale)
   proof seasons_are_a_power(now.attendances, left - 1)

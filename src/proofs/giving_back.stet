@@ -20,7 +20,7 @@ spec fn are_alike_plans(mills: [Mill], first: [Attempt], second: [Attempt], term
     and every at in 0..first.size {
       first[at].is_exact(mills)
         and second[at].is_exact(mills)
-        and first[at].offer.minimum == second[at].offer.minimum
+        and first[at].minimum() == second[at].minimum()
     }
 }
 
@@ -90,7 +90,7 @@ proof fn same_value(
 }
 
 proof fn same_worth(mills: [Mill], first: Attempt, second: Attempt) {
-  require first.is_exact(mills), second.is_exact(mills), first.offer.minimum == second.offer.minimum
+  require first.is_exact(mills), second.is_exact(mills), first.minimum() == second.minimum()
   require first.if_unsold.ratio().equals(second.if_unsold.ratio())
   claim first.has_figures_of(second)
 }

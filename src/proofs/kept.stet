@@ -28,27 +28,27 @@ proof fn by_first_attempt(
 
   spec failed = drawn_once.lessons(start, minimums, at)
   spec span = drawn_once.seasons(start.attendances, later.size)
-  claim drawn_once.whole(start, failed, 1 + later.size) == offer.whole.value() * span
-  claim if offer.unsold.value() > 0 {
+  claim drawn_once.whole(start, failed, 1 + later.size) == offer.takings.whole.value() * span
+  claim if offer.takings.unsold.value() > 0 {
     drawn_once.whole(start, drawn_once.lessons(start, minimums, at + 1), later.size)
-      == offer.unsold.value() * span
+      == offer.takings.unsold.value() * span
   }
 
-  claim drawn_once.net_value(start, failed, [offer.minimum] + later, terms)
-    == offer.proceeds.value() * span
+  claim drawn_once.net_value(start, failed, [offer.takings.minimum] + later, terms)
+    == offer.takings.proceeds.value() * span
       + if later.size == 0 {
-        terms.unsold_value * offer.unsold.value()
-      } else if offer.unsold.value() > 0 {
+        terms.unsold_value * offer.takings.unsold.value()
+      } else if offer.takings.unsold.value() > 0 {
         gain(start, minimums, at, later, terms)
       } else {
         0
       }
 
-  drawn_once.net_value_by_first(start, failed, offer.minimum, later, terms)
-  drawn_once.split_whole(start, failed, [offer.minimum], later.size)
-  if offer.unsold.value() == 0 {
+  drawn_once.net_value_by_first(start, failed, offer.takings.minimum, later, terms)
+  drawn_once.split_whole(start, failed, [offer.takings.minimum], later.size)
+  if offer.takings.unsold.value() == 0 {
     lessons_are_prices(start, minimums, at)
-    drawn_once.never_reached(start, failed + [offer.minimum], later, terms.waiting_cost)
+    drawn_once.never_reached(start, failed + [offer.takings.minimum], later, terms.waiting_cost)
   }
 }
 
@@ -56,20 +56,20 @@ proof fn worth_with_gain(attempt: Attempt, added: Int, span: Int) {
   require attempt.adds_up(), span > 0
 
   spec offer = attempt.offer
-  spec counted = attempt.if_unsold.numerator.value() * (offer.unsold.value() * span)
-  spec net = offer.proceeds.value() * span + added
-  claim offer.whole.value() * span > 0
+  spec counted = attempt.if_unsold.numerator.value() * (offer.takings.unsold.value() * span)
+  spec net = offer.takings.proceeds.value() * span + added
+  claim offer.takings.whole.value() * span > 0
   claim if added * attempt.if_unsold.denominator.value() == counted {
-    attempt.worth.equals(net, offer.whole.value() * span)
+    attempt.worth.equals(net, offer.takings.whole.value() * span)
   }
 
   claim if added * attempt.if_unsold.denominator.value() <= counted {
     net * attempt.worth.denominator.value()
-      <= attempt.worth.numerator.value() * (offer.whole.value() * span)
+      <= attempt.worth.numerator.value() * (offer.takings.whole.value() * span)
   }
 
   prove attempt.worth.numerator.value() * span
-    == offer.proceeds.value() * span * attempt.if_unsold.denominator.value() + counted
+    == offer.takings.proceeds.value() * span * attempt.if_unsold.denominator.value() + counted
 }
 
 proof fn worth_is_net_value(
@@ -91,13 +91,13 @@ proof fn worth_is_net_value(
 
   attempt = attempts[at]
   later = asked[1..]
-  prove asked == [attempt.offer.minimum] + later
+  prove asked == [attempt.minimum()] + later
   span = drawn_once.seasons(start.attendances, later.size)
   by_first_attempt(attempt.offer, start, minimums, at, later, terms)
   if plan.is_at_most(attempt.if_unsold, terms.unsold_value) {
     plan.can_give_up(attempts, terms)
-    worth_with_gain(attempt, terms.unsold_value * attempt.offer.unsold.value(), span)
-  } else if attempt.offer.unsold.value() > 0 {
+    worth_with_gain(attempt, terms.unsold_value * attempt.offer.takings.unsold.value(), span)
+  } else if attempt.offer.takings.unsold.value() > 0 {
     worth_is_net_value(attempts, start, minimums, terms, at + 1)
     prove later == plan.minimums_asked(attempts[at + 1..], terms) and later.size > 0
     net = drawn_once.net_value(start, drawn_once.lessons(start, minimums, at + 1), later, terms)
@@ -106,7 +106,7 @@ proof fn worth_is_net_value(
       attempts[at + 1].worth,
       terms,
       net,
-      attempt.offer.unsold.value() * span,
+      attempt.offer.takings.unsold.value() * span,
     )
     worth_with_gain(attempt, gain(start, minimums, at, later, terms), span)
   } else {
@@ -143,14 +143,14 @@ proof fn no_better_ending(
 
   attempt = attempts[at]
   later = minimums[at + 1..end]
-  prove minimums[at..end] == [attempt.offer.minimum] + later
+  prove minimums[at..end] == [attempt.minimum()] + later
   span = drawn_once.seasons(start.attendances, later.size)
   by_first_attempt(attempt.offer, start, minimums, at, later, terms)
   if later.size == 0 {
     plan.can_give_up(attempts, terms)
     prove plan.is_at_least(attempt.if_unsold, terms.unsold_value)
-    worth_with_gain(attempt, terms.unsold_value * attempt.offer.unsold.value(), span)
-  } else if attempt.offer.unsold.value() > 0 {
+    worth_with_gain(attempt, terms.unsold_value * attempt.offer.takings.unsold.value(), span)
+  } else if attempt.offer.takings.unsold.value() > 0 {
     no_better_ending(attempts, start, minimums, terms, at + 1, end)
     net = drawn_once.net_value(start, drawn_once.lessons(start, minimums, at + 1), later, terms)
     plan.gain_is_at_most_left(
@@ -158,7 +158,7 @@ proof fn no_better_ending(
       attempts[at + 1].worth,
       terms,
       net,
-      attempt.offer.unsold.value() * span,
+      attempt.offer.takings.unsold.value() * span,
     )
     worth_with_gain(attempt, gain(start, minimums, at, later, terms), span)
   } else {

@@ -54,8 +54,8 @@ pub proof fn gain_is_left(left: Fraction, worth: Fraction, terms: Terms, net: In
 proof fn worth_with_gain(mills: [Mill], attempt: Attempt, gain: Int, whole: Int) {
   require attempt.is_exact(mills), attempt.if_unsold.equals(gain, whole)
   claim attempt.worth.equals(
-    expected.proceeds(mills, attempt.offer.minimum) * whole
-      + expected.unsold(mills, attempt.offer.minimum) * gain,
+    expected.proceeds(mills, attempt.minimum()) * whole
+      + expected.unsold(mills, attempt.minimum()) * gain,
     expected.whole(mills) * whole,
   )
 }

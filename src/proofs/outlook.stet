@@ -14,8 +14,9 @@ spec fn Outlook.is_ready_after(self, mills: [Mill], asked: [Int], cost: Int) -> 
 
 spec fn Outlook.follows(self, before: Outlook, offer: Offer, scale: Int, reached: Int) -> Bool {
   @whole.value() == before.whole.value() * scale
-    and @unsold.value() == reached * offer.unsold.value()
-    and @proceeds.value() == before.proceeds.value() * scale + reached * offer.proceeds.value()
+    and @unsold.value() == reached * offer.takings.unsold.value()
+    and @proceeds.value()
+      == before.proceeds.value() * scale + reached * offer.takings.proceeds.value()
     and @waiting.value() == before.waiting.value() * scale
     and @wins.size == before.wins.size
     and @wins.size == offer.wins.size
@@ -35,15 +36,18 @@ proof fn following_is_exact(
 ) {
   require before.is_ready_after(mills, asked, cost),
     offer.is_exact(mills),
-    after.follows(before, offer, offer.whole.value(), before.unsold.value())
-  claim after.is_exact(mills, asked + [offer.minimum], cost)
+    after.follows(before, offer, offer.takings.whole.value(), before.unsold.value())
+  claim after.is_exact(mills, asked + [offer.takings.minimum], cost)
 
-  series.one_more(mills, asked, offer.minimum)
-  if asked.size > 0 { series.one_more_wait(mills, asked, offer.minimum, cost) }
+  series.one_more(mills, asked, offer.takings.minimum)
+  if asked.size > 0 {
+    series.one_more_wait(mills, asked, offer.takings.minimum, cost)
+  }
+
   prove every index in 0..mills.size {
-    after.wins[index].value() == series.wins(mills, asked + [offer.minimum], index)
+    after.wins[index].value() == series.wins(mills, asked + [offer.takings.minimum], index)
   } by {
-    series.one_more_win(mills, asked, offer.minimum, index)
+    series.one_more_win(mills, asked, offer.takings.minimum, index)
   }
 }
 
@@ -98,7 +102,11 @@ spec fn Outlook.has_learned(self, start: Beliefs, minimums: [Int], asked: [Int])
 }
 
 spec fn kept_scale(start: Beliefs, asked: [Int], offer: Offer) -> Int {
-  if asked.size == 0 { offer.whole.value() } else { drawn_once.seasons(start.attendances, 1) }
+  if asked.size == 0 {
+    offer.takings.whole.value()
+  } else {
+    drawn_once.seasons(start.attendances, 1)
+  }
 }
 
 proof fn kept_scales_agree(
@@ -112,7 +120,7 @@ proof fn kept_scales_agree(
   require before.is_ready_if_kept(start, minimums, asked, cost)
   require kept.is_exact(offer, start, minimums, asked.size)
   claim before.unsold.value() * kept_scale(start, asked, offer)
-    == min(before.unsold.value(), 1) * offer.whole.value()
+    == min(before.unsold.value(), 1) * offer.takings.whole.value()
 
   drawn_once.split_whole(start, [], asked, 1)
 }
@@ -134,11 +142,11 @@ proof fn kept_following_is_exact(
     kept_scale(start, asked, offer),
     min(before.unsold.value(), 1),
   )
-  claim after.is_exact_if_kept(start, asked + [offer.minimum], cost)
-  claim after.has_learned(start, minimums, asked + [offer.minimum])
+  claim after.is_exact_if_kept(start, asked + [offer.takings.minimum], cost)
+  claim after.has_learned(start, minimums, asked + [offer.takings.minimum])
 
-  next = [offer.minimum]
-  drawn_once.one_has_no_wait(start, asked, offer.minimum, cost)
+  next = [offer.takings.minimum]
+  drawn_once.one_has_no_wait(start, asked, offer.takings.minimum, cost)
   if asked.size > 0 {
     drawn_once.split_whole(start, [], asked, 1)
     drawn_once.split_unsold(start, [], asked, next)

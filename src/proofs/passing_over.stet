@@ -11,7 +11,7 @@ spec fn sells_only_from(mills: [Mill], minimum: Int, floor: Int) -> Bool {
 }
 
 spec fn Attempt.is_lowest_allowed(self, mills: [Mill]) -> Bool {
-  is_at_most(@if_unsold, @offer.minimum) and every lower in 0..@offer.minimum {
+  is_at_most(@if_unsold, @minimum()) and every lower in 0..@minimum() {
     if mill.is_valuation(mills, lower) and is_at_most(@if_unsold, lower) {
       worth_at(mills, lower, @if_unsold) < @worth.numerator.value()
     }
@@ -27,7 +27,7 @@ proof fn lowest_are_chosen(
   require auction.cover_valuations(offers, mills, unsold_value)
   require every attempt in attempts {
     attempt.is_best_of(offers)
-      and is_at_most(attempt.if_unsold, attempt.offer.minimum)
+      and is_at_most(attempt.if_unsold, attempt.minimum())
       and is_at_least(attempt.if_unsold, unsold_value)
   }
 
@@ -38,11 +38,11 @@ proof fn lowest_are_chosen(
 
 proof fn lowest_is_chosen(mills: [Mill], offers: [Offer], unsold_value: Cents, attempt: Attempt) {
   require auction.cover_valuations(offers, mills, unsold_value), attempt.is_best_of(offers)
-  require is_at_most(attempt.if_unsold, attempt.offer.minimum),
+  require is_at_most(attempt.if_unsold, attempt.minimum()),
     is_at_least(attempt.if_unsold, unsold_value)
   claim attempt.is_lowest_allowed(mills)
 
-  prove every lower in 0..attempt.offer.minimum {
+  prove every lower in 0..attempt.minimum() {
     if is_at_most(attempt.if_unsold, lower) { lower >= unsold_value }
   }
 }
@@ -76,13 +76,13 @@ proof fn draws_end_alike(mills: [Mill], minimum: Int, floor: Int) {
 proof fn floor_rises(mills: [Mill], attempt: Attempt, lower: Cents, floor: Int) {
   require attempt.is_lowest_allowed(mills)
   require worth_at(mills, lower, attempt.if_unsold) == attempt.worth.numerator.value()
-  require lower <= floor <= attempt.offer.minimum, is_at_most(attempt.if_unsold, floor)
+  require lower <= floor <= attempt.minimum(), is_at_most(attempt.if_unsold, floor)
   require sells_only_from(mills, lower, floor)
-  decreases attempt.offer.minimum - floor
-  claim have_same_figures(mills, lower, attempt.offer.minimum)
+  decreases attempt.minimum() - floor
+  claim have_same_figures(mills, lower, attempt.minimum())
 
   draws_end_alike(mills, lower, floor)
-  if floor < attempt.offer.minimum {
+  if floor < attempt.minimum() {
     // The floor does as well as the recommended minimum, so as a valuation it would have won.
     prove not mill.is_valuation(mills, floor)
     expected.draws_keep_gap(mills, floor - 1, floor + 1)
@@ -92,9 +92,9 @@ proof fn floor_rises(mills: [Mill], attempt: Attempt, lower: Cents, floor: Int) 
 
 proof fn tie_has_same_figures(mills: [Mill], attempt: Attempt, lower: Cents) {
   require attempt.is_unbeaten(mills), attempt.is_lowest_allowed(mills)
-  require lower < attempt.offer.minimum, mill.is_valuation(mills, lower)
+  require lower < attempt.minimum(), mill.is_valuation(mills, lower)
   require worth_at(mills, lower, attempt.if_unsold) == attempt.worth.numerator.value()
-  claim have_same_figures(mills, lower, attempt.offer.minimum)
+  claim have_same_figures(mills, lower, attempt.minimum())
 
   if_unsold = attempt.if_unsold
   raised = (if_unsold.numerator.value() - 1) / if_unsold.denominator.value() + 1
@@ -111,10 +111,10 @@ proof fn passing_over_changes_nothing(mills: [Mill], attempts: [Attempt]) {
   }
 
   claim every attempt in attempts {
-    every lower in 0..attempt.offer.minimum {
+    every lower in 0..attempt.minimum() {
       if mill.is_valuation(mills, lower)
           and worth_at(mills, lower, attempt.if_unsold) == attempt.worth.numerator.value() {
-        have_same_figures(mills, lower, attempt.offer.minimum)
+        have_same_figures(mills, lower, attempt.minimum())
       }
     }
   } by {

@@ -2,17 +2,17 @@
 part of plan
 
 spec fn worth_of(offer: Offer, if_unsold: Fraction) -> Int {
-  offer.proceeds.value() * if_unsold.denominator.value()
-    + offer.unsold.value() * if_unsold.numerator.value()
+  offer.takings.proceeds.value() * if_unsold.denominator.value()
+    + offer.takings.unsold.value() * if_unsold.numerator.value()
 }
 
 spec fn Attempt.is_best_of(self, offers: [Offer]) -> Bool {
   offers.has(@offer)
     and @worth.numerator.value() == worth_of(@offer, @if_unsold)
-    and @worth.denominator.value() == @offer.whole.value() * @if_unsold.denominator.value()
+    and @worth.denominator.value() == @offer.takings.whole.value() * @if_unsold.denominator.value()
     and every other in offers { worth_of(other, @if_unsold) <= @worth.numerator.value() }
     and every other in offers {
-      if wins_tie(other.minimum, @offer.minimum, @if_unsold) {
+      if wins_tie(other.takings.minimum, @minimum(), @if_unsold) {
         worth_of(other, @if_unsold) < @worth.numerator.value()
       }
     }
@@ -36,7 +36,7 @@ proof fn valuations_are_enough(mills: [Mill], offers: [Offer], attempts: [Attemp
       worth_at(mills, other, attempts[at].if_unsold) <= attempts[at].worth.numerator.value()
     }
   } by {
-    waiting_is_below_top(mills, attempts, terms, offers[0].minimum, at)
+    waiting_is_below_top(mills, attempts, terms, offers[0].takings.minimum, at)
     can_give_up(attempts, terms)
     no_better_minimum(mills, offers, terms.unsold_value, attempts[at], other)
   }
@@ -51,13 +51,13 @@ proof fn no_better_minimum(
 ) {
   require auction.cover_valuations(offers, mills, unsold_value), attempt.is_best_of(offers)
   require is_at_least(attempt.if_unsold, unsold_value),
-    is_at_most(attempt.if_unsold, offers[0].minimum)
+    is_at_most(attempt.if_unsold, offers[0].takings.minimum)
   claim worth_at(mills, other, attempt.if_unsold) <= attempt.worth.numerator.value()
 
   if expected.has_no_bid_above(mills, unsold_value - 1) {
     selling_is_no_better(mills, unsold_value, other, attempt.if_unsold)
-  } else if other > offers[0].minimum {
-    holding_back_is_no_better(mills, offers[0].minimum, other, attempt.if_unsold)
+  } else if other > offers[0].takings.minimum {
+    holding_back_is_no_better(mills, offers[0].takings.minimum, other, attempt.if_unsold)
   } else {
     next_valuation_is_no_worse(mills, offers, other, attempt.if_unsold)
   }
@@ -71,13 +71,14 @@ proof fn next_valuation_is_no_worse(
 ) {
   require auction.has_every_valuation(offers, mills),
     every offer in offers { offer.is_exact(mills) }
-  require offers.size > 0, minimum <= offers[0].minimum
-  decreases offers[0].minimum - minimum
+  require offers.size > 0, minimum <= offers[0].takings.minimum
+  decreases offers[0].takings.minimum - minimum
   claim any offer in offers {
-    offer.minimum >= minimum and worth_at(mills, minimum, if_unsold) <= worth_of(offer, if_unsold)
+    offer.takings.minimum >= minimum
+      and worth_at(mills, minimum, if_unsold) <= worth_of(offer, if_unsold)
   }
 
-  if not any offer in offers { offer.minimum == minimum } {
+  if not any offer in offers { offer.takings.minimum == minimum } {
     next_valuation_is_no_worse(mills, offers, minimum + 1, if_unsold)
     expected.raising_loses_nothing(mills, minimum)
   }
@@ -133,7 +134,7 @@ proof fn worth_is_below_top(mills: [Mill], attempt: Attempt, top: Cents) {
   require is_at_most(attempt.if_unsold, top)
   claim is_at_most(attempt.worth, top)
 
-  expected.proceeds_are_in_range(mills, attempt.offer.minimum, top)
+  expected.proceeds_are_in_range(mills, attempt.minimum(), top)
 }
 
 proof fn waiting_adds_nothing(left: Fraction, worth: Fraction, terms: Terms, top: Cents) {

@@ -72,10 +72,10 @@ proof fn raising_is_no_worse(mills: [Mill], minimum: Cents, raised: Int, if_unso
 
 proof fn is_not_too_low(mills: [Mill], offers: [Offer], unsold_value: Cents, attempt: Attempt) {
   require auction.cover_valuations(offers, mills, unsold_value), attempt.is_best_of(offers)
-  require is_at_most(attempt.if_unsold, offers[0].minimum)
-  claim is_at_most(attempt.if_unsold, attempt.offer.minimum)
+  require is_at_most(attempt.if_unsold, offers[0].takings.minimum)
+  claim is_at_most(attempt.if_unsold, attempt.minimum())
 
-  minimum = attempt.offer.minimum
+  minimum = attempt.minimum()
   if_unsold = attempt.if_unsold
   if not is_at_most(if_unsold, minimum) {
     raised = (if_unsold.numerator.value() - 1) / if_unsold.denominator.value() + 1
@@ -92,9 +92,9 @@ proof fn none_is_too_low(mills: [Mill], offers: [Offer], attempts: [Attempt], te
     counts_trying_again(attempts, terms)
   require every attempt in attempts { attempt.is_best_of(offers) and attempt.is_exact(mills) }
   claim every at in 0..attempts.size {
-    is_at_most(attempts[at].if_unsold, attempts[at].offer.minimum)
+    is_at_most(attempts[at].if_unsold, attempts[at].minimum())
   } by {
-    waiting_is_below_top(mills, attempts, terms, offers[0].minimum, at)
+    waiting_is_below_top(mills, attempts, terms, offers[0].takings.minimum, at)
     is_not_too_low(mills, offers, terms.unsold_value, attempts[at])
   }
 }
