@@ -71,26 +71,25 @@ pub spec fn are_enough(minimums: [Int], mills: [Mill], unsold_value: Int) -> Boo
     }
 }
 
-pub spec fn cover_valuations(offers: [Offer], mills: [Mill], unsold_value: Int) -> Bool {
-  are_enough(offers.map(offer => offer.takings.minimum), mills, unsold_value)
-    and every offer in offers { offer.is_exact(mills) }
-}
-
-pub spec fn has_every_valuation(offers: [Offer], mills: [Mill]) -> Bool {
-  has_bids_above(offers.map(offer => offer.takings.minimum), mills, no_bid)
-}
-
-pub spec fn are_falling(offers: [Offer]) -> Bool {
-  every later in 0..offers.size {
-    every earlier in 0..later {
-      offers[earlier].takings.minimum > offers[later].takings.minimum
-    }
+// Every bid above the floor is among the prices.
+pub spec fn has_bids_above(prices: [Int], mills: [Mill], floor: Int) -> Bool {
+  every bidder in mills {
+    every outcome in bidder.outcomes { outcome.bid <= floor or prices.has(outcome.bid) }
   }
 }
 
+pub spec fn is_falling(prices: [Int]) -> Bool {
+  every later in 0..prices.size {
+    every earlier in 0..later { prices[earlier] > prices[later] }
+  }
+}
+
+pub spec fn minimums_of(offers: [Offer]) -> [Int] { offers.map(offer => offer.takings.minimum) }
+
 // Returns the offer at each minimum that may be the best, from the highest down.
 pub fn candidate_offers(mills: [Mill], unsold_value: Cents) -> List<Offer> {
-  claim cover_valuations(result, mills, unsold_value) and are_falling(result)
+  claim are_enough(minimums_of(result), mills, unsold_value) and is_falling(minimums_of(result))
+  claim every offer in result { offer.is_exact(mills) }
   claim every offer in result { is_candidate(mills, offer.takings.minimum, unsold_value) }
 
   swept_offers(mills, candidates(mills, unsold_value))

@@ -296,7 +296,7 @@ pub fn Terms.minimum_for_each(self, prices: [Cents]) -> List<Cents> {
 
 fn choose(offers: [Offer], terms: Terms) -> List<Attempt> {
   require offers.size > 0
-  proved require auction.are_falling(offers)
+  proved require auction.is_falling(auction.minimums_of(offers))
   claim result.size == terms.attempts and counts_trying_again(result, terms)
   claim every attempt in result { attempt.is_best_of(offers) }
 
@@ -325,7 +325,7 @@ fn choose(offers: [Offer], terms: Terms) -> List<Attempt> {
 // equally well this takes the last, and so the lowest, whose minimum isn't below `if_unsold`.
 fn best_attempt(offers: [Offer], if_unsold: Fraction) -> Attempt {
   require offers.size > 0
-  proved require auction.are_falling(offers)
+  proved require auction.is_falling(auction.minimums_of(offers))
   claim result.if_unsold == if_unsold and result.is_best_of(offers)
 
   var chosen = 0, most = nat(0)

@@ -24,7 +24,8 @@ proof fn lowest_are_chosen(
   unsold_value: Cents,
   attempts: [Attempt],
 ) {
-  require auction.cover_valuations(offers, mills, unsold_value)
+  require auction.are_enough(auction.minimums_of(offers), mills, unsold_value)
+  require every offer in offers { offer.is_exact(mills) }
   require every attempt in attempts {
     attempt.is_best_of(offers)
       and is_at_most(attempt.if_unsold, attempt.minimum())
@@ -37,7 +38,9 @@ proof fn lowest_are_chosen(
 }
 
 proof fn lowest_is_chosen(mills: [Mill], offers: [Offer], unsold_value: Cents, attempt: Attempt) {
-  require auction.cover_valuations(offers, mills, unsold_value), attempt.is_best_of(offers)
+  require auction.are_enough(auction.minimums_of(offers), mills, unsold_value)
+  require every offer in offers { offer.is_exact(mills) }
+  require attempt.is_best_of(offers)
   require is_at_most(attempt.if_unsold, attempt.minimum()),
     is_at_least(attempt.if_unsold, unsold_value)
   claim attempt.is_lowest_allowed(mills)

@@ -28,8 +28,9 @@ spec fn wins_tie(minimum: Int, other: Int, if_unsold: Fraction) -> Bool {
 }
 
 proof fn valuations_are_enough(mills: [Mill], offers: [Offer], attempts: [Attempt], terms: Terms) {
-  require auction.cover_valuations(offers, mills, terms.unsold_value),
-    counts_trying_again(attempts, terms)
+  require auction.are_enough(auction.minimums_of(offers), mills, terms.unsold_value)
+  require every offer in offers { offer.is_exact(mills) }
+  require counts_trying_again(attempts, terms)
   require every attempt in attempts { attempt.is_best_of(offers) and attempt.is_exact(mills) }
   claim every at in 0..attempts.size {
     every other: Cents {
@@ -49,7 +50,9 @@ proof fn no_better_minimum(
   attempt: Attempt,
   other: Cents,
 ) {
-  require auction.cover_valuations(offers, mills, unsold_value), attempt.is_best_of(offers)
+  require auction.are_enough(auction.minimums_of(offers), mills, unsold_value)
+  require every offer in offers { offer.is_exact(mills) }
+  require attempt.is_best_of(offers)
   require is_at_least(attempt.if_unsold, unsold_value),
     is_at_most(attempt.if_unsold, offers[0].takings.minimum)
   claim worth_at(mills, other, attempt.if_unsold) <= attempt.worth.numerator.value()
@@ -69,8 +72,8 @@ proof fn next_valuation_is_no_worse(
   minimum: Cents,
   if_unsold: Fraction,
 ) {
-  require auction.has_every_valuation(offers, mills),
-    every offer in offers { offer.is_exact(mills) }
+  require auction.has_bids_above(auction.minimums_of(offers), mills, mill.no_bid)
+  require every offer in offers { offer.is_exact(mills) }
   require offers.size > 0, minimum <= offers[0].takings.minimum
   decreases offers[0].takings.minimum - minimum
   claim any offer in offers {

@@ -1,18 +1,6 @@
 // Why each offer can be worked out from the one at the next valuation up.
 part of auction
 
-spec fn is_falling(prices: [Int]) -> Bool {
-  every later in 0..prices.size {
-    every earlier in 0..later { prices[earlier] > prices[later] }
-  }
-}
-
-pub spec fn has_bids_above(prices: [Int], mills: [Mill], floor: Int) -> Bool {
-  every bidder in mills {
-    every outcome in bidder.outcomes { outcome.bid <= floor or prices.has(outcome.bid) }
-  }
-}
-
 // The minimums fall, and skip no bid on their way down.
 spec fn can_be_swept(minimums: [Int], mills: [Mill]) -> Bool {
   minimums.size > 0

@@ -71,7 +71,9 @@ proof fn raising_is_no_worse(mills: [Mill], minimum: Cents, raised: Int, if_unso
 }
 
 proof fn is_not_too_low(mills: [Mill], offers: [Offer], unsold_value: Cents, attempt: Attempt) {
-  require auction.cover_valuations(offers, mills, unsold_value), attempt.is_best_of(offers)
+  require auction.are_enough(auction.minimums_of(offers), mills, unsold_value)
+  require every offer in offers { offer.is_exact(mills) }
+  require attempt.is_best_of(offers)
   require is_at_most(attempt.if_unsold, offers[0].takings.minimum)
   claim is_at_most(attempt.if_unsold, attempt.minimum())
 
@@ -88,8 +90,9 @@ proof fn is_not_too_low(mills: [Mill], offers: [Offer], unsold_value: Cents, att
 }
 
 proof fn none_is_too_low(mills: [Mill], offers: [Offer], attempts: [Attempt], terms: Terms) {
-  require auction.cover_valuations(offers, mills, terms.unsold_value),
-    counts_trying_again(attempts, terms)
+  require auction.are_enough(auction.minimums_of(offers), mills, terms.unsold_value)
+  require every offer in offers { offer.is_exact(mills) }
+  require counts_trying_again(attempts, terms)
   require every attempt in attempts { attempt.is_best_of(offers) and attempt.is_exact(mills) }
   claim every at in 0..attempts.size {
     is_at_most(attempts[at].if_unsold, attempts[at].minimum())
