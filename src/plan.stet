@@ -1,4 +1,5 @@
 // Chooses the minimum for each attempt, working back from the last.
+import big { Nat }
 import ./auction { Offer }
 import ./draws
 import ./expected
@@ -256,33 +257,7 @@ pub fn in_turn(offers: [Offer], terms: Terms, reduces: Bool) -> List<Attempt> {
   claim result.size == offers.size and counts_trying_again(result, terms)
   claim every at in 0..offers.size { result[at].offer == offers[at] and result[at].adds_up() }
 
-  var last_first = List<Attempt>(), if_unsold = Fraction.whole(terms.unsold_value)
-  for done in 0..offers.size {
-    invariant last_first.size == done and every at in 0..done {
-      last_first[at].offer == offers[offers.size - 1 - at] and last_first[at].adds_up()
-    }
-
-    invariant (if done == 0 { if_unsold } else { last_first[0].if_unsold }).equals(
-      terms.unsold_value,
-      1,
-    )
-    invariant if done > 0 { is_left_after(if_unsold, last_first[done - 1].worth, terms) }
-    invariant every at in 1..done {
-      is_left_after(last_first[at].if_unsold, last_first[at - 1].worth, terms)
-    }
-
-    attempt = best_attempt([offers[offers.size - 1 - done]], if_unsold)
-    if_unsold = after_waiting(attempt.worth, terms)
-    if reduces {
-      lowest = if_unsold.in_lowest_terms()
-      proof same_is_left(if_unsold, lowest, attempt.worth, terms)
-      if_unsold = lowest
-    }
-
-    last_first.push(attempt)
-  }
-
-  last_first.reversed()
+  work_back(offers.size, terms, reduces, (at, _) => offers[at])
 }
 
 // Repeats the last price for the attempts that are left.
@@ -300,33 +275,77 @@ fn choose(offers: [Offer], terms: Terms) -> List<Attempt> {
   claim result.size == terms.attempts and counts_trying_again(result, terms)
   claim every attempt in result { attempt.is_best_of(offers) }
 
-  var last_first = List<Attempt>(), if_unsold = Fraction.whole(terms.unsold_value)
-  for done in 0..terms.attempts {
-    invariant last_first.size == done and every each in last_first { each.is_best_of(offers) }
-    invariant (if done == 0 { if_unsold } else { last_first[0].if_unsold }).equals(
-      terms.unsold_value,
-      1,
-    )
-    invariant if done > 0 { is_left_after(if_unsold, last_first[done - 1].worth, terms) }
+  work_back(terms.attempts, terms, reduces: false, (_, if_unsold) => best_offer(offers, if_unsold))
+}
 
-    invariant every at in 1..done {
-      is_left_after(last_first[at].if_unsold, last_first[at - 1].worth, terms)
+// Makes the attempts from the last to the first, since each one's value of trying again comes from
+// the next. `offer_for` is given an attempt's position and that value, and returns its offer.
+fn work_back(
+  count: Size,
+  terms: Terms,
+  reduces: Bool,
+  offer_for: fn(Size, Fraction) -> Offer,
+) -> List<Attempt> {
+  require count > 0
+  claim result.size == count and counts_trying_again(result, terms)
+  claim every at in 0..count {
+    result[at].offer == offer_for(at, result[at].if_unsold) and result[at].adds_up()
+  }
+
+  var last_first = List<Attempt>()
+  for at in reverse 0..count {
+    invariant last_first.size == count - at and every done in 0..last_first.size {
+      last_first[done].offer == offer_for(count - 1 - done, last_first[done].if_unsold)
+        and last_first[done].adds_up()
     }
 
-    attempt = best_attempt(offers, if_unsold)
-    if_unsold = after_waiting(attempt.worth, terms)
-    last_first.push(attempt)
+    invariant at == count or last_first[0].if_unsold.equals(terms.unsold_value, 1)
+    invariant every done in 1..last_first.size {
+      is_left_after(last_first[done].if_unsold, last_first[done - 1].worth, terms)
+    }
+
+    var if_unsold = Fraction.whole(terms.unsold_value)
+    if last_first.last() is some(next) {
+      if_unsold = after_waiting(next.worth, terms)
+      if reduces {
+        lowest = if_unsold.in_lowest_terms()
+        proof same_is_left(if_unsold, lowest, next.worth, terms)
+        if_unsold = lowest
+      }
+    }
+
+    last_first.push(Attempt.of(offer_for(at, if_unsold), if_unsold))
   }
 
   last_first.reversed()
 }
 
+fn Attempt.of(take offer: Offer, take if_unsold: Fraction) -> Attempt {
+  claim result.offer == old offer and result.if_unsold == old if_unsold and result.adds_up()
+
+  worth = Fraction {
+    numerator: worth_numerator(offer, if_unsold),
+    denominator: offer.takings.whole.mul(if_unsold.denominator),
+  }
+
+  Attempt { offer, if_unsold, worth }
+}
+
+// It's over the offer's `whole` times the denominator of `if_unsold`.
+fn worth_numerator(offer: Offer, if_unsold: Fraction) -> Nat {
+  claim result.value() == worth_of(offer, if_unsold)
+
+  takings = offer.takings
+  takings.proceeds.mul(if_unsold.denominator).add(takings.unsold.mul(if_unsold.numerator))
+}
+
 // The offers have the same `whole`, so their worths have the same denominator. Of those that do
 // equally well this takes the last, and so the lowest, whose minimum isn't below `if_unsold`.
-fn best_attempt(offers: [Offer], if_unsold: Fraction) -> Attempt {
+fn best_offer(offers: [Offer], if_unsold: Fraction) -> Offer {
   require offers.size > 0
-  proved require auction.is_falling(auction.minimums_of(offers))
-  claim result.if_unsold == if_unsold and result.is_best_of(offers)
+  claim if auction.is_falling(auction.minimums_of(offers)) {
+    is_best_offer(result, offers, if_unsold)
+  }
 
   var chosen = 0, most = nat(0)
   for at, offer in offers {
@@ -346,8 +365,7 @@ fn best_attempt(offers: [Offer], if_unsold: Fraction) -> Attempt {
     invariant is_at_most(if_unsold, offers[chosen].takings.minimum)
       or every earlier in 0..chosen { worth_of(offers[earlier], if_unsold) < most.value() }
 
-    numerator = offer.takings.proceeds.mul(if_unsold.denominator)
-      .add(offer.takings.unsold.mul(if_unsold.numerator))
+    numerator = worth_numerator(offer, if_unsold)
     order = numerator.compare(most)
     if order > 0 or (order == 0 and if_unsold.compare(Fraction.whole(offer.takings.minimum)) <= 0) {
       chosen = at
@@ -355,9 +373,7 @@ fn best_attempt(offers: [Offer], if_unsold: Fraction) -> Attempt {
     }
   }
 
-  offer = offers[chosen]
-  worth = Fraction { numerator: most, denominator: offer.takings.whole.mul(if_unsold.denominator) }
-  Attempt { offer, if_unsold, worth }
+  offers[chosen]
 }
 
 // What next season's attempt is worth now. Nobody has to wait, so that's never less than the

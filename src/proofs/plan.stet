@@ -7,13 +7,15 @@ spec fn worth_of(offer: Offer, if_unsold: Fraction) -> Int {
 }
 
 spec fn Attempt.is_best_of(self, offers: [Offer]) -> Bool {
-  offers.has(@offer)
-    and @worth.numerator.value() == worth_of(@offer, @if_unsold)
-    and @worth.denominator.value() == @offer.takings.whole.value() * @if_unsold.denominator.value()
-    and every other in offers { worth_of(other, @if_unsold) <= @worth.numerator.value() }
+  @adds_up() and is_best_offer(@offer, offers, @if_unsold)
+}
+
+spec fn is_best_offer(offer: Offer, offers: [Offer], if_unsold: Fraction) -> Bool {
+  offers.has(offer)
+    and (every other in offers { worth_of(other, if_unsold) <= worth_of(offer, if_unsold) })
     and every other in offers {
-      if wins_tie(other.takings.minimum, @minimum(), @if_unsold) {
-        worth_of(other, @if_unsold) < @worth.numerator.value()
+      if wins_tie(other.takings.minimum, offer.takings.minimum, if_unsold) {
+        worth_of(other, if_unsold) < worth_of(offer, if_unsold)
       }
     }
 }
