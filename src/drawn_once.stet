@@ -7,8 +7,8 @@ import ./beliefs { Attendance, Beliefs }
 import ./draws
 import ./expected
 import ./mill { Mill, no_bid }
-import ./plan { Terms }
 import ./rules
+import ./terms { Terms }
 
 part proofs/drawn_once, proofs/out_of_reach, proofs/raising, proofs/splitting
 

@@ -11,6 +11,14 @@ pub spec fn Fraction.equals(self, numerator: Int, denominator: Int) -> Bool {
   denominator > 0 and @numerator.value() * denominator == numerator * @denominator.value()
 }
 
+pub spec fn is_at_most(amount: Fraction, limit: Int) -> Bool {
+  amount.numerator.value() <= limit * amount.denominator.value()
+}
+
+pub spec fn is_at_least(amount: Fraction, floor: Int) -> Bool {
+  amount.numerator.value() >= floor * amount.denominator.value()
+}
+
 pub spec fn Fraction.ratio(self) -> Ratio {
   Ratio { numerator: @numerator.value(), denominator: @denominator.value() }
 }

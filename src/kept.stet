@@ -4,8 +4,9 @@ import ./beliefs { Beliefs }
 import ./drawn_once
 import ./fraction { Fraction }
 import ./money { Cents }
-import ./plan { Attempt, AttemptCount, Terms }
+import ./plan { Attempt }
 import ./search
+import ./terms { AttemptCount, Terms }
 
 part proofs/kept
 
@@ -87,7 +88,7 @@ pub fn best(start: Beliefs, terms: Terms) -> List<Attempt> {
   }
 
   // The forest is never worse off for the plan than if it had simply kept the lot.
-  claim plan.is_at_least(result[0].worth, terms.unsold_value)
+  claim fraction.is_at_least(result[0].worth, terms.unsold_value)
 
   found = search.best(start, terms)
   attempts = with_minimums(start, terms, found.minimums)

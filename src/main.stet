@@ -11,8 +11,9 @@ import ./kept
 import ./mill { Mill }
 import ./mills_csv
 import ./money { Amount, Prices }
-import ./plan { AttemptCount, Terms }
+import ./plan
 import ./report
+import ./terms { AttemptCount, Terms }
 
 // Picks the minimum price for each attempt to auction a lot of timber, and prints the exact odds.
 // FILE, or else standard input, is a CSV table with the columns mill,attendance,valuation,chance

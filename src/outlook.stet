@@ -6,8 +6,9 @@ import ./drawn_once
 import ./fraction { nat }
 import ./kept
 import ./mill { Mill }
-import ./plan { Attempt, Terms }
+import ./plan { Attempt }
 import ./series
+import ./terms { Terms }
 
 part proofs/outlook
 

@@ -1,7 +1,6 @@
 import ./fraction { Fraction }
 import ./mill { Mill, Outcome }
 import ./model { Cost, Market, Seasons }
-import ./plan { Terms }
 
 // Lists the wins, and then no sale, the proceeds and the cost of waiting, for two mills that each
 // attend half the time, and value the lot at 100 and at 80.

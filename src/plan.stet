@@ -3,31 +3,14 @@ import big { Nat }
 import ./auction { Offer }
 import ./draws
 import ./expected
-import ./fraction { Fraction, nat }
+import ./fraction { Fraction, is_at_least, is_at_most, nat }
 import ./mill { Mill }
 import ./money { Cents }
 import ./rules
 import ./series
+import ./terms { Terms }
 
 part proofs/giving_back, proofs/net_value, proofs/passing_over, proofs/plan, proofs/underselling
-
-// Each attempt makes the fractions longer, so memory grows with the square of their number. The
-// spec has no limit, and this one is far more seasons than a sale could last.
-pub type AttemptCount = Int where 1 <= it <= 1000
-
-pub data Terms {
-  attempts: AttemptCount,
-  waiting_cost: Cents,      // paid before each attempt but the first
-  unsold_value: Cents = 0,  // what the lot is worth if the plan ends without a sale
-}
-
-// If waiting would only equal the unsold value, the plan gives up.
-pub fn Terms.pays_to_wait(self, if_unsold: Fraction) -> Bool {
-  claim result == not is_at_most(if_unsold, @unsold_value)
-
-  // The search for -k mostly asks about zero, which needs no arithmetic.
-  not if_unsold.is_zero() and if_unsold.compare(Fraction.whole(@unsold_value)) > 0
-}
 
 // Both amounts are expected values in cents, as of this attempt's season.
 pub data Attempt {
@@ -97,14 +80,6 @@ pub spec fn clears_its_worth(mills: [Mill], attempts: [Attempt], terms: Terms) -
 pub spec fn clears_at_most(mills: [Mill], minimums: [Int], terms: Terms, limit: Fraction) -> Bool {
   series.net_value(mills, minimums, terms) * limit.denominator.value()
     <= limit.numerator.value() * series.whole(mills, minimums)
-}
-
-pub spec fn is_at_most(amount: Fraction, limit: Int) -> Bool {
-  amount.numerator.value() <= limit * amount.denominator.value()
-}
-
-pub spec fn is_at_least(amount: Fraction, floor: Int) -> Bool {
-  amount.numerator.value() >= floor * amount.denominator.value()
 }
 
 // Whatever the mills bid, the lot doesn't go for less than trying again is worth.
@@ -258,15 +233,6 @@ pub fn in_turn(offers: [Offer], terms: Terms, reduces: Bool) -> List<Attempt> {
   claim every at in 0..offers.size { result[at].offer == offers[at] and result[at].adds_up() }
 
   work_back(offers.size, terms, reduces, (at, _) => offers[at])
-}
-
-// Repeats the last price for the attempts that are left.
-pub fn Terms.minimum_for_each(self, prices: [Cents]) -> List<Cents> {
-  require 1 <= prices.size <= @attempts
-  claim result.size == @attempts
-  claim every at in 0..result.size { result[at] == prices[min(at, prices.size - 1)] }
-
-  prices + List.filled(@attempts - prices.size, prices[prices.size - 1])
 }
 
 fn choose(offers: [Offer], terms: Terms) -> List<Attempt> {

@@ -8,9 +8,10 @@ import ./kept
 import ./mill { Mill }
 import ./money { Cents }
 import ./outlook { Outlook }
-import ./plan { Attempt, Terms }
+import ./plan { Attempt }
 import ./printed
 import ./series
+import ./terms { Terms }
 
 // A row of a section: a label, and a number both rounded and exact.
 data Figure { label: Text, rounded: Text, exact: Fraction }

@@ -8,7 +8,8 @@ import ./expected
 import ./fraction { Fraction, nat }
 import ./mill { Mill }
 import ./money { Cents }
-import ./plan { Terms }
+import ./plan
+import ./terms { Terms }
 
 part proofs/search
 
@@ -20,7 +21,7 @@ pub data Best { minimums: List<Cents>, worth: Fraction, held: ProofOnly<Int> }
 // more.
 pub spec fn Best.is_best(self, now: Beliefs, terms: Terms, left: Int) -> Bool {
   @worth.denominator.value() == drawn_once.whole(now, [], left)
-    and plan.is_at_least(@worth, terms.unsold_value)
+    and fraction.is_at_least(@worth, terms.unsold_value)
     and reaches(now, @minimums, @held, terms, left, @worth.numerator.value())
     and every other: List<Cents> {
       if 1 <= other.size <= left {

@@ -2,7 +2,7 @@
 // sells. Each figure is a numerator over `whole`. Nothing here runs.
 import ./expected
 import ./mill { Mill }
-import ./plan { Terms }
+import ./terms { Terms }
 
 part proofs/series
 

@@ -94,7 +94,7 @@ proof fn worth_is_net_value(
   prove asked == [attempt.minimum()] + later
   span = drawn_once.seasons(start.attendances, later.size)
   by_first_attempt(attempt.offer, start, minimums, at, later, terms)
-  if plan.is_at_most(attempt.if_unsold, terms.unsold_value) {
+  if fraction.is_at_most(attempt.if_unsold, terms.unsold_value) {
     plan.can_give_up(attempts, terms)
     worth_with_gain(attempt, terms.unsold_value * attempt.offer.takings.unsold.value(), span)
   } else if attempt.offer.takings.unsold.value() > 0 {
@@ -148,7 +148,7 @@ proof fn no_better_ending(
   by_first_attempt(attempt.offer, start, minimums, at, later, terms)
   if later.size == 0 {
     plan.can_give_up(attempts, terms)
-    prove plan.is_at_least(attempt.if_unsold, terms.unsold_value)
+    prove fraction.is_at_least(attempt.if_unsold, terms.unsold_value)
     worth_with_gain(attempt, terms.unsold_value * attempt.offer.takings.unsold.value(), span)
   } else if attempt.offer.takings.unsold.value() > 0 {
     no_better_ending(attempts, start, minimums, terms, at + 1, end)
@@ -184,7 +184,7 @@ proof fn compares_at_any_size(
 proof fn no_better_plan(start: Beliefs, found: search.Best, terms: Terms, worth: Fraction) {
   require found.is_best(start, terms, terms.attempts)
   require clears_at_most(start, [], found.minimums[..found.held], terms, worth)
-  claim plan.is_at_least(worth, terms.unsold_value) by {
+  claim fraction.is_at_least(worth, terms.unsold_value) by {
     compares_at_any_size(start, found.minimums[..found.held], terms, terms.attempts, worth)
   }
 
