@@ -1,11 +1,6 @@
 // Why the best of the valuations is the best of all minimums.
 part of plan
 
-spec fn worth_of(offer: Offer, if_unsold: Fraction) -> Int {
-  offer.takings.proceeds.value() * if_unsold.denominator.value()
-    + offer.takings.unsold.value() * if_unsold.numerator.value()
-}
-
 spec fn Attempt.is_best_of(self, offers: [Offer]) -> Bool {
   @adds_up() and is_best_offer(@offer, offers, @if_unsold)
 }
