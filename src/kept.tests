@@ -73,9 +73,9 @@ test "the whole plan is what comes of drawing the valuations once" (
   waiting_cost: Cost,
   seasons: Seasons,
   prices: [Minimum; 3],
-  standing: UnsoldValue,
+  drawn_value: UnsoldValue,
 ) {
-  unsold_value = each(0, Int(standing))
+  unsold_value = each(0, Int(drawn_value))
   start = Beliefs.of(market.mills())
   terms = Terms { attempts: seasons, waiting_cost, unsold_value }
   attempts = with_minimums(start, terms, prices[..seasons].map(price => Cents(price)))
@@ -100,9 +100,9 @@ test "no list of minimums clears more than the plan's, which clears what it says
   market: Market,
   waiting_cost: Cost,
   seasons: Seasons,
-  standing: UnsoldValue,
+  drawn_value: UnsoldValue,
 ) {
-  unsold_value = each(0, Int(standing))
+  unsold_value = each(0, Int(drawn_value))
   attempts =
     best(Beliefs.of(market.mills()), Terms { attempts: seasons, waiting_cost, unsold_value })
   worlds = model_kept.worlds_of(market)

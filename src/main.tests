@@ -241,9 +241,9 @@ test "every line of the report is what the plain model says" (
   cost: Cost,
   seasons: Seasons,
   minimums: [Minimum; 3],
-  standing: UnsoldValue,
+  drawn_value: UnsoldValue,
 ) with scenarios {
-  unsold_value = each(0, Int(standing))
+  unsold_value = each(0, Int(drawn_value))
   with_tool(() => {
     for count in 0..=seasons {
       chosen = minimums[..count].map(minimum => Int(minimum))
@@ -276,9 +276,9 @@ test "of equally good minimums, the report has the one that the plain model choo
   fourth: Bidder,
   cost: Cost,
   seasons: Seasons,
-  standing: UnsoldValue,
+  drawn_value: UnsoldValue,
 ) with scenarios {
-  unsold_value = each(0, Int(standing))
+  unsold_value = each(0, Int(drawn_value))
   sure = Bidder { chances: [Chance { price: sure_price, weight: 1 }] }
   market = Market { bidders: [sure, sure, third, fourth] }
   with_tool(() => {
@@ -298,9 +298,9 @@ test "the recommended minimums, given back, print the same report" (
   market: Market,
   cost: Cost,
   seasons: Seasons,
-  standing: UnsoldValue,
+  drawn_value: UnsoldValue,
 ) with scenarios {
-  unsold_value = each(0, Int(standing))
+  unsold_value = each(0, Int(drawn_value))
   if market.bidders.is_empty() { return }
 
   with_tool(() => {
@@ -318,9 +318,9 @@ test "with one attempt, or one valuation for each mill, -k changes only the open
   market: Market,
   cost: Cost,
   seasons: Seasons,
-  standing: UnsoldValue,
+  drawn_value: UnsoldValue,
 ) with scenarios {
-  unsold_value = each(0, Int(standing))
+  unsold_value = each(0, Int(drawn_value))
   if market.bidders.is_empty() { return }
 
   decided = Market {

@@ -184,14 +184,17 @@ fn whole_plan(steps: [Step], cost: Int, unsold_value: Int) -> List<Text> {
     waiting += unsold * cost
   }
 
-  standing = unsold * unsold_value
+  expected_unsold = unsold * unsold_value
   var lines = odds(wins, unsold, whole) + [
     amount("Expected proceeds", proceeds, whole),
     amount("Expected cost of waiting", waiting, whole),
   ]
 
-  if unsold_value > 0 { lines.push(amount("Expected unsold value", standing, whole)) }
-  lines + [amount("Expected net value", proceeds - waiting + standing, whole)]
+  if unsold_value > 0 {
+    lines.push(amount("Expected unsold value", expected_unsold, whole))
+  }
+
+  lines + [amount("Expected net value", proceeds - waiting + expected_unsold, whole)]
 }
 
 fn odds(wins: [i128], unsold: i128, whole: i128) -> List<Text> {

@@ -169,7 +169,7 @@ fn work_back(
 
     invariant at == count or last_first[0].if_unsold.equals(terms.unsold_value, 1)
     invariant every done in 1..last_first.size {
-      is_left_after(last_first[done].if_unsold, last_first[done - 1].worth, terms)
+      follows_from(last_first[done].if_unsold, last_first[done - 1].worth, terms)
     }
 
     var if_unsold = Fraction.whole(terms.unsold_value)
@@ -177,7 +177,7 @@ fn work_back(
       if_unsold = after_waiting(next.worth, terms)
       if reduces {
         lowest = if_unsold.in_lowest_terms()
-        proof same_is_left(if_unsold, lowest, next.worth, terms)
+        proof same_follows(if_unsold, lowest, next.worth, terms)
         if_unsold = lowest
       }
     }
@@ -248,13 +248,13 @@ fn best_offer(offers: [Offer], if_unsold: Fraction) -> Offer {
 // unsold value.
 pub fn after_waiting(worth: Fraction, terms: Terms) -> Fraction {
   spec gain = worth.numerator.value() - terms.waiting_cost * worth.denominator.value()
-  claim is_left_after(result, worth, terms)
+  claim follows_from(result, worth, terms)
   claim is_at_most(result, terms.unsold_value)
     == (gain <= terms.unsold_value * worth.denominator.value())
   claim is_at_most(result, terms.unsold_value) or result.numerator.value() == gain
 
   cost = nat(terms.waiting_cost).mul(worth.denominator)
-  left = worth.numerator.checked_sub(cost) else return Fraction.whole(terms.unsold_value)
-  waiting = Fraction { numerator: left, denominator: worth.denominator }
+  after_cost = worth.numerator.checked_sub(cost) else return Fraction.whole(terms.unsold_value)
+  waiting = Fraction { numerator: after_cost, denominator: worth.denominator }
   if terms.pays_to_wait(waiting) { waiting } else { Fraction.whole(terms.unsold_value) }
 }

@@ -76,9 +76,9 @@ test "no list of minimums clears more than the plan's, which clears what it says
   market: Market,
   waiting_cost: Cost,
   seasons: Seasons,
-  standing: UnsoldValue,
+  drawn_value: UnsoldValue,
 ) {
-  unsold_value = each(0, Int(standing))
+  unsold_value = each(0, Int(drawn_value))
   terms = Terms { attempts: seasons, waiting_cost, unsold_value }
   attempts = best(market.mills(), terms)
   expect attempts.size == seasons

@@ -44,14 +44,15 @@ pub spec fn counts_trying_again(attempts: [Attempt], terms: Terms) -> Bool {
   attempts.size > 0
     and attempts[attempts.size - 1].if_unsold.equals(terms.unsold_value, 1)
     and every at in 1..attempts.size {
-      is_left_after(attempts[at - 1].if_unsold, attempts[at].worth, terms)
+      follows_from(attempts[at - 1].if_unsold, attempts[at].worth, terms)
     }
 }
 
-pub spec fn is_left_after(left: Fraction, worth: Fraction, terms: Terms) -> Bool {
+// The same rule for one attempt, where `worth` is the next one's.
+pub spec fn follows_from(if_unsold: Fraction, worth: Fraction, terms: Terms) -> Bool {
   whole = worth.denominator.value()
   waiting = worth.numerator.value() - terms.waiting_cost * whole
-  left.equals(max(waiting, terms.unsold_value * whole), whole)
+  if_unsold.equals(max(waiting, terms.unsold_value * whole), whole)
 }
 
 // The first attempt's worth is the whole plan's net value.

@@ -50,14 +50,15 @@ spec fn show_whole_plan(
   unsold_value: Int,
   whole: Int,
 ) -> Bool {
-  standing = unsold_value * unsold
+  expected_unsold = unsold_value * unsold
   last = if unsold_value > 0 { mills.size + 5 } else { mills.size + 4 }
   begin_with_odds(figures, mills, wins, unsold, whole)
     and figures.size == last + 1
     and figures[mills.size + 2].is_amount("Expected proceeds", proceeds, whole)
     and figures[mills.size + 3].is_amount("Expected cost of waiting", waiting, whole)
-    and (unsold_value <= 0 or figures[last - 1].is_amount("Expected unsold value", standing, whole))
-    and figures[last].is_amount("Expected net value", proceeds - waiting + standing, whole)
+    and (unsold_value <= 0
+      or figures[last - 1].is_amount("Expected unsold value", expected_unsold, whole))
+    and figures[last].is_amount("Expected net value", proceeds - waiting + expected_unsold, whole)
 }
 
 pub fn write(mills: [Mill], attempts: [Attempt], terms: Terms) -> Text {
@@ -200,8 +201,8 @@ fn outlook_figures(
   ]
 
   if unsold_value > 0 {
-    standing = overall.unsold.mul(nat(unsold_value))
-    figures.push(amount("Expected unsold value", over(standing, overall.whole)))
+    expected_unsold = overall.unsold.mul(nat(unsold_value))
+    figures.push(amount("Expected unsold value", over(expected_unsold, overall.whole)))
   }
 
   figures + [amount("Expected net value", worth)]

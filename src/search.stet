@@ -19,13 +19,13 @@ pub data Best { minimums: List<Cents>, worth: Fraction, held: ProofOnly<Int> }
 
 // The plan clears its worth, which is at least the unsold value, and no list of minimums clears
 // more.
-pub spec fn Best.is_best(self, now: Beliefs, terms: Terms, left: Int) -> Bool {
-  @worth.denominator.value() == drawn_once.whole(now, [], left)
+pub spec fn Best.is_best(self, now: Beliefs, terms: Terms, attempts_left: Int) -> Bool {
+  @worth.denominator.value() == drawn_once.whole(now, [], attempts_left)
     and fraction.is_at_least(@worth, terms.unsold_value)
-    and reaches(now, @minimums, @held, terms, left, @worth.numerator.value())
+    and reaches(now, @minimums, @held, terms, attempts_left, @worth.numerator.value())
     and every other: List<Cents> {
-      if 1 <= other.size <= left {
-        drawn_once.cleared(now, other, terms, left) <= @worth.numerator.value()
+      if 1 <= other.size <= attempts_left {
+        drawn_once.cleared(now, other, terms, attempts_left) <= @worth.numerator.value()
       }
     }
 }
@@ -35,12 +35,12 @@ spec fn reaches(
   minimums: [Int],
   held: Int,
   terms: Terms,
-  left: Int,
+  attempts_left: Int,
   most: Int,
 ) -> Bool {
-  1 <= held <= left
-    and minimums.size == left
-    and drawn_once.cleared(now, minimums[..held], terms, left) == most
+  1 <= held <= attempts_left
+    and minimums.size == attempts_left
+    and drawn_once.cleared(now, minimums[..held], terms, attempts_left) == most
 }
 
 // The same failures lead to the same beliefs in any order, so most answers are already known. The
@@ -58,72 +58,72 @@ pub fn best(start: Beliefs, terms: Terms) -> Best {
   look_up(edit known, start, terms, terms.attempts)
 }
 
-fn look_up(edit known: Known, now: Beliefs, terms: Terms, left: Int) -> Best {
-  proved require left >= 1, is_right(known, terms)
-  claim result.is_best(now, terms, left) and is_right(known, terms)
+fn look_up(edit known: Known, now: Beliefs, terms: Terms, attempts_left: Int) -> Best {
+  proved require attempts_left >= 1, is_right(known, terms)
+  claim result.is_best(now, terms, attempts_left) and is_right(known, terms)
 
-  if known.get((now, left)) is some(found) { return found }
+  if known.get((now, attempts_left)) is some(found) { return found }
 
-  found = try_each_minimum(edit known, now, terms, left)
-  known[(now, left)] = found
+  found = try_each_minimum(edit known, now, terms, attempts_left)
+  known[(now, attempts_left)] = found
   found
 }
 
 // Goes from the highest valuation down. Of those that do equally well this takes the last that
 // isn't below its own value of trying again, or else the first.
-fn try_each_minimum(edit known: Known, now: Beliefs, terms: Terms, left: Int) -> Best {
-  proved require left >= 1, is_right(known, terms)
-  claim result.is_best(now, terms, left) and is_right(known, terms)
+fn try_each_minimum(edit known: Known, now: Beliefs, terms: Terms, attempts_left: Int) -> Best {
+  proved require attempts_left >= 1, is_right(known, terms)
+  claim result.is_best(now, terms, attempts_left) and is_right(known, terms)
 
   mills = now.mills()
-  offers = auction.candidate_takings(mills, terms.unsold_value)
-  scale = now.season_weight().pow(left - 1)
+  candidates = auction.candidate_takings(mills, terms.unsold_value)
+  scale = now.season_weight().pow(attempts_left - 1)
   giving_up = nat(terms.unsold_value).mul(scale)
-  proof seasons_are_a_power(now.attendances, left - 1)
+  proof seasons_are_a_power(now.attendances, attempts_left - 1)
   var minimums = List<Cents>(), most = nat(0)
   spec var held = 0
-  for at, offer in offers {
-    invariant at == 0 or reaches(now, minimums, held, terms, left, most.value())
+  for at, takings in candidates {
+    invariant at == 0 or reaches(now, minimums, held, terms, attempts_left, most.value())
 
     // No list that begins with one of the minimums so far does better.
     invariant every done in 0..at {
-      is_covered(now, offers[done].minimum, terms, left, most.value())
+      is_covered(now, candidates[done].minimum, terms, attempts_left, most.value())
     }
 
     spec var next = now
     var later = Best { minimums: [], worth: Fraction.whole(0), held: proof_only(0) }
     var if_unsold = Fraction.whole(terms.unsold_value)
-    if left > 1 {
-      after = now.after_failure(offer.minimum, offer.unsold)
-      later = look_up(edit known, after, terms, left - 1)
+    if attempts_left > 1 {
+      after = now.after_failure(takings.minimum, takings.unsold)
+      later = look_up(edit known, after, terms, attempts_left - 1)
       if_unsold = plan.after_waiting(later.worth, terms)
       spec next = after
     }
 
-    proof best_with_first(mills, now, offer, next, later, terms, left)
+    proof best_with_first(mills, now, takings, next, later, terms, attempts_left)
 
     // Unless the offer is sure to sell, the later worth is out of `unsold` times `scale`. So if the
     // plan waits, the numerator of `if_unsold` already counts the chance of no sale.
-    waits = not offer.unsold.is_zero() and terms.pays_to_wait(if_unsold)
-    prove waits == is_followed(offer, later, terms)
+    waits = not takings.unsold.is_zero() and terms.pays_to_wait(if_unsold)
+    prove waits == is_followed(takings, later, terms)
     prove if waits { if_unsold.numerator.value() == waiting_gain(later, terms) }
-    sold = offer.proceeds.mul(scale)
+    sold = takings.proceeds.mul(scale)
     numerator = if waits {
       sold.add(if_unsold.numerator)
     } else {
-      sold.add(offer.unsold.mul(giving_up))
+      sold.add(takings.unsold.mul(giving_up))
     }
 
     order = if at == 0 { 1 } else { numerator.compare(most) }
-    if order > 0 or (order == 0 and if_unsold.compare(Fraction.whole(offer.minimum)) <= 0) {
+    if order > 0 or (order == 0 and if_unsold.compare(Fraction.whole(takings.minimum)) <= 0) {
       spec held = if waits { later.held + 1 } else { 1 }
-      minimums = [offer.minimum] + later.minimums
+      minimums = [takings.minimum] + later.minimums
       most = numerator
     }
   }
 
-  proof giving_up_is_covered(mills, offers, now, terms, left, most.value())
-  proof valuations_are_enough(mills, offers, now, terms, left, most)
-  worth = Fraction { numerator: most, denominator: offers[0].whole.mul(scale) }
+  proof giving_up_is_covered(mills, candidates, now, terms, attempts_left, most.value())
+  proof valuations_are_enough(mills, candidates, now, terms, attempts_left, most)
+  worth = Fraction { numerator: most, denominator: candidates[0].whole.mul(scale) }
   Best { minimums, worth, held: proof_only(held) }
 }

@@ -44,15 +44,15 @@ proof fn same_from(mills: [Mill], first: [Attempt], second: [Attempt], terms: Te
 }
 
 proof fn same_after_waiting(
-  left: Fraction,
+  if_unsold: Fraction,
   worth: Fraction,
-  other_left: Fraction,
+  other_if_unsold: Fraction,
   other: Fraction,
   terms: Terms,
 ) {
-  require is_left_after(left, worth, terms), is_left_after(other_left, other, terms)
+  require follows_from(if_unsold, worth, terms), follows_from(other_if_unsold, other, terms)
   require worth.ratio().equals(other.ratio())
-  claim left.ratio().equals(other_left.ratio())
+  claim if_unsold.ratio().equals(other_if_unsold.ratio())
 
   whole = other.denominator.value()
   own = worth.denominator.value()
@@ -60,10 +60,10 @@ proof fn same_after_waiting(
   own_gain = worth.numerator.value() - terms.waiting_cost * own
   same_greater(own_gain, own, gain, whole, terms.unsold_value)
   same_value(
-    left,
+    if_unsold,
     max(own_gain, terms.unsold_value * own),
     own,
-    other_left,
+    other_if_unsold,
     max(gain, terms.unsold_value * whole),
     whole,
   )

@@ -101,7 +101,7 @@ proof fn worth_is_net_value(
     worth_is_net_value(attempts, start, minimums, terms, at + 1)
     prove later == plan.minimums_asked(attempts[at + 1..], terms) and later.size > 0
     net = drawn_once.net_value(start, drawn_once.lessons(start, minimums, at + 1), later, terms)
-    plan.gain_is_left(
+    plan.if_unsold_is_gain(
       attempt.if_unsold,
       attempts[at + 1].worth,
       terms,
@@ -153,7 +153,7 @@ proof fn no_better_ending(
   } else if attempt.offer.takings.unsold.value() > 0 {
     no_better_ending(attempts, start, minimums, terms, at + 1, end)
     net = drawn_once.net_value(start, drawn_once.lessons(start, minimums, at + 1), later, terms)
-    plan.gain_is_at_most_left(
+    plan.if_unsold_covers_gain(
       attempt.if_unsold,
       attempts[at + 1].worth,
       terms,

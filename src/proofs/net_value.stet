@@ -15,7 +15,7 @@ proof fn worth_is_net_value(mills: [Mill], attempts: [Attempt], terms: Terms) {
     worth_is_net_value(mills, attempts[1..], terms)
     whole = series.whole(mills, later)
     net = series.net_value(mills, later, terms)
-    gain_is_left(first.if_unsold, attempts[1].worth, terms, net, whole)
+    if_unsold_is_gain(first.if_unsold, attempts[1].worth, terms, net, whole)
     worth_with_gain(mills, first, net - terms.waiting_cost * whole, whole)
   } else {
     can_give_up(attempts, terms)
@@ -29,26 +29,32 @@ pub proof fn can_give_up(attempts: [Attempt], terms: Terms) {
     is_at_least(attempts[at].if_unsold, terms.unsold_value)
   } by {
     if at + 1 < attempts.size {
-      left_is_at_least(attempts[at].if_unsold, attempts[at + 1].worth, terms)
+      if_unsold_is_at_least(attempts[at].if_unsold, attempts[at + 1].worth, terms)
     }
   }
 }
 
-proof fn left_is_at_least(left: Fraction, worth: Fraction, terms: Terms) {
-  require is_left_after(left, worth, terms)
-  claim is_at_least(left, terms.unsold_value)
+proof fn if_unsold_is_at_least(if_unsold: Fraction, worth: Fraction, terms: Terms) {
+  require follows_from(if_unsold, worth, terms)
+  claim is_at_least(if_unsold, terms.unsold_value)
 }
 
-proof fn same_is_left(left: Fraction, same: Fraction, worth: Fraction, terms: Terms) {
-  require is_left_after(left, worth, terms)
-  require left.equals(same.numerator.value(), same.denominator.value())
-  claim is_left_after(same, worth, terms)
+proof fn same_follows(if_unsold: Fraction, same: Fraction, worth: Fraction, terms: Terms) {
+  require follows_from(if_unsold, worth, terms)
+  require if_unsold.equals(same.numerator.value(), same.denominator.value())
+  claim follows_from(same, worth, terms)
 }
 
-pub proof fn gain_is_left(left: Fraction, worth: Fraction, terms: Terms, net: Int, whole: Int) {
-  require is_left_after(left, worth, terms), not is_at_most(left, terms.unsold_value)
+pub proof fn if_unsold_is_gain(
+  if_unsold: Fraction,
+  worth: Fraction,
+  terms: Terms,
+  net: Int,
+  whole: Int,
+) {
+  require follows_from(if_unsold, worth, terms), not is_at_most(if_unsold, terms.unsold_value)
   require worth.equals(net, whole)
-  claim left.equals(net - terms.waiting_cost * whole, whole)
+  claim if_unsold.equals(net - terms.waiting_cost * whole, whole)
 }
 
 proof fn worth_with_gain(mills: [Mill], attempt: Attempt, gain: Int, whole: Int) {
@@ -93,7 +99,7 @@ proof fn no_better_series(mills: [Mill], attempts: [Attempt], terms: Terms, othe
     series.whole_is_positive(mills, later)
     whole = series.whole(mills, later)
     net = series.net_value(mills, later, terms)
-    gain_is_at_most_left(first.if_unsold, attempts[1].worth, terms, net, whole)
+    if_unsold_covers_gain(first.if_unsold, attempts[1].worth, terms, net, whole)
     less_gain_is_no_better(mills, first, other[0], net - terms.waiting_cost * whole, whole)
   } else {
     can_give_up(attempts, terms)
@@ -101,17 +107,17 @@ proof fn no_better_series(mills: [Mill], attempts: [Attempt], terms: Terms, othe
   }
 }
 
-pub proof fn gain_is_at_most_left(
-  left: Fraction,
+pub proof fn if_unsold_covers_gain(
+  if_unsold: Fraction,
   worth: Fraction,
   terms: Terms,
   net: Int,
   whole: Int,
 ) {
-  require is_left_after(left, worth, terms), whole > 0
+  require follows_from(if_unsold, worth, terms), whole > 0
   require net * worth.denominator.value() <= worth.numerator.value() * whole
-  claim (net - terms.waiting_cost * whole) * left.denominator.value()
-    <= left.numerator.value() * whole
+  claim (net - terms.waiting_cost * whole) * if_unsold.denominator.value()
+    <= if_unsold.numerator.value() * whole
 }
 
 proof fn less_gain_is_no_better(

@@ -137,12 +137,12 @@ proof fn worth_is_below_top(mills: [Mill], attempt: Attempt, top: Cents) {
   expected.proceeds_are_in_range(mills, attempt.minimum(), top)
 }
 
-proof fn waiting_adds_nothing(left: Fraction, worth: Fraction, terms: Terms, top: Cents) {
-  require is_left_after(left, worth, terms), is_at_most(worth, top), terms.unsold_value <= top
-  claim is_at_most(left, top)
+proof fn waiting_adds_nothing(if_unsold: Fraction, worth: Fraction, terms: Terms, top: Cents) {
+  require follows_from(if_unsold, worth, terms), is_at_most(worth, top), terms.unsold_value <= top
+  claim is_at_most(if_unsold, top)
 
-  prove left.numerator.value() * worth.denominator.value()
-    <= top * worth.denominator.value() * left.denominator.value()
+  prove if_unsold.numerator.value() * worth.denominator.value()
+    <= top * worth.denominator.value() * if_unsold.denominator.value()
 }
 
 proof fn counts_the_lot_once(mills: [Mill], attempts: [Attempt], terms: Terms) {

@@ -2,57 +2,64 @@
 part of search
 
 // No list that begins with this minimum clears more than `most`.
-spec fn is_covered(now: Beliefs, minimum: Int, terms: Terms, left: Int, most: Int) -> Bool {
+spec fn is_covered(
+  now: Beliefs,
+  minimum: Int,
+  terms: Terms,
+  attempts_left: Int,
+  most: Int,
+) -> Bool {
   every later: List<Cents> {
-    if later.size < left {
-      drawn_once.cleared(now, [minimum] + later, terms, left) <= most
+    if later.size < attempts_left {
+      drawn_once.cleared(now, [minimum] + later, terms, attempts_left) <= most
     }
   }
 }
 
-spec fn is_step(mills: [Mill], now: Beliefs, offer: Takings, next: Beliefs) -> Bool {
+spec fn is_step(mills: [Mill], now: Beliefs, takings: Takings, next: Beliefs) -> Bool {
   beliefs.are_bidding(mills, now.attendances, now.present)
-    and offer.is_exact(mills)
-    and (offer.unsold.value() == 0 or next.follows(now, offer.minimum))
+    and takings.is_exact(mills)
+    and (takings.unsold.value() == 0 or next.follows(now, takings.minimum))
 }
 
-spec fn giving_up_gain(now: Beliefs, offer: Takings, terms: Terms, left: Int) -> Int {
-  offer.unsold.value() * (terms.unsold_value * drawn_once.seasons(now.attendances, left - 1))
+spec fn giving_up_gain(now: Beliefs, takings: Takings, terms: Terms, attempts_left: Int) -> Int {
+  takings.unsold.value()
+    * (terms.unsold_value * drawn_once.seasons(now.attendances, attempts_left - 1))
 }
 
 proof fn cleared_by_first(
   mills: [Mill],
   now: Beliefs,
-  offer: Takings,
+  takings: Takings,
   next: Beliefs,
   later: [Int],
   terms: Terms,
-  left: Int,
+  attempts_left: Int,
 ) {
   require beliefs.are_bidding(mills, now.attendances, now.present),
-    offer.is_exact(mills),
-    later.size < left
-  require later.size == 0 or is_step(mills, now, offer, next)
-  claim drawn_once.cleared(now, [offer.minimum] + later, terms, left)
-    == offer.proceeds.value() * drawn_once.seasons(now.attendances, left - 1)
+    takings.is_exact(mills),
+    later.size < attempts_left
+  require later.size == 0 or is_step(mills, now, takings, next)
+  claim drawn_once.cleared(now, [takings.minimum] + later, terms, attempts_left)
+    == takings.proceeds.value() * drawn_once.seasons(now.attendances, attempts_left - 1)
       + if later.size == 0 {
-        giving_up_gain(now, offer, terms, left)
-      } else if offer.unsold.value() > 0 {
-        drawn_once.cleared(next, later, terms, left - 1)
-          - terms.waiting_cost * drawn_once.whole(next, [], left - 1)
+        giving_up_gain(now, takings, terms, attempts_left)
+      } else if takings.unsold.value() > 0 {
+        drawn_once.cleared(next, later, terms, attempts_left - 1)
+          - terms.waiting_cost * drawn_once.whole(next, [], attempts_left - 1)
       } else {
         0
       }
 
-  drawn_once.one_attempt(mills, now, [now], [], offer.minimum)
-  drawn_once.net_value_by_first(now, [], offer.minimum, later, terms)
-  drawn_once.seasons_add(now.attendances, later.size, left - 1 - later.size)
-  if offer.unsold.value() == 0 {
-    drawn_once.split_whole(now, [], [offer.minimum], 0)
-    drawn_once.never_reached(now, [offer.minimum], later, terms.waiting_cost)
+  drawn_once.one_attempt(mills, now, [now], [], takings.minimum)
+  drawn_once.net_value_by_first(now, [], takings.minimum, later, terms)
+  drawn_once.seasons_add(now.attendances, later.size, attempts_left - 1 - later.size)
+  if takings.unsold.value() == 0 {
+    drawn_once.split_whole(now, [], [takings.minimum], 0)
+    drawn_once.never_reached(now, [takings.minimum], later, terms.waiting_cost)
   } else if later.size > 0 {
-    drawn_once.shifted_net_value(next, now, offer.minimum, later, terms)
-    drawn_once.shifted_whole(next, now, offer.minimum, left - 1)
+    drawn_once.shifted_net_value(next, now, takings.minimum, later, terms)
+    drawn_once.shifted_whole(next, now, takings.minimum, attempts_left - 1)
   }
 }
 
@@ -60,162 +67,176 @@ spec fn waiting_gain(later: Best, terms: Terms) -> Int {
   later.worth.numerator.value() - terms.waiting_cost * later.worth.denominator.value()
 }
 
-// The offer may fail, and then waiting is worth more than giving up.
-spec fn is_followed(offer: Takings, later: Best, terms: Terms) -> Bool {
-  offer.unsold.value() > 0
+// The attempt may fail, and then waiting is worth more than giving up.
+spec fn is_followed(takings: Takings, later: Best, terms: Terms) -> Bool {
+  takings.unsold.value() > 0
     and waiting_gain(later, terms) > terms.unsold_value * later.worth.denominator.value()
 }
 
 proof fn best_with_first(
   mills: [Mill],
   now: Beliefs,
-  offer: Takings,
+  takings: Takings,
   next: Beliefs,
   later: Best,
   terms: Terms,
-  left: Int,
+  attempts_left: Int,
 ) {
-  require beliefs.are_bidding(mills, now.attendances, now.present), offer.is_exact(mills), left >= 1
-  require if left == 1 {
+  require beliefs.are_bidding(mills, now.attendances, now.present),
+    takings.is_exact(mills),
+    attempts_left >= 1
+  require if attempts_left == 1 {
     later.worth.numerator.value() == 0 and later.minimums.size == 0
   } else {
-    is_step(mills, now, offer, next) and later.is_best(next, terms, left - 1)
+    is_step(mills, now, takings, next) and later.is_best(next, terms, attempts_left - 1)
   }
 
-  spec waits = is_followed(offer, later, terms)
-  spec most = offer.proceeds.value() * drawn_once.seasons(now.attendances, left - 1)
-    + if waits { waiting_gain(later, terms) } else { giving_up_gain(now, offer, terms, left) }
-  spec held = if waits { later.held + 1 } else { 1 }
-  claim reaches(now, [offer.minimum] + later.minimums, held, terms, left, most)
-  claim is_covered(now, offer.minimum, terms, left, most)
+  spec waits = is_followed(takings, later, terms)
+  spec most = takings.proceeds.value() * drawn_once.seasons(now.attendances, attempts_left - 1)
+    + if waits {
+      waiting_gain(later, terms)
+    } else {
+      giving_up_gain(now, takings, terms, attempts_left)
+    }
 
-  if left > 1 and offer.unsold.value() > 0 {
-    drawn_once.one_attempt(mills, now, [now], [], offer.minimum)
-    drawn_once.shifted_whole(next, now, offer.minimum, left - 1)
+  spec held = if waits { later.held + 1 } else { 1 }
+  claim reaches(now, [takings.minimum] + later.minimums, held, terms, attempts_left, most)
+  claim is_covered(now, takings.minimum, terms, attempts_left, most)
+
+  if attempts_left > 1 and takings.unsold.value() > 0 {
+    drawn_once.one_attempt(mills, now, [now], [], takings.minimum)
+    drawn_once.shifted_whole(next, now, takings.minimum, attempts_left - 1)
 
     // Giving up and waiting are weighed on the same scale.
-    prove giving_up_gain(now, offer, terms, left)
+    prove giving_up_gain(now, takings, terms, attempts_left)
       == terms.unsold_value * later.worth.denominator.value()
   }
 
   prove every other: List<Cents> {
-    if other.size < left {
-      drawn_once.cleared(now, [offer.minimum] + other, terms, left) <= most
+    if other.size < attempts_left {
+      drawn_once.cleared(now, [takings.minimum] + other, terms, attempts_left) <= most
     }
   } by {
-    cleared_by_first(mills, now, offer, next, other, terms, left)
+    cleared_by_first(mills, now, takings, next, other, terms, attempts_left)
   }
 
-  cleared_by_first(mills, now, offer, next, later.minimums[..held - 1], terms, left)
+  cleared_by_first(mills, now, takings, next, later.minimums[..held - 1], terms, attempts_left)
 }
 
 spec fn are_tried(
   mills: [Mill],
-  offers: [Takings],
+  candidates: [Takings],
   now: Beliefs,
   terms: Terms,
-  left: Int,
+  attempts_left: Int,
   most: Int,
 ) -> Bool {
   beliefs.are_bidding(mills, now.attendances, now.present)
-    and auction.are_enough(offers.map(offer => offer.minimum), mills, terms.unsold_value)
-    and every offer in offers {
-      offer.is_exact(mills) and is_covered(now, offer.minimum, terms, left, most)
+    and auction.are_enough(candidates.map(takings => takings.minimum), mills, terms.unsold_value)
+    and every takings in candidates {
+      takings.is_exact(mills) and is_covered(now, takings.minimum, terms, attempts_left, most)
     }
 }
 
 // Asking the first minimum and then giving up clears at least the unsold value.
 proof fn giving_up_is_covered(
   mills: [Mill],
-  offers: [Takings],
+  candidates: [Takings],
   now: Beliefs,
   terms: Terms,
-  left: Int,
+  attempts_left: Int,
   most: Int,
 ) {
-  require are_tried(mills, offers, now, terms, left, most), left >= 1
-  claim terms.unsold_value * drawn_once.whole(now, [], left) <= most
+  require are_tried(mills, candidates, now, terms, attempts_left, most), attempts_left >= 1
+  claim terms.unsold_value * drawn_once.whole(now, [], attempts_left) <= most
 
-  top = offers[0]
-  span = drawn_once.seasons(now.attendances, left - 1)
+  top = candidates[0]
+  span = drawn_once.seasons(now.attendances, attempts_left - 1)
   expected.proceeds_are_in_range(mills, top.minimum, top.minimum)
   prove terms.unsold_value * top.whole.value()
     <= top.proceeds.value() + terms.unsold_value * top.unsold.value()
-  cleared_by_first(mills, now, top, now, [], terms, left)
-  prove drawn_once.cleared(now, [top.minimum] + [], terms, left) <= most
+  cleared_by_first(mills, now, top, now, [], terms, attempts_left)
+  prove drawn_once.cleared(now, [top.minimum] + [], terms, attempts_left) <= most
   drawn_once.one_attempt(mills, now, [now], [], 0)
-  drawn_once.split_whole(now, [], [0], left - 1)
-  prove drawn_once.whole(now, [], left) == top.whole.value() * span
+  drawn_once.split_whole(now, [], [0], attempts_left - 1)
+  prove drawn_once.whole(now, [], attempts_left) == top.whole.value() * span
 }
 
 proof fn next_valuation_is_no_worse(
   mills: [Mill],
-  offers: [Takings],
+  candidates: [Takings],
   now: Beliefs,
   terms: Terms,
-  left: Int,
+  attempts_left: Int,
   most: Nat,
   first: Cents,
   later: List<Cents>,
 ) {
-  require are_tried(mills, offers, now, terms, left, most.value()),
-    auction.has_bids_above(offers.map(offer => offer.minimum), mills, mill.no_bid),
-    first <= offers[0].minimum,
-    later.size < left
-  decreases offers[0].minimum - first
-  claim drawn_once.cleared(now, [first] + later, terms, left) <= most.value()
+  require are_tried(mills, candidates, now, terms, attempts_left, most.value()),
+    auction.has_bids_above(candidates.map(takings => takings.minimum), mills, mill.no_bid),
+    first <= candidates[0].minimum,
+    later.size < attempts_left
+  decreases candidates[0].minimum - first
+  claim drawn_once.cleared(now, [first] + later, terms, attempts_left) <= most.value()
 
-  if not any offer in offers { offer.minimum == first } {
-    next_valuation_is_no_worse(mills, offers, now, terms, left, most, first + 1, later)
-    drawn_once.raising_loses_nothing(mills, now, first, later, terms, left)
+  if not any takings in candidates { takings.minimum == first } {
+    next_valuation_is_no_worse(mills, candidates, now, terms, attempts_left, most, first + 1, later)
+    drawn_once.raising_loses_nothing(mills, now, first, later, terms, attempts_left)
   }
 }
 
 proof fn no_better_list(
   mills: [Mill],
-  offers: [Takings],
+  candidates: [Takings],
   now: Beliefs,
   terms: Terms,
-  left: Int,
+  attempts_left: Int,
   most: Nat,
   other: List<Cents>,
 ) {
-  require are_tried(mills, offers, now, terms, left, most.value()), 1 <= other.size <= left
+  require are_tried(mills, candidates, now, terms, attempts_left, most.value()),
+    1 <= other.size <= attempts_left
   decreases other.size
-  claim drawn_once.cleared(now, other, terms, left) <= most.value()
+  claim drawn_once.cleared(now, other, terms, attempts_left) <= most.value()
 
   later = other[1..]
-  giving_up_is_covered(mills, offers, now, terms, left, most.value())
+  giving_up_is_covered(mills, candidates, now, terms, attempts_left, most.value())
   if expected.has_no_bid_above(mills, terms.unsold_value - 1) {
-    drawn_once.selling_gains_nothing(mills, now, other, terms, left)
-  } else if other[0] <= offers[0].minimum {
-    next_valuation_is_no_worse(mills, offers, now, terms, left, most, other[0], later)
+    drawn_once.selling_gains_nothing(mills, now, other, terms, attempts_left)
+  } else if other[0] <= candidates[0].minimum {
+    next_valuation_is_no_worse(mills, candidates, now, terms, attempts_left, most, other[0], later)
   } else {
-    drawn_once.holding_back_gains_nothing(mills, now, other[0], later, terms, left)
-    if later.size > 0 { no_better_list(mills, offers, now, terms, left, most, later) }
+    drawn_once.holding_back_gains_nothing(mills, now, other[0], later, terms, attempts_left)
+    if later.size > 0 {
+      no_better_list(mills, candidates, now, terms, attempts_left, most, later)
+    }
   }
 }
 
 proof fn valuations_are_enough(
   mills: [Mill],
-  offers: [Takings],
+  candidates: [Takings],
   now: Beliefs,
   terms: Terms,
-  left: Int,
+  attempts_left: Int,
   most: Nat,
 ) {
-  require are_tried(mills, offers, now, terms, left, most.value())
-  require left >= 1, offers[0].is_exact(mills)
-  claim drawn_once.whole(now, [], left)
-    == offers[0].whole.value() * drawn_once.seasons(now.attendances, left - 1)
+  require are_tried(mills, candidates, now, terms, attempts_left, most.value())
+  require attempts_left >= 1, candidates[0].is_exact(mills)
+  claim drawn_once.whole(now, [], attempts_left)
+    == candidates[0].whole.value() * drawn_once.seasons(now.attendances, attempts_left - 1)
   claim every other: List<Cents> {
-    if 1 <= other.size <= left { drawn_once.cleared(now, other, terms, left) <= most.value() }
+    if 1 <= other.size <= attempts_left {
+      drawn_once.cleared(now, other, terms, attempts_left) <= most.value()
+    }
   } by {
-    if 1 <= other.size <= left { no_better_list(mills, offers, now, terms, left, most, other) }
+    if 1 <= other.size <= attempts_left {
+      no_better_list(mills, candidates, now, terms, attempts_left, most, other)
+    }
   }
 
   drawn_once.one_attempt(mills, now, [now], [], 0)
-  drawn_once.split_whole(now, [], [0], left - 1)
+  drawn_once.split_whole(now, [], [0], attempts_left - 1)
 }
 
 proof fn seasons_are_a_power(attendances: [beliefs.Attendance], count: Int) {

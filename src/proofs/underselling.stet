@@ -3,7 +3,7 @@
 part of plan
 
 // What one draw brings, over the denominator of `if_unsold`.
-spec fn takings(bids: [Int], minimum: Int, if_unsold: Fraction) -> Int {
+spec fn worth_in_draw(bids: [Int], minimum: Int, if_unsold: Fraction) -> Int {
   if rules.is_sold(bids, minimum) {
     rules.price(bids, minimum) * if_unsold.denominator.value()
   } else {
@@ -14,7 +14,7 @@ spec fn takings(bids: [Int], minimum: Int, if_unsold: Fraction) -> Int {
 proof fn worth_by_draws(mills: [Mill], minimum: Int, if_unsold: Fraction) {
   spec parts = rules.parts(mills.size)
   claim worth_at(mills, minimum, if_unsold)
-    == draws.total(mills, bids => parts * takings(bids, minimum, if_unsold))
+    == draws.total(mills, bids => parts * worth_in_draw(bids, minimum, if_unsold))
 
   scale = if_unsold.denominator.value()
   draws.linear(
@@ -26,7 +26,7 @@ proof fn worth_by_draws(mills: [Mill], minimum: Int, if_unsold: Fraction) {
   )
   draws.linear(
     mills,
-    bids => parts * takings(bids, minimum, if_unsold),
+    bids => parts * worth_in_draw(bids, minimum, if_unsold),
     bids => scale * (parts * rules.price(bids, minimum)),
     if_unsold.numerator.value(),
     bids => if rules.is_sold(bids, minimum) { 0 } else { parts },
@@ -49,23 +49,23 @@ proof fn raising_is_no_worse(mills: [Mill], minimum: Cents, raised: Int, if_unso
 
   parts = rules.parts(mills.size)
   prove every draw in draws.all(mills) {
-    takings(draw.bids, minimum, if_unsold) <= takings(draw.bids, raised, if_unsold)
-      and if_unsold.numerator.value() <= takings(draw.bids, raised, if_unsold)
+    worth_in_draw(draw.bids, minimum, if_unsold) <= worth_in_draw(draw.bids, raised, if_unsold)
+      and if_unsold.numerator.value() <= worth_in_draw(draw.bids, raised, if_unsold)
   }
 
   worth_by_draws(mills, minimum, if_unsold)
   worth_by_draws(mills, raised, if_unsold)
   draws.at_most(
     mills,
-    bids => parts * takings(bids, minimum, if_unsold),
-    bids => parts * takings(bids, raised, if_unsold),
+    bids => parts * worth_in_draw(bids, minimum, if_unsold),
+    bids => parts * worth_in_draw(bids, raised, if_unsold),
   )
 
   if worth_at(mills, minimum, if_unsold) == worth_at(mills, raised, if_unsold) {
     draws.equal_throughout(
       mills,
-      bids => parts * takings(bids, minimum, if_unsold),
-      bids => parts * takings(bids, raised, if_unsold),
+      bids => parts * worth_in_draw(bids, minimum, if_unsold),
+      bids => parts * worth_in_draw(bids, raised, if_unsold),
     )
   }
 }
