@@ -234,14 +234,23 @@ fn best_offer(offers: [Offer], if_unsold: Fraction) -> Offer {
       or every earlier in 0..chosen { worth_of(offers[earlier], if_unsold) < most.value() }
 
     numerator = worth_numerator(offer, if_unsold)
-    order = numerator.compare(most)
-    if order > 0 or (order == 0 and if_unsold.compare(Fraction.whole(offer.takings.minimum)) <= 0) {
+    if beats_higher(numerator, most, offer.takings.minimum, if_unsold) {
       chosen = at
       most = numerator
     }
   }
 
   offers[chosen]
+}
+
+// Whether to prefer a minimum to the best of the higher ones. Both worths are numerators over one
+// denominator. On a tie it's preferred unless it's below its own value of trying again.
+pub fn beats_higher(worth: Nat, higher_worth: Nat, minimum: Cents, if_unsold: Fraction) -> Bool {
+  spec gain = worth.value() - higher_worth.value()
+  claim result == (gain > 0 or (gain == 0 and is_at_most(if_unsold, minimum)))
+
+  order = worth.compare(higher_worth)
+  order > 0 or (order == 0 and if_unsold.compare(Fraction.whole(minimum)) <= 0)
 }
 
 // What next season's attempt is worth now. Nobody has to wait, so that's never less than the

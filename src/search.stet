@@ -78,7 +78,6 @@ fn try_each_minimum(edit known: Known, now: Beliefs, terms: Terms, attempts_left
   mills = now.mills()
   candidates = auction.candidate_takings(mills, terms.unsold_value)
   scale = now.season_weight().pow(attempts_left - 1)
-  giving_up = nat(terms.unsold_value).mul(scale)
   proof seasons_are_a_power(now.attendances, attempts_left - 1)
   var minimums = List<Cents>(), most = nat(0)
   spec var held = 0
@@ -90,34 +89,11 @@ fn try_each_minimum(edit known: Known, now: Beliefs, terms: Terms, attempts_left
       is_covered(now, candidates[done].minimum, terms, attempts_left, most.value())
     }
 
-    spec var next = now
-    var later = Best { minimums: [], worth: Fraction.whole(0), held: proof_only(0) }
-    var if_unsold = Fraction.whole(terms.unsold_value)
-    if attempts_left > 1 {
-      after = now.after_failure(takings.minimum, takings.unsold)
-      later = look_up(edit known, after, terms, attempts_left - 1)
-      if_unsold = plan.after_waiting(later.worth, terms)
-      spec next = after
-    }
-
-    proof best_with_first(mills, now, takings, next, later, terms, attempts_left)
-
-    // Unless the offer is sure to sell, the later worth is out of `unsold` times `scale`. So if the
-    // plan waits, the numerator of `if_unsold` already counts the chance of no sale.
-    waits = not takings.unsold.is_zero() and terms.pays_to_wait(if_unsold)
-    prove waits == is_followed(takings, later, terms)
-    prove if waits { if_unsold.numerator.value() == waiting_gain(later, terms) }
-    sold = takings.proceeds.mul(scale)
-    numerator = if waits {
-      sold.add(if_unsold.numerator)
-    } else {
-      sold.add(takings.unsold.mul(giving_up))
-    }
-
-    order = if at == 0 { 1 } else { numerator.compare(most) }
-    if order > 0 or (order == 0 and if_unsold.compare(Fraction.whole(takings.minimum)) <= 0) {
-      spec held = if waits { later.held + 1 } else { 1 }
-      minimums = [takings.minimum] + later.minimums
+    sequel = look_ahead(edit known, mills, now, takings, terms, attempts_left)
+    numerator = worth_numerator(takings, sequel.if_unsold, terms, scale)
+    if at == 0 or plan.beats_higher(numerator, most, takings.minimum, sequel.if_unsold) {
+      spec held = sequel.held + 1
+      minimums = [takings.minimum] + sequel.minimums
       most = numerator
     }
   }
@@ -126,4 +102,49 @@ fn try_each_minimum(edit known: Known, now: Beliefs, terms: Terms, attempts_left
   proof valuations_are_enough(mills, candidates, now, terms, attempts_left, most)
   worth = Fraction { numerator: most, denominator: candidates[0].whole.mul(scale) }
   Best { minimums, worth, held: proof_only(held) }
+}
+
+// What follows if an attempt fails: a minimum for each later attempt, and the value of trying
+// again. The plan holds `held` of those attempts.
+data Sequel { minimums: List<Cents>, if_unsold: Fraction, held: ProofOnly<Int> }
+
+// Returns the best that can follow the attempt that has these takings.
+fn look_ahead(
+  edit known: Known,
+  mills: [Mill],
+  now: Beliefs,
+  takings: Takings,
+  terms: Terms,
+  attempts_left: Int,
+) -> Sequel {
+  proved require attempts_left >= 1, is_right(known, terms)
+  proved require beliefs.are_bidding(mills, now.attendances, now.present), takings.is_exact(mills)
+  claim result.is_best_after(takings, now, terms, attempts_left) and is_right(known, terms)
+
+  if attempts_left == 1 {
+    proof best_if_last(mills, now, takings, terms)
+    if_unsold = Fraction.whole(terms.unsold_value)
+    return Sequel { minimums: [], if_unsold, held: proof_only(0) }
+  }
+
+  next = now.after_failure(takings.minimum, takings.unsold)
+  later = look_up(edit known, next, terms, attempts_left - 1)
+  if_unsold = plan.after_waiting(later.worth, terms)
+  proof best_with_first(mills, now, takings, next, later, if_unsold, terms, attempts_left)
+  spec held: Int = if waits(takings, if_unsold, terms) { later.held } else { 0 }
+  Sequel { minimums: later.minimums, if_unsold, held: proof_only(held) }
+}
+
+// Returns the attempt's net value, over its `whole` times `scale`, which is the weight of the later
+// seasons. So all the minimums for one attempt can be compared without a division.
+fn worth_numerator(takings: Takings, if_unsold: Fraction, terms: Terms, scale: Nat) -> Nat {
+  claim result.value() == scaled_worth(takings, if_unsold, terms, scale.value())
+
+  if takings.unsold.is_zero() or not terms.pays_to_wait(if_unsold) {
+    return takings.proceeds.add(takings.unsold.mul(nat(terms.unsold_value))).mul(scale)
+  }
+
+  // The later attempts' worth is over `unsold` times `scale`, so it already counts the chance of
+  // reaching them.
+  takings.proceeds.mul(scale).add(if_unsold.numerator)
 }

@@ -16,6 +16,35 @@ spec fn is_covered(
   }
 }
 
+// The attempt may fail, and then the plan tries again.
+spec fn waits(takings: Takings, if_unsold: Fraction, terms: Terms) -> Bool {
+  takings.unsold.value() > 0 and not fraction.is_at_most(if_unsold, terms.unsold_value)
+}
+
+spec fn scaled_worth(takings: Takings, if_unsold: Fraction, terms: Terms, scale: Int) -> Int {
+  takings.proceeds.value() * scale
+    + if waits(takings, if_unsold, terms) {
+      if_unsold.numerator.value()
+    } else {
+      takings.unsold.value() * (terms.unsold_value * scale)
+    }
+}
+
+// The attempt and its sequel clear their worth, and no list with the same first minimum clears
+// more.
+spec fn Sequel.is_best_after(
+  self,
+  takings: Takings,
+  now: Beliefs,
+  terms: Terms,
+  attempts_left: Int,
+) -> Bool {
+  scale = drawn_once.seasons(now.attendances, attempts_left - 1)
+  most = scaled_worth(takings, @if_unsold, terms, scale)
+  reaches(now, [takings.minimum] + @minimums, @held + 1, terms, attempts_left, most)
+    and is_covered(now, takings.minimum, terms, attempts_left, most)
+}
+
 spec fn is_step(mills: [Mill], now: Beliefs, takings: Takings, next: Beliefs) -> Bool {
   beliefs.are_bidding(mills, now.attendances, now.present)
     and takings.is_exact(mills)
@@ -63,14 +92,18 @@ proof fn cleared_by_first(
   }
 }
 
-spec fn waiting_gain(later: Best, terms: Terms) -> Int {
-  later.worth.numerator.value() - terms.waiting_cost * later.worth.denominator.value()
+proof fn best_if_last(mills: [Mill], now: Beliefs, takings: Takings, terms: Terms) {
+  require beliefs.are_bidding(mills, now.attendances, now.present), takings.is_exact(mills)
+
+  spec most = takings.proceeds.value() + takings.unsold.value() * terms.unsold_value
+  claim reaches(now, [takings.minimum], 1, terms, 1, most)
+  claim is_covered(now, takings.minimum, terms, 1, most)
+
+  cleared_by_first(mills, now, takings, now, [], terms, 1)
 }
 
-// The attempt may fail, and then waiting is worth more than giving up.
-spec fn is_followed(takings: Takings, later: Best, terms: Terms) -> Bool {
-  takings.unsold.value() > 0
-    and waiting_gain(later, terms) > terms.unsold_value * later.worth.denominator.value()
+spec fn waiting_gain(later: Best, terms: Terms) -> Int {
+  later.worth.numerator.value() - terms.waiting_cost * later.worth.denominator.value()
 }
 
 proof fn best_with_first(
@@ -79,31 +112,26 @@ proof fn best_with_first(
   takings: Takings,
   next: Beliefs,
   later: Best,
+  if_unsold: Fraction,
   terms: Terms,
   attempts_left: Int,
 ) {
-  require beliefs.are_bidding(mills, now.attendances, now.present),
-    takings.is_exact(mills),
-    attempts_left >= 1
-  require if attempts_left == 1 {
-    later.worth.numerator.value() == 0 and later.minimums.size == 0
+  require attempts_left > 1, is_step(mills, now, takings, next)
+  require later.is_best(next, terms, attempts_left - 1)
+  require if waiting_gain(later, terms) > terms.unsold_value * later.worth.denominator.value() {
+    if_unsold.numerator.value() == waiting_gain(later, terms)
+      and not fraction.is_at_most(if_unsold, terms.unsold_value)
   } else {
-    is_step(mills, now, takings, next) and later.is_best(next, terms, attempts_left - 1)
+    fraction.is_at_most(if_unsold, terms.unsold_value)
   }
 
-  spec waits = is_followed(takings, later, terms)
-  spec most = takings.proceeds.value() * drawn_once.seasons(now.attendances, attempts_left - 1)
-    + if waits {
-      waiting_gain(later, terms)
-    } else {
-      giving_up_gain(now, takings, terms, attempts_left)
-    }
-
-  spec held = if waits { later.held + 1 } else { 1 }
+  spec scale = drawn_once.seasons(now.attendances, attempts_left - 1)
+  spec most = scaled_worth(takings, if_unsold, terms, scale)
+  spec held = if waits(takings, if_unsold, terms) { later.held + 1 } else { 1 }
   claim reaches(now, [takings.minimum] + later.minimums, held, terms, attempts_left, most)
   claim is_covered(now, takings.minimum, terms, attempts_left, most)
 
-  if attempts_left > 1 and takings.unsold.value() > 0 {
+  if takings.unsold.value() > 0 {
     drawn_once.one_attempt(mills, now, [now], [], takings.minimum)
     drawn_once.shifted_whole(next, now, takings.minimum, attempts_left - 1)
 
