@@ -74,6 +74,15 @@ pub fn attempts_that_fit(valuations: Size, attempts: AttemptCount) -> Int {
   attempts
 }
 
+// With so many valuations, only `fitting` attempts can be planned.
+pub data TooLarge { valuations: Size, fitting: Int }
+
+pub fn refuse_large_search(start: Beliefs, attempts: AttemptCount) {
+  valuations = auction.valuation_count(start.present)
+  fitting = attempts_that_fit(valuations, attempts)
+  if fitting < attempts { fail TooLarge { valuations, fitting } }
+}
+
 // Returns every attempt that the terms allow, in order, each with its best minimum.
 pub fn best(start: Beliefs, terms: Terms) -> List<Attempt> {
   claim result.size == terms.attempts

@@ -5,14 +5,12 @@
 import cli
 import io
 import system
-import ./auction
-import ./beliefs { Beliefs }
 import ./kept
 import ./mill { Mill }
 import ./mills_csv
 import ./money { Amount, Prices }
-import ./plan
 import ./report
+import ./sale { Sale }
 import ./terms { AttemptCount, Terms }
 
 // Picks the minimum price for each attempt to auction a lot of timber, and prints the exact odds.
@@ -56,44 +54,33 @@ fn main() -> u8 {
     }
   }
 
+  text = report_on(mills, options) catch kept.TooLarge { valuations, fitting } {
+    return cli.report(
+      cli.invalid(
+        "timber",
+        "--attempts is too high for -k: with {valuations} valuations, at most {fitting} would fit",
+      )
+    )
+  }
+
+  print(text)
+}
+
+fn report_on(take mills: List<Mill>, options: Options) -> Text {
   terms = Terms {
     attempts: options.attempts,
     waiting_cost: options.waiting_cost.cents,
     unsold_value: options.unsold_value.cents,
   }
 
-  if options.keep_valuations { return plan_for_kept(mills, terms, options.minimum) }
-
+  sale = Sale.of(mills, options.keep_valuations)
   attempts = if options.minimum is some(prices) {
-    plan.with_minimums(mills, terms, prices.cents)
+    sale.with_minimums(terms, prices.cents)
   } else {
-    plan.best(mills, terms)
+    sale.best(terms)
   }
 
-  print(report.write(mills, attempts, terms))
-}
-
-// Returns the exit code.
-fn plan_for_kept(mills: [Mill], terms: Terms, minimum: Prices?) -> u8 {
-  start = Beliefs.of(mills)
-  attempts = if minimum is some(prices) {
-    kept.with_minimums(start, terms, prices.cents)
-  } else {
-    valuations = auction.valuation_count(mills)
-    fitting = kept.attempts_that_fit(valuations, terms.attempts)
-    if fitting < terms.attempts {
-      return cli.report(
-        cli.invalid(
-          "timber",
-          "--attempts is too high for -k: with {valuations} valuations, at most {fitting} would fit",
-        )
-      )
-    }
-
-    kept.best(start, terms)
-  }
-
-  print(report.write_kept(start, attempts, terms))
+  report.write(sale, attempts, terms)
 }
 
 // Returns the exit code.

@@ -10,6 +10,7 @@ import ./money { Cents }
 import ./outlook { Outlook }
 import ./plan { Attempt }
 import ./printed
+import ./sale { Sale }
 import ./series
 import ./terms { Terms }
 
@@ -61,22 +62,17 @@ spec fn show_whole_plan(
     and figures[last].is_amount("Expected net value", proceeds - waiting + expected_unsold, whole)
 }
 
-pub fn write(mills: [Mill], attempts: [Attempt], terms: Terms) -> Text {
-  proved require every attempt in attempts { attempt.is_exact(mills) }
-  proved require plan.counts_trying_again(attempts, terms)
-  proved require plan.clears_its_worth(mills, attempts, terms)
+pub fn write(sale: Sale, attempts: [Attempt], terms: Terms) -> Text {
+  proved require sale.is_planned_by(attempts, terms)
 
-  lay_out(mills, attempts, terms, overall_figures(mills, attempts, terms))
-}
-
-// The same, for mills that keep their valuations.
-pub fn write_kept(start: Beliefs, attempts: [Attempt], terms: Terms) -> Text {
-  proved require kept.are_exact(attempts, start, plan.minimums_of(attempts), terms)
-  proved require kept.clears_its_worth(start, attempts, terms)
-
-  overall = kept_overall_figures(start, attempts, terms)
-  sections = lay_out(start.present, attempts, terms, overall)
-  "Mills keep their valuations from season to season.\n\n{sections}"
+  match sale {
+    :afresh(mills) => lay_out(mills, attempts, terms, overall_figures(mills, attempts, terms))
+    :kept(start) => {
+      overall = kept_overall_figures(start, attempts, terms)
+      sections = lay_out(start.present, attempts, terms, overall)
+      "Mills keep their valuations from season to season.\n\n{sections}"
+    }
+  }
 }
 
 // The mills are only needed for their names.
@@ -208,7 +204,7 @@ fn outlook_figures(
   figures + [amount("Expected net value", worth)]
 }
 
-// Each figure is the attempt's own, which `write` and `write_kept` require to be exact.
+// Each figure is the attempt's own, which `write` requires to be exact.
 fn attempt_figures(mills: [Mill], attempt: Attempt, unsold_value: Cents) -> List<Figure> {
   require attempt.offer.wins.size == mills.size
   spec whole = attempt.offer.takings.whole.value()

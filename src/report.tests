@@ -19,9 +19,9 @@ fn report_for(name: Str, waiting_cost: Cents) -> Text {
     Outcome { bid: 100_000, weight: nat(1) },
   ]
 
-  mills = [Mill { name, outcomes }]
+  sale = Sale.afresh([Mill { name, outcomes }])
   terms = Terms { attempts: 2, waiting_cost }
-  write(mills, plan.best(mills, terms), terms)
+  write(sale, sale.best(terms), terms)
 }
 
 test "the schedule comes first, and then the whole plan and each attempt" {
