@@ -71,6 +71,13 @@ fn when_present(bidder: Mill) -> Mill {
   if outcomes.is_empty() { bidder } else { Mill { name: bidder.name, outcomes } }
 }
 
+pub fn Beliefs.names(self) -> List<Text> {
+  claim result.size == @present.size
+  claim every at in 0..result.size { result[at] == @present[at].name }
+
+  mill.names_of(@present)
+}
+
 // Returns the mills as they may bid at the next attempt.
 pub fn Beliefs.mills(self) -> List<Mill> {
   claim are_bidding(result, @attendances, @present)

@@ -17,6 +17,12 @@ pub data Outcome { bid: Bid, weight: Nat } where not weight.is_zero()
 
 pub data Mill { name: Text, outcomes: List<Outcome> } where outcomes.size > 0
 
+pub fn names_of(mills: [Mill]) -> List<Text> {
+  claim result.size == mills.size and every at in 0..mills.size { result[at] == mills[at].name }
+
+  mills.map(bidder => bidder.name)
+}
+
 // What the lot may be worth to a mill, and the chance of that if the mill attends.
 pub data Valuation { price: Cents, chance: Fraction }
 

@@ -28,22 +28,22 @@ spec fn Figure.is_amount(self, label: [u8], cents: Int, whole: Int) -> Bool {
 // The figures begin with the chance of a sale, each mill's chance by its name, and no sale.
 spec fn begin_with_odds(
   figures: [Figure],
-  mills: [Mill],
+  names: [Text],
   wins: fn(Int) -> Int,
   unsold: Int,
   whole: Int,
 ) -> Bool {
-  figures.size >= mills.size + 2
+  figures.size >= names.size + 2
     and figures[0].is_chance("Sale", whole - unsold, whole)
-    and (every at in 0..mills.size {
-      figures[at + 1].is_chance("  to " + mills[at].name, wins(at), whole)
+    and (every at in 0..names.size {
+      figures[at + 1].is_chance("  to " + names[at], wins(at), whole)
     })
-    and figures[mills.size + 1].is_chance("No sale", unsold, whole)
+    and figures[names.size + 1].is_chance("No sale", unsold, whole)
 }
 
 spec fn show_whole_plan(
   figures: [Figure],
-  mills: [Mill],
+  names: [Text],
   wins: fn(Int) -> Int,
   unsold: Int,
   proceeds: Int,
@@ -52,11 +52,11 @@ spec fn show_whole_plan(
   whole: Int,
 ) -> Bool {
   expected_unsold = unsold_value * unsold
-  last = if unsold_value > 0 { mills.size + 5 } else { mills.size + 4 }
-  begin_with_odds(figures, mills, wins, unsold, whole)
+  last = if unsold_value > 0 { names.size + 5 } else { names.size + 4 }
+  begin_with_odds(figures, names, wins, unsold, whole)
     and figures.size == last + 1
-    and figures[mills.size + 2].is_amount("Expected proceeds", proceeds, whole)
-    and figures[mills.size + 3].is_amount("Expected cost of waiting", waiting, whole)
+    and figures[names.size + 2].is_amount("Expected proceeds", proceeds, whole)
+    and figures[names.size + 3].is_amount("Expected cost of waiting", waiting, whole)
     and (unsold_value <= 0
       or figures[last - 1].is_amount("Expected unsold value", expected_unsold, whole))
     and figures[last].is_amount("Expected net value", proceeds - waiting + expected_unsold, whole)
@@ -66,20 +66,22 @@ pub fn write(sale: Sale, attempts: [Attempt], terms: Terms) -> Text {
   proved require sale.is_planned_by(attempts, terms)
 
   match sale {
-    :afresh(mills) => lay_out(mills, attempts, terms, overall_figures(mills, attempts, terms))
+    :afresh(mills) => {
+      overall = overall_figures(mills, attempts, terms)
+      lay_out(mill.names_of(mills), attempts, terms, overall)
+    }
     :kept(start) => {
       overall = kept_overall_figures(start, attempts, terms)
-      sections = lay_out(start.present, attempts, terms, overall)
+      sections = lay_out(start.names(), attempts, terms, overall)
       "Mills keep their valuations from season to season.\n\n{sections}"
     }
   }
 }
 
-// The mills are only needed for their names.
-fn lay_out(mills: [Mill], attempts: [Attempt], terms: Terms, overall: [Figure]) -> Text {
+fn lay_out(names: [Text], attempts: [Attempt], terms: Terms, overall: [Figure]) -> Text {
   var sections: List<Text> = [schedule(attempts, terms), section("The whole plan", overall)]
   for at, title in titles(attempts, terms) {
-    sections.push(section(title, attempt_figures(mills, attempts[at], terms.unsold_value)))
+    sections.push(section(title, attempt_figures(names, attempts[at], terms.unsold_value)))
   }
 
   sections.join("\n")
@@ -140,7 +142,7 @@ fn overall_figures(mills: [Mill], attempts: [Attempt], terms: Terms) -> List<Fig
   spec asked = plan.minimums_asked(attempts, terms)
   claim show_whole_plan(
     result,
-    mills,
+    mill.names_of(mills),
     at => series.wins(mills, asked, at),
     series.unsold(mills, asked),
     series.proceeds(mills, asked),
@@ -149,7 +151,8 @@ fn overall_figures(mills: [Mill], attempts: [Attempt], terms: Terms) -> List<Fig
     series.whole(mills, asked),
   )
 
-  outlook_figures(mills, Outlook.of(mills, attempts, terms), terms.unsold_value, attempts[0].worth)
+  overall = Outlook.of(mills, attempts, terms)
+  outlook_figures(mill.names_of(mills), overall, terms.unsold_value, attempts[0].worth)
 }
 
 fn kept_overall_figures(start: Beliefs, attempts: [Attempt], terms: Terms) -> List<Figure> {
@@ -158,7 +161,7 @@ fn kept_overall_figures(start: Beliefs, attempts: [Attempt], terms: Terms) -> Li
   spec asked = plan.minimums_asked(attempts, terms)
   claim show_whole_plan(
     result,
-    start.present,
+    start.names(),
     at => drawn_once.wins(start, [], asked, at),
     drawn_once.unsold(start, [], asked),
     drawn_once.proceeds(start, [], asked),
@@ -168,11 +171,11 @@ fn kept_overall_figures(start: Beliefs, attempts: [Attempt], terms: Terms) -> Li
   )
 
   overall = Outlook.of_kept(start, attempts, terms)
-  outlook_figures(start.present, overall, terms.unsold_value, attempts[0].worth)
+  outlook_figures(start.names(), overall, terms.unsold_value, attempts[0].worth)
 }
 
 fn outlook_figures(
-  mills: [Mill],
+  names: [Text],
   overall: Outlook,
   unsold_value: Cents,
   worth: Fraction,
@@ -182,7 +185,7 @@ fn outlook_figures(
   proved require worth.equals(net, overall.whole.value())
   claim show_whole_plan(
     result,
-    mills,
+    names,
     at => overall.wins.get(at)?.value() else 0,
     overall.unsold.value(),
     overall.proceeds.value(),
@@ -191,7 +194,7 @@ fn outlook_figures(
     overall.whole.value(),
   )
 
-  var figures = odds(mills, overall.wins, overall.unsold, overall.whole) + [
+  var figures = odds(names, overall.wins, overall.unsold, overall.whole) + [
     amount("Expected proceeds", over(overall.proceeds, overall.whole)),
     amount("Expected cost of waiting", over(overall.waiting, overall.whole)),
   ]
@@ -205,47 +208,45 @@ fn outlook_figures(
 }
 
 // Each figure is the attempt's own, which `write` requires to be exact.
-fn attempt_figures(mills: [Mill], attempt: Attempt, unsold_value: Cents) -> List<Figure> {
-  require attempt.offer.wins.size == mills.size
+fn attempt_figures(names: [Text], attempt: Attempt, unsold_value: Cents) -> List<Figure> {
+  require attempt.offer.wins.size == names.size
   spec whole = attempt.offer.takings.whole.value()
   spec proceeds = attempt.offer.takings.proceeds.value()
   spec again = attempt.if_unsold.ratio()
   spec worth = attempt.worth.ratio()
   claim begin_with_odds(
     result,
-    mills,
+    names,
     at => attempt.offer.wins[at].value(),
     attempt.offer.takings.unsold.value(),
     whole,
   )
-  claim result.size == mills.size + 5
-    and result[mills.size + 2].is_amount("Expected proceeds", proceeds, whole)
-    and result[mills.size + 3].is_amount(
+  claim result.size == names.size + 5
+    and result[names.size + 2].is_amount("Expected proceeds", proceeds, whole)
+    and result[names.size + 3].is_amount(
       if unsold_value > 0 { "Value if unsold" } else { "Value of trying again" },
       again.numerator,
       again.denominator,
     )
-    and result[mills.size + 4].is_amount("Expected net value", worth.numerator, worth.denominator)
+    and result[names.size + 4].is_amount("Expected net value", worth.numerator, worth.denominator)
 
   takings = attempt.offer.takings
   label = if unsold_value > 0 { "Value if unsold" } else { "Value of trying again" }
-  odds(mills, attempt.offer.wins, takings.unsold, takings.whole) + [
+  odds(names, attempt.offer.wins, takings.unsold, takings.whole) + [
     amount("Expected proceeds", over(takings.proceeds, takings.whole)),
     amount(label, attempt.if_unsold),
     amount("Expected net value", attempt.worth),
   ]
 }
 
-fn odds(mills: [Mill], wins: [Nat], unsold: Nat, whole: Nat) -> List<Figure> {
-  require wins.size == mills.size
-  claim result.size == mills.size + 2
-  claim begin_with_odds(result, mills, at => wins[at].value(), unsold.value(), whole.value())
+fn odds(names: [Text], wins: [Nat], unsold: Nat, whole: Nat) -> List<Figure> {
+  require wins.size == names.size
+  claim result.size == names.size + 2
+  claim begin_with_odds(result, names, at => wins[at].value(), unsold.value(), whole.value())
 
   sold = whole.checked_sub(unsold) else panic("a chance is at most one")
   var figures: List<Figure> = [chance("Sale", over(sold, whole))]
-  for at, bidder in mills {
-    figures.push(chance("  to {bidder.name}", over(wins[at], whole)))
-  }
+  for at, name in names { figures.push(chance("  to {name}", over(wins[at], whole))) }
 
   figures + [chance("No sale", over(unsold, whole))]
 }
