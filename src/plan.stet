@@ -185,7 +185,8 @@ fn work_back(
     last_first.push(Attempt.of(offer_for(at, if_unsold), if_unsold))
   }
 
-  last_first.reversed()
+  last_first.reverse()
+  last_first
 }
 
 fn Attempt.of(take offer: Offer, take if_unsold: Fraction) -> Attempt {
