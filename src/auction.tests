@@ -1,11 +1,6 @@
 import ./fraction { Fraction }
-import ./mill { Outcome }
+import ./helpers { bidding }
 import ./model { Market, UnsoldValue }
-
-// A mill that makes each of these bids equally often.
-fn bidding(bids: [mill.Bid]) -> Mill {
-  Mill { name: "mill", outcomes: bids.map(bid => Outcome { bid, weight: nat(1) }) }
-}
 
 fn Offer.exact(self, numerator: Nat) -> Text {
   Fraction { numerator, denominator: @takings.whole }.exact_text()

@@ -1,7 +1,6 @@
-// One mill, which makes each of these bids equally often.
-fn of_one_mill(bids: [mill.Bid]) -> Beliefs {
-  Beliefs.of([Mill { name: "mill", outcomes: bids.map(bid => Outcome { bid, weight: nat(1) }) }])
-}
+import ./helpers
+
+fn of_one_mill(bids: [mill.Bid]) -> Beliefs { Beliefs.of([helpers.bidding(bids)]) }
 
 fn Beliefs.summary(self) -> Text {
   bidder = @mills()[0]

@@ -1,58 +1,48 @@
-import big { Integer, Nat }
-import ./fraction { Fraction, nat }
-import ./mill { Mill, Outcome }
+import big { Nat }
+import ./fraction { Fraction }
+import ./helpers { summary }
+import ./mill
 import ./model { Cost, Market, Minimum, Seasons, UnsoldValue }
 import ./model_kept { Exact, Figures }
 import ./outlook { Outlook }
 
-// Each mill makes each of its bids with the same chance.
-fn mills_bidding(bids: [List<mill.Bid>]) -> Beliefs {
-  Beliefs.of(bids.map(own => {
-    Mill { name: "mill", outcomes: own.map(bid => Outcome { bid, weight: nat(1) }) }
-  }))
-}
-
-fn summary(attempts: [Attempt]) -> List<Text> {
-  attempts.map(each => {
-    "ask {each.minimum()}, else {each.if_unsold.exact_text()}, worth {each.worth.exact_text()}"
-  })
-}
+fn start_with(bids: [List<mill.Bid>]) -> Beliefs { Beliefs.of(helpers.mills_bidding(bids)) }
 
 test "a price that a mill has turned down won't sell next season" {
   terms = Terms { attempts: 2, waiting_cost: 5 }
-  expect summary(with_minimums(mills_bidding([[60, 100]]), terms, [100]))
+  expect summary(with_minimums(start_with([[60, 100]]), terms, [100]))
     == ["ask 100, else 0, worth 50", "ask 100, else 0, worth 0"]
 }
 
 test "after an attempt that's sure to sell, the odds are as they stood at that attempt" {
   terms = Terms { attempts: 3, waiting_cost: 5 }
-  expect summary(with_minimums(mills_bidding([[30, 60, 100]]), terms, [100, 30, 60]))
+  expect summary(with_minimums(start_with([[30, 60, 100]]), terms, [100, 30, 60]))
     == ["ask 100, else 25, worth 50", "ask 30, else 25, worth 30", "ask 60, else 0, worth 30"]
 }
 
 test "the best minimums fall, as each failure rules out a valuation" {
-  expect summary(best(mills_bidding([[30, 50, 60]]), Terms { attempts: 3, waiting_cost: 2 }))
+  expect summary(best(start_with([[30, 50, 60]]), Terms { attempts: 3, waiting_cost: 2 }))
     == ["ask 60, else 37, worth 134/3", "ask 50, else 28, worth 39", "ask 30, else 0, worth 30"]
 }
 
 test "a valuation that's been ruled out isn't recommended, though it would do as well" {
-  expect summary(best(mills_bidding([[0, 100]]), Terms { attempts: 2, waiting_cost: 5 }))
+  expect summary(best(start_with([[0, 100]]), Terms { attempts: 2, waiting_cost: 5 }))
     == ["ask 100, else 0, worth 50", "ask 0, else 0, worth 0"]
 }
 
 test "the plan stops selling once the valuations that reach the unsold value are ruled out" {
   terms = Terms { attempts: 3, waiting_cost: 2, unsold_value: 40 }
-  expect summary(best(mills_bidding([[30, 50, 60]]), terms))
+  expect summary(best(start_with([[30, 50, 60]]), terms))
     == ["ask 60, else 43, worth 146/3", "ask 50, else 40, worth 45", "ask 40, else 40, worth 40"]
 }
 
 test "the minimum is 0 if no mill can ever turn up" {
-  expect summary(best(mills_bidding([[mill.no_bid]]), Terms { attempts: 2, waiting_cost: 0 }))
+  expect summary(best(start_with([[mill.no_bid]]), Terms { attempts: 2, waiting_cost: 0 }))
     == ["ask 0, else 0, worth 0", "ask 0, else 0, worth 0"]
 }
 
 test "of equally good minimums, the lowest that reaches its value of trying again is chosen" {
-  start = mills_bidding([[100], [100], [0, 10, 90, 95]])
+  start = start_with([[100], [100], [0, 10, 90, 95]])
   minimums = [0, 4, 5, 9, 10, 89, 90, 99, 100].map(waiting_cost => {
     best(start, Terms { attempts: 2, waiting_cost })[0].minimum()
   })

@@ -1,9 +1,8 @@
 // These tests run the real main on a simulated machine.
 import server/scenarios { CommandResult, run_command, start_command, write_file }
+import ./helpers { header }
 import ./model { Bidder, Chance, Cost, Market, Minimum, Price, Seasons, UnsoldValue }
 import ./model_report { in_hundredths }
-
-const header = "mill,attendance,valuation,chance\n"
 
 // Half the time Alder is alone, and otherwise Birch ties with its 100 and beats its 60.
 const two_mills = "{header}Alder,1,60,50%\nAlder,,100,50%\nBirch,1/2,100,1\n"

@@ -1,4 +1,4 @@
-const header = "mill,attendance,valuation,chance\n"
+import ./helpers { header }
 
 fn summary(text: Str) -> Text {
   mills = parse(text) catch e { return e.message }

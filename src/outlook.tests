@@ -1,15 +1,11 @@
 import ./fraction { Fraction }
-import ./mill { Mill, Outcome }
+import ./helpers
 import ./model { Cost, Market, Seasons }
 
 // Lists the wins, and then no sale, the proceeds and the cost of waiting, for two mills that each
 // attend half the time, and value the lot at 100 and at 80.
 fn summary(terms: Terms) -> List<Text> {
-  mills = [100, 80].map(price => Mill {
-    name: "mill",
-    outcomes: [mill.no_bid, price].map(bid => Outcome { bid, weight: nat(1) }),
-  })
-
+  mills = helpers.mills_bidding([[mill.no_bid, 100], [mill.no_bid, 80]])
   outlook = Outlook.of(mills, plan.best(mills, terms), terms)
   numerators = outlook.wins + [outlook.unsold, outlook.proceeds, outlook.waiting]
   numerators.map(numerator => Fraction { numerator, denominator: outlook.whole }.exact_text())

@@ -1,17 +1,9 @@
 import big { Integer }
-import ./mill { Outcome }
+import ./helpers { mills_bidding, summary }
 import ./model { Cost, Market, Seasons, UnsoldValue }
 
 // One mill, whose valuation is 60 or 100 with equal chances.
-fn lone_mill() -> List<Mill> {
-  [Mill { name: "mill", outcomes: [60, 100].map(bid => Outcome { bid, weight: nat(1) }) }]
-}
-
-fn summary(attempts: [Attempt]) -> List<Text> {
-  attempts.map(each => {
-    "ask {each.minimum()}, else {each.if_unsold.exact_text()}, worth {each.worth.exact_text()}"
-  })
-}
+fn lone_mill() -> List<Mill> { mills_bidding([[60, 100]]) }
 
 test "a lot that can be offered again has a higher minimum" {
   expect summary(best(lone_mill(), Terms { attempts: 3, waiting_cost: 5 })) == [
@@ -97,15 +89,10 @@ test "no list of minimums clears more than the plan's, which clears what it says
 }
 
 test "a lower minimum that's no mill's valuation isn't chosen, even if it does as well" {
-  twins = List.filled(2, Mill { name: "mill", outcomes: [Outcome { bid: 100, weight: nat(1) }] })
+  twins = mills_bidding([[100], [100]])
   terms = Terms { attempts: 1, waiting_cost: 0 }
   expect summary(with_minimums(twins, terms, [0])) == ["ask 0, else 0, worth 100"]
   expect summary(best(twins, terms)) == ["ask 100, else 0, worth 100"]
-}
-
-// Each mill makes each of its bids with the same chance.
-fn mills_bidding(bids: [List<mill.Bid>]) -> List<Mill> {
-  bids.map(own => Mill { name: "mill", outcomes: own.map(bid => Outcome { bid, weight: nat(1) }) })
 }
 
 test "a minimum isn't below the value of trying again, even if two mills are sure to pay more" {

@@ -1,8 +1,7 @@
 // Whole reports that the owner worked out, for the real main on a simulated machine.
 import server/scenarios { CommandResult, run_command }
+import ./helpers { header }
 import ./main
-
-const header = "mill,attendance,valuation,chance\n"
 
 const three_mills = """
   mill,attendance,valuation,chance
