@@ -1,5 +1,6 @@
-// A slow, plain model of the spec, which holds an auction for every combination of bids. It shares
-// no logic with the program, and is only fit for a few mills with small numbers.
+// A slow, plain model of one auction, which holds it for every combination of bids. It shares no
+// logic with the program, and is only fit for a few mills with small numbers. model_afresh.tests
+// and model_kept.tests plan with it, and model_report.tests writes out their plans.
 import big { Nat }
 import ./mill { Mill, Outcome }
 
@@ -73,35 +74,3 @@ pub type Cost = Int where 0 <= it <= 10
 
 // It may be above every valuation.
 pub type UnsoldValue = Int where 0 <= it <= top_cents + 1
-
-// What the forest expects to clear if it holds these auctions in turn until the lot sells, and
-// keeps it if they all fail. It's out of `whole` to the power `seasons`.
-pub fn net_value(auctions: [Tally], cost: Int, unsold_value: Int, seasons: Int) -> i128 {
-  var net: i128 = 0, reaching: i128 = 1
-  for season in 0..seasons {
-    whole = auctions[0].whole
-    net *= whole
-    if season < auctions.size {
-      net += reaching * (auctions[season].proceeds - if season > 0 { cost * whole } else { 0 })
-      reaching *= auctions[season].unsold
-    } else {
-      reaching *= whole
-    }
-  }
-
-  net + reaching * unsold_value
-}
-
-// The most that any list of minimums clears. A shorter list gives up early.
-pub fn Market.best_net_value(self, cost: Int, unsold_value: Int, seasons: Int) -> i128 {
-  choices = List.filled_by(top_cents + 2, minimum => @tally(minimum))
-  var schedules: List<List<Tally>> = [[]], most: i128 = 0
-  for _ in 0..seasons {
-    schedules = schedules.flat_map(earlier => choices.map(choice => earlier + [choice]))
-    for schedule in schedules {
-      most = max(most, net_value(schedule, cost, unsold_value, seasons))
-    }
-  }
-
-  most
-}

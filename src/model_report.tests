@@ -1,6 +1,8 @@
 // The model's market as the officer would write it, and the report that should come back. Like the
 // model, it shares no logic with the program.
-import ./model { Market, Tally }
+import ./helpers
+import ./model { Market }
+import ./model_afresh { Totals }
 import ./model_kept { Exact, Figures }
 
 // The mills' rows are interleaved, and a valuation may be listed twice or have no chance.
@@ -19,51 +21,7 @@ pub fn table_of(market: Market) -> Text {
   }
 
   rows.sort_by(((turn, _)) => turn)
-  "mill,attendance,valuation,chance\n" + rows.map(((_, row)) => row).join("")
-}
-
-// `if_unsold` is out of `scale`, and `worth` is out of `scale` times the tally's whole.
-data Step { minimum: Int, tally: Tally, scale: i128, if_unsold: i128, worth: i128 }
-
-// Each season takes the officer's price for it, or the last. If none were given, then of the
-// valuations that do best it takes the lowest that isn't below the value of trying again. The
-// unsold value is a choice too, if it's above them all.
-fn steps_of(
-  market: Market,
-  given: [Int],
-  cost: Int,
-  unsold_value: Int,
-  seasons: Int,
-) -> List<Step> {
-  var steps = List<Step>(), scale: i128 = 1, if_unsold: i128 = unsold_value
-  var choices = valuations_of(market)
-  if choices.all(each => each < unsold_value) { choices.push(unsold_value) }
-
-  for season in reverse 0..seasons {
-    own = given.get(season) else given.last()
-    minimums: List<Int> = if own is some(chosen) { [chosen] } else { choices }
-    tried = minimums.map(minimum => {
-      tally = market.tally(minimum)
-      worth = scale * tally.proceeds + if_unsold * tally.unsold
-      Step { minimum, tally, scale, if_unsold, worth }
-    })
-
-    best = tried.filter(each => tried.all(other => other.worth <= each.worth))
-    step = best.first_where(each => own is not none or scale * each.minimum >= if_unsold)
-      else panic("one of the best valuations reaches the value of trying again")
-    scale *= step.tally.whole
-    if_unsold = max(step.worth - scale * cost, scale * unsold_value)
-    steps.insert(0, step)
-  }
-
-  steps
-}
-
-fn Step.tries_again(self, unsold_value: Int) -> Bool { @if_unsold > @scale * unsold_value }
-
-fn valuations_of(market: Market) -> List<Int> {
-  prices = market.bidders.flat_map(bidder => bidder.chances.filter_map(chance => chance.price))
-  if prices.is_empty() { [0] } else { prices.map(price => price * model.cents_per_price).sorted() }
+  helpers.header + rows.map(((_, row)) => row).join("")
 }
 
 data Section { minimum: Int, tries_again: Bool, lines: List<Text> }
@@ -76,9 +34,9 @@ pub fn lines_of(
   seasons: Int,
   given: [Int],
 ) -> List<Text> {
-  steps = steps_of(market, given, cost, unsold_value, seasons)
+  steps = model_afresh.steps_of(market, given, cost, unsold_value, seasons)
   lay_out(
-    whole_plan(steps, cost, unsold_value),
+    whole_plan(model_afresh.hold(steps, cost, unsold_value), unsold_value),
     steps.map(step => {
       tally = step.tally
       lines = odds(tally.wins.map(win => i128(win)), tally.unsold, tally.whole) + [
@@ -171,19 +129,8 @@ fn lay_out(overall: [Text], sections: [Section]) -> List<Text> {
   lines
 }
 
-fn whole_plan(steps: [Step], cost: Int, unsold_value: Int) -> List<Text> {
-  whole = steps[0].scale * steps[0].tally.whole
-  var wins = steps[0].tally.wins.map(_ => i128(0))
-  var unsold = whole, proceeds: i128 = 0, waiting: i128 = 0
-  for step in steps {
-    reached = unsold / step.tally.whole
-    for index, win in step.tally.wins { wins[index] += reached * win }
-    proceeds += reached * step.tally.proceeds
-    unsold = reached * step.tally.unsold
-    if not step.tries_again(unsold_value) { break }
-    waiting += unsold * cost
-  }
-
+fn whole_plan(totals: Totals, unsold_value: Int) -> List<Text> {
+  Totals { whole, wins, unsold, proceeds, waiting } = totals
   expected_unsold = unsold * unsold_value
   var lines = odds(wins, unsold, whole) + [
     amount("Expected proceeds", proceeds, whole),

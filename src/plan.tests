@@ -1,6 +1,7 @@
 import big { Integer }
 import ./helpers { mills_bidding, summary }
 import ./model { Cost, Market, Seasons, UnsoldValue }
+import ./model_afresh
 
 // One mill, whose valuation is 60 or 100 with equal chances.
 fn lone_mill() -> List<Mill> { mills_bidding([[60, 100]]) }
@@ -77,8 +78,8 @@ test "no list of minimums clears more than the plan's, which clears what it says
 
   last = attempts.find_where(each => not each.tries_again(terms)) else panic("the plan has to end")
   auctions = attempts[..last + 1].map(each => market.tally(each.minimum()))
-  net = model.net_value(auctions, waiting_cost, unsold_value, seasons)
-  expect net == market.best_net_value(waiting_cost, unsold_value, seasons)
+  net = model_afresh.net_value(auctions, waiting_cost, unsold_value, seasons)
+  expect net == model_afresh.best_net_value(market, waiting_cost, unsold_value, seasons)
 
   expected = Fraction {
     numerator: Integer.from_i128(net).magnitude,
