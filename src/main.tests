@@ -1,15 +1,9 @@
 // These tests run the real main on a simulated machine.
 import server/scenarios { CommandResult, run_command, start_command, write_file }
+import ./command/tool { minimums_in, plain_lines, two_mills, with_tool }
 import ./helpers { header }
 import ./model { Bidder, Chance, Cost, Market, Minimum, Price, Seasons, UnsoldValue }
 import ./model_report { in_hundredths }
-
-// Half the time Alder is alone, and otherwise Birch ties with its 100 and beats its 60.
-const two_mills = "{header}Alder,1,60,50%\nAlder,,100,50%\nBirch,1/2,100,1\n"
-
-fn with_tool(scene: fn()) {
-  scenarios.run(main, autostart: false, files: [("mills.csv", two_mills)], scene)
-}
 
 test "a table is read from a file or from standard input" with scenarios {
   expected = """
@@ -82,10 +76,6 @@ const wavering_pair =
 
 const low_cedar = "Cedar,1/2,10000,1\n"
 const varied_cedar = "Cedar,1/2,10000,1/2\nCedar,,44000,1/4\nCedar,,47000,1/4\n"
-
-fn minimums_in(report_text: Str) -> List<Text> {
-  report_text.lines().filter_map(line => line.cut_text(", at a minimum of ").1.map(at => "{at}"))
-}
 
 test "no recommended minimum is below the value of trying again" with scenarios {
   with_tool(() => {
@@ -222,11 +212,6 @@ test "a reader that goes away ends the tool with 141" with scenarios {
     process.close_output()
     expect process.wait_for_exit(1m) == 141
   })
-}
-
-// Returns the lines that aren't blank, with one space between words.
-fn plain_lines(text: Str) -> List<Text> {
-  text.lines().map(line => line.words().list().join(" ")).filter(line => line != "")
 }
 
 // An unsold value of 0 is left to the default.

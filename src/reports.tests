@@ -1,24 +1,7 @@
 // Whole reports that the owner worked out, for the real main on a simulated machine.
 import server/scenarios { CommandResult, run_command }
+import ./command/tool { expect_report, three_mills, with_tool }
 import ./helpers { header }
-import ./main
-
-const three_mills = """
-  mill,attendance,valuation,chance
-  Alder Creek,9/10,40000,1/2
-  Alder Creek,,52000,3/10
-  Alder Creek,,60000,1/5
-  Birch Brothers,2/3,46000,1/2
-  Birch Brothers,,52000,1/2
-  Cedar Veneer,0.25,52000,0.6
-  Cedar Veneer,,75000,0.4
-  """
-
-fn expect_report(table_text: Str, options: Str, expected: Str) {
-  scenarios.run(main.main, autostart: false, files: [("mills.csv", table_text)], () => {
-    expect run_command("mills.csv {options}") == CommandResult { stdout: expected }
-  })
-}
 
 test "the officer's last price is repeated" with scenarios {
   expected = """
@@ -323,7 +306,7 @@ test "with -k, an attempt after the plan gives up is still given the failure" wi
 test "with -k, a search that's too large is refused" with scenarios {
   // Neither a valuation with no chance nor one of a mill that never comes is counted.
   mills = "{three_mills}\nCedar Veneer,,80000,0\nDogwood,0,90000,1\n"
-  scenarios.run(main.main, autostart: false, () => {
+  with_tool(() => {
     expect run_command("-w 6000 -n 9 -k", input: each(three_mills, mills)) == CommandResult {
       exit_code: 2,
       stderr: "timber: --attempts is too high for -k: with 5 valuations, at most 8 would fit "
@@ -727,7 +710,7 @@ test "every attempt after the plan first gives up is titled as one offered anywa
 }
 
 test "with -k too, a title shows that the plan gave up two attempts before" with scenarios {
-  scenarios.run(main.main, autostart: false, () => {
+  with_tool(() => {
     text = run_command("-w 3000 -m 52000/80000/52000 -u 40000 -k", input: three_mills).stdout
     expect text.contains("1  52,000.00  give up, since waiting doesn't pay\n")
     expect text.contains("2  80,000.00  offer it again next season\n")
@@ -850,7 +833,7 @@ test "a spreadsheet's table is read from standard input, whatever else it has" w
 
     """
 
-  scenarios.run(main.main, autostart: false, () => {
+  with_tool(() => {
     expect run_command("--waiting-cost 2500 --attempts 2", input: mills)
       == CommandResult { stdout: expected }
   })
@@ -1091,7 +1074,7 @@ test "if an option is given twice, the last counts and the first isn't read" wit
 
 test "a later row with another attendance is a mistake at its own line" with scenarios {
   mills = "{header}Alder,0.5,40000,1/2\nBirch,1,46000,1\nAlder,60%,52000,1/2\n"
-  scenarios.run(main.main, autostart: false, files: [("mills.csv", mills)], () => {
+  with_tool(mills, () => {
     expect run_command("mills.csv -w 6000") == CommandResult {
       exit_code: 1,
       stderr: "timber: line 4: the attendance for Alder isn't the same as on line 2\n",
