@@ -1,9 +1,7 @@
-// These tests run the real main on a simulated machine.
+// The command's input, options and exit codes. The tests of what it reports are in command/.
 import server/scenarios { CommandResult, run_command, start_command, write_file }
-import ./command/tool { minimums_in, plain_lines, two_mills, with_tool }
+import ./command/tool { expect_report, three_mills, two_mills, with_tool }
 import ./helpers { header }
-import ./model { Bidder, Chance, Cost, Market, Minimum, Price, Seasons, UnsoldValue }
-import ./model_report { in_hundredths }
 
 test "a table is read from a file or from standard input" with scenarios {
   expected = """
@@ -45,14 +43,6 @@ test "there are three attempts by default, and the waiting cost counts to the ce
   })
 }
 
-test "--minimum shows what comes of the officer's own price" with scenarios {
-  with_tool(() => {
-    text = run_command("mills.csv -w 5 -n 1 --minimum 50.50").stdout
-    expect text.contains("Attempt 1, at a minimum of 50.50\n")
-    expect text.contains("Expected proceeds        65.25  exactly 261/4\n")
-  })
-}
-
 test "an empty price, or more prices than attempts, is a wrong option" with scenarios {
   with_tool(() => {
     expect run_command("mills.csv -w 6000 -n 2 -m 52000/46000/40000") == CommandResult {
@@ -68,43 +58,6 @@ test "an empty price, or more prices than attempts, is a wrong option" with scen
   })
 }
 
-// Alder and Birch always come, so any minimum up to 50,000 does equally well.
-const sure_pair = "{header}Alder,1,50000,1\nBirch,1,50000,1\n"
-
-const wavering_pair =
-  "{header}Alder,1,50000,1/2\nAlder,,50000.01,1/2\nBirch,1,50000,1/2\nBirch,,50000.01,1/2\n"
-
-const low_cedar = "Cedar,1/2,10000,1\n"
-const varied_cedar = "Cedar,1/2,10000,1/2\nCedar,,44000,1/4\nCedar,,47000,1/4\n"
-
-test "no recommended minimum is below the value of trying again" with scenarios {
-  with_tool(() => {
-    text = run_command("-w 6000 -n 3", input: sure_pair + low_cedar).stdout
-    expect minimums_in(text) == ["50,000.00", "50,000.00", "10,000.00"]
-    expect text.count("Value of trying again  44,000.00  exactly 44000\n") == 2
-  })
-}
-
-test "a minimum may equal the exact value of trying again, but not the rounded one" with scenarios {
-  with_tool(() => {
-    equal = run_command("-w 6000 -n 2", input: sure_pair + varied_cedar).stdout
-    expect equal.contains("Value of trying again  44,000.00  exactly 44000\n")
-    expect minimums_in(equal) == ["44,000.00", "10,000.00"]
-
-    above = run_command("-w 6000 -n 2", input: wavering_pair + varied_cedar).stdout
-    expect above.contains("Value of trying again  44,000.00  exactly 17600001/400\n")
-    expect minimums_in(above) == ["47,000.00", "10,000.00"]
-  })
-}
-
-test "--minimum is used even if it's below the value of trying again" with scenarios {
-  with_tool(() => {
-    text = run_command("-w 6000 -n 2 -m 10000", input: sure_pair + low_cedar).stdout
-    expect text.contains("Value of trying again  44,000.00  exactly 44000\n")
-    expect minimums_in(text) == ["10,000.00", "10,000.00"]
-  })
-}
-
 test "a mistake in the table exits with 1" with scenarios {
   with_tool(() => {
     expect run_command("-w 5", input: "{header}Alder,1,60,50%\n") == CommandResult {
@@ -116,6 +69,47 @@ test "a mistake in the table exits with 1" with scenarios {
     expect run_command("latin.csv -w 5")
       == CommandResult { exit_code: 1, stderr: "timber: the table isn't UTF-8\n" }
   })
+}
+
+test "if an option is given twice, the last counts and the first isn't read" with scenarios {
+  expected = """
+    Attempt    Minimum  If unsold
+          1  60,000.00  offer it again next season
+          2  46,000.00  no attempts are left
+
+    The whole plan
+      Sale                         89.85%  exactly 35941/40000
+        to Alder Creek             41.94%  exactly 167751/400000
+        to Birch Brothers          24.13%  exactly 120663/500000
+        to Cedar Veneer            23.78%  exactly 475643/2000000
+      No sale                      10.15%  exactly 4059/40000
+      Expected proceeds         46,305.67  exactly 5788209/125
+      Expected cost of waiting   3,690.00  exactly 3690
+      Expected net value        42,615.67  exactly 5326959/125
+
+    Attempt 1, at a minimum of 60,000.00
+      Sale                      26.20%  exactly 131/500
+        to Alder Creek          16.20%  exactly 81/500
+        to Birch Brothers        0.00%  exactly 0
+        to Cedar Veneer         10.00%  exactly 1/10
+      No sale                   73.80%  exactly 369/500
+      Expected proceeds      15,720.00  exactly 15720
+      Value of trying again  36,444.00  exactly 36444
+      Expected net value     42,615.67  exactly 5326959/125
+
+    Attempt 2, at a minimum of 46,000.00
+      Sale                      86.25%  exactly 69/80
+        to Alder Creek          34.88%  exactly 279/800
+        to Birch Brothers       32.70%  exactly 327/1000
+        to Cedar Veneer         18.68%  exactly 747/4000
+      No sale                   13.75%  exactly 11/80
+      Expected proceeds      41,444.00  exactly 41444
+      Value of trying again       0.00  exactly 0
+      Expected net value     41,444.00  exactly 41444
+
+    """
+
+  expect_report(three_mills, "-w 6e3 -n 3 -m 75000 -w 5000 -n 2 -m 60000/46000", expected)
 }
 
 test "a missing file or a wrong option exits with 2" with scenarios {
@@ -138,17 +132,6 @@ test "52.000 is refused, and not read as 52" with scenarios {
       exit_code: 2,
       stderr: "timber: --waiting-cost has to be an amount such as 6000 or 6000.50 (see --help)\n",
     }
-  })
-}
-
-test "a valuation with an exponent is a mistake in the table" with scenarios {
-  with_tool(() => {
-    expect run_command("-w 6000", input: "{header}Alder,1,50000,1\nBirch,1,1.23E+05,1\n")
-      == CommandResult {
-        exit_code: 1,
-        stderr: "timber: line 3: the valuation has to be an amount such as 52000 or 52000.50, "
-          + "but it's \"1.23E+05\"\n",
-      }
   })
 }
 
@@ -177,25 +160,6 @@ test "the unsold value is read as the waiting cost is" with scenarios {
   })
 }
 
-test "no mill gets a lot that's worth more unsold than it would pay" with scenarios {
-  with_tool(() => {
-    text = run_command("mills.csv -w 0 -n 2 -u 100.01 {each("", "-k")}").stdout
-    expect text.contains("1   100.01  give up, since waiting doesn't pay\n")
-    expect minimums_in(text) == ["100.01", "100.01, if the lot is offered again anyway"]
-    expect plain_lines(text).count(line => line == "No sale 100.00% exactly 1") == 3
-    expect plain_lines(text).has("Expected unsold value 100.01 exactly 10001/100")
-  })
-}
-
-test "an exponent in another column is ignored" with scenarios {
-  with_tool(() => {
-    noted = "mill,attendance,valuation,chance,note\nAlder,1,123456.50,1,1.23E+05\n"
-    ran = run_command("-w 6000 -n 1", input: noted)
-    expect ran.stdout.contains("1  123,456.50  no attempts are left\n")
-    expect ran == run_command("-w 6000 -n 1", input: "{header}Alder,1,123456.50,1\n")
-  })
-}
-
 // The waiting cost is so high that these would be quick to run, if they weren't refused.
 test "a price that's given to -n in place of -m is refused" with scenarios {
   with_tool(() => {
@@ -211,120 +175,5 @@ test "a reader that goes away ends the tool with 141" with scenarios {
     process = start_command("mills.csv -w 5")
     process.close_output()
     expect process.wait_for_exit(1m) == 141
-  })
-}
-
-// An unsold value of 0 is left to the default.
-fn options_for(cost: Int, unsold_value: Int, seasons: Int) -> Text {
-  options = "-w {in_hundredths(cost)} -n {seasons}"
-  if unsold_value == 0 { options } else { "{options} -u {in_hundredths(unsold_value)}" }
-}
-
-test "every line of the report is what the plain model says" (
-  market: Market,
-  cost: Cost,
-  seasons: Seasons,
-  minimums: [Minimum; 3],
-  drawn_value: UnsoldValue,
-) with scenarios {
-  unsold_value = each(0, Int(drawn_value))
-  with_tool(() => {
-    for count in 0..=seasons {
-      chosen = minimums[..count].map(minimum => Int(minimum))
-      var options = options_for(cost, unsold_value, seasons)
-      if count > 0 {
-        options.add(" -m {chosen.map(cents => in_hundredths(cents)).join("/")}")
-      }
-
-      ran = run_command(options, input: model_report.table_of(market))
-      if market.bidders.is_empty() {
-        expect ran == CommandResult { exit_code: 1, stderr: "timber: no mills are listed\n" }
-      } else {
-        expect ran.exit_code == 0 and ran.stderr == ""
-        expect plain_lines(ran.stdout)
-          == model_report.lines_of(market, cost, unsold_value, seasons, chosen)
-
-        keeping = run_command("{options} -k", input: model_report.table_of(market))
-        expect keeping.exit_code == 0 and keeping.stderr == ""
-        expect plain_lines(keeping.stdout)
-          == model_report.kept_lines_of(market, cost, unsold_value, seasons, chosen)
-      }
-    }
-  })
-}
-
-// Few generated markets have equally good minimums, but most do once two mills are sure to come.
-test "of equally good minimums, the report has the one that the plain model chooses" (
-  sure_price: Price,
-  third: Bidder,
-  fourth: Bidder,
-  cost: Cost,
-  seasons: Seasons,
-  drawn_value: UnsoldValue,
-) with scenarios {
-  unsold_value = each(0, Int(drawn_value))
-  sure = Bidder { chances: [Chance { price: sure_price, weight: 1 }] }
-  market = Market { bidders: [sure, sure, third, fourth] }
-  with_tool(() => {
-    options = options_for(cost, unsold_value, seasons)
-    ran = run_command(options, input: model_report.table_of(market))
-    expect ran.exit_code == 0 and ran.stderr == ""
-    expect plain_lines(ran.stdout) == model_report.lines_of(market, cost, unsold_value, seasons, [])
-
-    keeping = run_command("{options} -k", input: model_report.table_of(market))
-    expect keeping.exit_code == 0 and keeping.stderr == ""
-    expect plain_lines(keeping.stdout)
-      == model_report.kept_lines_of(market, cost, unsold_value, seasons, [])
-  })
-}
-
-test "the recommended minimums, given back, print the same report" (
-  market: Market,
-  cost: Cost,
-  seasons: Seasons,
-  drawn_value: UnsoldValue,
-) with scenarios {
-  unsold_value = each(0, Int(drawn_value))
-  if market.bidders.is_empty() { return }
-
-  with_tool(() => {
-    for keeps in ["", " -k"] {
-      options = options_for(cost, unsold_value, seasons) + keeps
-      best = run_command(options, input: model_report.table_of(market))
-      prices = minimums_in(best.stdout).map(title => "{title.cut(',').0}").join("/")
-      expect best.exit_code == 0
-      expect run_command("{options} -m {prices}", input: model_report.table_of(market)) == best
-    }
-  })
-}
-
-test "with one attempt, or one valuation for each mill, -k changes only the opening lines" (
-  market: Market,
-  cost: Cost,
-  seasons: Seasons,
-  drawn_value: UnsoldValue,
-) with scenarios {
-  unsold_value = each(0, Int(drawn_value))
-  if market.bidders.is_empty() { return }
-
-  decided = Market {
-    bidders: market.bidders.map(bidder => {
-      only = bidder.chances.filter_map(chance => chance.price).first()
-      Bidder {
-        chances: bidder.chances.map(chance => {
-          if chance.price is none { chance } else { Chance { ..chance, price: only } }
-        }),
-      }
-    }),
-  }
-
-  with_tool(() => {
-    for (mills, attempts) in [(market, 1), (decided, Int(seasons))] {
-      options = options_for(cost, unsold_value, attempts)
-      afresh = run_command(options, input: model_report.table_of(mills)).stdout
-      expect run_command("{options} -k", input: model_report.table_of(mills)) == CommandResult {
-        stdout: "Mills keep their valuations from season to season.\n\n{afresh}",
-      }
-    }
   })
 }
